@@ -31,7 +31,7 @@ pub fn Breakdown.total(self) -> Int {
   @play_points + @completion_points + @uncertainty_bonus - @age_penalty - @dislike_penalty
 }
 
-pub fn Breakdown.of(video: Video, averages: Averages, weights: Weights) -> Breakdown {
+internal fn Breakdown.of(video: Video, averages: Averages, weights: Weights) -> Breakdown {
   prior = weights.prior_trials
   play_points = rate_points(play_evidence(video), averages.play_rate, weights.play, prior)
   completion_points =

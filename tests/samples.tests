@@ -1,0 +1,58 @@
+// Random videos and weights, which lean toward ties, missing numbers and the ends of ranges.
+
+import random { Rng }
+import shelf { CategoryId, CreatorId, Video, VideoId, Weights }
+
+fn any_number(edit rng: Rng, bits: Int) -> Int {
+  match rng.below(5) {
+    0 => rng.below(3)
+    1 => (1 << bits) - 1 - rng.below(3)
+    else => rng.below(1 << rng.between(1, bits))
+  }
+}
+
+fn any_count(edit rng: Rng) -> u32? {
+  if rng.chance(0.2) { none } else { u32(any_number(edit rng, 32)) }
+}
+
+// The ids are 0 to `count - 1`, in no order.
+pub fn any_videos(edit rng: Rng, count: Size) -> List<Video> {
+  creators = 1 << rng.below(8)
+  categories = 1 << rng.below(5)
+  var videos = List<Video>()
+  for number in 0..count {
+    id = VideoId(number)
+    creator = CreatorId(rng.below(creators))
+    if rng.chance(0.3) and rng.choice(videos) is some(twin) {
+      videos.push(Video { ..twin, id, creator })
+      continue
+    }
+
+    videos.push(Video {
+      id,
+      creator,
+      category: CategoryId(rng.below(categories)),
+      age_hours: any_count(edit rng),
+      showings: any_count(edit rng),
+      plays: any_count(edit rng),
+      finishes: any_count(edit rng),
+      dislikes: any_count(edit rng),
+    })
+  }
+
+  rng.shuffle(edit videos)
+  videos
+}
+
+pub fn any_weights(edit rng: Rng) -> Weights {
+  if rng.chance(0.2) { return Weights {} }
+
+  Weights {
+    play: u16(any_number(edit rng, 16)),
+    completion: u16(any_number(edit rng, 16)),
+    dislike: u16(any_number(edit rng, 16)),
+    uncertainty: u16(any_number(edit rng, 16)),
+    prior_trials: u16(max(1, any_number(edit rng, 16))),
+    half_fade_hours: u32(max(1, any_number(edit rng, 32))),
+  }
+}
