@@ -2,6 +2,7 @@
 
 import sorted/numbers
 import ./averages { Averages, Tally }
+import ./block { Block, lanes }
 import ./score { Breakdown, Weights }
 import ./video { CategoryId, Video, VideoId }
 
@@ -13,12 +14,27 @@ DuplicateId is Shown {
 }
 
 // A snapshot of the videos. Build a new one when their numbers change.
-pub type Catalog { pub readonly videos: List<Video>, averages: Map<CategoryId, Averages> }
+pub type Catalog {
+  pub readonly videos: List<Video>,
+  averages: Map<CategoryId, Averages>,
+  blocks: List<Block>,
+}
 
 pub fn Catalog.new(take videos: List<Video>) -> Catalog fails DuplicateId {
   if repeated_id(videos) is some(id) { fail DuplicateId { id } }
   averages = category_averages(videos)
-  Catalog { videos, averages }
+  blocks =
+    videos.chunks(lanes).map(chunk => Block.of(chunk, video => averages_for(video, averages)))
+  Catalog { videos, averages, blocks }
+}
+
+// Returns every video's score, in the order of `videos`.
+pub simd fn Catalog.scores(self, weights: Weights = Weights {}) -> List<i32> {
+  var scores = List<i32>()
+  scores.reserve(@blocks.size * lanes)
+  for block in @blocks { scores.extend(block.scores(weights)) }
+  scores.truncate(@videos.size)
+  scores
 }
 
 // Breaks down the score of the video at this position in `videos`.

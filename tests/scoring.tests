@@ -1,10 +1,10 @@
 import random
-import shelf { Catalog, DuplicateId, Video }
+import shelf { Catalog, DuplicateId, Video, VideoId, Weights }
 import ./plain
 import ./samples { any_videos, any_weights }
 
 test "two videos can't share an id" {
-  videos = [7, 3, 9, 7].map(id => Video { id: shelf.VideoId(id), creator: 1, category: 1 })
+  videos = [7, 3, 9, 7].map(id => Video { id: VideoId(id), creator: 1, category: 1 })
   expect Catalog.new(videos) fails DuplicateId { id: 7 }
 }
 
@@ -17,4 +17,65 @@ test "every breakdown is the plain version's" (seed: u64, count: u8) {
     expect catalog.explain(position, weights) == plain.breakdown(video, videos, weights)
     expect catalog.explain(position, weights).total() == plain.score(video, videos, weights)
   }
+}
+
+test "the vector scores are the plain version's" (seed: u64, count: u8) {
+  var rng = random.new(seed)
+  videos = any_videos(edit rng, count % 50)
+  weights = any_weights(edit rng)
+  expect Catalog.new(videos).scores(weights) == plain_scores(videos, weights)
+}
+
+test "the vector scores are exact at the ends of every range" {
+  ends: [u32?; 4] = [none, 0, 1, u32.max_value()]
+  catalog = Catalog.new(List.filled_by(1024, n => Video {
+    id: VideoId(n),
+    creator: 1,
+    category: 1,
+    age_hours: ends[n % 4],
+    showings: ends[n / 4 % 4],
+    plays: ends[n / 16 % 4],
+    finishes: ends[n / 64 % 4],
+    dislikes: ends[n / 256],
+  }))
+
+  weight = u16(each(0, 1, 65_535))
+  weights = Weights {
+    play: weight,
+    completion: weight,
+    dislike: weight,
+    uncertainty: weight,
+    prior_trials: each(1, 65_535),
+    half_fade_hours: each(1, u32.max_value()),
+  }
+
+  for position, score in catalog.scores(weights) {
+    expect score == catalog.explain(position, weights).total()
+  }
+}
+
+test "the vector bonus is exact where it steps down by a point" (seed: u64) {
+  var rng = random.new(seed)
+  weights = any_weights(edit rng)
+  bonus = rng.between(1, max(1, weights.uncertainty))
+  step =
+    Int(weights.uncertainty).pow(2) * weights.prior_trials / bonus.pow(2) - weights.prior_trials
+  videos = [step - 1, step, step + 1]
+    .filter_map(showings => u32.of(showings))
+    .map(showings => Video { id: VideoId(showings), creator: 1, category: 1, showings })
+
+  expect Catalog.new(videos).scores(weights) == plain_scores(videos, weights)
+}
+
+test "extra dislikes raise no video's score" (seed: u64, extra: u32) {
+  var rng = random.new(seed)
+  var videos = any_videos(edit rng, rng.between(1, 40))
+  weights = any_weights(edit rng)
+  before = Catalog.new(videos).scores(weights)
+  videos[0].dislikes = videos[0].dislikes.map(dislikes => dislikes.saturating_add(extra))
+  for position, score in Catalog.new(videos).scores(weights) { expect score <= before[position] }
+}
+
+fn plain_scores(videos: [Video], weights: Weights) -> List<i32> {
+  videos.map(video => i32(plain.score(video, videos, weights)))
 }
