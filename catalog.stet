@@ -3,6 +3,7 @@
 import sorted/numbers
 import ./averages { Averages, Tally }
 import ./block { Block, lanes }
+import ./picking { Pick, Rules }
 import ./score { Breakdown, Weights }
 import ./video { CategoryId, Video, VideoId }
 
@@ -26,6 +27,25 @@ pub fn Catalog.new(take videos: List<Video>) -> Catalog fails DuplicateId {
   blocks =
     videos.chunks(lanes).map(chunk => Block.of(chunk, video => averages_for(video, averages)))
   Catalog { videos, averages, blocks }
+}
+
+// Fills a shelf, and returns it with the highest score first. A tie goes to the lower id.
+pub fn Catalog.fill(
+  self,
+  rules: Rules,
+  blocked: Set<VideoId>,
+  weights: Weights = Weights {},
+) -> List<Pick> {
+  claim picking.is_allowed(result, rules, blocked)
+  claim picking.is_ranked(result)
+
+  candidates = List.filled_by(@videos.size, position => Pick {
+    video: @videos[position],
+    score: @explain(position, weights),
+    is_newcomer: picking.is_newcomer(@videos[position], rules),
+  })
+
+  picking.choose(candidates, rules, blocked)
 }
 
 // Returns every video's score, in the order of `videos`.

@@ -3,6 +3,7 @@
 pub module
 
 import ./catalog
+import ./picking
 import ./score
 import ./video
 
@@ -16,3 +17,6 @@ pub type DuplicateId = catalog.DuplicateId
 
 pub type Weights = score.Weights
 pub type Breakdown = score.Breakdown
+
+pub type Rules = picking.Rules
+pub type Pick = picking.Pick

@@ -1,6 +1,6 @@
 // The plain version: slow, obvious, and sharing only its types with the package.
 
-import shelf { Breakdown, Video, Weights }
+import shelf { Breakdown, Pick, Rules, Video, VideoId, Weights }
 
 type Measure = play | completion | dislike
 
@@ -74,4 +74,40 @@ pub fn score(video: Video, videos: [Video], weights: Weights) -> Int {
   parts = breakdown(video, videos, weights)
   gains = parts.play_points + parts.completion_points + parts.uncertainty_bonus
   gains - (parts.age_penalty + parts.dislike_penalty)
+}
+
+pub fn is_newcomer(video: Video, rules: Rules) -> Bool {
+  age = video.age_hours else return false
+  age <= rules.newcomer_max_age_hours and times_seen(video) <= rules.newcomer_max_showings
+}
+
+// Fills one slot at a time, each with the best video that may have it.
+pub fn fill(videos: [Video], scores: [Int], rules: Rules, blocked: Set<VideoId>) -> List<Video> {
+  ranked = List
+    .filled_by(videos.size, at => at)
+    .sorted_by(at => (-scores[at], videos[at].id))
+    .map(at => videos[at])
+  var chosen = List<Video>()
+  while chosen.size < rules.size {
+    allowed = ranked.filter(video => {
+      not blocked.has(video.id)
+        and not chosen.any(other => other.id == video.id)
+        and chosen.count(other => other.creator == video.creator) < rules.per_creator
+    })
+
+    best = allowed.first() else break
+    newcomer = allowed.first_where(video => is_newcomer(video, rules))
+    chosen.push(if chosen.size < rules.newcomer_slots { newcomer else best } else { best })
+  }
+
+  ranked.filter(video => chosen.has(video))
+}
+
+pub fn picks(videos: [Video], rules: Rules, blocked: Set<VideoId>, weights: Weights) -> List<Pick> {
+  scores = videos.map(video => score(video, videos, weights))
+  fill(videos, scores, rules, blocked).map(video => Pick {
+    video,
+    score: breakdown(video, videos, weights),
+    is_newcomer: is_newcomer(video, rules),
+  })
 }

@@ -1,7 +1,7 @@
-// Random videos and weights, which lean toward ties, missing numbers and the ends of ranges.
+// Random inputs, which lean toward ties, missing numbers and the ends of ranges.
 
 import random { Rng }
-import shelf { CategoryId, CreatorId, Video, VideoId, Weights }
+import shelf { CategoryId, CreatorId, Rules, Video, VideoId, Weights }
 
 fn any_number(edit rng: Rng, bits: Int) -> Int {
   match rng.below(5) {
@@ -55,4 +55,19 @@ pub fn any_weights(edit rng: Rng) -> Weights {
     prior_trials: u16(max(1, any_number(edit rng, 16))),
     half_fade_hours: u32(max(1, any_number(edit rng, 32))),
   }
+}
+
+pub fn any_rules(edit rng: Rng) -> Rules {
+  Rules {
+    size: rng.below(13),
+    per_creator: rng.below(5),
+    newcomer_slots: rng.below(6),
+    newcomer_max_age_hours: u32(any_number(edit rng, 32)),
+    newcomer_max_showings: u32(any_number(edit rng, 32)),
+  }
+}
+
+pub fn any_blocked(edit rng: Rng, videos: [Video]) -> Set<VideoId> {
+  share = rng.float() * rng.float()
+  Set.of(videos.filter(_ => rng.chance(share)).map(video => video.id))
 }

@@ -1,0 +1,101 @@
+import random
+import shelf { Catalog, CreatorId, Rules, Video, VideoId }
+import ./plain
+import ./samples { any_blocked, any_rules, any_videos, any_weights }
+
+// Outscores any `newcomer`, and scores higher with a higher quality.
+fn hit(id: VideoId, creator: CreatorId, quality: u32) -> Video {
+  Video {
+    id,
+    creator,
+    category: 1,
+    age_hours: 0,
+    showings: 10_000,
+    plays: 10_000,
+    finishes: 1000 * quality,
+  }
+}
+
+fn newcomer(id: VideoId, creator: CreatorId, quality: u32) -> Video {
+  Video { id, creator, category: 2, age_hours: 72, showings: 1000, plays: 10 * quality }
+}
+
+fn ids(videos: [Video], rules: Rules, blocked: [VideoId]) -> List<VideoId> {
+  Catalog.new(copy videos).fill(rules, Set.of(blocked)).map(pick => pick.video.id)
+}
+
+const three = Rules { size: 3, per_creator: 2, newcomer_slots: 0 }
+const hits = [hit(1, 1, 9), hit(2, 1, 8), hit(3, 1, 7), hit(4, 2, 6), hit(5, 3, 5)]
+
+test "a creator's third video gives way to a worse one" { expect ids(hits, three, []) == [1, 2, 4] }
+
+test "a blocked video doesn't use up its creator's limit" {
+  expect ids(hits, three, [1]) == [2, 3, 4]
+}
+
+test "ties go to the lower id" {
+  expect ids([hit(9, 1, 5), hit(4, 2, 5), hit(7, 3, 5), hit(2, 4, 5)], three, []) == [2, 4, 7]
+}
+
+test "the best newcomer that isn't blocked gets the reserved slot" {
+  videos = hits[..] + [newcomer(6, 4, 1), newcomer(7, 5, 2), newcomer(8, 6, 3)]
+  expect ids(videos, Rules { ..three, newcomer_slots: 1 }, [8]) == [1, 2, 7]
+}
+
+test "a newcomer counts toward its creator's limit" {
+  expect ids(hits[..] + [newcomer(6, 1, 1)], Rules { ..three, newcomer_slots: 1 }, []) == [1, 4, 6]
+}
+
+test "with no true newcomer, the reserved slots go to other videos" {
+  new = newcomer(6, 4, 1)
+  almost = each(
+    Video { ..new, age_hours: 73 },
+    Video { ..new, age_hours: none },
+    Video { ..new, showings: 1001 },
+    Video { ..new, plays: 1001, finishes: 0 },
+  )
+
+  expect ids(hits[..] + [almost], Rules { ..three, newcomer_slots: 9 }, []) == [1, 2, 4]
+}
+
+test "a shelf can be empty" {
+  expect ids([], three, []) == []
+  expect ids(hits, three, [1, 2, 3, 4, 5]) == []
+  expect ids(hits, Rules { ..three, size: 0 }, []) == []
+  expect ids(hits, Rules { ..three, per_creator: 0 }, []) == []
+}
+
+test "the largest limits rank the whole catalog" {
+  rules = Rules { size: 1 << 56, per_creator: 1 << 56, newcomer_slots: 1 << 56 }
+  expect ids(hits[..] + [newcomer(6, 1, 1)], rules, []) == [1, 2, 3, 4, 5, 6]
+}
+
+test "the shelf is the plain version's, whatever order the videos come in" (seed: u64) {
+  var rng = random.new(seed)
+  videos = any_videos(edit rng, rng.below(50))
+  (rules, blocked, weights) =
+    (any_rules(edit rng), any_blocked(edit rng, videos), any_weights(edit rng))
+  expected = plain.picks(videos, rules, blocked, weights)
+  expect Catalog.new(videos).fill(rules, blocked, weights) == expected
+  expect Catalog.new(videos.reversed()).fill(rules, blocked, weights) == expected
+}
+
+test "no video is left off without a reason" (seed: u64) {
+  var rng = random.new(seed)
+  videos = any_videos(edit rng, rng.below(200))
+  (rules, blocked) = (any_rules(edit rng), any_blocked(edit rng, videos))
+  catalog = Catalog.new(videos)
+  picks = catalog.fill(rules, blocked)
+  for position, video in videos {
+    if blocked.has(video.id) or picks.any(pick => pick.video == video) { continue }
+    if picks.count(pick => pick.video.creator == video.creator) == rules.per_creator { continue }
+
+    worse = picks.filter(pick => pick.score.total() < catalog.explain(position).total())
+    expect picks.size == rules.size
+    expect worse.size <= rules.newcomer_slots and worse.all(pick => pick.is_newcomer)
+    if plain.is_newcomer(video, rules) {
+      expect worse.is_empty()
+      expect picks.count(pick => pick.is_newcomer) >= min(rules.newcomer_slots, rules.size)
+    }
+  }
+}
