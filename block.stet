@@ -1,6 +1,8 @@
 // Scores 16 videos at a time, with exactly the totals that score.stet gives.
 
+import masks
 import ./averages { Averages, rate_bits }
+import ./picking { Rules }
 import ./score { Weights }
 import ./video { Video }
 
@@ -10,6 +12,7 @@ pub const lanes = 16
 const has_plays: u8 = 1
 const has_finishes: u8 = 2
 const has_dislikes: u8 = 4
+const has_age: u8 = 8
 
 // Each video has one lane of every row. A missing count is stored as 0, and a missing age as its
 // category's average. Each lane has its own copy of the averages, so that nothing is looked up.
@@ -43,6 +46,7 @@ pub fn Block.of(videos: [Video], averages_for: fn(Video) -> Averages) -> Block {
     block.known[lane] = bit_if_known(video.plays, has_plays)
       | bit_if_known(video.finishes, has_finishes)
       | bit_if_known(video.dislikes, has_dislikes)
+      | bit_if_known(video.age_hours, has_age)
   }
 
   block
@@ -100,6 +104,15 @@ pub inline fn Block.scores(self, weights: Weights) -> [i32; lanes] {
   }
 
   scores
+}
+
+// Has a bit for each lane whose video is a newcomer.
+pub inline fn Block.newcomer_lanes(self, rules: Rules) -> u16 {
+  masks.bitmask_x16(lane => {
+    ((u32(@known[lane]) & has_age) != 0)
+      & (@age_hours[lane] <= rules.newcomer_max_age_hours)
+      & (@exposure(lane) <= rules.newcomer_max_showings)
+  })
 }
 
 inline fn Block.exposure(self, lane: Int) -> u32 {

@@ -1,11 +1,18 @@
 // The candidate videos, checked and made ready for scoring.
 
+import masks
+import parallel
 import sorted/numbers
 import ./averages { Averages, Tally }
 import ./block { Block, lanes }
 import ./picking { Pick, Rules }
 import ./score { Breakdown, Weights }
+import ./shortlist { Entry, Shortlist }
 import ./video { CategoryId, Video, VideoId }
+
+// A core scans this many blocks at a time. Each part's shortlists start empty, so small parts cost
+// more in all.
+const blocks_per_part = 8192
 
 // Two videos with one id could both reach the shelf, and a tie between them couldn't be settled.
 pub data DuplicateId { id: VideoId }
@@ -39,13 +46,7 @@ pub fn Catalog.fill(
   claim picking.is_allowed(result, rules, blocked)
   claim picking.is_ranked(result)
 
-  candidates = List.filled_by(@videos.size, position => Pick {
-    video: @videos[position],
-    score: @explain(position, weights),
-    is_newcomer: picking.is_newcomer(@videos[position], rules),
-  })
-
-  picking.choose(candidates, rules, blocked)
+  picking.choose(@candidates(rules, blocked, weights, blocks_per_part), rules, blocked)
 }
 
 // Returns every video's score, in the order of `videos`.
@@ -63,6 +64,83 @@ pub fn Catalog.explain(self, position: Int, weights: Weights = Weights {}) -> Br
 
   video = @videos[position]
   Breakdown.of(video, averages_for(video, @averages), weights)
+}
+
+// Narrows the catalog to a few videos, which include all that belong on the shelf.
+fn Catalog.candidates(
+  self,
+  rules: Rules,
+  blocked: Set<VideoId>,
+  weights: Weights,
+  part_size: Size,
+) -> List<Pick> {
+  positions = parallel.filled_by(@blocks.size.ceil_div(part_size), part => {
+    start = part * part_size
+    @scan(start, min(start + part_size, @blocks.size), rules, blocked, weights)
+  })
+
+  positions.flatten().map(position => Pick {
+    video: @videos[position],
+    score: @explain(position, weights),
+    is_newcomer: picking.is_newcomer(@videos[position], rules),
+  })
+}
+
+// Scores a range of blocks, and returns the positions of its best videos and its best newcomers.
+// Most scores are too low for either list, and never leave the vector registers.
+simd fn Catalog.scan(
+  self,
+  start: Int,
+  end: Int,
+  rules: Rules,
+  blocked: Set<VideoId>,
+  weights: Weights,
+) -> List<Int> {
+  var best = Shortlist.new(rules.size, rules.per_creator)
+  var newcomers = Shortlist.new(picking.reserved_slots(rules), rules.per_creator)
+  for at, block in @blocks[start..end] {
+    scores = block.scores(weights)
+    first = (start + at) * lanes
+
+    best_lanes = lanes_at_least(scores, best.min_score())
+    if best_lanes != 0 {
+      offer_lanes(edit best, best_lanes, scores, @videos, first, blocked)
+    }
+
+    new_lanes = lanes_at_least(scores, newcomers.min_score()) & block.newcomer_lanes(rules)
+    if new_lanes != 0 {
+      offer_lanes(edit newcomers, new_lanes, scores, @videos, first, blocked)
+    }
+  }
+
+  best.finish() + newcomers.finish()
+}
+
+inline fn lanes_at_least(scores: [i32; lanes], min_score: i32) -> u16 {
+  masks.bitmask_x16(lane => scores[lane] >= min_score)
+}
+
+// Offers the video of each lane in `mask`, where lane 0 is `videos[first]`. A blocked video has to
+// be left out here, or it would crowd a good one off the shortlist.
+fn offer_lanes(
+  edit shortlist: Shortlist,
+  mask: u16,
+  scores: [i32; lanes],
+  videos: [Video],
+  first: Int,
+  blocked: Set<VideoId>,
+) {
+  var rest = u64(mask)
+  while rest != 0 {
+    lane = masks.first_set_bit(rest)
+    rest = masks.clear_first_set_bit(rest)
+    position = first + lane
+    if position >= videos.size { return }  // The last block can have spare lanes.
+
+    video = videos[position]
+    entry = Entry { score: scores[lane], id: video.id, creator: video.creator, position }
+    if shortlist.wants(entry) and not blocked.has(video.id) { shortlist.add(entry) }
+  }
 }
 
 fn repeated_id(videos: [Video]) -> VideoId? {
