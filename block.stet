@@ -63,47 +63,67 @@ pub inline fn Block.scores(self, weights: Weights) -> [i32; lanes] {
   half_fade = F64(weights.half_fade_hours)
   bonus_dividend = F64(weights.uncertainty) * F64(weights.uncertainty) * prior
 
+  play = @rate_rows(has_plays, @plays, @showings, @average_play_rate, weights.play)
+  completion =
+    @rate_rows(has_finishes, @finishes, @plays, @average_completion_rate, weights.completion)
+  dislike = @rate_rows(has_dislikes, @dislikes, @plays, @average_dislike_rate, weights.dislike)
+
   var scores = [i32(0); lanes]
   for lane in 0..lanes {
-    known = u32(@known[lane])
-    play_trials = if (known & has_plays) != 0 { @showings[lane] } else { 0 }
-    completion_trials = if (known & has_finishes) != 0 { @plays[lane] } else { 0 }
-    dislike_trials = if (known & has_dislikes) != 0 { @plays[lane] } else { 0 }
     age = F64(@age_hours[lane])
-
     (per_play_trial, per_completion_trial, per_dislike_trial, per_hour) = reciprocals(
-      F64(play_trials) + prior,
-      F64(completion_trials) + prior,
-      F64(dislike_trials) + prior,
+      F64(play.trials[lane]) + prior,
+      F64(completion.trials[lane]) + prior,
+      F64(dislike.trials[lane]) + prior,
       age + half_fade,
     )
 
-    play_sum =
-      pooled_points(min(@plays[lane], play_trials), @average_play_rate[lane], weights.play, prior)
-    completion_sum = pooled_points(
-      min(@finishes[lane], completion_trials),
-      @average_completion_rate[lane],
-      weights.completion,
-      prior,
-    )
-    dislike_sum = pooled_points(
-      min(@dislikes[lane], dislike_trials),
-      @average_dislike_rate[lane],
-      weights.dislike,
-      prior,
-    )
-
-    points = quotient(play_sum, per_play_trial) + quotient(completion_sum, per_completion_trial)
-    penalties = quotient(points * age, per_hour) + quotient(dislike_sum, per_dislike_trial)
+    points = quotient(play.pooled_points(lane, prior), per_play_trial)
+      + quotient(completion.pooled_points(lane, prior), per_completion_trial)
+    age_penalty = quotient(points * age, per_hour)
+    dislike_penalty = quotient(dislike.pooled_points(lane, prior), per_dislike_trial)
 
     // A ratio that falls short of a square does so by at least 1 part in 2^49, so neither the
     // division nor the root can round up to the next whole number.
     bonus = (bonus_dividend / (F64(@exposure(lane)) + prior)).sqrt().floor()
 
-    scores[lane] = whole_to_i32(points + bonus - penalties)
+    scores[lane] = whole_to_i32(points + bonus - age_penalty - dislike_penalty)
   }
 
   scores
+}
+
+// One rate's evidence in every lane, and the points that the average rate would get.
+type RateRows {
+  weight: u16,
+  hits: [u32; lanes] = [0; lanes],
+  trials: [u32; lanes] = [0; lanes],
+  average_points: [i32; lanes] = [0; lanes],
+}
+
+inline fn Block.rate_rows(
+  self,
+  has_hits: u8,
+  hits: [u32; lanes],
+  trials: [u32; lanes],
+  averages: [u16; lanes],
+  weight: u16,
+) -> RateRows {
+  var rows = RateRows { weight }
+  for lane in 0..lanes {
+    rows.trials[lane] = if (u32(@known[lane]) & has_hits) != 0 { trials[lane] } else { 0 }
+    rows.hits[lane] = min(hits[lane], rows.trials[lane])
+    rows.average_points[lane] = i32((u32(weight) * u32(averages[lane])) >> rate_bits)
+  }
+
+  rows
+}
+
+// The points for a video's hits, plus those for `prior` trials at the average rate.
+inline fn RateRows.pooled_points(self, lane: Int, prior: F64) -> F64 {
+  require 0 <= lane < lanes
+
+  F64(@weight).mul_add(F64(@hits[lane]), prior * F64(@average_points[lane]))
 }
 
 // Has a bit for each lane whose video is a newcomer.
@@ -119,12 +139,6 @@ inline fn Block.exposure(self, lane: Int) -> u32 {
   require 0 <= lane < lanes
 
   max(@showings[lane], max(@plays[lane], @finishes[lane]))
-}
-
-// The points for a video's hits, plus those for `prior` trials at the average rate.
-inline fn pooled_points(hits: u32, average: u16, weight: u16, prior: F64) -> F64 {
-  average_points = i32((u32(weight) * u32(average)) >> rate_bits)
-  F64(weight).mul_add(F64(hits), prior * F64(average_points))
 }
 
 // Division is the slowest step, so four reciprocals share one. The roundings of the other pair's

@@ -1,5 +1,6 @@
 // The candidate videos, checked and made ready for scoring.
 
+import hint
 import masks
 import parallel
 import sorted/numbers
@@ -13,6 +14,9 @@ import ./video { CategoryId, Video, VideoId }
 // A core scans this many blocks at a time. Each part's shortlists start empty, so small parts cost
 // more in all.
 const blocks_per_part = 8192
+
+// How far ahead of the scan its blocks are fetched from memory.
+const blocks_ahead = 4
 
 // Two videos with one id could both reach the shelf, and a tie between them couldn't be settled.
 pub data DuplicateId { id: VideoId }
@@ -87,7 +91,7 @@ fn Catalog.candidates(
 }
 
 // Scores a range of blocks, and returns the positions of its best videos and its best newcomers.
-// Most scores are too low for either list, and never leave the vector registers.
+// Most blocks have no score that's high enough for either list, so their videos are never read.
 simd fn Catalog.scan(
   self,
   start: Int,
@@ -99,6 +103,7 @@ simd fn Catalog.scan(
   var best = Shortlist.new(rules.size, rules.per_creator)
   var newcomers = Shortlist.new(picking.reserved_slots(rules), rules.per_creator)
   for at, block in @blocks[start..end] {
+    @blocks.prefetch(start + at + blocks_ahead)
     scores = block.scores(weights)
     first = (start + at) * lanes
 
@@ -130,6 +135,8 @@ fn offer_lanes(
   first: Int,
   blocked: Set<VideoId>,
 ) {
+  hint.no_inline()  // It's seldom called, and would crowd the scan's registers.
+
   var rest = u64(mask)
   while rest != 0 {
     lane = masks.first_set_bit(rest)
