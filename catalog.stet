@@ -1,6 +1,5 @@
 // The candidate videos, checked and made ready for scoring.
 
-import hint
 import masks
 import parallel
 import sorted/numbers
@@ -135,8 +134,6 @@ fn offer_lanes(
   first: Int,
   blocked: Set<VideoId>,
 ) {
-  hint.no_inline()  // It's seldom called, and would crowd the scan's registers.
-
   var rest = u64(mask)
   while rest != 0 {
     lane = masks.first_set_bit(rest)
