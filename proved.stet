@@ -20,7 +20,6 @@ pub fn a_dislike_never_raises_its_videos_score(
   averages_before = Averages.of(category.plus(before), catalog.plus(before))
   averages_after = Averages.of(category.plus(after), catalog.plus(after))
 
-  prove only_more_disliked(averages_before, averages_after)
   proof more_dislikes_never_raise_a_score(before, after, averages_before, averages_after, weights)
 
   Breakdown.of(after, averages_after, weights).total()
@@ -65,10 +64,6 @@ proof fn points_grow_with_the_rate(
 
   claim rate_points(fewer, lower, weight, prior_trials)
     <= rate_points(more, higher, weight, prior_trials)
-
-  prove weight * lower / full_rate <= weight * higher / full_rate
-  prove weight * lower / full_rate * prior_trials <= weight * higher / full_rate * prior_trials
-  prove weight * fewer.hits <= weight * more.hits
 }
 
 spec fn only_more_disliked(before: Averages, after: Averages) -> Bool {
@@ -98,8 +93,4 @@ proof fn share_grows(points: Int, less: Int, more: Int, rest: Int) {
   require points >= 0, 0 <= less <= more, rest > 0
 
   claim points * less / (less + rest) <= points * more / (more + rest)
-
-  share = points * less / (less + rest)
-  prove share <= points
-  prove share * (more + rest) <= points * more
 }
