@@ -37,6 +37,11 @@ test "ties go to the lower id" {
   expect ids([hit(9, 1, 5), hit(4, 2, 5), hit(7, 3, 5), hit(2, 4, 5)], three, []) == [2, 4, 7]
 }
 
+test "a lower id wins a tie even if it comes long after the shelf could be filled" {
+  videos = List.filled_by(200, at => newcomer(VideoId(200 - at), CreatorId(at), 5))
+  expect ids(videos, Rules { ..three, newcomer_slots: each(0, 3) }, []) == [1, 2, 3]
+}
+
 test "the best newcomer that isn't blocked gets the reserved slot" {
   videos = hits[..] + [newcomer(6, 4, 1), newcomer(7, 5, 2), newcomer(8, 6, 3)]
   expect ids(videos, Rules { ..three, newcomer_slots: 1 }, [8]) == [1, 2, 7]
