@@ -13,3 +13,15 @@
 5. The shelf runs from the highest score down, with ties going to the lower identifier, and has no video twice.
 6. Newcomers get the slots that are reserved for them, unless too few of them are allowed on.
 7. No slot is left empty while some video is allowed to fill it.
+
+## Other rules
+- A rate needs both of its counts. So if the plays are missing or 0, the finishes and dislikes don't change the video's rates.
+- More hits than trials, such as more plays than showings, is accepted as a rate of 100%.
+- A category's average rate is its total hits over its total trials, rounded down to a multiple of 1/32,768. Its points are rounded down too.
+- Blocked videos still count toward the averages, so blocking one changes no score.
+- A category with no evidence for an average takes the whole catalog's, or 0 if there's none there either.
+- A video with no age fades as one of its category's average age does, and is never a newcomer.
+- For the bonus and for being a newcomer, "showings" is the largest of the known showings, plays and finishes.
+- The dislike penalty and the bonus don't fade, and a score can be negative.
+- A newcomer that would have made the shelf anyway still uses a reserved slot, and a reserved slot doesn't move a video up the list.
+- Reserving more slots than the shelf has reserves them all. A size or a creator limit of 0 gives an empty shelf.
