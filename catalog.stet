@@ -2,9 +2,9 @@
 
 import masks
 import parallel
-import sorted/numbers
 import ./averages { Averages, Tally }
 import ./block { Block, lanes }
+import ./duplicates { Fingerprints }
 import ./picking { Pick, Rules }
 import ./score { Breakdown, Weights }
 import ./shortlist { Entry, Shortlist }
@@ -32,7 +32,9 @@ pub type Catalog {
 }
 
 pub fn Catalog.new(take videos: List<Video>) -> Catalog fails DuplicateId {
-  if repeated_id(videos) is some(id) { fail DuplicateId { id } }
+  groups = videos.chunks(1 << 16).list()
+  prints = parallel.map(groups, group => Fingerprints.of(group))
+  if duplicates.repeated_id(groups, prints) is some(id) { fail DuplicateId { id } }
   averages = category_averages(videos)
   blocks =
     videos.chunks(lanes).map(chunk => Block.of(chunk, video => averages_for(video, averages)))
@@ -145,16 +147,6 @@ fn offer_lanes(
     entry = Entry { score: scores[lane], id: video.id, creator: video.creator, position }
     if shortlist.wants(entry) and not blocked.has(video.id) { shortlist.add(entry) }
   }
-}
-
-fn repeated_id(videos: [Video]) -> VideoId? {
-  var ids = videos.map(video => u64(video.id))
-  numbers.sort_u64s(edit ids)
-  for at in 1..ids.size {
-    if ids[at] == ids[at - 1] { return VideoId(ids[at]) }
-  }
-
-  none
 }
 
 fn category_averages(videos: [Video]) -> Map<CategoryId, Averages> {
