@@ -11,12 +11,12 @@ pub type Rate = u16 where it <= full_rate
 pub data Averages { play_rate: Rate, completion_rate: Rate, dislike_rate: Rate, age_hours: u32 }
 
 // The evidence of many videos, pooled.
-type RateTally { hits: Int = 0, trials: Int = 0 } where 0 <= hits <= trials
+pub data RateTally { hits: Int = 0, trials: Int = 0 } where 0 <= hits <= trials
 
-type AgeTally { hours: Int = 0, videos: Size = 0 } where hours >= 0
+pub data AgeTally { hours: Int = 0, videos: Size = 0 } where hours >= 0
 
 // Totals over a group of videos.
-pub type Tally { plays: RateTally, completions: RateTally, dislikes: RateTally, ages: AgeTally }
+pub data Tally { plays: RateTally, completions: RateTally, dislikes: RateTally, ages: AgeTally }
 
 pub fn Tally.new() -> Tally {
   Tally {
@@ -27,6 +27,7 @@ pub fn Tally.new() -> Tally {
   }
 }
 
+// This defines a tally, for proofs and tests. The catalog adds up its videos in totals.stet.
 pub fn Tally.plus(self, video: Video) -> Tally {
   Tally {
     plays: @plays.plus(play_evidence(video)),

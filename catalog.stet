@@ -2,13 +2,15 @@
 
 import masks
 import parallel
-import ./averages { Averages, Tally }
+import ./averages { Averages }
 import ./block { Block, lanes }
-import ./duplicates { Fingerprints }
+import ./categories { Categories }
+import ./duplicates
 import ./picking { Pick, Rules }
 import ./score { Breakdown, Weights }
 import ./shortlist { Entry, Shortlist }
-import ./video { CategoryId, Video, VideoId }
+import ./survey { Survey }
+import ./video { Video, VideoId }
 
 // A core scans this many blocks at a time. Each part's shortlists start empty, so small parts cost
 // more in all.
@@ -27,18 +29,30 @@ DuplicateId is Shown {
 // A snapshot of the videos. Build a new one when their numbers change.
 pub type Catalog {
   pub readonly videos: List<Video>,
-  averages: Map<CategoryId, Averages>,
+  categories: Categories,
+  // By the numbers in `categories`.
+  averages: List<Averages>,
   blocks: List<Block>,
 }
 
 pub fn Catalog.new(take videos: List<Video>) -> Catalog fails DuplicateId {
-  groups = videos.chunks(1 << 16).list()
-  prints = parallel.map(groups, group => Fingerprints.of(group))
-  if duplicates.repeated_id(groups, prints) is some(id) { fail DuplicateId { id } }
-  averages = category_averages(videos)
-  blocks =
-    videos.chunks(lanes).map(chunk => Block.of(chunk, video => averages_for(video, averages)))
-  Catalog { videos, averages, blocks }
+  Catalog.in_shards(videos, 1 << 16)
+}
+
+fn Catalog.in_shards(take videos: List<Video>, shard_size: Size) -> Catalog {
+  groups = videos.chunks(shard_size).list()
+  surveys = parallel.map(groups, group => Survey.of(group))
+  if duplicates.repeated_id(groups, surveys.map(shard => shard.prints.buckets[..])) is some(id) {
+    fail DuplicateId { id }
+  }
+
+  var categories = Categories.new()
+  averages = survey.category_averages(surveys, edit categories)
+  blocks = parallel.map(videos.chunks(lanes).list(), chunk => {
+    Block.of(chunk, video => averages[categories.number(video.category)])
+  })
+
+  Catalog { videos, categories, averages, blocks }
 }
 
 // Fills a shelf, and returns it with the highest score first. A tie goes to the lower id.
@@ -68,7 +82,7 @@ pub fn Catalog.explain(self, position: Int, weights: Weights = Weights {}) -> Br
   require 0 <= position < @videos.size
 
   video = @videos[position]
-  Breakdown.of(video, averages_for(video, @averages), weights)
+  Breakdown.of(video, @averages[@categories.number(video.category)], weights)
 }
 
 // Narrows the catalog to a few videos, which include all that belong on the shelf.
@@ -147,19 +161,4 @@ fn offer_lanes(
     entry = Entry { score: scores[lane], id: video.id, creator: video.creator, position }
     if shortlist.wants(entry) and not blocked.has(video.id) { shortlist.add(entry) }
   }
-}
-
-fn category_averages(videos: [Video]) -> Map<CategoryId, Averages> {
-  var tallies = Map<CategoryId, Tally>(), overall = Tally.new()
-  for video in videos {
-    edit tally = tallies.get_or_insert(video.category, Tally.new())
-    tally = tally.plus(video)
-    overall = overall.plus(video)
-  }
-
-  Map.of_pairs(tallies.map((category, tally) => (category, Averages.of(tally, overall))))
-}
-
-fn averages_for(video: Video, averages: Map<CategoryId, Averages>) -> Averages {
-  averages.get(video.category) else panic("every video's category was tallied")
 }

@@ -14,21 +14,22 @@ const bucket_count = 256
 const max_searches = 64
 
 // The fingerprints of some of the videos.
-pub type Fingerprints { buckets: List<List<u32>> } where buckets.size == bucket_count
+pub type Fingerprints { pub readonly buckets: List<List<u32>> } where buckets.size == bucket_count
 
-pub fn Fingerprints.of(videos: [Video]) -> Fingerprints {
+pub fn Fingerprints.new(expected_count: Size) -> Fingerprints {
   var buckets = List.filled(bucket_count, List<u32>())
-  for edit bucket in buckets { bucket.reserve_exact(videos.size * 5 / 4 / bucket_count) }
-  for at, video in videos {
-    videos.prefetch(at + 64)
-    buckets[bucket_of(video.id)].push(fingerprint(video.id))
-  }
-
+  for edit bucket in buckets { bucket.reserve_exact(expected_count * 5 / 4 / bucket_count) }
   Fingerprints { buckets }
 }
 
-// Returns the lowest id that repeats. Each group of videos comes with its fingerprints.
-pub fn repeated_id(groups: [[Video]], prints: [Fingerprints]) -> VideoId? {
+pub inline fn Fingerprints.add(edit self, id: VideoId) {
+  edit bucket = @buckets[bucket_of(id)]
+  bucket.prefetch(bucket.size + 8)
+  bucket.push(fingerprint(id))
+}
+
+// Returns the lowest id that repeats. Each group of videos comes with its fingerprints' buckets.
+pub fn repeated_id(groups: [[Video]], prints: [[List<u32>]]) -> VideoId? {
   require groups.size == prints.size
 
   suspects = parallel.filled_by(bucket_count, bucket => suspect_groups(prints, bucket))
@@ -40,8 +41,8 @@ pub fn repeated_id(groups: [[Video]], prints: [Fingerprints]) -> VideoId? {
 }
 
 // Returns the numbers of the groups that may have a repeated id in this bucket.
-simd fn suspect_groups(prints: [Fingerprints], bucket: Int) -> List<Int> {
-  lists = prints.map(group => group.buckets[bucket][..])
+simd fn suspect_groups(prints: [[List<u32>]], bucket: Int) -> List<Int> {
+  lists = prints.map(buckets => buckets[bucket][..])
   for list in lists {
     for at in 0..list.size by 16 { list.prefetch(at) }
   }

@@ -3,7 +3,14 @@ import random
 fn repeat_among(ids: [u64], group_size: Size) -> VideoId? {
   videos = ids.map(id => Video { id: VideoId(id), creator: 1, category: 1 })
   groups = videos.chunks(group_size).list()
-  repeated_id(groups, groups.map(group => Fingerprints.of(group)))
+  prints = groups.map(fingerprints_of)
+  repeated_id(groups, prints.map(group => group.buckets[..]))
+}
+
+fn fingerprints_of(videos: [Video]) -> Fingerprints {
+  var prints = Fingerprints.new(videos.size)
+  for video in videos { prints.add(video.id) }
+  prints
 }
 
 // Multiplies by the inverse of the hash's multiplier.

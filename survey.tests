@@ -1,0 +1,21 @@
+import random
+import ./averages { Tally }
+import ./tests/samples { any_videos }
+
+fn tally_of(videos: [Video]) -> Tally {
+  var tally = Tally.new()
+  for video in videos { tally = tally.plus(video) }
+  tally
+}
+
+test "the shards' totals give the averages that tallying each video does" (seed: u64) {
+  var rng = random.new(seed)
+  videos = any_videos(edit rng, rng.below(100))
+  surveys = videos.chunks(rng.between(10, 100)).map(shard => Survey.of(shard))
+
+  var categories = Categories.new()
+  averages = category_averages(surveys, edit categories)
+  for id, peers in videos.group_by(video => video.category) {
+    expect averages[categories.number(id)] == Averages.of(tally_of(peers), tally_of(videos))
+  }
+}
