@@ -2,19 +2,21 @@
 
 import masks
 import parallel
-import ./averages { Averages }
+import ./average_table { AverageTable }
 import ./block { Block, lanes }
-import ./categories { Categories }
 import ./duplicates
 import ./picking { Pick, Rules }
 import ./score { Breakdown, Weights }
 import ./shortlist { Entry, Shortlist }
 import ./survey { Survey }
+import ./vector_score
 import ./video { Video, VideoId }
 
 // A core scans this many blocks at a time. Each part's shortlists start empty, so small parts cost
 // more in all.
 const blocks_per_part = 8192
+
+const scores_per_job = 1 << 14
 
 // How far ahead of the scan its blocks are fetched from memory.
 const blocks_ahead = 4
@@ -27,13 +29,7 @@ DuplicateId is Shown {
 }
 
 // A snapshot of the videos. Build a new one when their numbers change.
-pub type Catalog {
-  pub readonly videos: List<Video>,
-  categories: Categories,
-  // By the numbers in `categories`.
-  averages: List<Averages>,
-  blocks: List<Block>,
-}
+pub type Catalog { pub readonly videos: List<Video>, averages: AverageTable, blocks: List<Block> }
 
 pub fn Catalog.new(take videos: List<Video>) -> Catalog fails DuplicateId {
   Catalog.in_shards(videos, 1 << 16)
@@ -46,13 +42,12 @@ fn Catalog.in_shards(take videos: List<Video>, shard_size: Size) -> Catalog {
     fail DuplicateId { id }
   }
 
-  var categories = Categories.new()
-  averages = survey.category_averages(surveys, edit categories)
+  averages = survey.category_averages(surveys)
   blocks = parallel.map(videos.chunks(lanes).list(), chunk => {
-    Block.of(chunk, video => averages[categories.number(video.category)])
+    Block.of(chunk, video => averages.get(video.category))
   })
 
-  Catalog { videos, categories, averages, blocks }
+  Catalog { videos, averages, blocks }
 }
 
 // Fills a shelf, and returns it with the highest score first. A tie goes to the lower id.
@@ -69,11 +64,12 @@ pub fn Catalog.fill(
 }
 
 // Returns every video's score, in the order of `videos`.
-pub simd fn Catalog.scores(self, weights: Weights = Weights {}) -> List<i32> {
-  var scores = List<i32>()
-  scores.reserve(@blocks.size * lanes)
-  for block in @blocks { scores.extend(block.scores(weights)) }
-  scores.truncate(@videos.size)
+pub fn Catalog.scores(self, weights: Weights = Weights {}) -> List<i32> {
+  var scores = List.filled(@videos.size, i32(0))
+  scores.parallel_chunks(scores_per_job, (start, edit part) => {
+    vector_score.write_scores(edit part, @videos[start..start + part.size], @averages, weights)
+  })
+
   scores
 }
 
@@ -82,7 +78,7 @@ pub fn Catalog.explain(self, position: Int, weights: Weights = Weights {}) -> Br
   require 0 <= position < @videos.size
 
   video = @videos[position]
-  Breakdown.of(video, @averages[@categories.number(video.category)], weights)
+  Breakdown.of(video, @averages.get(video.category), weights)
 }
 
 // Narrows the catalog to a few videos, which include all that belong on the shelf.

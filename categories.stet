@@ -1,6 +1,7 @@
 // Numbers categories from 0, so that what's known about them can be kept in lists.
 
-import ./video { CategoryId }
+import ./rows { Row }
+import ./video { CategoryId, Video }
 
 const slot_bits = 12
 
@@ -21,21 +22,43 @@ pub fn Categories.new() -> Categories {
 }
 
 // Returns the category's number, and gives it the next one if it's new.
-pub inline fn Categories.add(edit self, id: CategoryId) -> u32 {
-  slot = @slots[slot_for(id)]
-  if slot.id == id { slot.number } else { @add_uncached(id) }
-}
-
-pub inline fn Categories.number(self, id: CategoryId) -> u32 {
-  slot = @slots[slot_for(id)]
-  if slot.id == id { slot.number } else { @numbers.get(id) else panic("the category was added") }
-}
-
-fn Categories.add_uncached(edit self, id: CategoryId) -> u32 {
+pub fn Categories.add(edit self, id: CategoryId) -> u32 {
   next = @numbers.size
   number = @numbers.get_or_insert_by(id, () => u32(next))
   @slots[slot_for(id)] = Slot { id, number }
   number
+}
+
+pub fn Categories.number(self, id: CategoryId) -> u32 {
+  slot = @slots[slot_for(id)]
+  if slot.id == id { slot.number } else { @numbers.get(id) else panic("the category was added") }
+}
+
+// Does `add` for each lane's video.
+pub inline fn Categories.add_each(edit self, videos: [Video], edit numbers: Row) {
+  if @read_cache(videos, edit numbers) { return }
+  for lane, video in videos {
+    slot = @slots[slot_for(video.category)]
+    numbers[lane] = if slot.id == video.category { slot.number } else { @add(video.category) }
+  }
+}
+
+pub inline fn Categories.number_each(self, videos: [Video], edit numbers: Row) {
+  if @read_cache(videos, edit numbers) { return }
+  for lane, video in videos { numbers[lane] = @number(video.category) }
+}
+
+// Returns false if any of the numbers is another category's.
+inline fn Categories.read_cache(self, videos: [Video], edit numbers: Row) -> Bool {
+  var differences: u32 = 0
+  slots = @slots[..]
+  rows.each_lane(videos, (lane, video) => {
+    slot = slots[slot_for(video.category)]
+    numbers[lane] = slot.number
+    differences |= u32(slot.id) ^ u32(video.category)
+  })
+
+  differences == 0
 }
 
 inline fn slot_for(id: CategoryId) -> u32 { (u32(id) *% 0x9e37_79b1) >> (32 - slot_bits) }

@@ -4,6 +4,7 @@ import ./video { Video }
 
 pub const lanes = 16
 
+pub type Lane = Int where 0 <= it < lanes
 pub type Row = [u32; lanes]
 
 // What `video.Evidence` holds, for every lane.
@@ -25,33 +26,33 @@ pub type Rows {
 
 pub fn Rows.new() -> Rows { Rows {} }
 
-// If there are fewer videos than lanes, the spare lanes have no numbers.
+// If there are fewer videos than lanes, the spare lanes are left as they were.
 pub fn Rows.load(edit self, videos: [Video]) {
   require videos.size <= lanes
 
-  // A loop with a constant count is unrolled.
+  each_lane(videos, (lane, video) => {
+    @ages[lane] = widen(video.age_hours)
+    @showings[lane] = widen(video.showings)
+    @plays[lane] = widen(video.plays)
+    @finishes[lane] = widen(video.finishes)
+    @dislikes[lane] = widen(video.dislikes)
+  })
+}
+
+// Starts to fetch some videos from memory. Asking for every other one reaches every cache line.
+pub inline fn prefetch(videos: [Video], start: Size, count: Size) {
+  for at in 0..count by 2 { videos.prefetch(start + at) }
+}
+
+// Calls `visit` on each video and its lane. The usual case has a constant count, to be unrolled.
+pub inline fn each_lane(videos: [Video], visit: fn(Lane, Video)) {
+  require videos.size <= lanes
+
   if videos.size == lanes {
-    for lane in 0..lanes { @load_lane(lane, videos[lane]) }
+    for lane in 0..lanes { visit(lane, videos[lane]) }
   } else {
-    self = Rows {}
-    for lane, video in videos { @load_lane(lane, video) }
+    for lane, video in videos { visit(lane, video) }
   }
-}
-
-// A pass over the videos calls this once for each 16, to fetch a later 16 from memory. A video is
-// smaller than a cache line, so asking for every other one is enough.
-pub inline fn prefetch_after(videos: [Video], position: Size) {
-  for lane in 0..lanes by 2 { videos.prefetch(position + 4 * lanes + lane) }
-}
-
-inline fn Rows.load_lane(edit self, lane: Int, video: Video) {
-  require 0 <= lane < lanes
-
-  @ages[lane] = widen(video.age_hours)
-  @showings[lane] = widen(video.showings)
-  @plays[lane] = widen(video.plays)
-  @finishes[lane] = widen(video.finishes)
-  @dislikes[lane] = widen(video.dislikes)
 }
 
 inline fn widen(number: u32?) -> Int {
@@ -95,7 +96,7 @@ inline fn or_zero(numbers: Numbers) -> Row {
 // Has every bit set where the number is missing, and none where it's known.
 inline fn missing_lanes(numbers: Numbers) -> Row { row_of(lane => u32.wrap(numbers[lane] >> 32)) }
 
-pub inline fn row_of(value: fn(Int) -> u32) -> Row {
+pub inline fn row_of(value: fn(Lane) -> u32) -> Row {
   var row: Row = [0; lanes]
   for lane in 0..lanes { row[lane] = value(lane) }
   row

@@ -1,6 +1,6 @@
 // Reads a shard of the videos once, and gathers all that the catalog needs from them.
 
-import ./averages { Averages }
+import ./average_table { AverageTable }
 import ./categories { Categories }
 import ./duplicates { Fingerprints }
 import ./rows { Row, Rows, lanes }
@@ -18,11 +18,11 @@ pub fn Survey.of(videos: [Video]) -> Survey {
   var prints = Fingerprints.new(videos.size), categories = Categories.new()
   var sums = List<Totals>(), counts = Rows.new(), numbers: Row = [0; lanes]
   for at, chunk in videos.chunks(lanes) {
-    rows.prefetch_after(videos, at * lanes)
+    rows.prefetch(videos, (at + 4) * lanes, lanes)
+    if chunk.size < lanes { counts = Rows.new() }  // Spare lanes must add nothing to the sums.
     counts.load(chunk)
-    for lane, video in chunk { numbers[lane] = categories.add(video.category) }
+    categories.add_each(chunk, edit numbers)
     for video in chunk { prints.add(video.id) }
-
     while sums.size < categories.numbers.size { sums.push([0; 8]) }
     totals.add_rows(edit sums, counts, numbers)
   }
@@ -30,17 +30,15 @@ pub fn Survey.of(videos: [Video]) -> Survey {
   Survey { prints, categories, totals: sums }
 }
 
-// Adds the surveys' categories to `categories`, and returns their averages, by its numbers.
-pub fn category_averages(surveys: [Survey], edit categories: Categories) -> List<Averages> {
-  var sums = List<Totals>(), overall: Totals = [0; 8]
+pub fn category_averages(surveys: [Survey]) -> AverageTable {
+  var categories = Categories.new(), sums = List<Totals>()
   for survey in surveys {
     for id, at in survey.categories.numbers {
       number = categories.add(id)
       sums.grow_to(categories.numbers.size, [0; 8])
       totals.add(edit sums[number], survey.totals[at])
-      totals.add(edit overall, survey.totals[at])
     }
   }
 
-  sums.map(sum => Averages.of(totals.tally(sum), totals.tally(overall)))
+  AverageTable.new(categories, sums)
 }

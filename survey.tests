@@ -1,5 +1,5 @@
 import random
-import ./averages { Tally }
+import ./averages { Averages, Tally }
 import ./tests/samples { any_videos }
 
 fn tally_of(videos: [Video]) -> Tally {
@@ -13,9 +13,8 @@ test "the shards' totals give the averages that tallying each video does" (seed:
   videos = any_videos(edit rng, rng.below(100))
   surveys = videos.chunks(rng.between(10, 100)).map(shard => Survey.of(shard))
 
-  var categories = Categories.new()
-  averages = category_averages(surveys, edit categories)
+  averages = category_averages(surveys)
   for id, peers in videos.group_by(video => video.category) {
-    expect averages[categories.number(id)] == Averages.of(tally_of(peers), tally_of(videos))
+    expect averages.get(id) == Averages.of(tally_of(peers), tally_of(videos))
   }
 }

@@ -11,7 +11,9 @@ pub simd fn add_rows(edit totals: [Totals], rows: Rows, categories: Row) {
   by_video = transpose(rows)
   for lane in 0..lanes {
     edit sums = totals[categories[lane]]
-    for at in 0..8 { sums[at] += by_video[lane / 2][lane % 2 * 8 + at] }
+    for at in 0..8 {
+      sums[at] += by_video[8 * lane / lanes][8 * lane % lanes + at]
+    }
   }
 }
 

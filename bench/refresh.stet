@@ -114,8 +114,11 @@ fn mix_pick(edit checksum: u64, pick: Pick) {
 
 fn mix(edit checksum: u64, number: u64) { checksum = checksum *% 1_000_003 +% number }
 
-// Prints the median.
 fn report(name: Str, times: [Duration]) {
-  ms = F64(times.sorted()[times.size / 2].micros()) / 1000.0
-  Console.print("{name.pad_end(8)}{ms.to_fixed(2).pad_start(8)} ms")
+  sorted = times.sorted()
+  Console.print("{name.pad_end(8)} median {in_ms(sorted[times.size / 2])}, best {in_ms(sorted[0])}")
+}
+
+fn in_ms(time: Duration) -> Text {
+  "{(F64(time.micros()) / 1000.0).to_fixed(2).pad_start(6)} ms"
 }

@@ -26,6 +26,14 @@ test "the vector scores are the plain version's" (seed: u64, count: u8) {
   expect Catalog.new(videos).scores(weights) == plain_scores(videos, weights)
 }
 
+test "the vector scores are the breakdowns' totals, for a catalog of any size" (seed: u64) {
+  var rng = random.new(seed)
+  catalog = Catalog.new(any_videos(edit rng, rng.below(300)))
+  weights = any_weights(edit rng)
+  expect catalog.scores(weights)
+    == List.filled_by(catalog.videos.size, at => i32(catalog.explain(at, weights).total()))
+}
+
 test "the vector scores are exact at the ends of every range" {
   ends: [u32?; 4] = [none, 0, 1, u32.max_value()]
   catalog = Catalog.new(List.filled_by(1024, n => Video {

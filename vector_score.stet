@@ -1,0 +1,142 @@
+// Scores 16 videos at a time, with exactly the totals that score.stet gives.
+//
+// Vectors have no integer division. So each part of a score is estimated in F32s, which leaves at
+// most two whole numbers that it could be, and a remainder in integers then decides between them.
+
+import ./average_table { AverageRows, AverageTable }
+import ./averages { rate_bits }
+import ./rows { EvidenceRows, Lane, Row, Rows, lanes, row_of }
+import ./score { Weights }
+import ./video { Video }
+
+// Each stage runs over a whole batch, so that the processor can overlap their slow instructions.
+const batch_rows = 4
+const batch_size = batch_rows * lanes
+
+// How far ahead of the work its videos are fetched from memory.
+const videos_ahead = 2 * batch_size
+
+type Points = [i32; lanes]
+
+type Batch {
+  counts: [Rows; batch_rows] = [Rows.new(); batch_rows],
+  averages: [AverageRows; batch_rows] = [AverageRows.new(); batch_rows],
+}
+
+pub fn write_scores(edit scores: [i32], videos: [Video], averages: AverageTable, weights: Weights) {
+  require scores.size == videos.size
+
+  var batch = Batch {}
+  for start in 0..videos.size by batch_size {
+    rest = videos[start..]
+    size = min(batch_size, rest.size)
+    for at, chunk in rest[..size].chunks(lanes) {
+      rows.prefetch(rest, videos_ahead + at * lanes, lanes / 2)
+      batch.counts[at].load(chunk)
+      batch.averages[at].load(chunk, averages)
+    }
+
+    batch.write_scores(edit scores[start..start + size], weights, rest)
+  }
+}
+
+// `rest` starts at the batch. Half of the fetching is done here, to keep memory busy all the time.
+simd fn Batch.write_scores(self, edit scores: [i32], weights: Weights, rest: [Video]) {
+  require scores.size <= batch_size
+
+  prior = u32(weights.prior_trials)
+  var points = [[i32(0); lanes]; batch_rows], totals = [i32(0); batch_size]
+  for at in 0..batch_rows {
+    counts = @counts[at]
+    averages = @averages[at]
+    play =
+      rate_points(counts.play_evidence(), lane => averages.play_rate(lane), weights.play, prior)
+    completion = rate_points(
+      counts.completion_evidence(),
+      lane => averages.completion_rate(lane),
+      weights.completion,
+      prior,
+    )
+    points[at] = points_of(lane => play[lane] + completion[lane])
+  }
+
+  for at in 0..batch_rows {
+    counts = @counts[at]
+    averages = @averages[at]
+    (has_age, own_age) = (counts.has_age(), counts.age_hours())
+    age = row_of(lane => if has_age[lane] != 0 { own_age[lane] } else { averages.age_hours(lane) })
+    faded = age_penalty(points[at], age, weights.half_fade_hours)
+    dislike = rate_points(
+      counts.dislike_evidence(),
+      lane => averages.dislike_rate(lane),
+      weights.dislike,
+      prior,
+    )
+    bonus = uncertainty_bonus(counts.exposure(), weights.uncertainty, prior)
+    for lane in 0..lanes {
+      totals[at * lanes + lane] = points[at][lane] + bonus[lane] - faded[lane] - dislike[lane]
+    }
+
+    rows.prefetch(rest, videos_ahead + at * lanes + lanes / 2, lanes / 2)
+  }
+
+  for at, edit score in scores { score = totals[at] }
+}
+
+inline fn rate_points(
+  evidence: EvidenceRows,
+  average: fn(Lane) -> u32,
+  weight: u32,
+  prior: u32,
+) -> Points {
+  points_of(lane => {
+    (hits, trials) = (evidence.hits[lane], evidence.trials[lane])
+    average_points = (weight * average(lane)) >> rate_bits
+    pooled = F32(weight).mul_add(F32(hits), F32(average_points) * F32(prior))
+    round_down(pooled / (F32(trials) + F32(prior)), points => {
+      weight *% hits +% average_points *% prior -% points *% (trials +% prior)
+    })
+  })
+}
+
+inline fn age_penalty(points: Points, ages: Row, half_fade: u32) -> Points {
+  points_of(lane => {
+    age = ages[lane]
+    estimate = F32(points[lane]) * F32(age) / (F32(age) + F32(half_fade))
+    round_down(estimate, penalty => u32.wrap(points[lane]) *% age -% penalty *% (age +% half_fade))
+  })
+}
+
+inline fn uncertainty_bonus(exposure: Row, weight: u32, prior: u32) -> Points {
+  points_of(lane => {
+    estimate = F32(weight) * (F32(prior) / (F32(exposure[lane]) + F32(prior))).sqrt()
+    round_down(estimate, bonus => {
+      weight *% weight *% prior -% bonus *% bonus *% (exposure[lane] +% prior)
+    })
+  })
+}
+
+// No part of a score is more than two weights.
+const part_limit = 1 << 17
+
+// An estimate has at most 7 roundings of 1 part in 2^24, counting its product with this.
+const tolerance = F32(16.0) / F32(1 << 24)
+
+// Returns the floor of the exact value. `remainder(n)` is the dividend less what the answer n would
+// take from it, modulo 2^32.
+//
+// The remainder only matters if the estimate is close to `whole`. The exact value is then within 23
+// parts in 2^24 of it. Every dividend is below 2^49, or 2^48 for the root, whose error counts
+// twice. So the true remainder is within 2^30 of zero, and its low 32 bits have its sign. Wider
+// counts or weights would break this.
+inline fn round_down(estimate: F32, remainder: fn(u32) -> u32) -> i32 {
+  whole = i32((estimate * (1.0 + tolerance)).to_int_clamped(0, part_limit))
+  is_close = estimate * (1.0 - tolerance) < F32(whole)
+  if is_close & (i32.wrap(remainder(u32(whole))) < 0) { whole - 1 } else { whole }
+}
+
+inline fn points_of(value: fn(Lane) -> i32) -> Points {
+  var row: Points = [0; lanes]
+  for lane in 0..lanes { row[lane] = value(lane) }
+  row
+}
