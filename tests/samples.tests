@@ -3,7 +3,7 @@
 import random { Rng }
 import shelf { CategoryId, CreatorId, Rules, Video, VideoId, Weights }
 
-fn any_number(edit rng: Rng, bits: Int) -> Int {
+pub fn any_number(edit rng: Rng, bits: Int) -> Int {
   match rng.below(5) {
     0 => rng.below(3)
     1 => (1 << bits) - 1 - rng.below(3)
