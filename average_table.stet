@@ -10,13 +10,21 @@ import ./video { CategoryId, Video }
 type Packed = [u64; 2]
 
 // `averages` goes by the numbers in `categories`.
-pub type AverageTable { categories: Categories, averages: List<Packed> }
+pub type AverageTable {
+  categories: Categories,
+  averages: List<Packed>,
+  pub readonly lowest_age_hours: u32,
+}
 
 pub fn AverageTable.new(take categories: Categories, sums: [Totals]) -> AverageTable {
   var overall: Totals = [0; 8]
   for sum in sums { totals.add(edit overall, sum) }
-  averages = sums.map(sum => pack(Averages.of(totals.tally(sum), totals.tally(overall))))
-  AverageTable { categories, averages }
+  averages = sums.map(sum => Averages.of(totals.tally(sum), totals.tally(overall)))
+  AverageTable {
+    categories,
+    averages: averages.map(pack),
+    lowest_age_hours: averages.min_by(category => category.age_hours)?.age_hours else 0,
+  }
 }
 
 fn pack(averages: Averages) -> Packed {

@@ -1,25 +1,20 @@
 // The candidate videos, checked and made ready for scoring.
 
-import masks
+part ranking
+
 import parallel
 import ./average_table { AverageTable }
-import ./block { Block, lanes }
+import ./ceiling { Ceilings }
 import ./duplicates
-import ./picking { Pick, Rules }
+import ./index { Index, max_shard_size }
+import ./picking { Pick, Rules, Shelf }
 import ./score { Breakdown, Weights }
-import ./shortlist { Entry, Shortlist }
 import ./survey { Survey }
+import ./sweep { Sweep }
 import ./vector_score
 import ./video { Video, VideoId }
 
-// A core scans this many blocks at a time. Each part's shortlists start empty, so small parts cost
-// more in all.
-const blocks_per_part = 8192
-
 const scores_per_job = 1 << 14
-
-// How far ahead of the scan its blocks are fetched from memory.
-const blocks_ahead = 4
 
 // Two videos with one id could both reach the shelf, and a tie between them couldn't be settled.
 pub data DuplicateId { id: VideoId }
@@ -29,10 +24,15 @@ DuplicateId is Shown {
 }
 
 // A snapshot of the videos. Build a new one when their numbers change.
-pub type Catalog { pub readonly videos: List<Video>, averages: AverageTable, blocks: List<Block> }
+pub type Catalog {
+  pub readonly videos: List<Video>,
+  averages: AverageTable,
+  shard_size: Size,
+  shards: List<Index>,
+}
 
 pub fn Catalog.new(take videos: List<Video>) -> Catalog fails DuplicateId {
-  Catalog.in_shards(videos, 1 << 16)
+  Catalog.in_shards(videos, max_shard_size)
 }
 
 fn Catalog.in_shards(take videos: List<Video>, shard_size: Size) -> Catalog {
@@ -43,11 +43,9 @@ fn Catalog.in_shards(take videos: List<Video>, shard_size: Size) -> Catalog {
   }
 
   averages = survey.category_averages(surveys)
-  blocks = parallel.map(videos.chunks(lanes).list(), chunk => {
-    Block.of(chunk, video => averages.get(video.category))
-  })
-
-  Catalog { videos, averages, blocks }
+  var shards = List<Index>()
+  for shard in take surveys { shards.push(shard.into_index(averages)) }
+  Catalog { videos, averages, shard_size, shards }
 }
 
 // Fills a shelf, and returns it with the highest score first. A tie goes to the lower id.
@@ -57,10 +55,23 @@ pub fn Catalog.fill(
   blocked: Set<VideoId>,
   weights: Weights = Weights {},
 ) -> List<Pick> {
-  claim picking.is_allowed(result, rules, blocked)
-  claim picking.is_ranked(result)
+  tested claim picking.is_allowed(result, rules, blocked)
+  tested claim picking.is_ranked(result)
 
-  picking.choose(@candidates(rules, blocked, weights, blocks_per_part), rules, blocked)
+  ceilings = Ceilings.new(weights, @averages.lowest_age_hours)
+  var newcomers = Ranking { sweep: Sweep.new(@shards, ceilings.for_newcomers(rules)), weights }
+  var best = Ranking { sweep: Sweep.new(@shards, ceilings), weights }
+  picking.choose(
+    rules,
+    blocked,
+    shelf => @pick(try newcomers.next(self, shelf, rules, blocked), rules, weights),
+    shelf => @pick(try best.next(self, shelf, rules, blocked), rules, weights),
+  )
+}
+
+fn Catalog.pick(self, position: Int, rules: Rules, weights: Weights) -> Pick {
+  video = @videos[position]
+  Pick { video, score: @explain(position, weights), is_newcomer: picking.is_newcomer(video, rules) }
 }
 
 // Returns every video's score, in the order of `videos`.
@@ -79,82 +90,4 @@ pub fn Catalog.explain(self, position: Int, weights: Weights = Weights {}) -> Br
 
   video = @videos[position]
   Breakdown.of(video, @averages.get(video.category), weights)
-}
-
-// Narrows the catalog to a few videos, which include all that belong on the shelf.
-fn Catalog.candidates(
-  self,
-  rules: Rules,
-  blocked: Set<VideoId>,
-  weights: Weights,
-  part_size: Size,
-) -> List<Pick> {
-  positions = parallel.filled_by(@blocks.size.ceil_div(part_size), part => {
-    start = part * part_size
-    @scan(start, min(start + part_size, @blocks.size), rules, blocked, weights)
-  })
-
-  positions.flatten().map(position => Pick {
-    video: @videos[position],
-    score: @explain(position, weights),
-    is_newcomer: picking.is_newcomer(@videos[position], rules),
-  })
-}
-
-// Scores a range of blocks, and returns the positions of its best videos and its best newcomers.
-// Most blocks have no score that's high enough for either list, so their videos are never read.
-simd fn Catalog.scan(
-  self,
-  start: Int,
-  end: Int,
-  rules: Rules,
-  blocked: Set<VideoId>,
-  weights: Weights,
-) -> List<Int> {
-  var best = Shortlist.new(rules.size, rules.per_creator)
-  var newcomers = Shortlist.new(picking.reserved_slots(rules), rules.per_creator)
-  for at, block in @blocks[start..end] {
-    @blocks.prefetch(start + at + blocks_ahead)
-    scores = block.scores(weights)
-    first = (start + at) * lanes
-
-    best_lanes = lanes_at_least(scores, best.min_score())
-    if best_lanes != 0 {
-      offer_lanes(edit best, best_lanes, scores, @videos, first, blocked)
-    }
-
-    new_lanes = lanes_at_least(scores, newcomers.min_score()) & block.newcomer_lanes(rules)
-    if new_lanes != 0 {
-      offer_lanes(edit newcomers, new_lanes, scores, @videos, first, blocked)
-    }
-  }
-
-  best.finish() + newcomers.finish()
-}
-
-inline fn lanes_at_least(scores: [i32; lanes], min_score: i32) -> u16 {
-  masks.bitmask_x16(lane => scores[lane] >= min_score)
-}
-
-// Offers the video of each lane in `mask`, where lane 0 is `videos[first]`. A blocked video has to
-// be left out here, or it would crowd a good one off the shortlist.
-fn offer_lanes(
-  edit shortlist: Shortlist,
-  mask: u16,
-  scores: [i32; lanes],
-  videos: [Video],
-  first: Int,
-  blocked: Set<VideoId>,
-) {
-  var rest = u64(mask)
-  while rest != 0 {
-    lane = masks.first_set_bit(rest)
-    rest = masks.clear_first_set_bit(rest)
-    position = first + lane
-    if position >= videos.size { return }  // The last block can have spare lanes.
-
-    video = videos[position]
-    entry = Entry { score: scores[lane], id: video.id, creator: video.creator, position }
-    if shortlist.wants(entry) and not blocked.has(video.id) { shortlist.add(entry) }
-  }
 }

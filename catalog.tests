@@ -9,9 +9,8 @@ test "the shelf doesn't depend on how the catalog is divided among cores" (seed:
   blocked = any_blocked(edit rng, videos)
   weights = any_weights(edit rng)
 
-  catalog = Catalog.new(videos)
-  candidates = catalog.candidates(rules, blocked, weights, rng.between(1, 25))
+  catalog = Catalog.in_shards(videos, rng.between(16, 400))
   scores = List.filled_by(videos.size, position => catalog.explain(position, weights).total())
-  expect picking.choose(candidates, rules, blocked).map(pick => pick.video)
+  expect catalog.fill(rules, blocked, weights).map(pick => pick.video)
     == plain.fill(videos, scores, rules, blocked)
 }
