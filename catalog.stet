@@ -7,12 +7,15 @@ import ./average_table { AverageTable }
 import ./ceiling { Ceilings }
 import ./duplicates
 import ./index { Index, max_shard_size }
-import ./picking { Pick, Rules, Shelf }
+import ./picking { Pick, Rules }
 import ./score { Breakdown, Weights }
 import ./survey { Survey }
 import ./sweep { Sweep }
 import ./vector_score
-import ./video { Video, VideoId }
+import ./video { CreatorId, Video, VideoId }
+
+// Each search finds a whole shelf of its own, so smaller ones cost more in all.
+const shards_per_search = 4
 
 const scores_per_job = 1 << 14
 
@@ -24,12 +27,7 @@ DuplicateId is Shown {
 }
 
 // A snapshot of the videos. Build a new one when their numbers change.
-pub type Catalog {
-  pub readonly videos: List<Video>,
-  averages: AverageTable,
-  shard_size: Size,
-  shards: List<Index>,
-}
+pub type Catalog { pub readonly videos: List<Video>, averages: AverageTable, shards: List<Index> }
 
 pub fn Catalog.new(take videos: List<Video>) -> Catalog fails DuplicateId {
   Catalog.in_shards(videos, max_shard_size)
@@ -44,8 +42,11 @@ fn Catalog.in_shards(take videos: List<Video>, shard_size: Size) -> Catalog {
 
   averages = survey.category_averages(surveys)
   var shards = List<Index>()
-  for shard in take surveys { shards.push(shard.into_index(averages)) }
-  Catalog { videos, averages, shard_size, shards }
+  for shard in take surveys {
+    shards.push(shard.into_index(shards.size * shard_size, averages))
+  }
+
+  Catalog { videos, averages, shards }
 }
 
 // Fills a shelf, and returns it with the highest score first. A tie goes to the lower id.
@@ -58,14 +59,24 @@ pub fn Catalog.fill(
   tested claim picking.is_allowed(result, rules, blocked)
   tested claim picking.is_ranked(result)
 
-  ceilings = Ceilings.new(weights, @averages.lowest_age_hours)
-  var newcomers = Ranking { sweep: Sweep.new(@shards, ceilings.for_newcomers(rules)), weights }
-  var best = Ranking { sweep: Sweep.new(@shards, ceilings), weights }
+  for_any_slot = Search { count: rules.size, only_newcomers: false, rules, weights }
+  for_reserved = Search {
+    ..for_any_slot,
+    count: picking.reserved_slots(rules),
+    only_newcomers: true,
+  }
+
+  found = parallel.filled_by(@shards.size.ceil_div(shards_per_search), number => {
+    shards = @shards.chunk_up_to(number, shards_per_search)
+    (@shortlist(shards, for_reserved, blocked), @shortlist(shards, for_any_slot, blocked))
+  })
+
+  var newcomers = found.map(lists => lists.0[..]), best = found.map(lists => lists.1[..])
   picking.choose(
     rules,
     blocked,
-    shelf => @pick(try newcomers.next(self, shelf, rules, blocked), rules, weights),
-    shelf => @pick(try best.next(self, shelf, rules, blocked), rules, weights),
+    () => @pick(try take_best(edit newcomers), rules, weights),
+    () => @pick(try take_best(edit best), rules, weights),
   )
 }
 

@@ -6,6 +6,8 @@ import ./sketch { BestAverages, Sketch, Sketches, key_count, width }
 pub const max_shard_size = 1 << 16
 
 pub data Index {
+  // The position of the shard's first video in the catalog.
+  start: Size = 0,
   // Lane k of block n is the video at `offsets[n * width + k]`. The last block can have spare
   // lanes.
   offsets: List<u16>,

@@ -23,16 +23,15 @@ pub fn is_newcomer(video: Video, rules: Rules) -> Bool {
     and exposure(video) <= rules.newcomer_max_showings
 }
 
-fn reserved_slots(rules: Rules) -> Size { min(rules.newcomer_slots, rules.size) }
+pub fn reserved_slots(rules: Rules) -> Size { min(rules.newcomer_slots, rules.size) }
 
 // Gives the reserved slots to the best newcomers, and the rest to the best videos that remain. Each
-// function gives its candidates one at a time, best first, and may skip those that the shelf would
-// refuse.
+// function gives its candidates one at a time, best first.
 pub fn choose(
   rules: Rules,
   blocked: Set<VideoId>,
-  next_newcomer: fn(Shelf) -> Pick?,
-  next_video: fn(Shelf) -> Pick?,
+  next_newcomer: fn() -> Pick?,
+  next_video: fn() -> Pick?,
 ) -> List<Pick> {
   tested claim is_allowed(result, rules, blocked)
   tested claim is_ranked(result)
@@ -41,14 +40,14 @@ pub fn choose(
   while shelf.picks.size < reserved_slots(rules) {
     invariant is_allowed(shelf.picks, rules, blocked)
 
-    candidate = next_newcomer(shelf) else break
+    candidate = next_newcomer() else break
     if candidate.is_newcomer { shelf.offer(candidate, rules, blocked) }
   }
 
   while shelf.picks.size < rules.size {
     invariant is_allowed(shelf.picks, rules, blocked)
 
-    candidate = next_video(shelf) else break
+    candidate = next_video() else break
     shelf.offer(candidate, rules, blocked)
   }
 
@@ -60,7 +59,7 @@ pub fn choose(
 fn rank(pick: Pick) -> (Int, VideoId) { (-pick.score.total(), pick.video.id) }
 
 // A shelf that is being filled.
-pub type Shelf {
+type Shelf {
   picks: List<Pick> = [],
   ids: Set<VideoId> = Set(),
   counts: Map<CreatorId, Int> = Map(),
@@ -68,17 +67,13 @@ pub type Shelf {
   claim every pick in @picks { @ids.has(pick.video.id) }
   claim every creator: CreatorId { (@counts.get(creator) else 0) == count_by(creator, @picks) }
 
-pub fn Shelf.has_room_for(self, creator: CreatorId, rules: Rules) -> Bool {
-  (@counts.get(creator) else 0) < rules.per_creator
-}
-
 // Adds the candidate, if the rules allow it.
 fn Shelf.offer(edit self, candidate: Pick, rules: Rules, blocked: Set<VideoId>) {
   claim if is_allowed(old @picks, rules, blocked) { is_allowed(@picks, rules, blocked) }
 
   video = candidate.video
   if @picks.size >= rules.size or blocked.has(video.id) or @ids.has(video.id) { return }
-  if not @has_room_for(video.creator, rules) { return }
+  if (@counts.get(video.creator) else 0) >= rules.per_creator { return }
 
   @picks.push(candidate)
   @ids.add(video.id)

@@ -42,8 +42,9 @@ pub fn Survey.of(videos: [Video]) -> Survey {
 }
 
 // The index is complete once it knows the averages, which take every shard's survey.
-pub fn Survey.into_index(take self, averages: AverageTable) -> Index {
+pub fn Survey.into_index(take self, start: Size, averages: AverageTable) -> Index {
   for id, number in @categories.numbers { @index.best.include(number, averages.get(id)) }
+  @index.start = start
   take @index
 }
 

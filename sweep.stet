@@ -41,12 +41,19 @@ pub simd fn Sweep.new(shards: [Index], ceilings: Ceilings) -> Sweep {
 
 pub fn Sweep.is_finished(self) -> Bool { @level == 0 }
 
-// No video that's still to be found scores higher than this.
-pub fn Sweep.score_limit(self) -> Int { @ceilings.to_score(@level) }
+// Says whether every video that's still to be found has a lower score than this.
+pub fn Sweep.is_below(self, score: Int) -> Bool {
+  @is_finished() or @ceilings.to_score(@level) < score
+}
 
 // Lowers the level, and returns the positions of the videos that it passed.
-pub simd fn Sweep.descend(edit self, shards: [Index], shard_size: Size, edit positions: List<Int>) {
-  (low, high) = (@level.saturating_sub(@step), @level)
+pub simd fn Sweep.descend(
+  edit self,
+  shards: [Index],
+  is_near_end: Bool,
+  edit positions: List<Int>,
+) {
+  (low, high) = (@level.saturating_sub(if is_near_end { @step / 4 + 1 } else { @step }), @level)
   @level = low
 
   var opened = List<(Size, Size)>()
@@ -54,6 +61,7 @@ pub simd fn Sweep.descend(edit self, shards: [Index], shard_size: Size, edit pos
     each_set_bit(lanes_between(summary.ceilings, low, high), lane => {
       (blocks, number) = (shards[summary.shard].blocks[..], summary.number * width + lane)
       blocks.prefetch(number)
+      for at in [0, 32, 63] { shards[summary.shard].offsets.prefetch(number * width + at) }
       if number < blocks.size { opened.push((summary.shard, number)) }
     })
   }
@@ -66,7 +74,7 @@ pub simd fn Sweep.descend(edit self, shards: [Index], shard_size: Size, edit pos
   for block in @blocks {
     each_set_bit(lanes_between(block.ceilings, low, high), lane => {
       if shards[block.shard].offsets.get(block.number * width + lane) is some(offset) {
-        positions.push(block.shard * shard_size + offset)
+        positions.push(shards[block.shard].start + offset)
       }
     })
   }

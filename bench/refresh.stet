@@ -6,16 +6,20 @@ import shelf { Catalog, CategoryId, CreatorId, Pick, Rules, Video, VideoId, Weig
 
 const video_count = 1_000_000
 const shelf_count = 40
-const blocked_count = 10_000
+
+// The shelves add about 4,000 more.
+const blocked_at_first = 8_000
 const two_years_in_hours = 2 * 365 * 24
 
 data Times { new: Duration, scores: Duration, fills: Duration }
 
-// The argument is the number of refreshes.
+// The first argument is the number of refreshes. With `cold` after it, each shelf gets a new set of
+// blocked videos, and making those leaves the caches cold and the other cores asleep.
 fn main() {
   refreshes = Env.args().first()?.to_int() else 50
+  is_cold = Env.args().any(arg => arg == "cold")
   var rng = random.new(1), checksum: u64 = 0
-  times = List.filled_by(refreshes, _ => refresh(edit rng, edit checksum))
+  times = List.filled_by(refreshes, _ => refresh(is_cold, edit rng, edit checksum))
 
   Console.print("checksum {checksum.hex(16)}")
   report("new", times.map(time => time.new))
@@ -24,7 +28,7 @@ fn main() {
   report("refresh", times.map(time => time.new + time.scores + time.fills))
 }
 
-fn refresh(edit rng: Rng, edit checksum: u64) -> Times {
+fn refresh(is_cold: Bool, edit rng: Rng, edit checksum: u64) -> Times {
   videos = List.filled_by(video_count, _ => any_video(edit rng))
   start = Clock.monotonic()
   catalog = Catalog.new(videos)
@@ -33,24 +37,30 @@ fn refresh(edit rng: Rng, edit checksum: u64) -> Times {
   scored = Clock.monotonic()
   for score in scores { mix(edit checksum, u64.wrap(score)) }
 
-  var shelved = List<VideoId>(), fills = 0s
+  var blocked = any_blocked(catalog.videos, edit rng), shelved = List<VideoId>(), fills = 0s
   for number in 0..shelf_count {
     size = if number % 20 == 10 { 1000 } else { rng.between(20, 100) }
     rules = Rules { size, per_creator: rng.between(1, 3), newcomer_slots: size / 5 }
     weights = any_weights(edit rng)
-    var blocked = Set.of(shelved)
-    while blocked.size < blocked_count { blocked.add(catalog.videos[rng.below(video_count)].id) }
+    if is_cold {
+      blocked = any_blocked(catalog.videos, edit rng).union(Set.of(shelved))
+    }
 
     before = Clock.monotonic()
     picks = catalog.fill(rules, blocked, weights)
     fills += Clock.monotonic() - before
     for pick in picks {
+      blocked.add(pick.video.id)
       shelved.push(pick.video.id)
       mix_pick(edit checksum, pick)
     }
   }
 
   Times { new: built - start, scores: scored - built, fills }
+}
+
+fn any_blocked(videos: [Video], edit rng: Rng) -> Set<VideoId> {
+  Set.of(List.filled_by(blocked_at_first, _ => videos[rng.below(videos.size)].id))
 }
 
 fn any_video(edit rng: Rng) -> Video {
