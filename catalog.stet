@@ -75,8 +75,8 @@ pub fn Catalog.fill(
   picking.choose(
     rules,
     blocked,
-    () => @pick(try take_best(edit newcomers), rules, weights),
-    () => @pick(try take_best(edit best), rules, weights),
+    () => @pick(try @take_best(edit newcomers), rules, weights),
+    () => @pick(try @take_best(edit best), rules, weights),
   )
 }
 

@@ -21,24 +21,31 @@ fn Catalog.shortlist(self, shards: [Index], search: Search, blocked: Set<VideoId
 
   var ceilings = Ceilings.new(search.weights, @averages.lowest_age_hours)
   if search.only_newcomers { ceilings = ceilings.for_newcomers(search.rules) }
-  var sweep = Sweep.new(shards, ceilings), positions = List<Int>(), scored = Heap<Entry>()
+  var sweep = Sweep.new(shards, ceilings), positions = List<Int>(), scored = List<Entry>()
   var chosen = List<Entry>(), counts = Map<CreatorId, Int>()
+  counts.reserve(min(search.count, shards.sum(index => index.offsets.size)))
   while chosen.size < search.count and not sweep.is_finished() {
     positions.clear()
     sweep.descend(shards, chosen.size + scored.size >= search.count, edit positions)
-    @score_found(edit positions, search, blocked, counts, edit scored)
+    @score_found(edit positions, search, blocked, edit scored)
 
     // A video's rank is settled once no other can even tie with it.
-    while chosen.size < search.count
-        and scored.peek() is some(best)
-        and sweep.is_below(best.score) {
-      edit count = counts.get_or_insert(@videos[best.position].creator, 0)
-      if count < search.rules.per_creator {
-        count += 1
-        chosen.push(best)
+    var settled = Heap<Entry>()
+    limit = sweep.score_limit()
+    scored.retain(entry => {
+      if entry.score <= limit { return true }
+      if counts.get(@videos[entry.position].creator) != search.rules.per_creator {
+        settled.push(entry, outranks)
       }
 
-      scored.pop(outranks)
+      false
+    })
+
+    while chosen.size < search.count and settled.pop(outranks) is some(best) {
+      edit count = counts.get_or_insert(@videos[best.position].creator, 0)
+      if count == search.rules.per_creator { continue }
+      count += 1
+      chosen.push(best)
     }
   }
 
@@ -52,29 +59,27 @@ fn Catalog.score_found(
   edit positions: List<Int>,
   search: Search,
   blocked: Set<VideoId>,
-  counts: Map<CreatorId, Int>,
-  edit scored: Heap<Entry>,
+  edit scored: List<Entry>,
 ) {
   if positions.is_empty() { return }
-  var videos = positions.map(position => @videos[position]), kept = 0
-  for at in 0..videos.size {
-    video = videos[at]
-    (videos[kept], positions[kept]) = (video, positions[at])
-    kept += Int(not blocked.has(video.id))
+  is_blocked = positions.map(position => @videos[position].id).map(id => blocked.has(id))
+  var kept = 0
+  for at, is_out in is_blocked {
+    positions[kept] = positions[at]
+    kept += Int(not is_out)
   }
 
-  videos.truncate(kept)
+  videos = positions[..kept].map(position => @videos[position])
   var scores = List.filled(videos.size, i32(0))
   vector_score.write_scores(edit scores, videos, @averages, search.weights)
   for at, video in videos {
     if search.only_newcomers and not picking.is_newcomer(video, search.rules) { continue }
-    if counts.get(video.creator) == search.rules.per_creator { continue }
-    scored.push(Entry { score: scores[at], id: video.id, position: positions[at] }, outranks)
+    scored.push(Entry { score: scores[at], id: video.id, position: positions[at] })
   }
 }
 
 // Removes the best of the lists' first entries, and returns its position.
-fn take_best(edit lists: [[Entry]]) -> Int? {
+fn Catalog.take_best(self, edit lists: [[Entry]]) -> Int? {
   var best = 0
   for at, list in lists {
     if list.first() is some(entry) and (lists[best].is_empty() or outranks(entry, lists[best][0])) {
@@ -85,5 +90,8 @@ fn take_best(edit lists: [[Entry]]) -> Int? {
   entry = try lists.get(best)?.first()
   position = entry.position
   lists[best] = lists[best][1..]
+
+  // Its video is in another core's cache.
+  if lists[best].get(1) is some(later) { @videos.prefetch(later.position) }
   position
 }

@@ -6,7 +6,7 @@ import ./index { Index }
 import ./sketch { width }
 
 // Smaller steps find fewer videos that turn out not to be needed, but each has a cost of its own.
-const steps_to_zero = 48
+const steps_to_zero = 80
 
 // The ceilings of a shard's block or summary with this number.
 type Found { ceilings: CeilingRow, shard: Size, number: Size }
@@ -41,9 +41,9 @@ pub simd fn Sweep.new(shards: [Index], ceilings: Ceilings) -> Sweep {
 
 pub fn Sweep.is_finished(self) -> Bool { @level == 0 }
 
-// Says whether every video that's still to be found has a lower score than this.
-pub fn Sweep.is_below(self, score: Int) -> Bool {
-  @is_finished() or @ceilings.to_score(@level) < score
+// No video that's still to be found scores higher than this.
+pub fn Sweep.score_limit(self) -> Int {
+  if @is_finished() { Int.min_value() } else { @ceilings.to_score(@level) }
 }
 
 // Lowers the level, and returns the positions of the videos that it passed.
@@ -81,7 +81,7 @@ pub simd fn Sweep.descend(
 }
 
 inline fn lanes_between(ceilings: CeilingRow, low: u16, high: u16) -> u64 {
-  masks.bitmask_x64(lane => (ceilings[lane] > low) & (ceilings[lane] <= high))
+  masks.bitmask_x64(lane => high -% ceilings[lane] < high - low)
 }
 
 inline fn each_set_bit(mask: u64, visit: fn(Int)) {
