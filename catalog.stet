@@ -5,7 +5,7 @@ part ranking
 import parallel
 import ./average_table { AverageTable }
 import ./ceiling { Ceilings }
-import ./duplicates
+import ./duplicates { Fingerprints }
 import ./index { Index, max_shard_size }
 import ./picking { Pick, Rules }
 import ./score { Breakdown, Weights }
@@ -14,8 +14,11 @@ import ./sweep { Sweep }
 import ./vector_score
 import ./video { CreatorId, Video, VideoId }
 
+// A shard is sorted within one core's cache. Larger ones sort more slowly, but search faster.
+const videos_per_shard = 1 << 15
+
 // Each search finds a whole shelf of its own, so smaller ones cost more in all.
-const shards_per_search = 4
+const shards_per_search = 8
 
 const scores_per_job = 1 << 14
 
@@ -30,15 +33,16 @@ DuplicateId is Shown {
 pub type Catalog { pub readonly videos: List<Video>, averages: AverageTable, shards: List<Index> }
 
 pub fn Catalog.new(take videos: List<Video>) -> Catalog fails DuplicateId {
-  Catalog.in_shards(videos, max_shard_size)
+  Catalog.in_shards(videos, videos_per_shard)
 }
 
 fn Catalog.in_shards(take videos: List<Video>, shard_size: Size) -> Catalog {
+  require 0 < shard_size <= max_shard_size
+
   groups = videos.chunks(shard_size).list()
-  surveys = parallel.map(groups, group => Survey.of(group))
-  if duplicates.repeated_id(groups, surveys.map(shard => shard.prints.buckets[..])) is some(id) {
-    fail DuplicateId { id }
-  }
+  var prints = Fingerprints.new(groups)
+  surveys = survey.of_each(groups, edit prints)
+  if duplicates.repeated_id(groups, prints) is some(id) { fail DuplicateId { id } }
 
   averages = survey.category_averages(surveys)
   var shards = List<Index>()

@@ -13,42 +13,73 @@ const bucket_count = 256
 // With more hits in its filter than this, a bucket is quicker to sort than to search for each.
 const max_searches = 64
 
-// The fingerprints of some of the videos.
-pub type Fingerprints { pub readonly buckets: List<List<u32>> } where buckets.size == bucket_count
+// Fewer videos than this are quicker to sort.
+const min_videos_to_filter = 1 << 13
 
-pub fn Fingerprints.new(expected_count: Size) -> Fingerprints {
-  var buckets = List.filled(bucket_count, List<u32>())
-  for edit bucket in buckets { bucket.reserve_exact(expected_count * 5 / 4 / bucket_count) }
-  Fingerprints { buckets }
+// How many of a group's ids are in each bucket. Each bucket has an equal share of the group's
+// space, and one that overflows it is suspect.
+pub type BucketSizes = [u32; bucket_count]
+
+// The fingerprints of all the groups are in one list, since a large list gets huge pages.
+pub data Fingerprints { sizes: List<BucketSizes>, space: List<u32>, space_per_group: Size }
+
+pub fn Fingerprints.new(groups: [[Video]]) -> Fingerprints {
+  // Five standard deviations leave about one catalog in a thousand with a bucket that overflows.
+  expected = (groups.first()?.size else 0).ceil_div(bucket_count)
+  space_per_group = bucket_count * (expected + 5 * expected.isqrt() + 4)
+  Fingerprints {
+    sizes: List.filled(groups.size, [0; bucket_count]),
+    space: List.filled(groups.size * space_per_group, 0),
+    space_per_group,
+  }
 }
 
-pub inline fn Fingerprints.add(edit self, id: VideoId) {
-  edit bucket = @buckets[bucket_of(id)]
-  bucket.prefetch(bucket.size + 8)
-  bucket.push(fingerprint(id))
+// Adds the videos' ids to their group's part of a Fingerprints.
+pub inline fn add_ids(edit sizes: BucketSizes, edit space: [u32], videos: [Video]) {
+  capacity = space.size / bucket_count
+  for video in videos {
+    bucket = bucket_of(video.id)
+    size = sizes[bucket]
+    sizes[bucket] = size + 1
+    at = bucket * capacity + size
+    if size < capacity { space[at] = fingerprint(video.id) }
+  }
 }
 
-// Returns the lowest id that repeats. Each group of videos comes with its fingerprints' buckets.
-pub fn repeated_id(groups: [[Video]], prints: [[List<u32>]]) -> VideoId? {
-  require groups.size == prints.size
+// Returns the lowest id that repeats.
+pub fn repeated_id(groups: [[Video]], prints: Fingerprints) -> VideoId? {
+  if groups.sum(group => group.size) < min_videos_to_filter {
+    lowest_repeat(groups.flat_map(group => group.map(video => u64(video.id))))
+  } else {
+    lowest_repeat(suspect_ids(groups, prints))
+  }
+}
 
+fn suspect_ids(groups: [[Video]], prints: Fingerprints) -> List<u64> {
   suspects = parallel.filled_by(bucket_count, bucket => suspect_groups(prints, bucket))
-  ids = parallel.filled_by(groups.size, group => {
-    ids_in_buckets(groups[group], suspects.map(numbers => numbers.has(group)))
-  })
-
-  lowest_repeat(ids.flatten())
+  parallel
+    .filled_by(
+      groups.size,
+      group => ids_in_buckets(groups[group], suspects.map(numbers => numbers.has(group))),
+    )
+    .flatten()
 }
 
 // Returns the numbers of the groups that may have a repeated id in this bucket.
-simd fn suspect_groups(prints: [[List<u32>]], bucket: Int) -> List<Int> {
-  lists = prints.map(buckets => buckets[bucket][..])
+simd fn suspect_groups(prints: Fingerprints, bucket: Int) -> List<Int> {
+  capacity = prints.space_per_group / bucket_count
+  if prints.sizes.any(sizes => sizes[bucket] > capacity) { return every_group(prints) }
+
+  lists = List.filled_by(prints.sizes.size, group => {
+    prints.space.chunk(group * bucket_count + bucket, capacity)[..prints.sizes[group][bucket]]
+  })
+
   for list in lists {
     for at in 0..list.size by 16 { list.prefetch(at) }
   }
 
   hits = possible_repeats(lists)
-  if hits.size > max_searches { return List.filled_by(lists.size, group => group) }
+  if hits.size > max_searches { return every_group(prints) }
 
   var suspects = List<Int>()
   for hit in hits {
@@ -60,6 +91,10 @@ simd fn suspect_groups(prints: [[List<u32>]], bucket: Int) -> List<Int> {
   }
 
   suspects
+}
+
+fn every_group(prints: Fingerprints) -> List<Int> {
+  List.filled_by(prints.sizes.size, group => group)
 }
 
 // Returns every fingerprint that repeats an earlier one, and about 1 in 2,000 of the others. It's a

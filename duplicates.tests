@@ -3,14 +3,15 @@ import random
 fn repeat_among(ids: [u64], group_size: Size) -> VideoId? {
   videos = ids.map(id => Video { id: VideoId(id), creator: 1, category: 1 })
   groups = videos.chunks(group_size).list()
-  prints = groups.map(fingerprints_of)
-  repeated_id(groups, prints.map(group => group.buckets[..]))
-}
+  var prints = Fingerprints.new(groups)
+  for at, group in groups {
+    add_ids(edit prints.sizes[at], edit prints.space.chunk(at, prints.space_per_group), group)
+  }
 
-fn fingerprints_of(videos: [Video]) -> Fingerprints {
-  var prints = Fingerprints.new(videos.size)
-  for video in videos { prints.add(video.id) }
-  prints
+  // These few ids would otherwise just be sorted.
+  filtered = lowest_repeat(suspect_ids(groups, prints))
+  expect repeated_id(groups, prints) == filtered
+  filtered
 }
 
 // Multiplies by the inverse of the hash's multiplier.
@@ -28,8 +29,11 @@ test "the lowest repeated id is found, within a group or across groups" (seed: u
 test "ids that share a bucket and a fingerprint aren't taken for duplicates" {
   var ids = List.filled_by(each(2, max_searches + 1, 300), at => id_with_hash(u64(at)))
   expect ids.all(id => bucket_of(VideoId(id)) == 0 and fingerprint(VideoId(id)) == 0)
-  expect repeat_among(ids, 50) is none
+
+  // Groups of 50 overflow the bucket, and groups of 4 don't.
+  group_size = each(4, 50)
+  expect repeat_among(ids, group_size) is none
 
   ids.push(ids[1])
-  expect repeat_among(ids, 50) == VideoId(ids[1])
+  expect repeat_among(ids, group_size) == VideoId(ids[1])
 }

@@ -5,15 +5,16 @@ import ./sketch { BestAverages, Sketch, Sketches, key_count, width }
 // A video's offset in its shard has to fit a u16.
 pub const max_shard_size = 1 << 16
 
+// Lane k is the video at `offsets[k]`. A shard's last block can have spare lanes.
+pub data Block { sketches: Sketches = Sketches {}, offsets: [u16; width] = [0; width] }
+
 pub data Index {
   // The position of the shard's first video in the catalog.
   start: Size = 0,
-  // Lane k of block n is the video at `offsets[n * width + k]`. The last block can have spare
-  // lanes.
-  offsets: List<u16>,
-  blocks: List<Sketches>,
-  // These have a lane for each block, in the same way.
-  summaries: List<Sketches>,
+  size: Size = 0,
+  blocks: List<Block> = [],
+  // These have a lane for each block.
+  summaries: List<Sketches> = [],
   best: BestAverages = BestAverages {},
 }
 
@@ -21,31 +22,33 @@ pub data Index {
 pub fn Index.of(sketches: [Sketch], keys: [u16]) -> Index {
   require sketches.size == keys.size, keys.size <= max_shard_size
 
-  offsets = sorted_offsets(keys)
-  var summaries = List.filled(keys.size.ceil_div(width * width), Sketches {})
   var gathered = [Sketch(0); width]
-  blocks = List.filled_by(keys.size.ceil_div(width), number => {
-    for lane, offset in offsets.chunk_up_to(number, width) { gathered[lane] = sketches[offset] }
-    block = Sketches.of(gathered)
-    summaries[number / width].summarize(number % width, block)
-    block
+  blocks = sorted_offsets(keys).map(offsets => {
+    for lane in 0..width { gathered[lane] = sketches[offsets[lane]] }
+    Block { sketches: Sketches.of(gathered), offsets }
   })
 
-  Index { offsets, blocks, summaries }
+  var summaries = List.filled(blocks.size.ceil_div(width), Sketches {})
+  for number, block in blocks {
+    summaries[number / width].summarize(number % width, block.sketches)
+  }
+
+  Index { size: keys.size, blocks, summaries }
 }
 
 // A counting sort.
-fn sorted_offsets(keys: [u16]) -> List<u16> {
+fn sorted_offsets(keys: [u16]) -> List<[u16; width]> {
   require keys.size <= max_shard_size
 
   var places = [u32(0); key_count], total: u32 = 0
   for key in keys { places[key] += 1 }
   for edit place in places { total += replace(edit place, total) }
 
-  var offsets = List.filled(keys.size, u16(0))
+  var offsets = List.filled(keys.size.ceil_div(width), [u16(0); width])
   for offset, key in keys {
-    offsets[places[key]] = u16(offset)
-    places[key] += 1
+    place = places[key]
+    places[key] = place + 1
+    offsets[place / width][place % width] = u16(offset)
   }
 
   offsets

@@ -23,7 +23,7 @@ fn Catalog.shortlist(self, shards: [Index], search: Search, blocked: Set<VideoId
   if search.only_newcomers { ceilings = ceilings.for_newcomers(search.rules) }
   var sweep = Sweep.new(shards, ceilings), positions = List<Int>(), scored = List<Entry>()
   var chosen = List<Entry>(), counts = Map<CreatorId, Int>()
-  counts.reserve(min(search.count, shards.sum(index => index.offsets.size)))
+  counts.reserve(min(search.count, shards.sum(shard => shard.size)))
   while chosen.size < search.count and not sweep.is_finished() {
     positions.clear()
     sweep.descend(shards, chosen.size + scored.size >= search.count, edit positions)

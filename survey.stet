@@ -1,24 +1,37 @@
 // Reads a shard of the videos once, and gathers all that the catalog needs from them.
 
+import parallel
 import ./average_table { AverageTable }
 import ./categories { Categories }
-import ./duplicates { Fingerprints }
+import ./duplicates { BucketSizes, Fingerprints }
 import ./index { Index }
 import ./rows { Row, Rows, lanes }
 import ./sketch { Sketch }
 import ./totals { Totals }
-import ./video { Video }
+import ./video { CategoryId, Video }
 
 pub data Survey {
-  prints: Fingerprints,
-  categories: Categories,
-  // By the numbers in `categories`.
-  totals: List<Totals>,
-  index: Index,
+  // These two go by the shard's own numbers for its categories.
+  categories: List<CategoryId> = [],
+  totals: List<Totals> = [],
+  index: Index = Index {},
 }
 
-pub fn Survey.of(videos: [Video]) -> Survey {
-  var prints = Fingerprints.new(videos.size), categories = Categories.new()
+// Surveys the shards on all cores, and fills in their fingerprints.
+pub fn of_each(shards: [[Video]], edit prints: Fingerprints) -> List<Survey> {
+  var surveys = List.filled(shards.size, Survey {})
+  space_each = prints.space_per_group
+  edit sizes = prints.sizes[..]
+  edit space = prints.space[..]
+  parallel.each_index(shards.size, at => {
+    surveys[at] = Survey.of(shards[at], edit sizes[at], edit space.chunk(at, space_each))
+  })
+
+  surveys
+}
+
+fn Survey.of(videos: [Video], edit bucket_sizes: BucketSizes, edit prints: [u32]) -> Survey {
+  var categories = Categories.new()
   var sums = List<Totals>(), counts = Rows.new(), numbers: Row = [0; lanes]
   var sketches = List.filled(videos.size.round_up(lanes), Sketch(0))
   var keys = List.filled(sketches.size, u16(0))
@@ -27,15 +40,14 @@ pub fn Survey.of(videos: [Video]) -> Survey {
     if chunk.size < lanes { counts = Rows.new() }  // Spare lanes must add nothing to the sums.
     counts.load(chunk)
     categories.add_each(chunk, edit numbers)
-    for video in chunk { prints.add(video.id) }
+    duplicates.add_ids(edit bucket_sizes, edit prints, chunk)
     while sums.size < categories.numbers.size { sums.push([0; 8]) }
     totals.add_rows(edit sums, counts, numbers)
     sketch.sketch_rows(edit sketches.chunk(at, lanes), edit keys.chunk(at, lanes), counts, numbers)
   }
 
   Survey {
-    prints,
-    categories,
+    categories: categories.numbers.keys(),
     totals: sums,
     index: Index.of(sketches[..videos.size], keys[..videos.size]),
   }
@@ -43,7 +55,7 @@ pub fn Survey.of(videos: [Video]) -> Survey {
 
 // The index is complete once it knows the averages, which take every shard's survey.
 pub fn Survey.into_index(take self, start: Size, averages: AverageTable) -> Index {
-  for id, number in @categories.numbers { @index.best.include(number, averages.get(id)) }
+  for number, id in @categories { @index.best.include(u32(number), averages.get(id)) }
   @index.start = start
   take @index
 }
@@ -51,7 +63,7 @@ pub fn Survey.into_index(take self, start: Size, averages: AverageTable) -> Inde
 pub fn category_averages(surveys: [Survey]) -> AverageTable {
   var categories = Categories.new(), sums = List<Totals>()
   for survey in surveys {
-    for id, at in survey.categories.numbers {
+    for at, id in survey.categories {
       number = categories.add(id)
       sums.grow_to(categories.numbers.size, [0; 8])
       totals.add(edit sums[number], survey.totals[at])

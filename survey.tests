@@ -11,7 +11,9 @@ fn tally_of(videos: [Video]) -> Tally {
 test "the shards' totals give the averages that tallying each video does" (seed: u64) {
   var rng = random.new(seed)
   videos = any_videos(edit rng, rng.below(100))
-  surveys = videos.chunks(rng.between(10, 100)).map(shard => Survey.of(shard))
+  shards = videos.chunks(rng.between(10, 100)).list()
+  var prints = Fingerprints.new(shards)
+  surveys = of_each(shards, edit prints)
 
   averages = category_averages(surveys)
   for id, peers in videos.group_by(video => video.category) {

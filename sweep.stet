@@ -8,8 +8,11 @@ import ./sketch { width }
 // Smaller steps find fewer videos that turn out not to be needed, but each has a cost of its own.
 const steps_to_zero = 80
 
-// The ceilings of a shard's block or summary with this number.
-type Found { ceilings: CeilingRow, shard: Size, number: Size }
+// How far ahead of their use blocks are fetched from memory.
+const blocks_ahead = 8
+
+// The ceilings of one of a shard's blocks, or of a summary whose lane 0 is that block.
+type Found { ceilings: CeilingRow, shard: Size, block: Size }
 
 pub type Sweep {
   ceilings: Ceilings,
@@ -18,20 +21,19 @@ pub type Sweep {
   step: u16,
   summaries: List<Found>,
   // The blocks whose summaries are above the level.
-  blocks: List<Found> = [],
+  opened: List<Found> = [],
 }
 
 pub simd fn Sweep.new(shards: [Index], ceilings: Ceilings) -> Sweep {
   for_summaries = ceilings.for_summaries()
   var summaries = List<Found>(), highest: CeilingRow = [0; width]
-  summaries.reserve(shards.sum(index => index.summaries.size))
-  for shard, index in shards {
-    for number, summary in index.summaries {
-      row = for_summaries.of(summary, index.best)
+  summaries.reserve(shards.sum(shard => shard.summaries.size))
+  for at, shard in shards {
+    for number, summary in shard.summaries {
+      row = for_summaries.of(summary, shard.best)
+      if lanes_between(row, 0, u16.max_value()) == 0 { continue }
       for lane in 0..width { highest[lane] = max(highest[lane], row[lane]) }
-      if lanes_between(row, 0, u16.max_value()) != 0 {
-        summaries.push(Found { ceilings: row, shard, number })
-      }
+      summaries.push(Found { ceilings: row, shard: at, block: number * width })
     }
   }
 
@@ -46,7 +48,7 @@ pub fn Sweep.score_limit(self) -> Int {
   if @is_finished() { Int.min_value() } else { @ceilings.to_score(@level) }
 }
 
-// Lowers the level, and returns the positions of the videos that it passed.
+// Lowers the level, and adds the positions of the videos that it passes.
 pub simd fn Sweep.descend(
   edit self,
   shards: [Index],
@@ -56,25 +58,29 @@ pub simd fn Sweep.descend(
   (low, high) = (@level.saturating_sub(if is_near_end { @step / 4 + 1 } else { @step }), @level)
   @level = low
 
-  var opened = List<(Size, Size)>()
+  var passed = List<(Size, Size)>()
   for summary in @summaries {
+    end = shards[summary.shard].size
     each_set_bit(lanes_between(summary.ceilings, low, high), lane => {
-      (blocks, number) = (shards[summary.shard].blocks[..], summary.number * width + lane)
-      blocks.prefetch(number)
-      for at in [0, 32, 63] { shards[summary.shard].offsets.prefetch(number * width + at) }
-      if number < blocks.size { opened.push((summary.shard, number)) }
+      if (summary.block + lane) * width < end { passed.push((summary.shard, summary.block + lane)) }
     })
   }
 
-  for (shard, number) in opened {
-    index = shards[shard]
-    @blocks.push(Found { ceilings: @ceilings.of(index.blocks[number], index.best), shard, number })
+  for (shard, block) in passed.first_items(blocks_ahead) { shards[shard].blocks.prefetch(block) }
+  for at, (shard, block) in passed {
+    if passed.get(at + blocks_ahead) is some(later) { shards[later.0].blocks.prefetch(later.1) }
+    @opened.push(Found {
+      ceilings: @ceilings.of(shards[shard].blocks[block].sketches, shards[shard].best),
+      shard,
+      block,
+    })
   }
 
-  for block in @blocks {
-    each_set_bit(lanes_between(block.ceilings, low, high), lane => {
-      if shards[block.shard].offsets.get(block.number * width + lane) is some(offset) {
-        positions.push(shards[block.shard].start + offset)
+  for found in @opened {
+    each_set_bit(lanes_between(found.ceilings, low, high), lane => {
+      shard = shards[found.shard]
+      if found.block * width + lane < shard.size {
+        positions.push(shard.start + shard.blocks[found.block].offsets[lane])
       }
     })
   }
