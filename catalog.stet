@@ -1,6 +1,6 @@
 // The candidate videos, checked and made ready for scoring.
 
-part ranking
+part search
 
 import parallel
 import ./average_table { AverageTable }
@@ -8,11 +8,14 @@ import ./ceiling { Ceilings }
 import ./duplicates { Fingerprints }
 import ./index { Index, max_shard_size }
 import ./picking { Pick, Rules }
+import ./ranking { Ranking }
 import ./score { Breakdown, Weights }
+import ./shortlist { Entry, Shortlist }
+import ./sketch { width }
 import ./survey { Survey }
 import ./sweep { Sweep }
 import ./vector_score
-import ./video { CreatorId, Video, VideoId }
+import ./video { Video, VideoId }
 
 // A shard is sorted within one core's cache. Larger ones sort more slowly, but search faster.
 const videos_per_shard = 1 << 15
@@ -72,7 +75,7 @@ pub fn Catalog.fill(
 
   found = parallel.filled_by(@shards.size.ceil_div(shards_per_search), number => {
     shards = @shards.chunk_up_to(number, shards_per_search)
-    (@shortlist(shards, for_reserved, blocked), @shortlist(shards, for_any_slot, blocked))
+    (@search(shards, for_reserved, blocked), @search(shards, for_any_slot, blocked))
   })
 
   var newcomers = found.map(lists => lists.0[..]), best = found.map(lists => lists.1[..])

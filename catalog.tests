@@ -1,6 +1,6 @@
 import random
 import ./tests/plain
-import ./tests/samples { any_blocked, any_rules, any_videos, any_weights }
+import ./tests/samples { any_blocked, any_rules, any_videos, any_weights, likely_videos }
 
 test "the shelf doesn't depend on how the catalog is divided among cores" (seed: u64) {
   var rng = random.new(seed)
@@ -13,4 +13,28 @@ test "the shelf doesn't depend on how the catalog is divided among cores" (seed:
   scores = List.filled_by(videos.size, position => catalog.explain(position, weights).total())
   expect catalog.fill(rules, blocked, weights).map(pick => pick.video)
     == plain.fill(videos, scores, rules, blocked)
+}
+
+test "a sweep finds exactly what a scan does" (seed: u64) {
+  var rng = random.new(seed)
+  count = rng.between(1, 700)
+  videos = if rng.chance(0.5) {
+    any_videos(edit rng, count)
+  } else {
+    likely_videos(edit rng, count)
+  }
+
+  catalog = Catalog.in_shards(videos, rng.between(100, 700))
+  for _ in 0..4 {
+    search = Search {
+      count: rng.between(1, 30),
+      only_newcomers: rng.chance(0.5),
+      rules: Rules { ..any_rules(edit rng), per_creator: rng.between(1, 4) },
+      weights: any_weights(edit rng),
+    }
+
+    blocked = any_blocked(edit rng, videos)
+    expect catalog.sweep(catalog.shards, search, blocked, count)
+      == catalog.scan(0, count, search, blocked)
+  }
 }

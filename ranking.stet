@@ -1,97 +1,48 @@
-// Finds the best videos in some of the shards, and scores only as many as that takes.
+// Keeps what a Shortlist would, from entries that come in roughly descending order. It knows when
+// it's full, so that the rest needn't be found.
 
-part of catalog
+import ./shortlist { Entry, outranks }
+import ./video { CreatorId }
 
-type Entry { score: i32, id: VideoId, position: Int }
-
-fn outranks(a: Entry, b: Entry) -> Bool {
-  (a.score > b.score) | ((a.score == b.score) & (a.id < b.id))
+pub type Ranking {
+  size: Size,
+  per_creator: Size,
+  // These could still be outranked by an entry that's to come.
+  unsettled: List<Entry> = [],
+  // Best first.
+  chosen: List<Entry> = [],
+  counts: Map<CreatorId, Int> = Map(),
 }
 
-// What to look for.
-type Search { count: Size, only_newcomers: Bool, rules: Rules, weights: Weights }
+pub fn Ranking.new(size: Size, per_creator: Size) -> Ranking { Ranking { size, per_creator } }
 
-// Returns the best `count` videos of these shards that could share a shelf, best first.
-//
-// A video is left out only if its creator has `per_creator` better ones, or `count` better ones fit
-// on a shelf together. Either way it can't win an open slot, whatever the other shards hold and
-// whichever newcomers take the reserved slots. So the shortlists of separate shards can be merged.
-fn Catalog.shortlist(self, shards: [Index], search: Search, blocked: Set<VideoId>) -> List<Entry> {
-  if search.count == 0 or search.rules.per_creator == 0 { return [] }
+pub fn Ranking.is_full(self) -> Bool { @chosen.size == @size }
 
-  var ceilings = Ceilings.new(search.weights, @averages.lowest_age_hours)
-  if search.only_newcomers { ceilings = ceilings.for_newcomers(search.rules) }
-  var sweep = Sweep.new(shards, ceilings), positions = List<Int>(), scored = List<Entry>()
-  var chosen = List<Entry>(), counts = Map<CreatorId, Int>()
-  counts.reserve(min(search.count, shards.sum(shard => shard.size)))
-  while chosen.size < search.count and not sweep.is_finished() {
-    positions.clear()
-    sweep.descend(shards, chosen.size + scored.size >= search.count, edit positions)
-    @score_found(edit positions, search, blocked, edit scored)
+// Says whether the entries so far might fill it, once they're settled.
+pub fn Ranking.has_enough_entries(self) -> Bool { @chosen.size + @unsettled.size >= @size }
 
-    // A video's rank is settled once no other can even tie with it.
-    var settled = Heap<Entry>()
-    limit = sweep.score_limit()
-    scored.retain(entry => {
-      if entry.score <= limit { return true }
-      if counts.get(@videos[entry.position].creator) != search.rules.per_creator {
-        settled.push(entry, outranks)
-      }
+pub fn Ranking.add(edit self, entry: Entry) { @unsettled.push(entry) }
 
-      false
-    })
-
-    while chosen.size < search.count and settled.pop(outranks) is some(best) {
-      edit count = counts.get_or_insert(@videos[best.position].creator, 0)
-      if count == search.rules.per_creator { continue }
-      count += 1
-      chosen.push(best)
+// Chooses from the entries that score above the limit. No later entry may do so.
+pub fn Ranking.settle_above(edit self, limit: Int) {
+  var settled = Heap<Entry>(), kept = 0
+  for at in 0..@unsettled.size {
+    entry = @unsettled[at]
+    @unsettled[kept] = entry
+    if entry.score <= limit {
+      kept += 1
+    } else if @counts.get(entry.creator) != @per_creator {
+      settled.push(entry, outranks)
     }
   }
 
-  chosen
-}
-
-// Scores those of the videos that could still be chosen. Each step has a loop of its own, so that
-// its reads from memory overlap.
-fn Catalog.score_found(
-  self,
-  edit positions: List<Int>,
-  search: Search,
-  blocked: Set<VideoId>,
-  edit scored: List<Entry>,
-) {
-  if positions.is_empty() { return }
-  is_blocked = positions.map(position => @videos[position].id).map(id => blocked.has(id))
-  var kept = 0
-  for at, is_out in is_blocked {
-    positions[kept] = positions[at]
-    kept += Int(not is_out)
-  }
-
-  videos = positions[..kept].map(position => @videos[position])
-  var scores = List.filled(videos.size, i32(0))
-  vector_score.write_scores(edit scores, videos, @averages, search.weights)
-  for at, video in videos {
-    if search.only_newcomers and not picking.is_newcomer(video, search.rules) { continue }
-    scored.push(Entry { score: scores[at], id: video.id, position: positions[at] })
+  @unsettled.truncate(kept)
+  while not @is_full() and settled.pop(outranks) is some(best) {
+    edit count = @counts.get_or_insert(best.creator, 0)
+    if count == @per_creator { continue }
+    count += 1
+    @chosen.push(best)
   }
 }
 
-// Removes the best of the lists' first entries, and returns its position.
-fn Catalog.take_best(self, edit lists: [[Entry]]) -> Int? {
-  var best = 0
-  for at, list in lists {
-    if list.first() is some(entry) and (lists[best].is_empty() or outranks(entry, lists[best][0])) {
-      best = at
-    }
-  }
-
-  entry = try lists.get(best)?.first()
-  position = entry.position
-  lists[best] = lists[best][1..]
-
-  // Its video is in another core's cache.
-  if lists[best].get(1) is some(later) { @videos.prefetch(later.position) }
-  position
-}
+pub fn Ranking.finish(take self) -> List<Entry> { take @chosen }

@@ -26,6 +26,20 @@ fn main() {
   })
 
   measure("worst order", ties, few)
+
+  Console.print("small catalogs, for a thousand of new, scores and fill")
+  for size in [10, 1000] {
+    _ = timed(
+      "{size} videos",
+      () => List.filled_by(1000, at => use_once(videos.chunk(at, size))),
+      runs: 3,
+    )
+  }
+}
+
+fn use_once(videos: [Video]) -> Int {
+  catalog = Catalog.new(copy videos) catch e { panic("{e}") }
+  catalog.scores()[0] + catalog.fill(rules, Set()).size
 }
 
 fn typical_video(edit rng: Rng) -> Video {
@@ -57,6 +71,11 @@ fn measure(name: Str, take videos: List<Video>, blocked: Set<VideoId>) {
     timed("explain, for each", () => List.filled_by(count, at => i32(catalog.explain(at).total())))
   scores = timed("scores", () => catalog.scores())
   picks = timed("fill", () => catalog.fill(rules, blocked))
+  _ = timed(
+    "fill, of 100,000",
+    () => catalog.fill(Rules { ..rules, size: 100_000 }, blocked),
+    runs: 1,
+  )
   sorted =
     timed("fill, by sorting", () => fill_by_sorting(catalog.videos, expected, blocked), runs: 1)
 

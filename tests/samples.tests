@@ -44,6 +44,29 @@ pub fn any_videos(edit rng: Rng, count: Size) -> List<Video> {
   videos
 }
 
+// These have the close scores of a real catalog, where `any_videos` has mostly extremes.
+pub fn likely_videos(edit rng: Rng, count: Size) -> List<Video> {
+  categories = 1 << rng.below(8)
+  List.filled_by(count, _ => {
+    showings = rng.below(1 << rng.between(1, 20))
+    plays = rng.below(showings / 2 + 1)
+    Video {
+      id: VideoId(rng.next()),
+      creator: CreatorId(rng.below(50)),
+      category: CategoryId(rng.below(categories)),
+      age_hours: usually(rng.below(1 << rng.between(4, 15)), edit rng),
+      showings: usually(showings, edit rng),
+      plays: usually(plays, edit rng),
+      finishes: usually(rng.below(plays + 1), edit rng),
+      dislikes: usually(rng.below(plays / 10 + 1), edit rng),
+    }
+  })
+}
+
+fn usually(number: Int, edit rng: Rng) -> u32? {
+  if rng.chance(0.1) { none } else { u32(number) }
+}
+
 pub fn any_weights(edit rng: Rng) -> Weights {
   if rng.chance(0.2) { return Weights {} }
 

@@ -1,0 +1,121 @@
+// Finds the best videos in some of the shards, and scores only as many as that takes.
+
+part of catalog
+
+// A scan scores this many videos at a time.
+const videos_per_scan_step = 1024
+
+// What to look for.
+type Search { count: Size, only_newcomers: Bool, rules: Rules, weights: Weights }
+
+fn Search.accepts(self, video: Video) -> Bool {
+  not @only_newcomers or picking.is_newcomer(video, @rules)
+}
+
+// Returns what a Shortlist would keep of these shards' videos, which have to be consecutive.
+fn Catalog.search(self, shards: [Index], search: Search, blocked: Set<VideoId>) -> List<Entry> {
+  require not shards.is_empty()
+
+  if search.count == 0 or search.rules.per_creator == 0 { return [] }
+
+  // A video that a sweep finds costs several times as much as one that's scanned. So a sweep that
+  // finds many and can use few, as when most are blocked or tie, gives way to a scan.
+  size = shards.sum(shard => shard.size)
+  budget = size / 16 + 8 * search.count
+  if size > width and @sweep(shards, search, blocked, budget) is some(entries) { return entries }
+  @scan(shards[0].start, size, search, blocked)
+}
+
+// Scores the videos with the highest ceilings first, and stops when the rest can't compete. Returns
+// none if that takes more videos than the budget.
+fn Catalog.sweep(
+  self,
+  shards: [Index],
+  search: Search,
+  blocked: Set<VideoId>,
+  budget: Int,
+) -> List<Entry>? {
+  var ceilings = Ceilings.new(search.weights, @averages.lowest_age_hours)
+  if search.only_newcomers { ceilings = ceilings.for_newcomers(search.rules) }
+  var sweep = Sweep.new(shards, ceilings), positions = List<Int>(), found = 0
+  var ranking = Ranking.new(search.count, search.rules.per_creator)
+  while not ranking.is_full() and not sweep.is_finished() {
+    positions.clear()
+    sweep.descend(shards, ranking.has_enough_entries(), edit positions)
+    found += positions.size
+    if found > budget { return none }
+
+    @score_found(edit positions, search, blocked, edit ranking)
+    ranking.settle_above(sweep.score_limit())
+  }
+
+  ranking.finish()
+}
+
+// Each step has a loop of its own, with no branch on a video, so that its reads from memory
+// overlap.
+fn Catalog.score_found(
+  self,
+  edit positions: [Int],
+  search: Search,
+  blocked: Set<VideoId>,
+  edit ranking: Ranking,
+) {
+  var kept = 0
+  for at, id in positions.map(position => @videos[position].id) {
+    positions[kept] = positions[at]
+    kept += Int(not blocked.has(id))
+  }
+
+  if kept == 0 { return }
+  videos = positions[..kept].map(position => @videos[position])
+  for at, score in @scores_of(videos, search.weights) {
+    if search.accepts(videos[at]) { ranking.add(entry_for(videos[at], positions[at], score)) }
+  }
+}
+
+// Scores every video in a range.
+fn Catalog.scan(
+  self,
+  start: Size,
+  size: Size,
+  search: Search,
+  blocked: Set<VideoId>,
+) -> List<Entry> {
+  var best = Shortlist.new(search.count, search.rules.per_creator)
+  for step, videos in @videos[start..start + size].chunks(videos_per_scan_step) {
+    for at, score in @scores_of(videos, search.weights) {
+      if score < best.min_score() or not search.accepts(videos[at]) { continue }
+      entry = entry_for(videos[at], start + step * videos_per_scan_step + at, score)
+      if best.wants(entry) and not blocked.has(entry.id) { best.add(entry) }
+    }
+  }
+
+  best.finish()
+}
+
+fn Catalog.scores_of(self, videos: [Video], weights: Weights) -> List<i32> {
+  var scores = List.filled(videos.size, i32(0))
+  vector_score.write_scores(edit scores, videos, @averages, weights)
+  scores
+}
+
+fn entry_for(video: Video, position: Int, score: i32) -> Entry {
+  Entry { score, id: video.id, creator: video.creator, position }
+}
+
+// Removes the best of the lists' first entries, and returns its position.
+fn Catalog.take_best(self, edit lists: [[Entry]]) -> Int? {
+  var best = 0
+  for at, list in lists {
+    if list.is_empty() { continue }
+    if lists[best].is_empty() or shortlist.outranks(list[0], lists[best][0]) { best = at }
+  }
+
+  position = try lists.get(best)?.first()?.position
+  lists[best] = lists[best][1..]
+
+  // The videos to come are in another core's cache.
+  if lists[best].get(1) is some(later) { @videos.prefetch(later.position) }
+  position
+}
