@@ -6,6 +6,8 @@ import ./rows { Lane, Row, lanes }
 import ./totals { Totals }
 import ./video { CategoryId, Video }
 
+const categories_per_job = 4096
+
 // An Averages, in a form that one instruction can copy. The three rates share the first word.
 type Packed = [u64; 2]
 
@@ -19,12 +21,17 @@ pub type AverageTable {
 pub fn AverageTable.new(take categories: Categories, sums: [Totals]) -> AverageTable {
   var overall: Totals = [0; 8]
   for sum in sums { totals.add(edit overall, sum) }
-  averages = sums.map(sum => Averages.of(totals.tally(sum), totals.tally(overall)))
-  AverageTable {
-    categories,
-    averages: averages.map(pack),
-    lowest_age_hours: averages.min_by(category => category.age_hours)?.age_hours else 0,
-  }
+  catalog = totals.tally(overall)
+
+  var averages = List.filled(sums.size, [u64(0); 2])
+  averages.parallel_chunks(categories_per_job, (start, edit part) => {
+    for at, edit packed in part {
+      packed = pack(Averages.of(totals.tally(sums[start + at]), catalog))
+    }
+  })
+
+  lowest_age_hours = averages.min_by(packed => packed[1]).map(packed => u32(packed[1])) else 0
+  AverageTable { categories, averages, lowest_age_hours }
 }
 
 fn pack(averages: Averages) -> Packed {

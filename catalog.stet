@@ -48,11 +48,7 @@ fn Catalog.in_shards(take videos: List<Video>, shard_size: Size) -> Catalog {
   if duplicates.repeated_id(groups, prints) is some(id) { fail DuplicateId { id } }
 
   averages = survey.category_averages(surveys)
-  var shards = List<Index>()
-  for shard in take surveys {
-    shards.push(shard.into_index(shards.size * shard_size, averages))
-  }
-
+  shards = survey.into_indexes(surveys, averages)
   Catalog { videos, averages, shards }
 }
 

@@ -53,21 +53,28 @@ fn Survey.of(videos: [Video], edit bucket_sizes: BucketSizes, edit prints: [u32]
   }
 }
 
-// The index is complete once it knows the averages, which take every shard's survey.
-pub fn Survey.into_index(take self, start: Size, averages: AverageTable) -> Index {
-  for number, id in @categories { @index.best.include(u32(number), averages.get(id)) }
-  @index.start = start
-  take @index
+// Completes the shards' indexes, which need the averages from all of the surveys.
+pub fn into_indexes(take surveys: List<Survey>, averages: AverageTable) -> List<Index> {
+  surveys.parallel_each((_, edit survey) => {
+    for number, id in survey.categories { survey.index.best.include(u32(number), averages.get(id)) }
+  })
+
+  var indexes = List<Index>(), start = 0
+  for survey in take surveys {
+    size = survey.index.size
+    indexes.push(Index { ..take survey.index, start })
+    start += size
+  }
+
+  indexes
 }
 
 pub fn category_averages(surveys: [Survey]) -> AverageTable {
-  var categories = Categories.new(), sums = List<Totals>()
-  for survey in surveys {
-    for at, id in survey.categories {
-      number = categories.add(id)
-      sums.grow_to(categories.numbers.size, [0; 8])
-      totals.add(edit sums[number], survey.totals[at])
-    }
+  var categories = Categories.new()
+  numbers = surveys.map(survey => survey.categories.map(id => categories.add(id)))
+  var sums = List<Totals>.filled(categories.numbers.size, [0; 8])
+  for shard, survey in surveys {
+    for at, number in numbers[shard] { totals.add(edit sums[number], survey.totals[at]) }
   }
 
   AverageTable.new(categories, sums)
