@@ -19,25 +19,22 @@ pub type Sweep {
   // Every video whose ceiling is above this has been found.
   level: u16,
   step: u16,
-  summaries: List<Found>,
+  summaries: Waiting,
   // The blocks whose summaries are above the level.
-  opened: List<Found> = [],
+  opened: Waiting = Waiting {},
 }
 
 pub simd fn Sweep.new(shards: [Index], ceilings: Ceilings) -> Sweep {
   for_summaries = ceilings.for_summaries()
-  var summaries = List<Found>(), highest: CeilingRow = [0; width]
-  summaries.reserve(shards.sum(shard => shard.summaries.size))
+  var summaries = Waiting {}, level: u16 = 0
   for at, shard in shards {
     for number, summary in shard.summaries {
       row = for_summaries.of(summary, shard.best)
-      if lanes_between(row, 0, u16.max_value()) == 0 { continue }
-      for lane in 0..width { highest[lane] = max(highest[lane], row[lane]) }
+      level = max(level, highest(row))
       summaries.push(Found { ceilings: row, shard: at, block: number * width })
     }
   }
 
-  level = highest.max() else 0
   Sweep { ceilings, level, step: level / steps_to_zero + 1, summaries }
 }
 
@@ -55,16 +52,13 @@ pub simd fn Sweep.descend(
   is_near_end: Bool,
   edit positions: List<Int>,
 ) {
-  (low, high) = (@level.saturating_sub(if is_near_end { @step / 4 + 1 } else { @step }), @level)
-  @level = low
+  @level = @level.saturating_sub(if is_near_end { @step / 4 + 1 } else { @step })
 
   var passed = List<(Size, Size)>()
-  for summary in @summaries {
-    end = shards[summary.shard].size
-    each_set_bit(lanes_between(summary.ceilings, low, high), lane => {
-      if (summary.block + lane) * width < end { passed.push((summary.shard, summary.block + lane)) }
-    })
-  }
+  @summaries.take_above(@level, (summary, lane) => {
+    block = summary.block + lane
+    if block < shards[summary.shard].blocks.size { passed.push((summary.shard, block)) }
+  })
 
   for (shard, block) in passed.first_items(blocks_ahead) { shards[shard].blocks.prefetch(block) }
   for at, (shard, block) in passed {
@@ -76,18 +70,49 @@ pub simd fn Sweep.descend(
     })
   }
 
-  for found in @opened {
-    each_set_bit(lanes_between(found.ceilings, low, high), lane => {
-      shard = shards[found.shard]
-      if found.block * width + lane < shard.size {
-        positions.push(shard.start + shard.blocks[found.block].offsets[lane])
+  @opened.take_above(@level, (found, lane) => {
+    shard = shards[found.shard]
+    if found.block * width + lane < shard.size {
+      positions.push(shard.start + shard.blocks[found.block].offsets[lane])
+    }
+  })
+}
+
+// Rows of ceilings that the level is still to pass. Lane k of `peaks[n]` has the highest ceiling
+// that's left in row `n * width + k`, so that most rows needn't be read.
+type Waiting { rows: List<Found> = [], peaks: List<CeilingRow> = [] }
+
+inline fn Waiting.push(edit self, found: Found) {
+  at = @rows.size
+  if at % width == 0 { @peaks.push([0; width]) }
+  @peaks[at / width][at % width] = highest(found.ceilings)
+  @rows.push(found)
+}
+
+// Visits each lane whose ceiling is above the level, and clears it.
+inline fn Waiting.take_above(edit self, level: u16, visit: fn(Found, Int)) {
+  for group, edit peaks in @peaks {
+    each_set_bit(lanes_above(peaks, level), at => {
+      edit found = @rows[group * width + at]
+      lanes = lanes_above(found.ceilings, level)
+      for edit ceiling in found.ceilings {
+        ceiling = if ceiling > level { 0 } else { ceiling }
       }
+
+      peaks[at] = highest(found.ceilings)
+      each_set_bit(lanes, lane => visit(found, lane))
     })
   }
 }
 
-inline fn lanes_between(ceilings: CeilingRow, low: u16, high: u16) -> u64 {
-  masks.bitmask_x64(lane => high -% ceilings[lane] < high - low)
+inline fn highest(ceilings: CeilingRow) -> u16 {
+  var most: u16 = 0
+  for lane in 0..width { most = max(most, ceilings[lane]) }
+  most
+}
+
+inline fn lanes_above(ceilings: CeilingRow, level: u16) -> u64 {
+  masks.bitmask_x64(lane => ceilings[lane] > level)
 }
 
 inline fn each_set_bit(mask: u64, visit: fn(Int)) {
