@@ -59,8 +59,8 @@ pub fn Catalog.fill(
   blocked: Set<VideoId>,
   weights: Weights = Weights {},
 ) -> List<Pick> {
-  tested claim picking.is_allowed(result, rules, blocked)
-  tested claim picking.is_ranked(result)
+  claim picking.is_allowed(result, rules, blocked)
+  claim picking.is_ranked(result)
 
   for_any_slot = Search { count: rules.size, only_newcomers: false, rules, weights }
   for_reserved = Search {

@@ -33,8 +33,8 @@ pub fn choose(
   next_newcomer: fn() -> Pick?,
   next_video: fn() -> Pick?,
 ) -> List<Pick> {
-  tested claim is_allowed(result, rules, blocked)
-  tested claim is_ranked(result)
+  claim is_allowed(result, rules, blocked)
+  claim is_ranked(result)
 
   var shelf = Shelf {}
   while shelf.picks.size < reserved_slots(rules) {
