@@ -24,7 +24,7 @@ pub type BucketSizes = [u32; bucket_count]
 pub data Fingerprints { sizes: List<BucketSizes>, space: List<u32>, space_per_group: Size }
 
 pub fn Fingerprints.new(groups: [[Video]]) -> Fingerprints {
-  // Five standard deviations leave about one catalog in a thousand with a bucket that overflows.
+  // Five standard deviations leave a few catalogs in a thousand with a bucket that overflows.
   expected = (groups.first()?.size else 0).ceil_div(bucket_count)
   space_per_group = bucket_count * (expected + 5 * expected.isqrt() + 4)
   Fingerprints {

@@ -75,7 +75,7 @@ pub simd fn sketch_rows(edit sketches: [Sketch], edit keys: [u16], counts: Rows,
   for lane in 0..lanes {
     play_rate = rate_byte(play.hits[lane], play.trials[lane])
     completion_rate = rate_byte(completion.hits[lane], completion.trials[lane])
-    approval_rate = rate_byte(dislike.trials[lane] -% dislike.hits[lane], dislike.trials[lane])
+    approval_rate = rate_byte(dislike.trials[lane] - dislike.hits[lane], dislike.trials[lane])
     age = if has_age[lane] != 0 { class_of(age_hours[lane]) } else { no_age }
     plays = class_of(max(completion.trials[lane], dislike.trials[lane]))
 
@@ -91,6 +91,7 @@ inline fn rate_byte(hits: u32, trials: u32) -> u32 {
   u32((256.0 * F32(hits) / F32(max(trials, 1))).to_int_clamped(0, 255))
 }
 
+// Any key would give the same shelves. This one's bands are finest where most of the points are.
 inline fn sort_key(age: u32, plays: u32, completion_rate: u32, play_rate: u32) -> u32 {
   age_band = if age == no_age { 7 } else { (age / 4).clamp(5, 11) - 5 }
   plays_band = min(plays / 8, 3)

@@ -10,6 +10,9 @@ import ./sketch { Sketch }
 import ./totals { Totals }
 import ./video { CategoryId, Video }
 
+// How far ahead of the work its videos are fetched from memory.
+const videos_ahead = 64
+
 pub data Survey {
   // These two go by the shard's own numbers for its categories.
   categories: List<CategoryId> = [],
@@ -36,7 +39,7 @@ fn Survey.of(videos: [Video], edit bucket_sizes: BucketSizes, edit prints: [u32]
   var sketches = List.filled(videos.size.round_up(lanes), Sketch(0))
   var keys = List.filled(sketches.size, u16(0))
   for at, chunk in videos.chunks(lanes) {
-    rows.prefetch(videos, (at + 4) * lanes, lanes)
+    rows.prefetch(videos, at * lanes + videos_ahead, lanes)
     if chunk.size < lanes { counts = Rows.new() }  // Spare lanes must add nothing to the sums.
     counts.load(chunk)
     categories.add_each(chunk, edit numbers)

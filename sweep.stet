@@ -45,7 +45,8 @@ pub fn Sweep.score_limit(self) -> Int {
   if @is_finished() { Int.min_value() } else { @ceilings.to_score(@level) }
 }
 
-// Lowers the level, and adds the positions of the videos that it passes.
+// Lowers the level, and adds the positions of the videos that it passes. Near the end of a search
+// it takes smaller steps, so as not to go much further than it has to.
 pub simd fn Sweep.descend(
   edit self,
   shards: [Index],

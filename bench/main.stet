@@ -6,7 +6,7 @@ import shelf { Catalog, CategoryId, CreatorId, Rules, Video, VideoId }
 const count = 1_000_000
 const rules = Rules { size: 50, per_creator: 2, newcomer_slots: 10 }
 
-type WrongAnswer = scores_differ | shelves_differ
+type WrongAnswer = scores_differ | shelves_differ | duplicate_missed
 
 fn main() {
   var rng = random.new(1)
@@ -14,6 +14,7 @@ fn main() {
   few = Set.of(videos[..count / 100].map(video => video.id))
   most = Set.of(videos[100..].map(video => video.id))
 
+  check_duplicate(videos)
   measure("typical", videos, few)
   measure("nearly all blocked", videos, most)
   measure("three creators", videos.map(video => Video { ..video, creator: video.creator % 3 }), few)
@@ -35,6 +36,17 @@ fn main() {
       runs: 3,
     )
   }
+}
+
+// Repeats an id far from its first use.
+fn check_duplicate(take videos: List<Video>) {
+  id = videos[123].id
+  videos[count - 1].id = id
+  _ = Catalog.new(videos) catch e {
+    if e.id == id { return }
+  }
+
+  fail WrongAnswer.duplicate_missed
 }
 
 fn use_once(videos: [Video]) -> Int {

@@ -8,3 +8,8 @@ tmp/bench
 
 stet build bench/main.stet --no-avx512 -o tmp/bench-narrow
 tmp/bench-narrow
+
+# The checksum covers every score and every pick of three refreshes. It comes from the version of
+# the package that scored every video for every shelf.
+stet build bench/refresh.stet -o tmp/refresh
+tmp/refresh 3 | grep '^checksum 7d0a5a03c3620538$'

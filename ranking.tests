@@ -1,0 +1,10 @@
+test "an entry that could still be tied waits for a lower id" {
+  var ranking = Ranking.new(1, 1)
+  ranking.add(Entry { score: 7, id: 2, creator: 1, position: 0 })
+  ranking.settle_above(7)
+  expect not ranking.is_full()
+
+  ranking.add(Entry { score: 7, id: 1, creator: 1, position: 1 })
+  ranking.settle_above(6)
+  expect ranking.finish().map(entry => entry.id) == [1]
+}
