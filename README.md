@@ -1,6 +1,6 @@
 # shelf
 
-A Stet package that scores videos by freshness, completion and uncertainty, and fills a shelf with the best of them. It limits each creator's share, and reserves room for newcomers. A shelf of 50 from a million videos takes a few milliseconds.
+A Stet package that scores videos by freshness, completion and uncertainty, and fills a shelf with the best of them. It limits each creator's share, and reserves room for newcomers. A shelf of 50 from a million videos usually takes a fraction of a millisecond.
 
 ## Using it
 
@@ -62,29 +62,45 @@ The best newcomers take up to `newcomer_slots`, and the best remaining videos, n
 
 ## Speed
 
-These are for a million videos and a shelf of 50, on four cores of a 2 GHz Xeon with AVX-512. To measure your own: `stet build bench/main.stet -o tmp/bench && tmp/bench`.
+These are for a million videos, on four cores of a 2.7 GHz Xeon with AVX-512. To measure your own, run `stet build bench/refresh.stet -o tmp/refresh && tmp/refresh`.
 
-| Job | Time | The plain way |
+| A refresh | Four cores | One core |
 |-|-|-|
-| `Catalog.new` | 60 ms | |
-| `scores`, on one core | 4 ms | 30 ms, by `explain` for each video |
-| `fill` | 2.3 ms, or 6 ms on one core | 200 ms, by scoring and sorting them all |
-| `fill`, when nearly all are blocked, all tie, or there are too few creators | 7 to 20 ms | |
+| `Catalog.new` | 5.4 ms | 18 ms |
+| `scores` | 2.1 ms | 8 ms |
+| 40 shelves, of which two have 1,000 videos, with earlier picks blocked | 5.8 ms | 17 ms |
 
-A larger shelf costs more: 10 ms for 1,000 videos, and 0.8 s to rank the whole million. The catalog takes about 80 MB.
+The catalog adds 9 MB to the videos' own 48 MB, and about as much again while it's being built.
+
+bench/main.stet times other cases:
+
+| Case | Time |
+|-|-|
+| A shelf of 50 | 0.1 ms |
+| The same, when nearly all are blocked, all tie, or there are too few creators | 12 to 23 ms |
+| A shelf of 100,000 | 80 ms |
+| `Catalog.new`, when every video has its own category | 150 ms |
+| `new`, `scores` and `fill` for ten videos | 7 µs |
+
+## How it works
+
+- **`Catalog.new`** reads each video once ([survey.stet](survey.stet)). It adds up the categories' counts, checks the ids, and makes a seven-byte *sketch* of the video. Similar sketches are sorted into blocks of 64, and each block has a summary.
+- **`scores`** scores every video in SIMD loops ([vector_score.stet](vector_score.stet)).
+- **`fill`** turns summaries and sketches into *ceilings*, which no score under its weights can pass ([ceiling.stet](ceiling.stet)). It scores the videos with the highest ceilings, in the same SIMD loops, until no other can reach the shelf. If the ceilings rule out too few, it scores them all ([search.stet](search.stet)). The shelf is exactly the same either way.
 
 ## What's proved and what's tested
 
 Proved, for every call that returns:
 - A shelf has no blocked video, no video twice, no creator over the limit, and no more than `size` videos.
 - It runs from the highest total to the lowest, and equal totals are in order of id.
-- In the formula behind `explain` and each pick's breakdown, adding to a video's known dislikes never raises its score, even counting the change to the averages. Grouping the videos into their categories is only tested.
+- In the formula behind `explain` and each pick's breakdown, adding to a video's known dislikes never raises its score, even counting the change to the averages. Grouping the videos into their categories, adding up their counts and looking up their averages are only tested.
 - In the same formula, and with the averages unchanged, growing older never raises a score.
 
-Only tested, against the plain version in [tests/plain.tests](tests/plain.tests):
-- The SIMD scores, and the breakdowns, are identical to the plain version's. [block.stet](block.stet) explains why its arithmetic is exact.
-- The right videos are chosen: newcomers get their slots, the best videos get the others, a tie for the last slot goes to the lower id, and no slot is left empty without need.
+Only tested, mostly against the plain version in [tests/plain.tests](tests/plain.tests):
+- The SIMD scores, and the breakdowns, are identical to the plain version's. [vector_score.stet](vector_score.stet) explains why its arithmetic is exact.
+- The right videos are chosen: newcomers get their slots, the best videos get the others, a tie for the last slot goes to the lower id, and no slot is left empty without need. That rests on no video scoring above its ceiling, which has tests of its own.
+- A repeated id is always found.
 
-test/million.sh also runs the built code on a million videos, with and without AVX-512, and compares its scores with `explain` and its shelf with a full sort.
+test/million.sh also runs the built code on a million videos, with and without AVX-512, and compares its scores with `explain` and its shelf with a full sort. It checks three whole refreshes against a checksum from the version before the sketches.
 
 Checked at run time: indexes and sums that the compiler couldn't prove safe, `explain`'s position, and that `prior_trials` and `half_fade_hours` aren't 0. Each of those panics.
