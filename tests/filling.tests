@@ -1,5 +1,5 @@
 import random
-import shelf { Catalog, CreatorId, Rules, Video, VideoId }
+import shelf { Catalog, CategoryId, CreatorId, Rules, Video, VideoId }
 import ./plain
 import ./samples { any_blocked, any_rules, any_videos, any_weights }
 
@@ -61,6 +61,23 @@ test "with no true newcomer, the reserved slots go to other videos" {
   )
 
   expect ids(hits[..] + [almost], Rules { ..three, newcomer_slots: 9 }, []) == [1, 2, 4]
+}
+
+test "a video with no counts wins by its category's averages, however late that category comes" {
+  // One old video sets each category's averages. Those of category 5 are the second best.
+  best = each(1, 62, 63, 64, 65, 127, 149)
+  var videos = List.filled_by(150, at => Video {
+    id: VideoId(at),
+    creator: CreatorId(at),
+    category: CategoryId(at),
+    age_hours: 90_000,
+    plays: 1000,
+    finishes: if at == best { 900 } else if at == 5 { 700 } else { 100 },
+  })
+
+  videos.push(Video { id: 200, creator: 1, category: 5, age_hours: 0 })
+  videos.push(Video { id: 201, creator: 2, category: CategoryId(best), age_hours: 0 })
+  expect ids(videos, Rules { size: 1, per_creator: 1, newcomer_slots: each(0, 1) }, []) == [201]
 }
 
 test "a shelf can be empty" {
