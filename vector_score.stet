@@ -3,8 +3,10 @@
 // Vectors have no integer division. So each part of a score is estimated in F32s, which leaves at
 // most two whole numbers that it could be, and a remainder in integers then decides between them.
 
+part proofs/rounding
+
 import ./average_table { AverageRows, AverageTable }
-import ./averages { rate_bits }
+import ./averages { full_rate, rate_bits }
 import ./rows { EvidenceRows, Lane, Row, Rows, lanes, row_of }
 import ./score { Weights }
 import ./video { Video }
@@ -90,30 +92,64 @@ inline fn rate_points(
   prior: u32,
 ) -> Points {
   points_of(lane => {
-    (hits, trials) = (evidence.hits[lane], evidence.trials[lane])
-    average_points = (weight * average(lane)) >> rate_bits
-    pooled = F32(weight).mul_add(F32(hits), F32(average_points) * F32(prior))
-    round_down(pooled / (F32(trials) + F32(prior)), points => {
-      weight *% hits +% average_points *% prior -% points *% (trials +% prior)
-    })
+    lane_rate_points(evidence.hits[lane], evidence.trials[lane], average(lane), weight, prior)
   })
 }
 
 inline fn age_penalty(points: Points, ages: Row, half_fade: u32) -> Points {
-  points_of(lane => {
-    age = ages[lane]
-    estimate = F32(points[lane]) * F32(age) / (F32(age) + F32(half_fade))
-    round_down(estimate, penalty => u32.wrap(points[lane]) *% age -% penalty *% (age +% half_fade))
-  })
+  points_of(lane => lane_age_penalty(points[lane], ages[lane], half_fade))
 }
 
 inline fn uncertainty_bonus(exposure: Row, weight: u32, prior: u32) -> Points {
-  points_of(lane => {
-    estimate = F32(weight) * (F32(prior) / (F32(exposure[lane]) + F32(prior))).sqrt()
-    round_down(estimate, bonus => {
-      weight *% weight *% prior -% bonus *% bonus *% (exposure[lane] +% prior)
-    })
+  points_of(lane => lane_bonus(exposure[lane], weight, prior))
+}
+
+inline fn lane_rate_points(hits: u32, trials: u32, average: u32, weight: u32, prior: u32) -> i32 {
+  claim -1 <= result <= part_limit
+  claim if hits <= trials and average <= full_rate and weight < 1 << 16 and 0 < prior < 1 << 16 {
+    result == (weight * hits + weight * average / full_rate * prior) / (trials + prior)
+  }
+
+  average_points = (weight *% average) >> rate_bits
+  pooled = F32(weight).mul_add(F32(hits), F32(average_points) * F32(prior))
+  estimate = pooled / (F32(trials) + F32(prior))
+  proof if hits <= trials and average <= full_rate and weight < 1 << 16 and 0 < prior < 1 << 16 {
+    prove average_points == weight * average / full_rate
+    prove average_points <= weight
+    quotient_is_bracketed(estimate, weight * hits + average_points * prior, trials + prior)
+  }
+
+  round_down(estimate, points => {
+    weight *% hits +% average_points *% prior -% points *% (trials +% prior)
   })
+}
+
+inline fn lane_age_penalty(points: i32, age: u32, half_fade: u32) -> i32 {
+  claim -1 <= result <= part_limit
+  claim if 0 <= points < part_limit - 1 and half_fade > 0 {
+    result == Int(points) * age / (age + half_fade)
+  }
+
+  estimate = F32(points) * F32(age) / (F32(age) + F32(half_fade))
+  proof if 0 <= points < part_limit - 1 and half_fade > 0 {
+    quotient_is_bracketed(estimate, Int(points) * age, age + half_fade)
+  }
+
+  round_down(estimate, penalty => u32.wrap(points) *% age -% penalty *% (age +% half_fade))
+}
+
+inline fn lane_bonus(exposure: u32, weight: u32, prior: u32) -> i32 {
+  claim -1 <= result <= part_limit
+  claim if weight < 1 << 16 and 0 < prior < 1 << 16 {
+    result == (Int(weight) * weight * prior / (exposure + prior)).isqrt()
+  }
+
+  estimate = F32(weight) * (F32(prior) / (F32(exposure) + F32(prior))).sqrt()
+  proof if weight < 1 << 16 and 0 < prior < 1 << 16 {
+    root_is_bracketed(estimate, weight * weight * prior, exposure + prior)
+  }
+
+  round_down(estimate, bonus => weight *% weight *% prior -% bonus *% bonus *% (exposure +% prior))
 }
 
 // No part of a score is more than two weights.
@@ -125,15 +161,18 @@ const tolerance = F32(16.0) / F32(1 << 24)
 // Returns the floor of the exact value. `remainder(n)` is the dividend less what the answer n would
 // take from it, modulo 2^32.
 //
-// The remainder only matters if the estimate is close to `whole`. The exact value is then within 23
-// parts in 2^24 of it. Every dividend is below 2^49, or 2^48 for the root, whose error counts
-// twice. So the true remainder is within 2^30 of zero, and its low 32 bits have its sign. Wider
-// counts or weights would break this.
+// The remainder only matters if the estimate is close to `whole`. It's then so small that its low
+// 32 bits have its sign, as proofs/rounding.stet shows.
 inline fn round_down(estimate: F32, remainder: fn(u32) -> u32) -> i32 {
-  whole = i32((estimate * (1.0 + tolerance)).to_int_clamped(0, part_limit))
-  is_close = estimate * (1.0 - tolerance) < F32(whole)
-  if is_close & (i32.wrap(remainder(u32(whole))) < 0) { whole - 1 } else { whole }
+  whole = highest_floor(estimate)
+  if is_close(estimate, whole) & (i32.wrap(remainder(u32(whole))) < 0) { whole - 1 } else { whole }
 }
+
+inline fn highest_floor(estimate: F32) -> i32 {
+  i32((estimate * (1.0 + tolerance)).to_int_clamped(0, part_limit))
+}
+
+inline fn is_close(estimate: F32, whole: i32) -> Bool { estimate * (1.0 - tolerance) < F32(whole) }
 
 inline fn points_of(value: fn(Lane) -> i32) -> Points {
   var row: Points = [0; lanes]
