@@ -1,26 +1,79 @@
 // Adds videos to their categories' tallies, with one vector addition for each video.
 
 import ./averages { AgeTally, RateTally, Tally }
-import ./rows { Row, Rows, lanes, row_of }
+import ./rows { Lane, Row, Rows, lanes, row_of }
+import ./video { Video, completion_evidence, dislike_evidence, play_evidence }
 
 // A Tally's eight numbers.
 pub type Totals = [u64; 8]
 
-// Adds lane k of the rows to `totals[categories[k]]`.
-pub simd fn add_rows(edit totals: [Totals], rows: Rows, categories: Row) {
-  by_video = transpose(rows)
-  for lane in 0..lanes {
-    edit sums = totals[categories[lane]]
-    for at in 0..8 {
-      sums[at] += by_video[8 * lane / lanes][8 * lane % lanes + at]
-    }
+// What a video adds to each of them.
+pub spec fn amount(video: Video, at: Int) -> Int {
+  opaque
+
+  claim 0 <= result <= u32.max_value()
+
+  match at {
+    0 => play_evidence(video).hits
+    1 => play_evidence(video).trials
+    2 => completion_evidence(video).hits
+    3 => completion_evidence(video).trials
+    4 => dislike_evidence(video).hits
+    5 => dislike_evidence(video).trials
+    6 => video.age_hours else 0
+    else => Int(video.age_hours is not none)
   }
 }
 
+// What the first `count` lanes add to the category that has this number.
+pub spec fn amount_in_lanes(rows: Rows, categories: Row, count: Int, number: Int, at: Int) -> Int {
+  require 0 <= count <= lanes
+
+  claim 0 <= result <= count * u32.max_value()
+
+  if count == 0 { return 0 }
+  last = if categories[count - 1] == number { amount(rows.video(count - 1), at) } else { 0 }
+  amount_in_lanes(rows, categories, count - 1, number, at) + last
+}
+
+// Adds lane k of the rows to `totals[categories[k]]`.
+pub simd fn add_rows(edit totals: [Totals], rows: Rows, categories: Row) {
+  claim every number, sums in totals {
+    every at in 0..8 {
+      sums[at] == (old totals)[number][at] + amount_in_lanes(rows, categories, lanes, number, at)
+    }
+  }
+
+  by_video = transpose(rows)
+  for lane in 0..lanes {
+    invariant every number, sums in totals {
+      every at in 0..8 {
+        sums[at] == (old totals)[number][at] + amount_in_lanes(rows, categories, lane, number, at)
+      }
+    }
+
+    add_lane(edit totals[categories[lane]], by_video, lane)
+  }
+}
+
+inline fn add_lane(edit sums: Totals, by_video: [Row; 8], lane: Lane) {
+  claim every at in 0..8 {
+    sums[at] == (old sums)[at] + by_video[lane / 2][lane % 2 * 8 + at]
+  }
+
+  for at in 0..8 { sums[at] += by_video[lane / 2][lane % 2 * 8 + at] }
+}
+
 inline fn transpose(rows: Rows) -> [Row; 8] {
+  claim every lane in 0..lanes {
+    every at in 0..8 {
+      result[lane / 2][lane % 2 * 8 + at] == amount(rows.video(lane), at)
+    }
+  }
+
   (play, completion, dislike) =
     (rows.play_evidence(), rows.completion_evidence(), rows.dislike_evidence())
-  interleave(interleave(interleave([
+  by_lane([
     play.hits,
     play.trials,
     completion.hits,
@@ -29,12 +82,26 @@ inline fn transpose(rows: Rows) -> [Row; 8] {
     dislike.trials,
     rows.age_hours(),
     rows.has_age(),
-  ])))
+  ])
+}
+
+inline fn by_lane(rows: [Row; 8]) -> [Row; 8] {
+  claim every lane in 0..lanes {
+    every at in 0..8 { result[lane / 2][lane % 2 * 8 + at] == rows[at][lane] }
+  }
+
+  interleave(interleave(interleave(rows)))
 }
 
 // Zips each of the first four rows with one of the last four. After three rounds, the eight numbers
 // that were in one lane are side by side.
 inline fn interleave(rows: [Row; 8]) -> [Row; 8] {
+  claim every row in 0..8 {
+    every lane in 0..lanes {
+      result[row][lane] == rows[row / 2 + lane % 2 * 4][row % 2 * 8 + lane / 2]
+    }
+  }
+
   var zipped = [[u32(0); lanes]; 8]
   for row in 0..8 {
     (a, b, start) = (rows[row / 2], rows[row / 2 + 4], row % 2 * lanes / 2)
@@ -46,6 +113,8 @@ inline fn interleave(rows: [Row; 8]) -> [Row; 8] {
 }
 
 pub fn add(edit totals: Totals, more: Totals) {
+  claim every at in 0..8 { totals[at] == (old totals)[at] + more[at] }
+
   for at in 0..8 { totals[at] += more[at] }
 }
 

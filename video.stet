@@ -21,7 +21,7 @@ pub data Evidence { hits: u32, trials: u32 } where hits <= trials
 
 // A rate has no support unless both of its counts are known. Real counters can have more hits than
 // trials, as when a video is played from a direct link, and that counts as a rate of 100%.
-fn evidence(hits: u32?, trials: u32?) -> Evidence {
+pub fn evidence(hits: u32?, trials: u32?) -> Evidence {
   if hits is some(hit_count) and trials is some(trial_count) {
     Evidence { hits: min(hit_count, trial_count), trials: trial_count }
   } else {
