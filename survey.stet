@@ -44,13 +44,13 @@ fn Survey.of(videos: [Video], edit bucket_sizes: BucketSizes, edit prints: [u32]
     counts.load(chunk)
     categories.add_each(chunk, edit numbers)
     duplicates.add_ids(edit bucket_sizes, edit prints, chunk)
-    while sums.size < categories.numbers.size { sums.push([0; 8]) }
+    while sums.size < categories.ids.size { sums.push([0; 8]) }
     totals.add_rows(edit sums, counts, numbers)
     sketch.sketch_rows(edit sketches.chunk(at, lanes), edit keys.chunk(at, lanes), counts, numbers)
   }
 
   Survey {
-    categories: categories.numbers.keys(),
+    categories: categories.ids,
     totals: sums,
     index: Index.of(sketches[..videos.size], keys[..videos.size]),
   }
@@ -75,7 +75,7 @@ pub fn into_indexes(take surveys: List<Survey>, averages: AverageTable) -> List<
 pub fn category_averages(surveys: [Survey]) -> AverageTable {
   var categories = Categories.new()
   numbers = surveys.map(survey => survey.categories.map(id => categories.add(id)))
-  var sums = List<Totals>.filled(categories.numbers.size, [0; 8])
+  var sums = List<Totals>.filled(categories.ids.size, [0; 8])
   for shard, survey in surveys {
     for at, number in numbers[shard] { totals.add(edit sums[number], survey.totals[at]) }
   }
