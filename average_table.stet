@@ -1,7 +1,8 @@
 // Every category's averages, for one video or for 16.
 
-import ./averages { Averages, Rate }
+import ./averages { Averages, Rate, full_rate }
 import ./categories { Categories }
+import ./definition
 import ./rows { Lane, Row, lanes }
 import ./totals { Totals }
 import ./video { CategoryId, Video }
@@ -17,16 +18,60 @@ pub type AverageTable {
   averages: List<Packed>,
   pub readonly lowest_age_hours: u32,
 }
+  claim @averages.size == @categories.ids.size
+  claim every packed in @averages { is_packed(packed) and @lowest_age_hours <= packed[1] }
 
-pub fn AverageTable.new(take categories: Categories, sums: [Totals]) -> AverageTable {
+pub spec fn AverageTable.has(self, category: CategoryId) -> Bool { @categories.has(category) }
+
+// What `get` returns.
+pub spec fn AverageTable.entry(self, category: CategoryId) -> Averages {
+  opaque
+
+  claim result.age_hours >= @lowest_age_hours
+
+  unpack(@averages[@categories.number_for(category)])
+}
+
+// It has the right averages for all of these videos.
+pub spec fn AverageTable.is_for(self, videos: [Video]) -> Bool {
+  every video in videos {
+    @has(video.category)
+      and @entry(video.category) == definition.averages_for(videos, video.category)
+  }
+}
+
+pub fn AverageTable.new(
+  take categories: Categories,
+  sums: [Totals],
+  videos: ProofOnly<List<Video>>,
+) -> AverageTable {
+  proved require totals.add_up(sums, categories.ids, videos)
+
+  claim result.is_for(videos)
+  claim every id in categories.ids { result.has(id) }
+
   var overall: Totals = [0; 8]
-  for sum in sums { totals.add(edit overall, sum) }
+  for number, sum in sums {
+    invariant every at in 0..8 { overall[at] == sums[..number].sum(each => Int(each[at])) }
+
+    totals.add(edit overall, sum)
+  }
+
+  proof totals.categories_add_to_the_whole(sums, categories.ids, videos)
   catalog = totals.tally(overall)
 
+  spec ids = categories.ids
   var averages = List.filled(sums.size, [u64(0); 2])
   averages.parallel_chunks(categories_per_job, (start, edit part) => {
-    for at, edit packed in part {
-      packed = pack(Averages.of(totals.tally(sums[start + at]), catalog))
+    invariant every number in 0..min(start, sums.size) {
+      holds(averages[number], videos, ids[number])
+    }
+
+    for at in 0..part.size {
+      invariant every done in 0..at { holds(part[done], videos, ids[start + done]) }
+
+      part[at] = pack(Averages.of(totals.tally(sums[start + at]), catalog))
+      proof totals.totals_give_the_averages(sums[start + at], overall, videos, ids[start + at])
     }
   })
 
@@ -34,7 +79,21 @@ pub fn AverageTable.new(take categories: Categories, sums: [Totals]) -> AverageT
   AverageTable { categories, averages, lowest_age_hours }
 }
 
+spec fn holds(packed: Packed, videos: [Video], category: CategoryId) -> Bool {
+  is_packed(packed) and unpack(packed) == definition.averages_for(videos, category)
+}
+
+spec fn is_packed(packed: Packed) -> Bool {
+  [rates, age_hours] = packed
+  (rates & 0xffff) <= full_rate
+    and (rates >> 16 & 0xffff) <= full_rate
+    and (rates >> 32) <= full_rate
+    and age_hours <= u32.max_value()
+}
+
 fn pack(averages: Averages) -> Packed {
+  claim is_packed(result) and unpack(result) == averages
+
   [
     u64(averages.play_rate)
       | u64(averages.completion_rate) << 16
@@ -43,14 +102,22 @@ fn pack(averages: Averages) -> Packed {
   ]
 }
 
-pub fn AverageTable.get(self, category: CategoryId) -> Averages {
-  [rates, age_hours] = @averages[@categories.number(category)]
+fn unpack(packed: Packed) -> Averages {
+  proved require is_packed(packed)
+
+  [rates, age_hours] = packed
   Averages {
     play_rate: Rate(rates & 0xffff),
     completion_rate: Rate(rates >> 16 & 0xffff),
     dislike_rate: Rate(rates >> 32),
     age_hours: u32(age_hours),
   }
+}
+
+pub fn AverageTable.get(self, category: CategoryId) -> Averages {
+  claim result == @entry(category)
+
+  unpack(@averages[@categories.number(category)])
 }
 
 // The averages for each lane's video.

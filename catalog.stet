@@ -14,6 +14,7 @@ import ./shortlist { Entry, Shortlist }
 import ./sketch { width }
 import ./survey { Survey }
 import ./sweep { Sweep }
+import ./totals { max_videos }
 import ./vector_score
 import ./video { Video, VideoId }
 
@@ -34,20 +35,24 @@ DuplicateId is Shown {
 
 // A snapshot of the videos. Build a new one when their numbers change.
 pub type Catalog { pub readonly videos: List<Video>, averages: AverageTable, shards: List<Index> }
+  // Each category has the averages of its own videos.
+  claim @averages.is_for(@videos)
 
 pub fn Catalog.new(take videos: List<Video>) -> Catalog fails DuplicateId {
+  require videos.size <= max_videos
+
   Catalog.in_shards(videos, videos_per_shard)
 }
 
 fn Catalog.in_shards(take videos: List<Video>, shard_size: Size) -> Catalog {
-  require 0 < shard_size <= max_shard_size
+  require 0 < shard_size <= max_shard_size, videos.size <= max_videos
 
   groups = videos.chunks(shard_size).list()
   var prints = Fingerprints.new(groups)
-  surveys = survey.of_each(groups, edit prints)
+  surveys = survey.of_each(videos, shard_size, edit prints)
   if duplicates.repeated_id(groups, prints) is some(id) { fail DuplicateId { id } }
 
-  averages = survey.category_averages(surveys)
+  averages = survey.category_averages(surveys, proof_only(videos))
   shards = survey.into_indexes(surveys, averages)
   Catalog { videos, averages, shards }
 }

@@ -56,7 +56,7 @@ pub fn Categories.new() -> Categories {
 // Returns the category's number, and gives it the next one if it's new.
 pub fn Categories.add(edit self, id: CategoryId) -> u32 {
   claim result < @ids.size and @ids[result] == id
-  claim (old @ids).is_prefix_of(@ids)
+  claim if result < old @ids.size { @ids == old @ids } else { @ids == old @ids + [id] }
 
   next = @ids.size
   number = @numbers.get_or_insert_by(id, () => u32(next))

@@ -18,8 +18,10 @@ pub data Index {
   best: BestAverages = BestAverages {},
 }
 
+pub spec fn Index.end(self) -> Int { @start + @size }
+
 // The sketches and their keys are in the order of the shard's videos.
-pub fn Index.of(sketches: [Sketch], keys: [u16]) -> Index {
+pub fn Index.of(start: Size, sketches: [Sketch], keys: [u16]) -> Index {
   require sketches.size == keys.size, keys.size <= max_shard_size
 
   var gathered = [Sketch(0); width]
@@ -33,7 +35,7 @@ pub fn Index.of(sketches: [Sketch], keys: [u16]) -> Index {
     summaries[number / width].summarize(number % width, block.sketches)
   }
 
-  Index { size: keys.size, blocks, summaries }
+  Index { start, size: keys.size, blocks, summaries }
 }
 
 // A counting sort.

@@ -4,10 +4,10 @@ import parallel
 import ./average_table { AverageTable }
 import ./categories { Categories }
 import ./duplicates { BucketSizes, Fingerprints }
-import ./index { Index }
+import ./index { Index, max_shard_size }
 import ./rows { Row, Rows, lanes }
 import ./sketch { Sketch }
-import ./totals { Totals }
+import ./totals { Totals, max_videos, total_in }
 import ./video { CategoryId, Video }
 
 // How far ahead of the work its videos are fetched from memory.
@@ -20,40 +20,108 @@ pub data Survey {
   index: Index = Index {},
 }
 
+// The survey has the totals of its own part of the videos.
+spec fn Survey.is_of(self, videos: [Video]) -> Bool {
+  @index.end() <= videos.size
+    and totals.add_up(@totals, @categories, videos[@index.start..@index.end()])
+}
+
+// The surveys are of consecutive shards, and leave out no video.
+pub spec fn cover(surveys: [Survey], videos: [Video]) -> Bool {
+  videos_before(surveys, surveys.size) == videos.size and every at, survey in surveys {
+    survey.index.start == videos_before(surveys, at) and survey.is_of(videos)
+  }
+}
+
+spec fn videos_before(surveys: [Survey], at: Int) -> Int {
+  require 0 <= at <= surveys.size
+
+  if at == 0 { 0 } else { surveys[at - 1].index.end() }
+}
+
 // Surveys the shards on all cores, and fills in their fingerprints.
-pub fn of_each(shards: [[Video]], edit prints: Fingerprints) -> List<Survey> {
-  var surveys = List.filled(shards.size, Survey {})
+pub fn of_each(videos: [Video], shard_size: Size, edit prints: Fingerprints) -> List<Survey> {
+  require 0 < shard_size <= max_shard_size
+
+  claim cover(result, videos)
+
+  var surveys = List.filled(videos.size.ceil_div(shard_size), Survey {})
   space_each = prints.space_per_group
   edit sizes = prints.sizes[..]
   edit space = prints.space[..]
-  parallel.each_index(shards.size, at => {
-    surveys[at] = Survey.of(shards[at], edit sizes[at], edit space.chunk(at, space_each))
+  parallel.each_index(surveys.size, at => {
+    invariant every done in 0..at {
+      surveys[done].is_of(videos)
+        and surveys[done].index.start == done * shard_size
+        and surveys[done].index.end() == min(done * shard_size + shard_size, videos.size)
+    }
+
+    start = at * shard_size
+    shard = videos[start..min(start + shard_size, videos.size)]
+    surveys[at] = Survey.of(shard, start, edit sizes[at], edit space.chunk(at, space_each))
   })
 
   surveys
 }
 
-fn Survey.of(videos: [Video], edit bucket_sizes: BucketSizes, edit prints: [u32]) -> Survey {
+fn Survey.of(
+  videos: [Video],
+  start: Size,
+  edit bucket_sizes: BucketSizes,
+  edit prints: [u32],
+) -> Survey {
+  require videos.size <= max_shard_size
+
+  claim result.index.start == start and result.index.size == videos.size
+  claim totals.add_up(result.totals, result.categories, videos)
+
   var categories = Categories.new()
-  var sums = List<Totals>(), counts = Rows.new(), numbers: Row = [0; lanes]
-  var sketches = List.filled(videos.size.round_up(lanes), Sketch(0))
+  var sums: List<Totals> = [[0; 8]], counts = Rows.new(), numbers: Row = [0; lanes]
+  row_count = videos.size.ceil_div(lanes)
+  var sketches = List.filled(row_count * lanes, Sketch(0))
   var keys = List.filled(sketches.size, u16(0))
-  for at, chunk in videos.chunks(lanes) {
+  for at in 0..row_count {
+    spec done = min(at * lanes, videos.size)
+
+    invariant totals.add_up(sums, categories.ids, videos[..done])
+    invariant every number in numbers { number < categories.ids.size }
+
+    chunk = videos.chunk_up_to(at, lanes)
     rows.prefetch(videos, at * lanes + videos_ahead, lanes)
     if chunk.size < lanes { counts = Rows.new() }  // Spare lanes must add nothing to the sums.
     counts.load(chunk)
+    spec known = categories.ids
     categories.add_each(chunk, edit numbers)
     duplicates.add_ids(edit bucket_sizes, edit prints, chunk)
-    while sums.size < categories.ids.size { sums.push([0; 8]) }
+    start_new_totals(edit sums, categories, proof_only(known), proof_only(videos[..done]))
     totals.add_rows(edit sums, counts, numbers)
     sketch.sketch_rows(edit sketches.chunk(at, lanes), edit keys.chunk(at, lanes), counts, numbers)
+
+    proof totals.lanes_add_their_videos(counts, numbers, chunk, categories.ids, lanes)
+    proof totals.totals_join(videos[..done], chunk)
+    prove videos[..done] + chunk == videos[..min(at * lanes + lanes, videos.size)]
   }
 
   Survey {
     categories: categories.ids,
     totals: sums,
-    index: Index.of(sketches[..videos.size], keys[..videos.size]),
+    index: Index.of(start, sketches[..videos.size], keys[..videos.size]),
   }
+}
+
+// Starts a total for each category that has been added since those that are `known`.
+inline fn start_new_totals(
+  edit sums: List<Totals>,
+  categories: Categories,
+  known: ProofOnly<List<CategoryId>>,
+  videos: ProofOnly<List<Video>>,
+) {
+  proved require totals.add_up(sums, known, videos), known.is_prefix_of(categories.ids)
+
+  claim totals.add_up(sums, categories.ids, videos)
+
+  if sums.size < categories.ids.size { sums.grow_to(categories.ids.size, [0; 8]) }
+  proof totals.absent_categories_total_zero(videos, known)
 }
 
 // Completes the shards' indexes, which need the averages from all of the surveys.
@@ -62,23 +130,68 @@ pub fn into_indexes(take surveys: List<Survey>, averages: AverageTable) -> List<
     for number, id in survey.categories { survey.index.best.include(u32(number), averages.get(id)) }
   })
 
-  var indexes = List<Index>(), start = 0
-  for survey in take surveys {
-    size = survey.index.size
-    indexes.push(Index { ..take survey.index, start })
-    start += size
-  }
-
+  var indexes = List<Index>()
+  for survey in take surveys { indexes.push(take survey.index) }
   indexes
 }
 
-pub fn category_averages(surveys: [Survey]) -> AverageTable {
-  var categories = Categories.new()
-  numbers = surveys.map(survey => survey.categories.map(id => categories.add(id)))
-  var sums = List<Totals>.filled(categories.ids.size, [0; 8])
-  for shard, survey in surveys {
-    for at, number in numbers[shard] { totals.add(edit sums[number], survey.totals[at]) }
+pub fn category_averages(surveys: [Survey], videos: ProofOnly<List<Video>>) -> AverageTable {
+  proved require cover(surveys, videos), videos.size <= max_videos
+
+  claim result.is_for(videos)
+  claim every survey in surveys {
+    every id in survey.categories { result.has(id) }
   }
 
-  AverageTable.new(categories, sums)
+  var categories = Categories.new(), sums: List<Totals> = [[0; 8]]
+  for at, survey in surveys {
+    invariant totals.add_up(sums, categories.ids, videos[..videos_before(surveys, at)])
+    invariant every done in 0..at {
+      every id in surveys[done].categories { categories.ids.has(id) }
+    }
+
+    spec earlier = videos[..survey.index.start]
+    spec own = videos[survey.index.start..survey.index.end()]
+    add_survey(edit sums, edit categories, survey, proof_only(earlier), proof_only(own))
+    prove earlier + own == videos[..survey.index.end()]
+  }
+
+  AverageTable.new(categories, sums, videos)
+}
+
+fn add_survey(
+  edit sums: List<Totals>,
+  edit categories: Categories,
+  survey: Survey,
+  earlier: ProofOnly<List<Video>>,
+  own: ProofOnly<List<Video>>,
+) {
+  proved require totals.add_up(sums, categories.ids, earlier)
+  proved require totals.add_up(survey.totals, survey.categories, own)
+  proved require earlier.size + own.size <= max_videos
+
+  claim totals.add_up(sums, categories.ids, earlier + own)
+  claim every id in old categories.ids + survey.categories { categories.ids.has(id) }
+
+  proof totals.absent_categories_total_zero(earlier, categories.ids)
+  for done, id in survey.categories {
+    spec added = survey.categories[..done]
+
+    invariant sums.size == categories.ids.size
+    invariant (old categories.ids).is_prefix_of(categories.ids)
+    invariant every each in added { categories.ids.has(each) }
+    invariant every number, each in categories.ids {
+      every at in 0..8 {
+        sums[number][at]
+          == total_in(earlier, each, at) + if added.has(each) { total_in(own, each, at) } else { 0 }
+      }
+    }
+
+    number = categories.add(id)
+    if number == sums.size { sums.push([0; 8]) }
+    totals.add(edit sums[number], survey.totals[done])
+  }
+
+  proof totals.absent_categories_total_zero(own, survey.categories)
+  proof totals.totals_join(earlier, own)
 }

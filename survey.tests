@@ -11,11 +11,11 @@ fn tally_of(videos: [Video]) -> Tally {
 test "the shards' totals give the averages that tallying each video does" (seed: u64) {
   var rng = random.new(seed)
   videos = any_videos(edit rng, rng.below(100))
-  shards = videos.chunks(rng.between(10, 100)).list()
-  var prints = Fingerprints.new(shards)
-  surveys = of_each(shards, edit prints)
+  shard_size = rng.between(10, 100)
+  var prints = Fingerprints.new(videos.chunks(shard_size).list())
+  surveys = of_each(videos, shard_size, edit prints)
 
-  averages = category_averages(surveys)
+  averages = category_averages(surveys, proof_only(videos))
   for id, peers in videos.group_by(video => video.category) {
     expect averages.get(id) == Averages.of(tally_of(peers), tally_of(videos))
   }

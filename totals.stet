@@ -1,13 +1,20 @@
 // Adds videos to their categories' tallies, with one vector addition for each video.
 
-import ./averages { AgeTally, RateTally, Tally }
+part proofs/sums
+
+import ./averages { AgeTally, Averages, RateTally, Tally }
+import ./categories
+import ./definition { hits, in_category, known_ages, total_hours, trials }
 import ./rows { Lane, Row, Rows, lanes, row_of }
-import ./video { Video, completion_evidence, dislike_evidence, play_evidence }
+import ./video { CategoryId, Video, completion_evidence, dislike_evidence, play_evidence }
 
 // A Tally's eight numbers.
 pub type Totals = [u64; 8]
 
-// What a video adds to each of them.
+// With more videos than this, a total of their u32s might not fit an Int.
+pub const max_videos = 1 << 31
+
+// What a video adds to each of the totals.
 pub spec fn amount(video: Video, at: Int) -> Int {
   opaque
 
@@ -23,6 +30,31 @@ pub spec fn amount(video: Video, at: Int) -> Int {
     6 => video.age_hours else 0
     else => Int(video.age_hours is not none)
   }
+}
+
+pub spec fn total(videos: [Video], at: Int) -> Int {
+  claim 0 <= result <= videos.size * u32.max_value()
+
+  videos.sum(video => amount(video, at))
+}
+
+pub spec fn total_in(videos: [Video], id: CategoryId, at: Int) -> Int {
+  opaque
+
+  claim 0 <= result <= videos.size * u32.max_value()
+
+  total(in_category(videos, id), at)
+}
+
+// `ids` has each of the videos' categories once, and `sums` has their totals.
+pub spec fn add_up(sums: [Totals], ids: [CategoryId], videos: [Video]) -> Bool {
+  videos.size <= max_videos
+    and sums.size == ids.size
+    and ids.all_distinct(id => id)
+    and (every video in videos { ids.has(video.category) })
+    and every number, id in ids {
+      every at in 0..8 { sums[number][at] == total_in(videos, id, at) }
+    }
 }
 
 // What the first `count` lanes add to the category that has this number.

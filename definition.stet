@@ -1,0 +1,60 @@
+// What a score is, in terms of the videos alone. The catalog is proved to agree with this.
+
+import ./averages { Averages, Rate, full_rate }
+import ./video { CategoryId, Evidence, Video }
+
+pub spec fn averages_for(videos: [Video], category: CategoryId) -> Averages {
+  opaque
+
+  peers = in_category(videos, category)
+  Averages {
+    play_rate: mean_rate(peers, :play) else mean_rate(videos, :play) else 0,
+    completion_rate: mean_rate(peers, :completion) else mean_rate(videos, :completion) else 0,
+    dislike_rate: mean_rate(peers, :dislike) else mean_rate(videos, :dislike) else 0,
+    age_hours: mean_age(peers) else mean_age(videos) else 0,
+  }
+}
+
+pub spec fn in_category(videos: [Video], category: CategoryId) -> [Video] {
+  videos.filter(video => video.category == category)
+}
+
+pub spec type Measure = play | completion | dislike
+
+pub spec fn Measure.of(self, each: Video) -> Evidence {
+  match self {
+    :play => video.play_evidence(each)
+    :completion => video.completion_evidence(each)
+    :dislike => video.dislike_evidence(each)
+  }
+}
+
+pub spec fn mean_rate(videos: [Video], measure: Measure) -> Rate? {
+  if trials(videos, measure) == 0 { return none }
+  u16(hits(videos, measure) * full_rate / trials(videos, measure))
+}
+
+pub spec fn mean_age(videos: [Video]) -> u32? {
+  if known_ages(videos) == 0 { return none }
+  u32(total_hours(videos) / known_ages(videos))
+}
+
+pub spec fn hits(videos: [Video], measure: Measure) -> Int {
+  claim 0 <= result <= trials(videos, measure)
+
+  videos.sum(video => Int(measure.of(video).hits))
+}
+
+pub spec fn trials(videos: [Video], measure: Measure) -> Int {
+  videos.sum(video => Int(measure.of(video).trials))
+}
+
+pub spec fn total_hours(videos: [Video]) -> Int {
+  claim 0 <= result <= u32.max_value() * known_ages(videos)
+
+  videos.sum(video => Int(video.age_hours else 0))
+}
+
+pub spec fn known_ages(videos: [Video]) -> Int {
+  videos.sum(video => Int(video.age_hours is not none))
+}

@@ -1,0 +1,116 @@
+// How totals can be added up a piece at a time, and still give the averages of the definition.
+
+part of totals
+
+pub proof fn totals_join(a: [Video], b: [Video]) {
+  claim every id: CategoryId {
+    every at in 0..8 {
+      total_in(a + b, id, at) == total_in(a, id, at) + total_in(b, id, at)
+    }
+  }
+}
+
+pub proof fn absent_categories_total_zero(videos: [Video], ids: [CategoryId]) {
+  require every video in videos { ids.has(video.category) }
+
+  claim every id: CategoryId {
+    every at in 0..8 { ids.has(id) or total_in(videos, id, at) == 0 }
+  }
+}
+
+// The spare lanes have no numbers, so they add nothing.
+pub proof fn lanes_add_their_videos(
+  counts: Rows,
+  numbers: Row,
+  videos: [Video],
+  ids: [CategoryId],
+  count: Int,
+) {
+  require 0 <= count <= lanes, ids.all_distinct(id => id)
+  require categories.are_numbered(videos, numbers, ids)
+  require every lane, video in videos { counts.video(lane) == rows.numbers_of(video) }
+  require every lane in videos.size..lanes { counts.video(lane) == rows.no_numbers }
+
+  claim every number, id in ids {
+    every at in 0..8 {
+      amount_in_lanes(counts, numbers, count, number, at)
+        == total_in(videos[..min(count, videos.size)], id, at)
+    }
+  }
+
+  if count == 0 { return }
+  lanes_add_their_videos(counts, numbers, videos, ids, count - 1)
+  if count <= videos.size {
+    prove every at in 0..8 {
+      amount(counts.video(count - 1), at) == amount(videos[count - 1], at)
+    }
+
+    prove videos[..count] == videos[..count - 1] + [videos[count - 1]]
+  } else {
+    prove every at in 0..8 { amount(counts.video(count - 1), at) == 0 }
+  }
+}
+
+pub proof fn categories_add_to_the_whole(sums: [Totals], ids: [CategoryId], videos: [Video]) {
+  require add_up(sums, ids, videos)
+
+  claim every at in 0..8 { sums.sum(each => Int(each[at])) == total(videos, at) } by {
+    first_categories_add_up(sums, ids, videos, at, ids.size)
+  }
+}
+
+proof fn first_categories_add_up(
+  sums: [Totals],
+  ids: [CategoryId],
+  videos: [Video],
+  at: Int,
+  count: Int,
+) {
+  require add_up(sums, ids, videos), 0 <= at < 8, 0 <= count <= ids.size
+
+  claim sums[..count].sum(each => Int(each[at])) == total_among(videos, ids[..count], at)
+
+  if count == 0 { return }
+  first_categories_add_up(sums, ids, videos, at, count - 1)
+  prove ids[..count] == ids[..count - 1] + [ids[count - 1]]
+  one_more_category(videos, ids[..count - 1], ids[count - 1], at)
+}
+
+spec fn total_among(videos: [Video], ids: [CategoryId], at: Int) -> Int {
+  videos.sum(video => if ids.has(video.category) { amount(video, at) } else { 0 })
+}
+
+proof fn one_more_category(videos: [Video], ids: [CategoryId], id: CategoryId, at: Int) {
+  require not ids.has(id)
+
+  claim total_among(videos, ids + [id], at)
+    == total_among(videos, ids, at) + total_in(videos, id, at)
+
+  if videos.size > 0 { one_more_category(videos[..videos.size - 1], ids, id, at) }
+}
+
+pub proof fn totals_are_the_definitions(videos: [Video]) {
+  claim total(videos, 0) == hits(videos, :play), total(videos, 1) == trials(videos, :play)
+  claim total(videos, 2) == hits(videos, :completion)
+  claim total(videos, 3) == trials(videos, :completion)
+  claim total(videos, 4) == hits(videos, :dislike), total(videos, 5) == trials(videos, :dislike)
+  claim total(videos, 6) == total_hours(videos), total(videos, 7) == known_ages(videos)
+}
+
+pub proof fn totals_give_the_averages(
+  own: Totals,
+  overall: Totals,
+  videos: [Video],
+  id: CategoryId,
+) {
+  require videos.size <= max_videos
+  require every at in 0..8 { own[at] == total_in(videos, id, at) }
+  require every at in 0..8 { overall[at] == total(videos, at) }
+
+  claim Averages.of(tally(own), tally(overall)) == definition.averages_for(videos, id)
+
+  prove every at in 0..8 { own[at] == total(in_category(videos, id), at) }
+
+  totals_are_the_definitions(videos)
+  totals_are_the_definitions(in_category(videos, id))
+}
