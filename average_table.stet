@@ -125,14 +125,32 @@ pub type AverageRows { words: [u64; 2 * lanes] = [0; 2 * lanes] }
 
 pub fn AverageRows.new() -> AverageRows { AverageRows {} }
 
+pub spec fn AverageRows.holds(self, lane: Lane, averages: Averages) -> Bool {
+  @play_rate(lane) == averages.play_rate
+    and @completion_rate(lane) == averages.completion_rate
+    and @dislike_rate(lane) == averages.dislike_rate
+    and @age_hours(lane) == averages.age_hours
+}
+
 pub inline fn AverageRows.load(edit self, videos: [Video], source: AverageTable) {
   require videos.size <= lanes
+
+  claim every lane, video in videos { @holds(lane, source.entry(video.category)) }
 
   var numbers: Row = [0; lanes]
   source.categories.number_each(videos, edit numbers)
   rows.each_lane(videos, (lane, _) => {
+    invariant every done in 0..lane {
+      @words[2 * done] == source.averages[numbers[done]][0]
+        and @words[2 * done + 1] == source.averages[numbers[done]][1]
+    }
+
     @words.chunk(lane, 2).copy_from(source.averages[numbers[lane]])
   })
+
+  prove every lane, video in videos {
+    source.entry(video.category) == unpack(source.averages[numbers[lane]])
+  }
 }
 
 pub inline fn AverageRows.play_rate(self, lane: Lane) -> u32 { u32.wrap(@words[2 * lane]) & 0xffff }

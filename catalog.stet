@@ -5,6 +5,7 @@ part search
 import parallel
 import ./average_table { AverageTable }
 import ./ceiling { Ceilings }
+import ./definition { breakdown_of, score_of }
 import ./duplicates { Fingerprints }
 import ./index { Index, max_shard_size }
 import ./picking { Pick, Rules }
@@ -95,8 +96,16 @@ fn Catalog.pick(self, position: Int, rules: Rules, weights: Weights) -> Pick {
 
 // Returns every video's score, in the order of `videos`.
 pub fn Catalog.scores(self, weights: Weights = Weights {}) -> List<i32> {
+  // The vector code gives every video exactly the score of the definition.
+  claim result.size == @videos.size
+  claim every at, video in @videos { result[at] == score_of(video, @videos, weights) }
+
   var scores = List.filled(@videos.size, i32(0))
   scores.parallel_chunks(scores_per_job, (start, edit part) => {
+    invariant every at in 0..min(start, @videos.size) {
+      scores[at] == score_of(@videos[at], @videos, weights)
+    }
+
     vector_score.write_scores(edit part, @videos[start..start + part.size], @averages, weights)
   })
 
@@ -106,6 +115,10 @@ pub fn Catalog.scores(self, weights: Weights = Weights {}) -> List<i32> {
 // Breaks down the score of the video at this position in `videos`.
 pub fn Catalog.explain(self, position: Int, weights: Weights = Weights {}) -> Breakdown {
   require 0 <= position < @videos.size
+
+  // The breakdown is the definition's, and adds up to the score.
+  claim result == breakdown_of(@videos[position], @videos, weights)
+  claim result.total() == score_of(@videos[position], @videos, weights)
 
   video = @videos[position]
   Breakdown.of(video, @averages.get(video.category), weights)

@@ -1,7 +1,21 @@
 // What a score is, in terms of the videos alone. The catalog is proved to agree with this.
 
 import ./averages { Averages, Rate, full_rate }
+import ./score { Breakdown, Weights, score_with }
 import ./video { CategoryId, Evidence, Video }
+
+// The score of one of the videos.
+pub spec fn score_of(video: Video, videos: [Video], weights: Weights) -> Int {
+  score_with(video, averages_for(videos, video.category), weights)
+}
+
+pub spec fn breakdown_of(video: Video, videos: [Video], weights: Weights) -> Breakdown {
+  opaque
+
+  claim result.total() == score_of(video, videos, weights)
+
+  Breakdown.of(video, averages_for(videos, video.category), weights)
+}
 
 pub spec fn averages_for(videos: [Video], category: CategoryId) -> Averages {
   opaque

@@ -25,6 +25,14 @@ pub data Breakdown {
   age_penalty: Int,
   dislike_penalty: Int,
 }
+  where is_part(play_points)
+    and is_part(completion_points)
+    and is_part(uncertainty_bonus)
+    and is_part(age_penalty)
+    and is_part(dislike_penalty)
+
+// No part of a score is more than two weights.
+fn is_part(points: Int) -> Bool { 0 <= points <= 2 * 65_535 }
 
 // The score. It's negative if the dislikes outweigh the rest.
 pub fn Breakdown.total(self) -> Int {
@@ -51,6 +59,14 @@ internal fn Breakdown.of(video: Video, averages: Averages, weights: Weights) -> 
       prior,
     ),
   }
+}
+
+pub spec fn score_with(video: Video, averages: Averages, weights: Weights) -> Int {
+  opaque
+
+  claim -Int(weights.dislike) <= result <= 3 * 65_535
+
+  Breakdown.of(video, averages, weights).total()
 }
 
 // Pulls a rate toward the average, as if the video had `prior_trials` more trials at that average.

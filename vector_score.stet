@@ -6,9 +6,9 @@
 part proofs/rounding
 
 import ./average_table { AverageRows, AverageTable }
-import ./averages { full_rate, rate_bits }
+import ./averages { Averages, full_rate, rate_bits }
 import ./rows { EvidenceRows, Lane, Row, Rows, lanes, row_of }
-import ./score { Weights }
+import ./score { Breakdown, Weights, score_with }
 import ./video { Video }
 
 // Each stage runs over a whole batch, so that the processor can overlap their slow instructions.
@@ -25,64 +25,172 @@ type Batch {
   averages: [AverageRows; batch_rows] = [AverageRows.new(); batch_rows],
 }
 
+spec fn Batch.holds(self, at: Int, video: Video, averages: AverageTable) -> Bool {
+  0 <= at < batch_size
+    and @counts[at / lanes].video(at % lanes) == rows.numbers_of(video)
+    and @averages[at / lanes].holds(at % lanes, averages.entry(video.category))
+}
+
+pub spec fn are_scores(
+  scores: [i32],
+  videos: [Video],
+  averages: AverageTable,
+  weights: Weights,
+) -> Bool {
+  scores.size == videos.size and every at, video in videos {
+    scores[at] == score_with(video, averages.entry(video.category), weights)
+  }
+}
+
 pub fn write_scores(edit scores: [i32], videos: [Video], averages: AverageTable, weights: Weights) {
   require scores.size == videos.size
 
+  claim are_scores(scores, videos, averages, weights)
+
   var batch = Batch {}
-  for start in 0..videos.size by batch_size {
-    rest = videos[start..]
-    size = min(batch_size, rest.size)
-    for at, chunk in rest[..size].chunks(lanes) {
-      rows.prefetch(rest, videos_ahead + at * lanes, lanes / 2)
-      batch.counts[at].load(chunk)
-      batch.averages[at].load(chunk, averages)
+  for number in 0..videos.size.ceil_div(batch_size) {
+    invariant every at in 0..min(number * batch_size, videos.size) {
+      scores[at] == score_with(videos[at], averages.entry(videos[at].category), weights)
     }
 
-    batch.write_scores(edit scores[start..start + size], weights, rest)
+    start = number * batch_size
+    rest = videos[start..]
+    size = min(batch_size, rest.size)
+    batch.load(rest, size, averages)
+    batch.write_scores(edit scores[start..start + size], weights, rest, proof_only(averages))
+  }
+}
+
+// Loads the first `size` videos.
+inline fn Batch.load(edit self, rest: [Video], size: Size, averages: AverageTable) {
+  require size <= batch_size, size <= rest.size
+
+  claim every at in 0..size { @holds(at, rest[at], averages) }
+
+  for row in 0..size.ceil_div(lanes) {
+    invariant every at in 0..min(row * lanes, size) { @holds(at, rest[at], averages) }
+
+    chunk = rest[row * lanes..min(row * lanes + lanes, size)]
+    rows.prefetch(rest, videos_ahead + row * lanes, lanes / 2)
+    @counts[row].load(chunk)
+    @averages[row].load(chunk, averages)
   }
 }
 
 // `rest` starts at the batch. Half of the fetching is done here, to keep memory busy all the time.
-simd fn Batch.write_scores(self, edit scores: [i32], weights: Weights, rest: [Video]) {
+simd fn Batch.write_scores(
+  self,
+  edit scores: [i32],
+  weights: Weights,
+  rest: [Video],
+  source: ProofOnly<AverageTable>,
+) {
   require scores.size <= batch_size
+  proved require scores.size <= rest.size
+  proved require every at in 0..scores.size { @holds(at, rest[at], source) }
 
-  prior = u32(weights.prior_trials)
-  var points = [[i32(0); lanes]; batch_rows], totals = [i32(0); batch_size]
-  for at in 0..batch_rows {
-    counts = @counts[at]
-    averages = @averages[at]
-    play =
-      rate_points(counts.play_evidence(), lane => averages.play_rate(lane), weights.play, prior)
-    completion = rate_points(
-      counts.completion_evidence(),
-      lane => averages.completion_rate(lane),
-      weights.completion,
-      prior,
-    )
-    points[at] = points_of(lane => play[lane] + completion[lane])
+  claim are_scores(scores, rest[..scores.size], source, weights)
+
+  prove every video in rest {
+    typical = source.entry(video.category)
+    score_with(video, typical, weights) == score_with(rows.numbers_of(video), typical, weights)
   }
 
-  for at in 0..batch_rows {
-    counts = @counts[at]
-    averages = @averages[at]
-    (has_age, own_age) = (counts.has_age(), counts.age_hours())
-    age = row_of(lane => if has_age[lane] != 0 { own_age[lane] } else { averages.age_hours(lane) })
-    faded = age_penalty(points[at], age, weights.half_fade_hours)
-    dislike = rate_points(
-      counts.dislike_evidence(),
-      lane => averages.dislike_rate(lane),
-      weights.dislike,
-      prior,
-    )
-    bonus = uncertainty_bonus(counts.exposure(), weights.uncertainty, prior)
-    for lane in 0..lanes {
-      totals[at * lanes + lane] = points[at][lane] + bonus[lane] - faded[lane] - dislike[lane]
+  var points = [[i32(0); lanes]; batch_rows], totals = [i32(0); batch_size]
+  for row in 0..batch_rows {
+    invariant every done in 0..row {
+      are_points(points[done], @counts[done], @averages[done], weights)
     }
 
-    rows.prefetch(rest, videos_ahead + at * lanes + lanes / 2, lanes / 2)
+    points[row] = unfaded_points(@counts[row], @averages[row], weights)
+  }
+
+  for row in 0..batch_rows {
+    invariant every at in 0..min(row * lanes, scores.size) {
+      totals[at] == score_with(rest[at], source.entry(rest[at].category), weights)
+    }
+
+    row_totals = total_points(points[row], @counts[row], @averages[row], weights)
+    for lane in 0..lanes { totals[row * lanes + lane] = row_totals[lane] }
+    rows.prefetch(rest, videos_ahead + row * lanes + lanes / 2, lanes / 2)
   }
 
   for at, edit score in scores { score = totals[at] }
+}
+
+spec fn are_points(points: Points, counts: Rows, averages: AverageRows, weights: Weights) -> Bool {
+  opaque
+
+  every lane in 0..lanes {
+    every typical: Averages {
+      if averages.holds(lane, typical) {
+        parts = Breakdown.of(counts.video(lane), typical, weights)
+        points[lane] == parts.play_points + parts.completion_points
+      }
+    }
+  }
+}
+
+// The points for plays and completions.
+inline fn unfaded_points(counts: Rows, averages: AverageRows, weights: Weights) -> Points {
+  claim are_points(result, counts, averages, weights)
+
+  prior = weights.prior_trials
+  play = rate_points(counts.play_evidence(), lane => averages.play_rate(lane), weights.play, prior)
+  completion = rate_points(
+    counts.completion_evidence(),
+    lane => averages.completion_rate(lane),
+    weights.completion,
+    prior,
+  )
+  points_of(lane => play[lane] + completion[lane])
+}
+
+inline fn total_points(
+  points: Points,
+  counts: Rows,
+  averages: AverageRows,
+  weights: Weights,
+) -> Points {
+  proved require are_points(points, counts, averages, weights)
+
+  claim every lane in 0..lanes {
+    every typical: Averages {
+      if averages.holds(lane, typical) {
+        result[lane] == score_with(counts.video(lane), typical, weights)
+      }
+    }
+  }
+
+  prior = weights.prior_trials
+  (has_age, own_age) = (counts.has_age(), counts.age_hours())
+  age = row_of(lane => if has_age[lane] != 0 { own_age[lane] } else { averages.age_hours(lane) })
+  faded = age_penalty(points, age, weights.half_fade_hours)
+  dislike = rate_points(
+    counts.dislike_evidence(),
+    lane => averages.dislike_rate(lane),
+    weights.dislike,
+    prior,
+  )
+  bonus = uncertainty_bonus(counts.exposure(), weights.uncertainty, prior)
+  prove every lane in 0..lanes {
+    every typical: Averages {
+      if averages.holds(lane, typical) {
+        points[lane] + bonus[lane] - faded[lane] - dislike[lane]
+          == score_with(counts.video(lane), typical, weights)
+      }
+    }
+  }
+
+  add_parts(points, bonus, faded, dislike)
+}
+
+inline fn add_parts(points: Points, bonus: Points, faded: Points, dislike: Points) -> Points {
+  claim every lane in 0..lanes {
+    result[lane] == points[lane] + bonus[lane] - faded[lane] - dislike[lane]
+  }
+
+  points_of(lane => points[lane] + bonus[lane] - faded[lane] - dislike[lane])
 }
 
 inline fn rate_points(
@@ -91,16 +199,27 @@ inline fn rate_points(
   weight: u32,
   prior: u32,
 ) -> Points {
+  claim every lane in 0..lanes {
+    result[lane]
+      == lane_rate_points(evidence.hits[lane], evidence.trials[lane], average(lane), weight, prior)
+  }
+
   points_of(lane => {
     lane_rate_points(evidence.hits[lane], evidence.trials[lane], average(lane), weight, prior)
   })
 }
 
 inline fn age_penalty(points: Points, ages: Row, half_fade: u32) -> Points {
+  claim every lane in 0..lanes {
+    result[lane] == lane_age_penalty(points[lane], ages[lane], half_fade)
+  }
+
   points_of(lane => lane_age_penalty(points[lane], ages[lane], half_fade))
 }
 
 inline fn uncertainty_bonus(exposure: Row, weight: u32, prior: u32) -> Points {
+  claim every lane in 0..lanes { result[lane] == lane_bonus(exposure[lane], weight, prior) }
+
   points_of(lane => lane_bonus(exposure[lane], weight, prior))
 }
 
