@@ -1,7 +1,5 @@
 // What is typical of a category.
 
-import ./video { Evidence, Video, completion_evidence, dislike_evidence, play_evidence }
-
 // A rate is a fraction of `full_rate`. It's a power of two so that vector code can shift by it.
 pub const rate_bits = 15
 pub const full_rate = 1 << rate_bits
@@ -18,25 +16,6 @@ pub data AgeTally { hours: Int = 0, videos: Size = 0 } where hours >= 0
 // Totals over a group of videos.
 pub data Tally { plays: RateTally, completions: RateTally, dislikes: RateTally, ages: AgeTally }
 
-pub fn Tally.new() -> Tally {
-  Tally {
-    plays: RateTally {},
-    completions: RateTally {},
-    dislikes: RateTally {},
-    ages: AgeTally {},
-  }
-}
-
-// This defines a tally, for proofs and tests. The catalog adds up its videos in totals.stet.
-pub fn Tally.plus(self, video: Video) -> Tally {
-  Tally {
-    plays: @plays.plus(play_evidence(video)),
-    completions: @completions.plus(completion_evidence(video)),
-    dislikes: @dislikes.plus(dislike_evidence(video)),
-    ages: @ages.plus(video.age_hours),
-  }
-}
-
 // Where a category has no evidence, it takes the whole catalog's average, so that the videos of a
 // new category don't start from nothing.
 pub fn Averages.of(category: Tally, catalog: Tally) -> Averages {
@@ -48,18 +27,9 @@ pub fn Averages.of(category: Tally, catalog: Tally) -> Averages {
   }
 }
 
-fn RateTally.plus(self, evidence: Evidence) -> RateTally {
-  RateTally { hits: @hits + evidence.hits, trials: @trials + evidence.trials }
-}
-
 fn RateTally.mean(self) -> Rate? {
   if @trials == 0 { return none }
   u16(i128(@hits) * full_rate / @trials)
-}
-
-fn AgeTally.plus(self, age_hours: u32?) -> AgeTally {
-  hours = age_hours else return self
-  AgeTally { hours: @hours + hours, videos: @videos + 1 }
 }
 
 fn AgeTally.mean(self) -> u32? {

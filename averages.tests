@@ -1,12 +1,9 @@
+import ./tests/tallies { tally_of }
+import ./video { Video }
+
 const blank = Video { id: 1, creator: 1, category: 1 }
 
 const typical = Video { ..blank, age_hours: 10, showings: 64, plays: 16, finishes: 8, dislikes: 1 }
-
-fn tally_of(videos: [Video]) -> Tally {
-  var tally = Tally.new()
-  for each in videos { tally = tally.plus(each) }
-  tally
-}
 
 fn averages_of(videos: [Video]) -> Averages { Averages.of(tally_of(videos), tally_of(videos)) }
 

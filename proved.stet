@@ -1,29 +1,86 @@
 // Laws that compare two scores. This file is only here for its proofs.
 
-import ./averages { Averages, Rate, Tally, full_rate }
+import ./averages { Averages, Rate, full_rate }
+import ./catalog { Catalog }
+import ./definition {
+  averages_for, hits, in_category, known_ages, mean_age, mean_rate, score_of, total_hours, trials,
+}
 import ./score { Breakdown, Weights, rate_points }
-import ./video { Evidence, Video, dislike_evidence }
+import ./video { CategoryId, Evidence, Video, dislike_evidence }
 
-// A dislike also moves the averages that its video is pulled toward, so this law counts the video
-// into them. `category` and `catalog` are the tallies of all the other videos.
-pub fn a_dislike_never_raises_its_videos_score(
-  before: Video,
-  extra: u32,
-  category: Tally,
-  catalog: Tally,
+// With everything else equal, extra dislikes on any videos raise no video's score. That counts the
+// change to the averages that the catalog has added up.
+pub proof fn a_dislike_never_raises_a_score(
+  before: Catalog,
+  after: Catalog,
+  at: Int,
   weights: Weights,
-) -> Bool {
-  claim result
+) {
+  require are_more_disliked(before.videos, after.videos), 0 <= at < before.videos.size
 
-  dislikes = before.dislikes else return true
-  after = Video { ..before, dislikes: dislikes + extra }
-  averages_before = Averages.of(category.plus(before), catalog.plus(before))
-  averages_after = Averages.of(category.plus(after), catalog.plus(after))
+  claim if before.scores(weights) returns old_scores and after.scores(weights) returns new_scores {
+    new_scores[at] <= old_scores[at]
+  }
 
-  proof more_dislikes_never_raise_a_score(before, after, averages_before, averages_after, weights)
+  claim after.explain(at, weights).total() <= before.explain(at, weights).total()
 
-  Breakdown.of(after, averages_after, weights).total()
-    <= Breakdown.of(before, averages_before, weights).total()
+  category = before.videos[at].category
+  peers_are_more_disliked(before.videos, after.videos, category)
+  only_the_dislike_rate_grows(before.videos, after.videos)
+  only_the_dislike_rate_grows(
+    in_category(before.videos, category),
+    in_category(after.videos, category),
+  )
+  more_dislikes_never_raise_a_score(
+    before.videos[at],
+    after.videos[at],
+    averages_for(before.videos, category),
+    averages_for(after.videos, category),
+    weights,
+  )
+  prove score_of(after.videos[at], after.videos, weights)
+    <= score_of(before.videos[at], before.videos, weights)
+}
+
+// They're the same videos, except that some known counts of dislikes may be higher.
+pub spec fn are_more_disliked(before: [Video], after: [Video]) -> Bool {
+  before.size == after.size and every at, video in before { is_more_disliked(video, after[at]) }
+}
+
+spec fn is_more_disliked(before: Video, after: Video) -> Bool {
+  after == before
+    or (after == Video { ..before, dislikes: after.dislikes }
+      and before.dislikes is some(fewer)
+      and after.dislikes is some(more)
+      and fewer <= more)
+}
+
+proof fn peers_are_more_disliked(before: [Video], after: [Video], category: CategoryId) {
+  require are_more_disliked(before, after)
+
+  claim are_more_disliked(in_category(before, category), in_category(after, category))
+
+  if before.size == 0 { return }
+  last = before.size - 1
+  peers_are_more_disliked(before[..last], after[..last], category)
+}
+
+proof fn only_the_dislike_rate_grows(before: [Video], after: [Video]) {
+  require are_more_disliked(before, after)
+
+  claim mean_rate(after, :play) == mean_rate(before, :play)
+  claim mean_rate(after, :completion) == mean_rate(before, :completion)
+  claim mean_age(after) == mean_age(before)
+  claim (mean_rate(after, :dislike) is none) == (mean_rate(before, :dislike) is none)
+  claim (mean_rate(after, :dislike) else 0) >= (mean_rate(before, :dislike) else 0)
+
+  prove hits(after, :play) == hits(before, :play)
+  prove trials(after, :play) == trials(before, :play)
+  prove hits(after, :completion) == hits(before, :completion)
+  prove trials(after, :completion) == trials(before, :completion)
+  prove hits(after, :dislike) >= hits(before, :dislike)
+  prove trials(after, :dislike) == trials(before, :dislike)
+  prove total_hours(after) == total_hours(before), known_ages(after) == known_ages(before)
 }
 
 // If `after` is the same as `before`, this says that a video doesn't gain when others are disliked.
@@ -34,9 +91,7 @@ pub proof fn more_dislikes_never_raise_a_score(
   averages_after: Averages,
   weights: Weights,
 ) {
-  require after == Video { ..before, dislikes: after.dislikes }
-  require after == before
-    or (before.dislikes is some(fewer) and after.dislikes is some(more) and fewer <= more)
+  require is_more_disliked(before, after)
   require only_more_disliked(averages_before, averages_after)
 
   claim Breakdown.of(after, averages_after, weights).total()

@@ -1,12 +1,7 @@
 import random
-import ./averages { Averages, Tally }
+import ./averages { Averages }
 import ./tests/samples { any_videos }
-
-fn tally_of(videos: [Video]) -> Tally {
-  var tally = Tally.new()
-  for video in videos { tally = tally.plus(video) }
-  tally
-}
+import ./tests/tallies { tally_of }
 
 test "the shards' totals give the averages that tallying each video does" (seed: u64) {
   var rng = random.new(seed)
