@@ -42,7 +42,7 @@ fn any_block(edit rng: Rng, kinds: Size) -> Mixed {
 }
 
 fn Mixed.sketches(self) -> Sketches {
-  var sketches = [u64(0); width], keys = [u16(0); lanes], counts = Rows.new()
+  var sketches = [u64(0); width], keys: [sketch.SortKey; lanes] = [0; lanes], counts = Rows.new()
   for at, chunk in @videos.chunks(lanes) {
     counts.load(chunk)
     numbers = rows.row_of(lane => @numbers[at * lanes + lane])

@@ -1,6 +1,6 @@
 // A shard's sketches, sorted into blocks of similar videos so that a search can skip whole blocks.
 
-import ./sketch { BestAverages, Sketch, Sketches, key_count, width }
+import ./sketch { BestAverages, Sketch, Sketches, SortKey, key_count, width }
 
 // A video's offset in its shard has to fit a u16.
 pub const max_shard_size = 1 << 16
@@ -21,7 +21,7 @@ pub data Index {
 pub spec fn Index.end(self) -> Int { @start + @size }
 
 // The sketches and their keys are in the order of the shard's videos.
-pub fn Index.of(start: Size, sketches: [Sketch], keys: [u16]) -> Index {
+pub fn Index.of(start: Size, sketches: [Sketch], keys: [SortKey]) -> Index {
   require sketches.size == keys.size, keys.size <= max_shard_size
 
   var gathered = [Sketch(0); width]
@@ -39,7 +39,7 @@ pub fn Index.of(start: Size, sketches: [Sketch], keys: [u16]) -> Index {
 }
 
 // A counting sort.
-fn sorted_offsets(keys: [u16]) -> List<[u16; width]> {
+fn sorted_offsets(keys: [SortKey]) -> List<[u16; width]> {
   require keys.size <= max_shard_size
 
   var places = [u32(0); key_count], total: u32 = 0

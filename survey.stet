@@ -6,7 +6,7 @@ import ./categories { Categories }
 import ./duplicates { BucketSizes, Fingerprints }
 import ./index { Index, max_shard_size }
 import ./rows { Row, Rows, lanes }
-import ./sketch { Sketch }
+import ./sketch { Sketch, SortKey }
 import ./totals { Totals, max_videos, total_in }
 import ./video { CategoryId, Video }
 
@@ -79,7 +79,7 @@ fn Survey.of(
   var sums: List<Totals> = [[0; 8]], counts = Rows.new(), numbers: Row = [0; lanes]
   row_count = videos.size.ceil_div(lanes)
   var sketches = List.filled(row_count * lanes, Sketch(0))
-  var keys = List.filled(sketches.size, u16(0))
+  var keys = List<SortKey>.filled(sketches.size, 0)
   for at in 0..row_count {
     spec done = min(at * lanes, videos.size)
 
@@ -127,7 +127,7 @@ inline fn start_new_totals(
 // Completes the shards' indexes, which need the averages from all of the surveys.
 pub fn into_indexes(take surveys: List<Survey>, averages: AverageTable) -> List<Index> {
   surveys.parallel_each((_, edit survey) => {
-    for number, id in survey.categories { survey.index.best.include(u32(number), averages.get(id)) }
+    for number, id in survey.categories { survey.index.best.include(number, averages.get(id)) }
   })
 
   var indexes = List<Index>()
