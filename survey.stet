@@ -17,7 +17,7 @@ pub data Survey {
   // These two go by the shard's own numbers for its categories.
   categories: List<CategoryId> = [],
   totals: List<Totals> = [],
-  index: Index = Index {},
+  index: Index = Index.empty(),
 }
 
 // The survey has the totals of its own part of the videos.
