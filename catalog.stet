@@ -38,6 +38,9 @@ DuplicateId is Shown {
 pub type Catalog { pub readonly videos: List<Video>, averages: AverageTable, shards: List<Index> }
   // Each category has the averages of its own videos.
   claim @averages.is_for(@videos)
+  // Each video is in one shard, which has a true sketch of it.
+  claim index.span(@shards, 0, @videos.size)
+  claim every shard in @shards { shard.is_of(@videos, @averages) }
 
 pub fn Catalog.new(take videos: List<Video>) -> Catalog fails DuplicateId {
   require videos.size <= max_videos
@@ -54,7 +57,7 @@ fn Catalog.in_shards(take videos: List<Video>, shard_size: Size) -> Catalog {
   if duplicates.repeated_id(groups, prints) is some(id) { fail DuplicateId { id } }
 
   averages = survey.category_averages(surveys, proof_only(videos))
-  shards = survey.into_indexes(surveys, averages)
+  shards = survey.into_indexes(surveys, averages, proof_only(videos))
   Catalog { videos, averages, shards }
 }
 

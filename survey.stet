@@ -4,9 +4,9 @@ import parallel
 import ./average_table { AverageTable }
 import ./categories { Categories }
 import ./duplicates { BucketSizes, Fingerprints }
-import ./index { Index, max_shard_size }
+import ./index { Block, Index, bytes_at, max_shard_size, offset_at }
 import ./rows { Row, Rows, lanes }
-import ./sketch { Sketch, SortKey }
+import ./sketch { BestAverages, Bytes, Sketch, SortKey, any_category, bytes_of, width }
 import ./totals { Totals, max_videos, total_in }
 import ./video { CategoryId, Video }
 
@@ -20,10 +20,29 @@ pub data Survey {
   index: Index = Index.empty(),
 }
 
-// The survey has the totals of its own part of the videos.
+// The survey has the totals and the sketches of its own part of the videos.
 spec fn Survey.is_of(self, videos: [Video]) -> Bool {
-  @index.end() <= videos.size
-    and totals.add_up(@totals, @categories, videos[@index.start..@index.end()])
+  @index.end() <= videos.size and @describes(videos[@index.start..@index.end()])
+}
+
+spec fn Survey.describes(self, shard: [Video]) -> Bool {
+  totals.add_up(@totals, @categories, shard) and are_sketched(@index.blocks, shard, @categories)
+}
+
+spec fn are_sketched(blocks: [Block], shard: [Video], ids: [CategoryId]) -> Bool {
+  opaque
+
+  every place in 0..blocks.size * width {
+    offset_at(blocks, place) < shard.size
+      and is_sketched(bytes_at(blocks, place), shard[offset_at(blocks, place)], ids)
+  }
+}
+
+// `ids` has the shard's categories, in the order of their numbers.
+spec fn is_sketched(bytes: Bytes, video: Video, ids: [CategoryId]) -> Bool {
+  bytes.describe(video)
+    and bytes.category <= any_category
+    and (bytes.category == any_category or ids.get(bytes.category) == video.category)
 }
 
 // The surveys are of consecutive shards, and leave out no video.
@@ -73,7 +92,7 @@ fn Survey.of(
   require videos.size <= max_shard_size
 
   claim result.index.start == start and result.index.size == videos.size
-  claim totals.add_up(result.totals, result.categories, videos)
+  claim result.describes(videos)
 
   var categories = Categories.new()
   var sums: List<Totals> = [[0; 8]], counts = Rows.new(), numbers: Row = [0; lanes]
@@ -85,6 +104,9 @@ fn Survey.of(
 
     invariant totals.add_up(sums, categories.ids, videos[..done])
     invariant every number in numbers { number < categories.ids.size }
+    invariant every offset in 0..done {
+      is_sketched(bytes_of(sketches[offset]), videos[offset], categories.ids)
+    }
 
     chunk = videos.chunk_up_to(at, lanes)
     rows.prefetch(videos, at * lanes + videos_ahead, lanes)
@@ -125,14 +147,63 @@ inline fn start_new_totals(
 }
 
 // Completes the shards' indexes, which need the averages from all of the surveys.
-pub fn into_indexes(take surveys: List<Survey>, averages: AverageTable) -> List<Index> {
-  surveys.parallel_each((_, edit survey) => {
-    for number, id in survey.categories { survey.index.best.include(number, averages.get(id)) }
-  })
+pub fn into_indexes(
+  take surveys: List<Survey>,
+  averages: AverageTable,
+  videos: ProofOnly<List<Video>>,
+) -> List<Index> {
+  proved require cover(surveys, videos)
 
+  claim index.span(result, 0, videos.size)
+  claim every shard in result { shard.is_of(videos, averages) }
+
+  bests = parallel.filled_by(surveys.size, at => best_averages(surveys[at].categories, averages))
+  spec all = surveys
   var indexes = List<Index>()
-  for survey in take surveys { indexes.push(take survey.index) }
+  for at, survey in take surveys {
+    invariant index.span(indexes, 0, videos_before(all, at))
+    invariant every shard in indexes { shard.is_of(videos, averages) }
+
+    indexes.push(survey.into_index(bests[at], proof_only(averages), videos))
+  }
+
   indexes
+}
+
+fn Survey.into_index(
+  take self,
+  best: BestAverages,
+  averages: ProofOnly<AverageTable>,
+  videos: ProofOnly<List<Video>>,
+) -> Index {
+  proved require @is_of(videos), are_covered(best, @categories, averages)
+
+  claim result.start == @index.start and result.size == @index.size
+  claim result.is_of(videos, averages)
+
+  var index = take @index
+  index.best = best
+  index
+}
+
+fn best_averages(ids: [CategoryId], averages: AverageTable) -> BestAverages {
+  claim are_covered(result, ids, averages)
+
+  var best = BestAverages {}
+  for number, id in ids {
+    invariant are_covered(best, ids[..number], averages)
+
+    best.include(number, averages.get(id))
+  }
+
+  best
+}
+
+spec fn are_covered(best: BestAverages, ids: [CategoryId], averages: AverageTable) -> Bool {
+  every number, id in ids {
+    best.cover(min(number, any_category), averages.entry(id))
+      and best.cover(any_category, averages.entry(id))
+  }
 }
 
 pub fn category_averages(surveys: [Survey], videos: ProofOnly<List<Video>>) -> AverageTable {
