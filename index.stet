@@ -68,9 +68,15 @@ pub spec fn Index.is_of(self, videos: [Video], averages: AverageTable) -> Bool {
 // The shards have the positions from `start` to `end` between them, in order.
 pub spec fn span(shards: [Index], start: Int, end: Int) -> Bool {
   if shards.is_empty() { return start == end }
-  shards[0].start == start
-    and shards[shards.size - 1].end() == end
-    and every at in 1..shards.size { shards[at].start == shards[at - 1].end() }
+  shards[0].start == start and shards[shards.size - 1].end() == end and are_consecutive(shards)
+}
+
+pub spec fn has_position(shards: [Index], position: Int) -> Bool {
+  any shard in shards { shard.start <= position < shard.end() }
+}
+
+pub spec fn are_consecutive(shards: [Index]) -> Bool {
+  every at in 1..shards.size { shards[at].start == shards[at - 1].end() }
 }
 
 pub fn Index.empty() -> Index { Index {} }

@@ -15,6 +15,7 @@ fn Search.accepts(self, video: Video) -> Bool {
 // Returns what a Shortlist would keep of these shards' videos, which have to be consecutive.
 fn Catalog.search(self, shards: [Index], search: Search, blocked: Set<VideoId>) -> List<Entry> {
   require not shards.is_empty()
+  proved require index.are_consecutive(shards)
 
   if search.count == 0 or search.rules.per_creator == 0 { return [] }
 
@@ -35,12 +36,16 @@ fn Catalog.sweep(
   blocked: Set<VideoId>,
   budget: Int,
 ) -> List<Entry>? {
+  proved require index.are_consecutive(shards)
+
   var ceilings = Ceilings.new(search.weights, @averages.lowest_age_hours)
   if search.only_newcomers { ceilings = ceilings.for_newcomers(search.rules) }
   var sweep = Sweep.new(shards, ceilings), positions = List<Int>(), found = 0
   var ranking = Ranking.new(search.count, search.rules.per_creator)
   while not ranking.is_full() and not sweep.is_finished() {
-    positions.clear()
+    invariant sweep.is_of(shards)
+    decreases sweep.level
+
     sweep.descend(shards, ranking.has_enough_entries(), edit positions)
     found += positions.size
     if found > budget { return none }

@@ -1,9 +1,14 @@
 // Finds a catalog's videos in rough order of their ceilings, by lowering a level a step at a time.
 
-import ./ceiling { Ceilings }
-import ./index { Index }
+part proofs/levels
+
+import ./average_table { AverageTable }
+import ./ceiling { CeilingRow, Ceilings }
+import ./index { Index, bytes_at, offset_at }
+import ./score { score_with }
 import ./sketch { width }
-import ./waiting { Waiting }
+import ./video { Video }
+import ./waiting { Waiting, ceiling_at }
 
 // Smaller steps find fewer videos that turn out not to be needed, but each has a cost of its own.
 const steps_to_zero = 80
@@ -14,31 +19,90 @@ const blocks_ahead = 8
 // Where a row of ceilings came from: one of a shard's blocks, or one of its summaries.
 type Source { shard: Size, number: Size }
 
+// One step of the level.
+type Drop { from: u16, to: u16 } where to <= from
+
 pub type Sweep {
-  ceilings: Ceilings,
+  pub readonly ceilings: Ceilings,
   // Every video whose ceiling is above this has been found.
-  level: u16,
-  step: u16,
+  pub readonly level: u16,
+  step: u16 where it > 0,
   summaries: Waiting,
   summary_sources: List<Source>,
   // The blocks whose summaries are above the level.
   opened: Waiting = Waiting.new(),
   opened_sources: List<Source> = [],
+  // Scratch space, for the lanes that a step passes.
+  spots: List<Int> = [],
+}
+
+// The lower of a video's own ceiling and its block's, or 0 if none of the shards has the position.
+// A sweep finds the video when its level drops below this.
+pub spec fn height(ceilings: Ceilings, shards: [Index], position: Int) -> Int {
+  opaque
+
+  at = shard_of(shards, position) else return 0
+  height_at(ceilings, shards[at], shards[at].places[position - shards[at].start])
+}
+
+// The sweep has found the videos of these shards that are above its level, and no others.
+pub spec fn Sweep.is_of(self, shards: [Index]) -> Bool {
+  opaque
+
+  summaries_wait(@summaries.rows, @summary_sources, @ceilings, shards, @level)
+    and are_opened(@opened_sources, @ceilings, shards, @level)
+    and blocks_wait(@opened.rows, @opened_sources, @ceilings, shards, @level)
 }
 
 pub simd fn Sweep.new(shards: [Index], ceilings: Ceilings) -> Sweep {
+  claim result.is_of(shards) and identical(result.ceilings, ceilings)
+  claim every position: Int { height(ceilings, shards, position) <= result.level }
+
   for_summaries = ceilings.for_summaries()
-  var summaries = Waiting.new(), summary_sources = List<Source>(), level: u16 = 0
+  sources = every_summary(shards)
+  var summaries = Waiting.new(), level: u16 = 0
+  for at, source in sources {
+    invariant summaries.rows.size == at
+    invariant every spot in 0..at * width {
+      ceiling_at(summaries.rows, spot) <= level
+        and ceiling_at(summaries.rows, spot)
+          == block_ceiling(ceilings, shards[sources[spot / width].shard], item_at(sources, spot))
+    }
+
+    shard = shards[source.shard]
+    row = for_summaries.of(shard.summaries[source.number], shard.best)
+    level = max(level, waiting.highest(row))
+    summaries.push(row)
+  }
+
+  prove every at, shard in shards {
+    every block in 0..shard.blocks.size { block_ceiling(ceilings, shard, block) <= level }
+  } by {
+    item_has_its_spot(sources, at, block)
+  }
+
+  Sweep { ceilings, level, step: level / steps_to_zero + 1, summaries, summary_sources: sources }
+}
+
+fn every_summary(shards: [Index]) -> List<Source> {
+  claim are_all_summaries(result, shards)
+
+  var sources = List<Source>()
   for at, shard in shards {
-    for number, summary in shard.summaries {
-      row = for_summaries.of(summary, shard.best)
-      level = max(level, waiting.highest(row))
-      summaries.push(row)
-      summary_sources.push(Source { shard: at, number })
+    invariant are_all_summaries(sources, shards[..at])
+
+    for number in 0..shard.summaries.size {
+      invariant sources.all_distinct(source => source)
+      invariant every source: Source {
+        sources.has(source)
+          == (is_summary(source, shards[..at]) or (source.shard == at and source.number < number))
+      }
+
+      sources.push(Source { shard: at, number })
     }
   }
 
-  Sweep { ceilings, level, step: level / steps_to_zero + 1, summaries, summary_sources }
+  sources
 }
 
 pub fn Sweep.is_finished(self) -> Bool { @level == 0 }
@@ -48,45 +112,163 @@ pub fn Sweep.score_limit(self) -> Int {
   if @is_finished() { Int.min_value() } else { @ceilings.to_score(@level) }
 }
 
-// Lowers the level, and adds the positions of the videos that it passes. Near the end of a search
-// it takes smaller steps, so as not to go much further than it has to.
+// Lowers the level, and replaces `positions` with those of the videos that it passes. Near the end
+// of a search it takes smaller steps, so as not to go much further than it has to.
 pub simd fn Sweep.descend(
   edit self,
   shards: [Index],
   is_near_end: Bool,
   edit positions: List<Int>,
 ) {
-  @level = @level.saturating_sub(if is_near_end { @step / 4 + 1 } else { @step })
+  proved require @is_of(shards), index.are_consecutive(shards)
 
-  var spots = List<Int>()
-  @summaries.take_above(@level, edit spots)
-  first_new = @opened_sources.size
-  for spot in spots {
-    Source { shard, number } = @summary_sources[spot / width]
-    block = number * width + spot % width
-    if block < shards[shard].blocks.size { @opened_sources.push(Source { shard, number: block }) }
+  claim @is_of(shards) and identical(@ceilings, old @ceilings)
+  claim @level < old @level or @level == 0
+  claim positions.all_distinct(position => position)
+  claim every position: Int {
+    positions.has(position) == (@level < height(@ceilings, shards, position) <= old @level)
   }
 
-  passed = @opened_sources[first_new..]
-  for source in passed.first_items(blocks_ahead) {
-    shards[source.shard].blocks.prefetch(source.number)
+  drop = Drop {
+    from: @level,
+    to: @level.saturating_sub(if is_near_end { @step / 4 + 1 } else { @step }),
   }
 
-  for at, source in passed {
-    if passed.get(at + blocks_ahead) is some(later) {
-      shards[later.shard].blocks.prefetch(later.number)
+  @level = drop.to
+  @pass_summaries(shards, drop)
+  @open_blocks(shards, drop)
+  @pass_videos(shards, drop, edit positions)
+}
+
+// Adds the blocks whose summaries the level passes to `opened_sources`.
+inline fn Sweep.pass_summaries(edit self, shards: [Index], drop: Drop) {
+  proved require summaries_wait(@summaries.rows, @summary_sources, @ceilings, shards, drop.from)
+  proved require are_opened(@opened_sources, @ceilings, shards, drop.from)
+
+  claim summaries_wait(@summaries.rows, @summary_sources, @ceilings, shards, drop.to)
+  claim are_opened(@opened_sources, @ceilings, shards, drop.to)
+  claim (old @opened_sources).is_prefix_of(@opened_sources)
+  claim are_below(@opened_sources[old @opened_sources.size..], @ceilings, shards, drop.from)
+
+  @summaries.take_above(drop.to, edit @spots)
+  passed = blocks_at(@spots, @summary_sources, shards)
+  prove every block in passed {
+    drop.to < block_ceiling(@ceilings, shards[block.shard], block.number) <= drop.from
+  } by {
+    item_has_its_spot(@summary_sources, block.shard, block.number)
+  }
+
+  prove every block: Source {
+    if is_block(block, shards)
+        and drop.to < block_ceiling(@ceilings, shards[block.shard], block.number) <= drop.from {
+      passed.has(block)
+    }
+  } by {
+    item_has_its_spot(@summary_sources, block.shard, block.number)
+  }
+
+  @opened_sources.append(passed)
+}
+
+// The blocks that some of the summaries' lanes stand for. Spare lanes stand for none.
+inline fn blocks_at(spots: [Int], sources: [Source], shards: [Index]) -> List<Source> {
+  proved require are_all_summaries(sources, shards), are_spots(spots, sources)
+
+  claim are_blocks_at(result, spots, sources, shards)
+
+  var blocks = List<Source>()
+  blocks.reserve(spots.size)
+  for done, spot in spots {
+    invariant are_blocks_at(blocks, spots[..done], sources, shards)
+
+    proof spot_has_one_item(sources, spot)
+    summary = sources[spot / width]
+    block = Source { ..summary, number: summary.number * width + spot % width }
+    if block.number < shards[block.shard].blocks.size { blocks.push(block) }
+  }
+
+  blocks
+}
+
+// Works out the ceilings of the blocks that have just been added to `opened_sources`.
+inline fn Sweep.open_blocks(edit self, shards: [Index], _drop: Drop) {
+  proved require @opened.rows.size <= @opened_sources.size
+  proved require every block in @opened_sources { is_block(block, shards) }
+  proved require are_below(@opened_sources[@opened.rows.size..], @ceilings, shards, _drop.from)
+  proved require blocks_wait(
+    @opened.rows,
+    @opened_sources[..@opened.rows.size],
+    @ceilings,
+    shards,
+    _drop.from,
+  )
+
+  claim blocks_wait(@opened.rows, @opened_sources, @ceilings, shards, _drop.from)
+
+  first = @opened.rows.size
+  for block in @opened_sources[first..].first_items(blocks_ahead) { prefetch(block, shards) }
+  for at in first..@opened_sources.size {
+    invariant blocks_wait(@opened.rows, @opened_sources[..at], @ceilings, shards, _drop.from)
+
+    if @opened_sources.get(at + blocks_ahead) is some(later) { prefetch(later, shards) }
+    block = @opened_sources[at]
+    shard = shards[block.shard]
+    row = @ceilings.of(shard.blocks[block.number].sketches, shard.best)
+    prove every lane in 0..width {
+      row[lane] == left_of_lane(@ceilings, shard, block.number * width + lane, _drop.from)
     }
 
-    shard = shards[source.shard]
-    @opened.push(@ceilings.of(shard.blocks[source.number].sketches, shard.best))
+    @opened.push(row)
+  }
+}
+
+inline fn prefetch(block: Source, shards: [Index]) {
+  proved require is_block(block, shards)
+
+  shards[block.shard].blocks.prefetch(block.number)
+}
+
+inline fn Sweep.pass_videos(edit self, shards: [Index], drop: Drop, edit positions: List<Int>) {
+  proved require index.are_consecutive(shards),
+    are_opened(@opened_sources, @ceilings, shards, drop.to)
+  proved require blocks_wait(@opened.rows, @opened_sources, @ceilings, shards, drop.from)
+
+  claim blocks_wait(@opened.rows, @opened_sources, @ceilings, shards, drop.to)
+  claim positions.all_distinct(position => position)
+  claim every position: Int {
+    positions.has(position) == (drop.to < height(@ceilings, shards, position) <= drop.from)
+  } by {
+    position_waits(old @opened.rows, @opened_sources, @ceilings, shards, drop, position)
   }
 
-  @opened.take_above(@level, edit spots)
-  for spot in spots {
-    source = @opened_sources[spot / width]
-    shard = shards[source.shard]
-    if source.number * width + spot % width < shard.size {
-      positions.push(shard.start + shard.blocks[source.number].offsets[spot % width])
+  @opened.take_above(drop.to, edit @spots)
+  list_positions(edit positions, @spots, @opened_sources, shards)
+}
+
+// Lists the videos that some of the blocks' lanes stand for. Spare lanes stand for none.
+inline fn list_positions(
+  edit positions: List<Int>,
+  spots: [Int],
+  sources: [Source],
+  shards: [Index],
+) {
+  proved require index.are_consecutive(shards),
+    are_blocks(sources, shards),
+    are_spots(spots, sources)
+
+  claim are_positions_at(positions, spots, sources, shards)
+
+  positions.clear()
+  for done, spot in spots {
+    invariant are_positions_at(positions, spots[..done], sources, shards)
+
+    proof spot_has_one_position(sources, shards, spot)
+    block = sources[spot / width]
+    shard = shards[block.shard]
+    if block.number * width + spot % width < shard.size {
+      offset = shard.blocks[block.number].offsets[spot % width]
+      prove offset == offset_at(shard.blocks, item_at(sources, spot))
+      positions.push(shard.start + offset)
     }
   }
 }
