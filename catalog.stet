@@ -11,7 +11,8 @@ import ./index { Index, max_shard_size }
 import ./picking { Pick, Rules }
 import ./ranking { Ranking }
 import ./score { Breakdown, Weights }
-import ./shortlist { Entry, Shortlist }
+import ./selection { Entry, Limits, are_in_order, fit, is_entry, is_fair_to }
+import ./shortlist { Shortlist }
 import ./sketch { width }
 import ./survey { Survey }
 import ./sweep { Sweep }

@@ -56,6 +56,8 @@ pub spec fn Index.end(self) -> Int { @start + @size }
 pub spec fn Index.is_of(self, videos: [Video], averages: AverageTable) -> Bool {
   opaque
 
+  claim if result { @end() <= videos.size }
+
   @end() <= videos.size and every place in 0..@blocks.size * width {
     video = videos[@start + offset_at(@blocks, place)]
     bytes = bytes_at(@blocks, place)
@@ -77,6 +79,17 @@ pub spec fn has_position(shards: [Index], position: Int) -> Bool {
 
 pub spec fn are_consecutive(shards: [Index]) -> Bool {
   every at in 1..shards.size { shards[at].start == shards[at - 1].end() }
+}
+
+pub proof fn consecutive_shards_leave_no_gap(shards: [Index]) {
+  require not shards.is_empty(), are_consecutive(shards)
+
+  spec (start, end) = (shards[0].start, shards[shards.size - 1].end())
+
+  claim start <= end
+  claim every position: Int { has_position(shards, position) == (start <= position < end) }
+
+  if shards.size > 1 { consecutive_shards_leave_no_gap(shards[..shards.size - 1]) }
 }
 
 pub fn Index.empty() -> Index { Index {} }

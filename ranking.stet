@@ -1,7 +1,7 @@
 // Keeps what a Shortlist would, from entries that come in roughly descending order. It knows when
 // it's full, so that the rest needn't be found.
 
-import ./shortlist { Entry, outranks }
+import ./selection { Entry, outranks }
 import ./video { CreatorId }
 
 pub type Ranking {

@@ -12,16 +12,49 @@ fn Search.accepts(self, video: Video) -> Bool {
   not @only_newcomers or picking.is_newcomer(video, @rules)
 }
 
+fn Search.limits(self) -> Limits { Limits { size: @count, per_creator: @rules.per_creator } }
+
+spec fn Search.is_candidate(self, entry: Entry, videos: [Video], blocked: Set<VideoId>) -> Bool {
+  is_entry(entry, videos, @weights)
+    and not blocked.has(entry.id)
+    and @accepts(videos[entry.position])
+}
+
+// These are the best candidates that have positions from `start` to `end`, best first.
+spec fn Search.has_found(
+  self,
+  best: [Entry],
+  start: Int,
+  end: Int,
+  videos: [Video],
+  blocked: Set<VideoId>,
+) -> Bool {
+  fit(best, @limits())
+    and are_in_order(best)
+    and (every entry in best { @is_candidate(entry, videos, blocked) })
+    and every entry: Entry {
+      if start <= entry.position < end and @is_candidate(entry, videos, blocked) {
+        is_fair_to(entry, best, @limits())
+      }
+    }
+}
+
+spec fn Catalog.has_shards(self, shards: [Index]) -> Bool {
+  index.are_consecutive(shards) and every shard in shards { shard.is_of(@videos, @averages) }
+}
+
 // Returns what a Shortlist would keep of these shards' videos, which have to be consecutive.
 fn Catalog.search(self, shards: [Index], search: Search, blocked: Set<VideoId>) -> List<Entry> {
   require not shards.is_empty()
-  proved require index.are_consecutive(shards)
+  proved require @has_shards(shards)
 
   if search.count == 0 or search.rules.per_creator == 0 { return [] }
 
   // A video that a sweep finds costs several times as much as one that's scanned. So a sweep that
   // finds many and can use few, as when most are blocked or tie, gives way to a scan.
-  size = shards.sum(shard => shard.size)
+  last = shards[shards.size - 1]
+  proof index.consecutive_shards_leave_no_gap(shards)
+  size = last.start + last.size - shards[0].start
   budget = size / 16 + 8 * search.count
   if size > width and @sweep(shards, search, blocked, budget) is some(entries) { return entries }
   @scan(shards[0].start, size, search, blocked)
@@ -87,11 +120,28 @@ fn Catalog.scan(
   search: Search,
   blocked: Set<VideoId>,
 ) -> List<Entry> {
-  var best = Shortlist.new(search.count, search.rules.per_creator)
-  for step, videos in @videos[start..start + size].chunks(videos_per_scan_step) {
+  proved require start + size <= @videos.size
+
+  claim search.has_found(result, start, start + size, @videos, blocked)
+
+  var best = Shortlist.new(search.limits())
+  for step in 0..size.ceil_div(videos_per_scan_step) {
+    invariant search.has_scanned(
+      best,
+      start,
+      start + min(step * videos_per_scan_step, size),
+      @videos,
+      blocked,
+    )
+
+    first = start + step * videos_per_scan_step
+    videos = @videos[first..min(first + videos_per_scan_step, start + size)]
     for at, score in @scores_of(videos, search.weights) {
+      invariant search.has_scanned(best, start, first + at, @videos, blocked)
+
+      prove is_entry(entry_for(videos[at], first + at, score), @videos, search.weights)
       if score < best.min_score() or not search.accepts(videos[at]) { continue }
-      entry = entry_for(videos[at], start + step * videos_per_scan_step + at, score)
+      entry = entry_for(videos[at], first + at, score)
       if best.wants(entry) and not blocked.has(entry.id) { best.add(entry) }
     }
   }
@@ -99,7 +149,28 @@ fn Catalog.scan(
   best.finish()
 }
 
+spec fn Search.has_scanned(
+  self,
+  best: Shortlist,
+  start: Int,
+  end: Int,
+  videos: [Video],
+  blocked: Set<VideoId>,
+) -> Bool {
+  best.limits == @limits()
+    and (every entry in best.entries {
+      entry.position < end and @is_candidate(entry, videos, blocked)
+    })
+    and every entry: Entry {
+      if start <= entry.position < end and @is_candidate(entry, videos, blocked) {
+        best.accounts_for(entry)
+      }
+    }
+}
+
 fn Catalog.scores_of(self, videos: [Video], weights: Weights) -> List<i32> {
+  claim vector_score.are_scores(result, videos, @averages, weights)
+
   var scores = List.filled(videos.size, i32(0))
   vector_score.write_scores(edit scores, videos, @averages, weights)
   scores
@@ -114,7 +185,7 @@ fn Catalog.take_best(self, edit lists: [[Entry]]) -> Int? {
   var best = 0
   for at, list in lists {
     if list.is_empty() { continue }
-    if lists[best].is_empty() or shortlist.outranks(list[0], lists[best][0]) { best = at }
+    if lists[best].is_empty() or selection.outranks(list[0], lists[best][0]) { best = at }
   }
 
   position = try lists.get(best)?.first()?.position

@@ -1,4 +1,5 @@
 import random
+import ./video { VideoId }
 
 test "a shortlist keeps what sorting the whole stream would" (seed: u64) {
   var rng = random.new(seed)
@@ -20,7 +21,7 @@ test "a shortlist keeps what sorting the whole stream would" (seed: u64) {
   }
 
   if rng.chance(0.7) { rng.shuffle(edit entries) } else if rng.chance(0.5) { entries.reverse() }
-  var shortlist = Shortlist.new(size, per_creator)
+  var shortlist = Shortlist.new(Limits { size, per_creator })
   for entry in entries {
     if entry.score >= shortlist.min_score() and shortlist.wants(entry) { shortlist.add(entry) }
   }
