@@ -15,7 +15,7 @@ import ./selection { Entry, Limits, are_in_order, fit, is_entry, is_fair_to }
 import ./shortlist { Shortlist }
 import ./sketch { width }
 import ./survey { Survey }
-import ./sweep { Sweep }
+import ./sweep { Sweep, a_video_is_under_its_height, height }
 import ./totals { max_videos }
 import ./vector_score
 import ./video { Video, VideoId }

@@ -48,6 +48,8 @@ fn Catalog.search(self, shards: [Index], search: Search, blocked: Set<VideoId>) 
   require not shards.is_empty()
   proved require @has_shards(shards)
 
+  claim search.has_found(result, shards[0].start, shards[shards.size - 1].end(), @videos, blocked)
+
   if search.count == 0 or search.rules.per_creator == 0 { return [] }
 
   // A video that a sweep finds costs several times as much as one that's scanned. So a sweep that
@@ -69,19 +71,48 @@ fn Catalog.sweep(
   blocked: Set<VideoId>,
   budget: Int,
 ) -> List<Entry>? {
-  proved require index.are_consecutive(shards)
+  require not shards.is_empty()
+  proved require @has_shards(shards)
+
+  claim if result is some(best) {
+    search.has_found(best, shards[0].start, shards[shards.size - 1].end(), @videos, blocked)
+  }
 
   var ceilings = Ceilings.new(search.weights, @averages.lowest_age_hours)
   if search.only_newcomers { ceilings = ceilings.for_newcomers(search.rules) }
-  var sweep = Sweep.new(shards, ceilings), positions = List<Int>(), found = 0
-  var ranking = Ranking.new(search.count, search.rules.per_creator)
+
+  proof index.consecutive_shards_leave_no_gap(shards)
+  prove every position: Int {
+    height(ceilings, shards, position) == 0
+      or (0 <= position < @videos.size and index.has_position(shards, position))
+  } by {
+    a_video_is_under_its_height(ceilings, shards, @videos, @averages, position)
+  }
+
+  prove every entry: Entry {
+    if index.has_position(shards, entry.position) and search.is_candidate(entry, @videos, blocked) {
+      ceilings.allow(height(ceilings, shards, entry.position), entry.score)
+    }
+  } by {
+    a_video_is_under_its_height(ceilings, shards, @videos, @averages, entry.position)
+  }
+
+  var sweep = Sweep.new(shards, ceilings), positions = List<Int>(), spare = budget
+  var ranking = Ranking.new(search.limits(), proof_only(sweep.score_limit()))
   while not ranking.is_full() and not sweep.is_finished() {
-    invariant sweep.is_of(shards)
+    invariant sweep.is_of(shards) and identical(sweep.ceilings, ceilings)
+    invariant ranking.limits == search.limits() and ranking.score_limit == sweep.score_limit()
+    invariant every entry: Entry {
+      ranking.added.has(entry)
+        == (search.is_candidate(entry, @videos, blocked)
+          and height(ceilings, shards, entry.position) > sweep.level)
+    }
+
     decreases sweep.level
 
     sweep.descend(shards, ranking.has_enough_entries(), edit positions)
-    found += positions.size
-    if found > budget { return none }
+    if positions.size > spare { return none }
+    spare -= positions.size
 
     @score_found(edit positions, search, blocked, edit ranking)
     ranking.settle_above(sweep.score_limit())
@@ -94,22 +125,60 @@ fn Catalog.sweep(
 // overlap.
 fn Catalog.score_found(
   self,
-  edit positions: [Int],
+  edit positions: List<Int>,
   search: Search,
   blocked: Set<VideoId>,
   edit ranking: Ranking,
 ) {
+  proved require are_positions(positions, @videos)
+  proved require every entry: Entry {
+    if positions.has(entry.position) and search.is_candidate(entry, @videos, blocked) {
+      entry.score <= ranking.score_limit and not ranking.added.has(entry)
+    }
+  }
+
+  claim every entry: Entry {
+    is_new = (old positions).has(entry.position) and search.is_candidate(entry, @videos, blocked)
+    ranking.added.has(entry) == ((old ranking.added).has(entry) or is_new)
+  }
+
+  @remove_blocked(edit positions, blocked)
+  if positions.is_empty() { return }
+
+  videos = positions.map(position => @videos[position])
+  for at, score in @scores_of(videos, search.weights) {
+    invariant every entry: Entry {
+      is_new = positions[..at].has(entry.position) and search.is_candidate(entry, @videos, blocked)
+      ranking.added.has(entry) == ((old ranking.added).has(entry) or is_new)
+    }
+
+    prove is_entry(entry_for(videos[at], positions[at], score), @videos, search.weights)
+    if search.accepts(videos[at]) { ranking.add(entry_for(videos[at], positions[at], score)) }
+  }
+}
+
+fn Catalog.remove_blocked(self, edit positions: List<Int>, blocked: Set<VideoId>) {
+  proved require are_positions(positions, @videos)
+
+  claim positions == (old positions).filter(position => not blocked.has(@videos[position].id))
+  claim are_positions(positions, @videos)
+
   var kept = 0
   for at, id in positions.map(position => @videos[position].id) {
+    invariant 0 <= kept <= at and positions[at..] == (old positions)[at..]
+    invariant positions[..kept]
+      == (old positions)[..at].filter(position => not blocked.has(@videos[position].id))
+
     positions[kept] = positions[at]
     kept += Int(not blocked.has(id))
   }
 
-  if kept == 0 { return }
-  videos = positions[..kept].map(position => @videos[position])
-  for at, score in @scores_of(videos, search.weights) {
-    if search.accepts(videos[at]) { ranking.add(entry_for(videos[at], positions[at], score)) }
-  }
+  positions.truncate(kept)
+}
+
+spec fn are_positions(positions: [Int], videos: [Video]) -> Bool {
+  positions.all_distinct(position => position)
+    and every position in positions { 0 <= position < videos.size }
 }
 
 // Scores every video in a range.
