@@ -6,7 +6,7 @@ import parallel
 import ./average_table { AverageTable }
 import ./ceiling { Ceilings }
 import ./definition { breakdown_of, score_of }
-import ./duplicates { Fingerprints }
+import ./duplicates { Fingerprints, count_with_id }
 import ./index { Index, max_shard_size }
 import ./picking { Pick, Rules }
 import ./ranking { Ranking }
@@ -37,6 +37,8 @@ DuplicateId is Shown {
 
 // A snapshot of the videos. Build a new one when their numbers change.
 pub type Catalog { pub readonly videos: List<Video>, averages: AverageTable, shards: List<Index> }
+  // No two videos share an id.
+  claim every id: VideoId { count_with_id(@videos, id) <= 1 }
   // Each category has the averages of its own videos.
   claim @averages.is_for(@videos)
   // Each video is in one shard, which has a true sketch of it.
@@ -46,15 +48,22 @@ pub type Catalog { pub readonly videos: List<Video>, averages: AverageTable, sha
 pub fn Catalog.new(take videos: List<Video>) -> Catalog fails DuplicateId {
   require videos.size <= max_videos
 
+  // It keeps the videos as they are, and only refuses an id that really is repeated.
+  claim if succeeds { result.videos == videos }
+  claim if fails DuplicateId { id } { count_with_id(videos, id) > 1 }
+
   Catalog.in_shards(videos, videos_per_shard)
 }
 
 fn Catalog.in_shards(take videos: List<Video>, shard_size: Size) -> Catalog {
   require 0 < shard_size <= max_shard_size, videos.size <= max_videos
 
-  groups = videos.chunks(shard_size).list()
+  claim if succeeds { result.videos == videos }
+  claim if fails DuplicateId { id } { count_with_id(videos, id) > 1 }
+
+  groups = survey.shards_of(videos, shard_size)
   var prints = Fingerprints.new(groups)
-  surveys = survey.of_each(videos, shard_size, edit prints)
+  surveys = survey.of_each(groups, shard_size, edit prints, proof_only(videos))
   if duplicates.repeated_id(groups, prints) is some(id) { fail DuplicateId { id } }
 
   averages = survey.category_averages(surveys, proof_only(videos))

@@ -4,6 +4,8 @@
 // which a fingerprint repeats can hide a duplicate, and only its ids are sorted. Ids that were
 // chosen to collide can do no worse than make every bucket suspect.
 
+part proofs/fingerprints
+
 import parallel
 import sorted/numbers
 import ./video { Video, VideoId }
@@ -24,6 +26,8 @@ pub type BucketSizes = [u32; bucket_count]
 pub data Fingerprints { sizes: List<BucketSizes>, space: List<u32>, space_per_group: Size }
 
 pub fn Fingerprints.new(groups: [[Video]]) -> Fingerprints {
+  claim result.have_room_for(groups.size)
+
   // Five standard deviations leave a few catalogs in a thousand with a bucket that overflows.
   expected = (groups.first()?.size else 0).ceil_div(bucket_count)
   space_per_group = bucket_count * (expected + 5 * expected.isqrt() + 4)
@@ -34,58 +38,231 @@ pub fn Fingerprints.new(groups: [[Video]]) -> Fingerprints {
   }
 }
 
-// Adds the videos' ids to their group's part of a Fingerprints.
-pub inline fn add_ids(edit sizes: BucketSizes, edit space: [u32], videos: [Video]) {
-  capacity = space.size / bucket_count
-  for video in videos {
-    bucket = bucket_of(video.id)
-    size = sizes[bucket]
-    sizes[bucket] = size + 1
-    at = bucket * capacity + size
-    if size < capacity { space[at] = fingerprint(video.id) }
+pub spec fn Fingerprints.have_room_for(self, group_count: Int) -> Bool {
+  @sizes.size == group_count
+    and @space_per_group % bucket_count == 0
+    and @space.size == group_count * @space_per_group
+}
+
+// The fingerprints are those of these groups' videos.
+pub spec fn Fingerprints.are_of(self, groups: [[Video]]) -> Bool {
+  @have_room_for(groups.size) and every group, videos in groups {
+    are_printed(@sizes[group], piece(@space, group, @space_per_group), videos)
   }
+}
+
+// Each bucket has the fingerprints of its videos, as far as they fit.
+pub spec fn are_printed(sizes: BucketSizes, space: [u32], videos: [Video]) -> Bool {
+  opaque
+
+  claim if videos.is_empty() and sizes == [0; bucket_count] { result }
+
+  capacity = space.size / bucket_count
+  every bucket in 0..bucket_count {
+    sizes[bucket] == prints_in(videos, bucket).size
+      and (sizes[bucket] > capacity
+        or prints_in(videos, bucket).is_prefix_of(piece(space, bucket, capacity)))
+  }
+}
+
+// It's empty if the space has no such piece.
+pub spec fn piece(space: [u32], number: Int, size: Int) -> [u32] {
+  if not (0 <= number * size <= number * size + size <= space.size) { return [] }
+  space[number * size..number * size + size]
+}
+
+pub spec fn count_with_id(videos: [Video], id: VideoId) -> Int {
+  videos.count(video => video.id == id)
+}
+
+pub spec fn count_in_groups(groups: [[Video]], id: VideoId) -> Int {
+  groups.sum(videos => count_with_id(videos, id))
+}
+
+// Adds the videos' ids to their group's part of a Fingerprints.
+pub inline fn add_ids(
+  edit sizes: BucketSizes,
+  edit space: [u32],
+  videos: [Video],
+  earlier: ProofOnly<List<Video>>,
+) {
+  proved require are_printed(sizes, space, earlier), earlier.size + videos.size <= u32.max_value()
+
+  claim are_printed(sizes, space, earlier + videos)
+
+  for done, video in videos {
+    invariant are_printed(sizes, space, earlier + videos[..done])
+
+    add_id(edit sizes, edit space, video, proof_only(earlier + videos[..done]))
+    prove earlier + videos[..done] + [video] == earlier + videos[..done + 1]
+  }
+}
+
+inline fn add_id(
+  edit sizes: BucketSizes,
+  edit space: [u32],
+  video: Video,
+  earlier: ProofOnly<List<Video>>,
+) {
+  proved require are_printed(sizes, space, earlier), earlier.size < u32.max_value()
+
+  claim are_printed(sizes, space, earlier + [video])
+
+  proof unfold are_printed(sizes, space, earlier)
+  capacity = space.size / bucket_count
+  bucket = bucket_of(video.id)
+  size = sizes[bucket]
+  sizes[bucket] = size + 1
+  at = bucket * capacity + size
+  if size < capacity { space[at] = fingerprint(video.id) }
+
+  prove every other in 0..bucket_count {
+    other == bucket
+      or (piece(space, other, capacity) == piece(old space, other, capacity)
+        and prints_in(earlier + [video], other) == prints_in(earlier, other))
+  }
+
+  prove prints_in(earlier + [video], bucket) == prints_in(earlier, bucket) + [fingerprint(video.id)]
+  prove size >= capacity
+    or prints_in(earlier + [video], bucket).is_prefix_of(piece(space, bucket, capacity))
 }
 
 // Returns the lowest id that repeats.
 pub fn repeated_id(groups: [[Video]], prints: Fingerprints) -> VideoId? {
+  proved require prints.are_of(groups)
+
+  claim if result is some(id) {
+    count_in_groups(groups, id) > 1
+  } else {
+    every id: VideoId { count_in_groups(groups, id) <= 1 }
+  }
+
   if groups.sum(group => group.size) < min_videos_to_filter {
-    lowest_repeat(groups.flat_map(group => group.map(video => u64(video.id))))
+    lowest_repeat(join(groups.map(videos => all_ids(videos)), proof_only(groups)))
   } else {
     lowest_repeat(suspect_ids(groups, prints))
   }
 }
 
 fn suspect_ids(groups: [[Video]], prints: Fingerprints) -> List<u64> {
-  suspects = parallel.filled_by(bucket_count, bucket => suspect_groups(prints, bucket))
-  parallel
-    .filled_by(
-      groups.size,
-      group => ids_in_buckets(groups[group], suspects.map(numbers => numbers.has(group))),
-    )
-    .flatten()
+  proved require prints.are_of(groups)
+
+  claim has_the_repeats(result, groups)
+
+  all: ProofOnly<List<List<Video>>> = proof_only(groups)
+  suspects = parallel.filled_by(bucket_count, bucket => suspect_groups(prints, bucket, all))
+  lists = parallel.filled_by(groups.size, group => {
+    ids_in_buckets(groups[group], suspects.map(numbers => numbers.has(group)))
+  })
+
+  join(lists, all)
+}
+
+fn join(lists: [List<u64>], groups: ProofOnly<List<List<Video>>>) -> List<u64> {
+  proved require lists.size == groups.size
+  proved require every group, ids in lists {
+    every id: VideoId {
+      keeps(ids.count_of(u64(id)), count_with_id(groups[group], id), groups, id)
+    }
+  }
+
+  claim has_the_repeats(result, groups)
+
+  var joined = List<u64>()
+  for done, ids in lists {
+    invariant every id: VideoId {
+      keeps(joined.count_of(u64(id)), count_in_groups(groups[..done], id), groups, id)
+    }
+
+    joined.extend(ids)
+  }
+
+  joined
 }
 
 // Returns the numbers of the groups that may have a repeated id in this bucket.
-simd fn suspect_groups(prints: Fingerprints, bucket: Int) -> List<Int> {
+simd fn suspect_groups(
+  prints: Fingerprints,
+  bucket: Int,
+  groups: ProofOnly<List<List<Video>>>,
+) -> List<Int> {
+  require 0 <= bucket < bucket_count
+  proved require prints.are_of(groups)
+
+  claim every group, videos in groups {
+    every id: VideoId {
+      if bucket_of(id) == bucket
+          and count_with_id(videos, id) > 0
+          and count_in_groups(groups, id) > 1 {
+        result.has(group)
+      }
+    }
+  }
+
   capacity = prints.space_per_group / bucket_count
-  if prints.sizes.any(sizes => sizes[bucket] > capacity) { return every_group(prints) }
+  if prints.sizes.any(sizes => sizes[bucket] > capacity) { return every_group(prints.sizes.size) }
 
-  lists = List.filled_by(prints.sizes.size, group => {
-    prints.space.chunk(group * bucket_count + bucket, capacity)[..prints.sizes[group][bucket]]
-  })
-
+  lists = List.filled_by(prints.sizes.size, group => prints.in_bucket(group, bucket, groups))
   for list in lists {
     for at in 0..list.size by 16 { list.prefetch(at) }
   }
 
+  prove every id: VideoId {
+    count_in_groups(groups, id) <= count_in_lists(lists, fingerprint(id)) or bucket_of(id) != bucket
+  } by {
+    repeated_ids_repeat_their_prints(groups, lists, bucket, id)
+  }
+
+  prove every group, videos in groups {
+    every id: VideoId {
+      count_with_id(videos, id) <= lists[group].count_of(fingerprint(id)) or bucket_of(id) != bucket
+    }
+  } by {
+    an_id_leaves_its_print(videos, id)
+  }
+
+  lists_with_repeats(lists)
+}
+
+inline fn Fingerprints.in_bucket(
+  self,
+  group: Int,
+  bucket: Int,
+  groups: ProofOnly<List<List<Video>>>,
+) -> [u32] {
+  proved require @are_of(groups), 0 <= group < groups.size, 0 <= bucket < bucket_count
+  proved require @sizes[group][bucket] <= @space_per_group / bucket_count
+
+  claim result == prints_in(groups[group], bucket)
+
+  prove group * @space_per_group + @space_per_group <= @space.size
+  space = @space.chunk(group, @space_per_group)
+  prove space == piece(@space, group, @space_per_group)
+  proof unfold are_printed(@sizes[group], space, groups[group])
+  space.chunk(bucket, space.size / bucket_count)[..@sizes[group][bucket]]
+}
+
+// Returns the number of every list that has a repeated fingerprint, and perhaps others.
+inline fn lists_with_repeats(lists: [[u32]]) -> List<Int> {
+  claim every print: u32 { is_traced(print, lists, result) }
+
   hits = possible_repeats(lists)
-  if hits.size > max_searches { return every_group(prints) }
+  if hits.size > max_searches { return every_group(lists.size) }
 
   var suspects = List<Int>()
-  for hit in hits {
+  for done, hit in hits {
+    invariant every print in hits[..done] { is_traced(print, lists, suspects) }
+
     counts = lists.map(list => list.count(print => print == hit))
+    prove every group, count in counts { count == lists[group].count_of(hit) }
+    prove counts.sum() == count_in_lists(lists, hit)
     if counts.sum() == 1 { continue }
+
+    spec earlier = suspects
     for group, count in counts {
+      invariant every number in earlier { suspects.has(number) }
+      invariant every number in 0..group { counts[number] == 0 or suspects.has(number) }
+
       if count > 0 { suspects.push_unique(group) }
     }
   }
@@ -93,27 +270,65 @@ simd fn suspect_groups(prints: Fingerprints, bucket: Int) -> List<Int> {
   suspects
 }
 
-fn every_group(prints: Fingerprints) -> List<Int> {
-  List.filled_by(prints.sizes.size, group => group)
+fn every_group(count: Size) -> List<Int> {
+  claim every group in 0..count { result.has(group) } by { prove result[group] == group }
+
+  List.filled_by(count, group => group)
 }
 
 // Returns every fingerprint that repeats an earlier one, and about 1 in 2,000 of the others. It's a
 // Bloom filter, in which each fingerprint sets a few bits of one word.
 inline fn possible_repeats(lists: [[u32]]) -> List<u32> {
+  claim every print: u32 { count_in_lists(lists, print) <= 1 or result.has(print) }
+
   word_count = 1 << u64(lists.sum(list => list.size)).bit_width()
   var filter = List.filled(word_count, u64(0)), hits = List<u32>()
-  for list in lists { add_to_filter(edit filter, list, edit hits) }
+  for done, list in lists {
+    invariant every print: u32 {
+      is_noted(print, count_in_lists(lists[..done], print), filter, hits)
+    }
+
+    add_to_filter(edit filter, list, edit hits)
+  }
+
   hits
 }
 
 simd fn add_to_filter(edit filter: [u64], prints: [u32], edit hits: List<u32>) {
   require filter.size.is_power_of_two()
 
-  for print in prints {
-    bits = bit_patterns[print >> 22]
-    edit word = filter[Int(print) & (filter.size - 1)]
-    if (bits & ~word) == 0 { hits.push(print) } else { word |= bits }
+  claim every print: u32 {
+    is_noted(print, times_noted(print, old filter, old hits) + prints.count_of(print), filter, hits)
   }
+
+  for done, print in prints {
+    invariant every each: u32 {
+      is_noted(
+        each,
+        times_noted(each, old filter, old hits) + prints[..done].count_of(each),
+        filter,
+        hits,
+      )
+    }
+
+    if add_print(edit filter, print) { hits.push(print) }
+  }
+}
+
+// Returns true if the filter seemed to have it already.
+inline fn add_print(edit filter: [u64], print: u32) -> Bool {
+  require filter.size.is_power_of_two()
+
+  claim result == seems_to_have(old filter, print) and seems_to_have(filter, print)
+  claim every other: u32 {
+    if seems_to_have(old filter, other) { seems_to_have(filter, other) }
+  }
+
+  bits = bit_patterns[print >> 22]
+  edit word = filter[Int(print) & (filter.size - 1)]
+  if (bits & ~word) == 0 { return true }
+  word |= bits
+  false
 }
 
 // Each pattern has one bit in each quarter of a word.
@@ -125,14 +340,44 @@ const bit_patterns = List.filled_by(1024, number => {
     | (u64(1) << (48 + (a + 3 * b + 4 * c) % 16))
 })
 
+fn all_ids(videos: [Video]) -> List<u64> {
+  claim every id: VideoId { result.count_of(u64(id)) == count_with_id(videos, id) }
+
+  videos.map(video => u64(video.id))
+}
+
 fn ids_in_buckets(videos: [Video], is_wanted: [Bool]) -> List<u64> {
-  if not is_wanted.has(true) { return [] }
-  videos.filter_map(video => if is_wanted[bucket_of(video.id)] { u64(video.id) } else { none })
+  require is_wanted.size == bucket_count
+
+  claim every id: VideoId {
+    result.count_of(u64(id)) == if is_wanted[bucket_of(id)] { count_with_id(videos, id) } else { 0 }
+  }
+
+  var ids = List<u64>()
+  if not is_wanted.has(true) { return ids }
+  for done, video in videos {
+    invariant every id: VideoId {
+      ids.count_of(u64(id))
+        == if is_wanted[bucket_of(id)] { count_with_id(videos[..done], id) } else { 0 }
+    }
+
+    if is_wanted[bucket_of(video.id)] { ids.push(u64(video.id)) }
+  }
+
+  ids
 }
 
 fn lowest_repeat(take ids: List<u64>) -> VideoId? {
+  claim if result is some(id) {
+    ids.count_of(u64(id)) > 1
+  } else {
+    every id: u64 { ids.count_of(id) <= 1 }
+  }
+
   numbers.sort_u64s(edit ids)
   for at in 1..ids.size {
+    invariant ids[..min(at, ids.size)].all_distinct(id => id)
+
     if ids[at] == ids[at - 1] { return VideoId(ids[at]) }
   }
 

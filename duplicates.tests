@@ -5,7 +5,12 @@ fn repeat_among(ids: [u64], group_size: Size) -> VideoId? {
   groups = videos.chunks(group_size).list()
   var prints = Fingerprints.new(groups)
   for at, group in groups {
-    add_ids(edit prints.sizes[at], edit prints.space.chunk(at, prints.space_per_group), group)
+    add_ids(
+      edit prints.sizes[at],
+      edit prints.space.chunk(at, prints.space_per_group),
+      group,
+      proof_only([]),
+    )
   }
 
   // These few ids would otherwise just be sorted.

@@ -3,12 +3,14 @@
 import parallel
 import ./average_table { AverageTable }
 import ./categories { Categories }
-import ./duplicates { BucketSizes, Fingerprints }
+import ./duplicates {
+  BucketSizes, Fingerprints, are_printed, count_in_groups, count_with_id, piece,
+}
 import ./index { Block, Index, bytes_at, max_shard_size, offset_at }
 import ./rows { Row, Rows, lanes }
 import ./sketch { BestAverages, Bytes, Sketch, SortKey, any_category, bytes_of, width }
 import ./totals { Totals, max_videos, total_in }
-import ./video { CategoryId, Video }
+import ./video { CategoryId, Video, VideoId }
 
 // How far ahead of the work its videos are fetched from memory.
 const videos_ahead = 64
@@ -58,13 +60,50 @@ spec fn videos_before(surveys: [Survey], at: Int) -> Int {
   if at == 0 { 0 } else { surveys[at - 1].index.end() }
 }
 
-// Surveys the shards on all cores, and fills in their fingerprints.
-pub fn of_each(videos: [Video], shard_size: Size, edit prints: Fingerprints) -> List<Survey> {
+// Each shard has `shard_size` of the videos, except that the last may have fewer.
+pub spec fn are_shards(shards: [[Video]], videos: [Video], shard_size: Int) -> Bool {
+  0 < shard_size <= max_shard_size
+    and shards.size == videos.size.ceil_div(shard_size)
+    and every at, shard in shards {
+      at * shard_size < videos.size
+        and shard == videos[at * shard_size..min(at * shard_size + shard_size, videos.size)]
+    }
+}
+
+pub fn shards_of(videos: [Video], shard_size: Size) -> List<[Video]> {
   require 0 < shard_size <= max_shard_size
 
-  claim cover(result, videos)
+  claim are_shards(result, videos, shard_size) and result.sum(shard => shard.size) == videos.size
+  claim every id: VideoId { count_in_groups(result, id) == count_with_id(videos, id) }
 
-  var surveys = List.filled(videos.size.ceil_div(shard_size), Survey {})
+  var shards = List<[Video]>()
+  for at in 0..videos.size.ceil_div(shard_size) {
+    spec done = videos[..min(at * shard_size, videos.size)]
+
+    invariant shards.size == at and shards.sum(shard => shard.size) == done.size
+    invariant are_shards(shards, done, shard_size)
+    invariant every id: VideoId { count_in_groups(shards, id) == count_with_id(done, id) }
+
+    start = at * shard_size
+    shards.push(videos[start..min(start + shard_size, videos.size)])
+  }
+
+  shards
+}
+
+// Surveys the shards on all cores, and fills in their fingerprints.
+pub fn of_each(
+  shards: [[Video]],
+  shard_size: Size,
+  edit prints: Fingerprints,
+  videos: ProofOnly<List<Video>>,
+) -> List<Survey> {
+  proved require are_shards(shards, videos, shard_size), videos.size <= max_videos
+  proved require prints.have_room_for(shards.size)
+
+  claim cover(result, videos) and prints.are_of(shards)
+
+  var surveys = List.filled(shards.size, Survey {})
   space_each = prints.space_per_group
   edit sizes = prints.sizes[..]
   edit space = prints.space[..]
@@ -75,9 +114,13 @@ pub fn of_each(videos: [Video], shard_size: Size, edit prints: Fingerprints) -> 
         and surveys[done].index.end() == min(done * shard_size + shard_size, videos.size)
     }
 
-    start = at * shard_size
-    shard = videos[start..min(start + shard_size, videos.size)]
-    surveys[at] = Survey.of(shard, start, edit sizes[at], edit space.chunk(at, space_each))
+    invariant every done in 0..at {
+      are_printed(sizes[done], piece(space, done, space_each), shards[done])
+    }
+
+    prove at * space_each + space_each <= shards.size * space_each
+    surveys[at] =
+      Survey.of(shards[at], at * shard_size, edit sizes[at], edit space.chunk(at, space_each))
   })
 
   surveys
@@ -92,8 +135,9 @@ fn Survey.of(
   require videos.size <= max_shard_size
 
   claim result.index.start == start and result.index.size == videos.size
-  claim result.describes(videos)
+  claim result.describes(videos) and are_printed(bucket_sizes, prints, videos)
 
+  bucket_sizes.fill(0)
   var categories = Categories.new()
   var sums: List<Totals> = [[0; 8]], counts = Rows.new(), numbers: Row = [0; lanes]
   row_count = videos.size.ceil_div(lanes)
@@ -103,6 +147,7 @@ fn Survey.of(
     spec done = min(at * lanes, videos.size)
 
     invariant totals.add_up(sums, categories.ids, videos[..done])
+    invariant are_printed(bucket_sizes, prints, videos[..done])
     invariant every number in numbers { number < categories.ids.size }
     invariant every offset in 0..done {
       is_sketched(bytes_of(sketches[offset]), videos[offset], categories.ids)
@@ -114,7 +159,7 @@ fn Survey.of(
     counts.load(chunk)
     spec known = categories.ids
     categories.add_each(chunk, edit numbers)
-    duplicates.add_ids(edit bucket_sizes, edit prints, chunk)
+    duplicates.add_ids(edit bucket_sizes, edit prints, chunk, proof_only(videos[..done]))
     start_new_totals(edit sums, categories, proof_only(known), proof_only(videos[..done]))
     totals.add_rows(edit sums, counts, numbers)
     sketch.sketch_rows(edit sketches.chunk(at, lanes), edit keys.chunk(at, lanes), counts, numbers)

@@ -7,8 +7,9 @@ test "the shards' totals give the averages that tallying each video does" (seed:
   var rng = random.new(seed)
   videos = any_videos(edit rng, rng.below(100))
   shard_size = rng.between(10, 100)
-  var prints = Fingerprints.new(videos.chunks(shard_size).list())
-  surveys = of_each(videos, shard_size, edit prints)
+  shards = shards_of(videos, shard_size)
+  var prints = Fingerprints.new(shards)
+  surveys = of_each(shards, shard_size, edit prints, proof_only(videos))
 
   averages = category_averages(surveys, proof_only(videos))
   for id, peers in videos.group_by(video => video.category) {
