@@ -8,7 +8,7 @@ import ./ceiling { Ceilings }
 import ./definition { breakdown_of, score_of }
 import ./duplicates { Fingerprints, count_with_id }
 import ./index { Index, max_shard_size }
-import ./picking { Pick, Rules }
+import ./picking { Pick, Request, Round, Rules, crowd_out, is_left_off }
 import ./ranking { Ranking }
 import ./score { Breakdown, Weights }
 import ./selection { Entry, Limits, are_in_order, fit, is_entry, is_fair_to }
@@ -78,31 +78,63 @@ pub fn Catalog.fill(
   blocked: Set<VideoId>,
   weights: Weights = Weights {},
 ) -> List<Pick> {
+  // No video is blocked or repeated, no creator is over the limit, and the shelf isn't too long.
   claim picking.is_allowed(result, rules, blocked)
   claim picking.is_ranked(result)
 
-  for_any_slot = Search { count: rules.size, only_newcomers: false, rules, weights }
-  for_reserved = Search {
-    ..for_any_slot,
-    count: picking.reserved_slots(rules),
-    only_newcomers: true,
+  // Each pick is one of the catalog's videos, with its own breakdown.
+  claim every pick in result { picking.is_genuine(pick, @videos, rules, weights) }
+
+  // No slot is left empty while some video is allowed to fill it.
+  claim every video in @videos {
+    if is_left_off(video, result, blocked) { crowd_out(result, video, rules.size, rules) }
   }
 
-  found = parallel.filled_by(@shards.size.ceil_div(shards_per_search), number => {
-    shards = @shards.chunk_up_to(number, shards_per_search)
-    (@search(shards, for_reserved, blocked), @search(shards, for_any_slot, blocked))
+  // A newcomer is only left off if better newcomers have the reserved slots, or its creator's
+  // share.
+  claim every video in @videos {
+    if is_left_off(video, result, blocked) and picking.is_newcomer(video, rules) {
+      ahead = picking.better_newcomers(result, video, score_of(video, @videos, weights))
+      crowd_out(ahead, video, min(rules.newcomer_slots, rules.size), rules)
+    }
+  }
+
+  // A video only gives way to better ones, and to the newcomers in the reserved slots.
+  claim every video in @videos {
+    if is_left_off(video, result, blocked) {
+      ahead = picking.better_or_reserved(result, video, score_of(video, @videos, weights), rules)
+      crowd_out(ahead, video, rules.size, rules)
+    }
+  }
+
+  for_reserved = Search { round: :reserved, rules, weights }
+  for_any_slot = Search { round: :open, rules, weights }
+  found = parallel.filled_by(@search_count(), number => {
+    (@search_part(number, for_reserved, blocked), @search_part(number, for_any_slot, blocked))
   })
 
+  spec request = Request { videos: @videos, rules, blocked, weights }
   var newcomers = found.map(lists => lists.0[..]), best = found.map(lists => lists.1[..])
-  picking.choose(
-    rules,
-    blocked,
-    () => @pick(try @take_best(edit newcomers), rules, weights),
-    () => @pick(try @take_best(edit best), rules, weights),
-  )
+  proof parts_cover_the_catalog(self, newcomers, for_reserved, request)
+  proof parts_cover_the_catalog(self, best, for_any_slot, request)
+  choice = picking.choose(rules, edit newcomers, edit best, proof_only(request))
+  prove every entry in choice.entries { request.admits(entry, :open) }
+
+  // The videos are in other cores' caches.
+  for entry in choice.entries { @videos.prefetch(entry.position) }
+  picks = choice.entries.map(entry => @pick(entry.position, rules, weights))
+
+  prove picking.are_picks_of(picks, choice, request)
+  proof picking.the_shelf_is_allowed(picks, choice, request)
+  proof picking.the_shelf_is_fair(picks, choice, request)
+  picks
 }
 
 fn Catalog.pick(self, position: Int, rules: Rules, weights: Weights) -> Pick {
+  require 0 <= position < @videos.size
+
+  claim result.video == @videos[position] and picking.is_genuine(result, @videos, rules, weights)
+
   video = @videos[position]
   Pick { video, score: @explain(position, weights), is_newcomer: picking.is_newcomer(video, rules) }
 }

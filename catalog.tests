@@ -26,10 +26,15 @@ test "a sweep finds exactly what a scan does" (seed: u64) {
 
   catalog = Catalog.in_shards(videos, rng.between(100, 700))
   for _ in 0..4 {
+    size = rng.between(1, 30)
     search = Search {
-      count: rng.between(1, 30),
-      only_newcomers: rng.chance(0.5),
-      rules: Rules { ..any_rules(edit rng), per_creator: rng.between(1, 4) },
+      round: if rng.chance(0.5) { :reserved } else { :open },
+      rules: Rules {
+        ..any_rules(edit rng),
+        size,
+        newcomer_slots: size,
+        per_creator: rng.between(1, 4),
+      },
       weights: any_weights(edit rng),
     }
 

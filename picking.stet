@@ -1,6 +1,15 @@
 // The rules of a shelf, and the choice of its videos.
 
-import ./score { Breakdown }
+part proofs/rounds
+
+import ./definition
+import ./duplicates { count_with_id }
+import ./merging
+import ./score { Breakdown, Weights }
+import ./selection {
+  Entry, Limits, Selection, are_in_order, fit, is_entry, is_fair_despite, is_fair_to, leave_room,
+  outranks, rivals,
+}
 import ./video { CreatorId, Video, VideoId, exposure }
 
 pub data Rules {
@@ -25,59 +34,158 @@ pub fn is_newcomer(video: Video, rules: Rules) -> Bool {
 
 pub fn reserved_slots(rules: Rules) -> Size { min(rules.newcomer_slots, rules.size) }
 
-// Gives the reserved slots to the best newcomers, and the rest to the best videos that remain. Each
-// function gives its candidates one at a time, best first.
+// The shelf is filled in two rounds.
+pub type Round = reserved | open
+
+pub fn Round.limits(self, rules: Rules) -> Limits {
+  Limits {
+    size: if self is :reserved { reserved_slots(rules) } else { rules.size },
+    per_creator: rules.per_creator,
+  }
+}
+
+pub fn Round.accepts(self, video: Video, rules: Rules) -> Bool {
+  self is :open or is_newcomer(video, rules)
+}
+
+// All that decides a shelf.
+pub spec data Request { videos: List<Video>, rules: Rules, blocked: Set<VideoId>, weights: Weights }
+
+pub spec fn Request.has_unique_ids(self) -> Bool {
+  every id: VideoId { count_with_id(@videos, id) <= 1 }
+}
+
+pub spec fn Request.admits(self, entry: Entry, round: Round) -> Bool {
+  is_entry(entry, @videos, @weights)
+    and not @blocked.has(entry.id)
+    and round.accepts(@videos[entry.position], @rules)
+}
+
+// Each list is the best few of some of the round's candidates, and between them they cover all.
+pub spec fn Request.is_covered(self, lists: [[Entry]], round: Round) -> Bool {
+  limits = round.limits(@rules)
+  (every list in lists { fit(list, limits) and are_in_order(list) })
+    and (every entry: Entry {
+      if merging.have(lists, entry) { @admits(entry, round) }
+    })
+    and every entry: Entry {
+      if @admits(entry, round) {
+        any list in lists { is_fair_to(entry, list, limits) }
+      }
+    }
+}
+
+// A round that started with `before` on the shelf was right to end with `after`.
+pub spec fn Request.is_round(self, round: Round, before: [Entry], after: [Entry]) -> Bool {
+  limits = round.limits(@rules)
+  fit(after, limits)
+    and before.is_prefix_of(after)
+    and (every entry in after { before.has(entry) or @admits(entry, round) })
+    and every entry: Entry {
+      if @admits(entry, round) { is_fair_despite(entry, after, limits, before) }
+    }
+}
+
+pub data Choice {
+  // Best first.
+  entries: List<Entry>,
+  // The shelf after each round, in the order of choosing.
+  after_reserved: ProofOnly<List<Entry>>,
+  after_open: ProofOnly<List<Entry>>,
+}
+
+pub spec fn Choice.answers(self, request: Request) -> Bool {
+  request.is_round(:reserved, [], @after_reserved)
+    and request.is_round(:open, @after_reserved, @after_open)
+    and is_permutation(@entries, @after_open)
+    and are_in_order(@entries)
+}
+
+// Gives the reserved slots to the best newcomers, and the rest to the best videos that remain.
 pub fn choose(
   rules: Rules,
-  blocked: Set<VideoId>,
-  next_newcomer: fn() -> Pick?,
-  next_video: fn() -> Pick?,
-) -> List<Pick> {
-  claim is_allowed(result, rules, blocked)
-  claim is_ranked(result)
+  edit newcomers: [[Entry]],
+  edit best: [[Entry]],
+  request: ProofOnly<Request>,
+) -> Choice {
+  proved require request.rules == rules, request.has_unique_ids()
+  proved require request.is_covered(newcomers, :reserved), request.is_covered(best, :open)
 
-  var shelf = Shelf {}
-  while shelf.picks.size < reserved_slots(rules) {
-    invariant is_allowed(shelf.picks, rules, blocked)
+  claim result.answers(request)
 
-    candidate = next_newcomer() else break
-    if candidate.is_newcomer { shelf.offer(candidate, rules, blocked) }
-  }
+  var shelf = Shelf { chosen: Selection.new(rules.per_creator) }
+  shelf.fill(:reserved, edit newcomers, rules, request)
+  spec after_reserved = shelf.chosen.entries
+  shelf.fill(:open, edit best, rules, request)
+  spec after_open = shelf.chosen.entries
 
-  while shelf.picks.size < rules.size {
-    invariant is_allowed(shelf.picks, rules, blocked)
-
-    candidate = next_video() else break
-    shelf.offer(candidate, rules, blocked)
-  }
-
-  var picks = take shelf.picks
-  picks.sort_by(rank)
-  picks
+  var entries = (take shelf.chosen).finish()
+  entries.sort_with(outranks)
+  Choice { entries, after_reserved: proof_only(after_reserved), after_open: proof_only(after_open) }
 }
-
-fn rank(pick: Pick) -> (Int, VideoId) { (-pick.score.total(), pick.video.id) }
 
 // A shelf that is being filled.
-type Shelf {
-  picks: List<Pick> = [],
-  ids: Set<VideoId> = Set(),
-  counts: Map<CreatorId, Int> = Map(),
-}
-  claim every pick in @picks { @ids.has(pick.video.id) }
-  claim every creator: CreatorId { (@counts.get(creator) else 0) == count_by(creator, @picks) }
+type Shelf { chosen: Selection, ids: Set<VideoId> = Set() }
+  claim every entry in @chosen.entries { @ids.has(entry.id) }
+  claim every id in @ids {
+    any entry in @chosen.entries { entry.id == id }
+  }
 
-// Adds the candidate, if the rules allow it.
-fn Shelf.offer(edit self, candidate: Pick, rules: Rules, blocked: Set<VideoId>) {
-  claim if is_allowed(old @picks, rules, blocked) { is_allowed(@picks, rules, blocked) }
+fn Shelf.fill(
+  edit self,
+  round: Round,
+  edit lists: [[Entry]],
+  rules: Rules,
+  request: ProofOnly<Request>,
+) {
+  spec before = old @chosen.entries
 
-  video = candidate.video
-  if @picks.size >= rules.size or blocked.has(video.id) or @ids.has(video.id) { return }
-  if (@counts.get(video.creator) else 0) >= rules.per_creator { return }
+  proved require request.rules == rules, request.has_unique_ids(), request.is_covered(lists, round)
+  proved require @chosen.per_creator == rules.per_creator, fit(before, round.limits(rules))
+  proved require every entry in before { request.admits(entry, :open) }
 
-  @picks.push(candidate)
-  @ids.add(video.id)
-  @counts.increment(video.creator)
+  claim request.is_round(round, before, @chosen.entries)
+    and @chosen.per_creator == rules.per_creator
+
+  limits = round.limits(rules)
+  proof ids_tell_entries_apart(request)
+  while @chosen.entries.size < limits.size {
+    invariant @chosen.per_creator == rules.per_creator and fit(@chosen.entries, limits)
+    invariant before.is_prefix_of(@chosen.entries)
+    invariant every list in lists { are_in_order(list) }
+    invariant every entry in @chosen.entries { before.has(entry) or request.admits(entry, round) }
+    invariant every entry: Entry {
+      if merging.have(lists, entry) {
+        request.admits(entry, round)
+          and every rival in @chosen.entries { before.has(rival) or not outranks(entry, rival) }
+      } else if merging.have(old lists, entry) {
+        is_fair_despite(entry, @chosen.entries, limits, before)
+      }
+    }
+
+    decreases merging.entry_count(lists)
+
+    spec so_far = @chosen.entries
+    entry = merging.take_best(edit lists) else break
+    proof selection.refusing_the_worst_is_fair(entry, so_far, limits, before)
+    prove @ids.has(entry.id) == so_far.has(entry)
+    if not @ids.has(entry.id) and @chosen.offer(entry) { @ids.add(entry.id) }
+    proof selection.choosing_more_stays_fair(so_far, @chosen.entries, limits, before)
+  }
+
+  prove every entry: Entry {
+    if merging.have(old lists, entry) { is_fair_despite(entry, @chosen.entries, limits, before) }
+  } by {
+    selection.refusing_the_worst_is_fair(entry, @chosen.entries, limits, before)
+  }
+
+  prove every list in old lists {
+    every entry: Entry {
+      if is_fair_to(entry, list, limits) { is_fair_despite(entry, @chosen.entries, limits, before) }
+    }
+  } by {
+    selection.fairness_carries_over(entry, list, @chosen.entries, limits, before)
+  }
 }
 
 // The shelf isn't too long, has no blocked or repeated video, and has no creator over the limit.
@@ -99,4 +207,42 @@ pub spec fn is_ranked(picks: [Pick]) -> Bool {
 
 spec fn count_by(creator: CreatorId, picks: [Pick]) -> Int {
   picks.count(pick => pick.video.creator == creator)
+}
+
+// The pick is one of the videos, with that video's own breakdown.
+pub spec fn is_genuine(pick: Pick, videos: [Video], rules: Rules, weights: Weights) -> Bool {
+  videos.has(pick.video)
+    and pick.score == definition.breakdown_of(pick.video, videos, weights)
+    and pick.is_newcomer == is_newcomer(pick.video, rules)
+}
+
+// The video is neither blocked nor on the shelf.
+pub spec fn is_left_off(video: Video, picks: [Pick], blocked: Set<VideoId>) -> Bool {
+  not blocked.has(video.id) and every pick in picks { pick.video != video }
+}
+
+// These picks take all of the slots, or as many as the video's creator may have.
+pub spec fn crowd_out(picks: [Pick], video: Video, slots: Int, rules: Rules) -> Bool {
+  picks.size >= slots or count_by(video.creator, picks) >= rules.per_creator
+}
+
+// The pick has a higher score than the video, or ties with it and has a lower id.
+pub spec fn beats(pick: Pick, video: Video, score: Int) -> Bool {
+  pick.score.total() > score or (pick.score.total() == score and pick.video.id < video.id)
+}
+
+pub spec fn better_newcomers(picks: [Pick], video: Video, score: Int) -> [Pick] {
+  picks.filter(pick => pick.is_newcomer and beats(pick, video, score))
+}
+
+// The reserved slots belong to the shelf's best newcomers.
+pub spec fn has_reserved_slot(pick: Pick, picks: [Pick], rules: Rules) -> Bool {
+  opaque
+
+  pick.is_newcomer
+    and better_newcomers(picks, pick.video, pick.score.total()).size < rules.newcomer_slots
+}
+
+pub spec fn better_or_reserved(picks: [Pick], video: Video, score: Int, rules: Rules) -> [Pick] {
+  picks.filter(pick => beats(pick, video, score) or has_reserved_slot(pick, picks, rules))
 }

@@ -6,13 +6,10 @@ part of catalog
 const videos_per_scan_step = 1024
 
 // What to look for.
-type Search { count: Size, only_newcomers: Bool, rules: Rules, weights: Weights }
+type Search { round: Round, rules: Rules, weights: Weights }
 
-fn Search.accepts(self, video: Video) -> Bool {
-  not @only_newcomers or picking.is_newcomer(video, @rules)
-}
-
-fn Search.limits(self) -> Limits { Limits { size: @count, per_creator: @rules.per_creator } }
+fn Search.accepts(self, video: Video) -> Bool { @round.accepts(video, @rules) }
+fn Search.limits(self) -> Limits { @round.limits(@rules) }
 
 spec fn Search.is_candidate(self, entry: Entry, videos: [Video], blocked: Set<VideoId>) -> Bool {
   is_entry(entry, videos, @weights)
@@ -43,6 +40,56 @@ spec fn Catalog.has_shards(self, shards: [Index]) -> Bool {
   index.are_consecutive(shards) and every shard in shards { shard.is_of(@videos, @averages) }
 }
 
+fn Catalog.search_count(self) -> Int { @shards.size.ceil_div(shards_per_search) }
+
+// The position where one search starts, and the one before it ends.
+spec fn Catalog.part_start(self, number: Int) -> Int {
+  @shards.get(number * shards_per_search)?.start else @videos.size
+}
+
+spec fn Catalog.is_best_of_part(
+  self,
+  best: [Entry],
+  number: Int,
+  search: Search,
+  blocked: Set<VideoId>,
+) -> Bool {
+  search.has_found(best, @part_start(number), @part_start(number + 1), @videos, blocked)
+}
+
+fn Catalog.search_part(self, number: Int, search: Search, blocked: Set<VideoId>) -> List<Entry> {
+  require 0 <= number < @search_count()
+
+  claim @is_best_of_part(result, number, search, blocked)
+
+  @search(@shards.chunk_up_to(number, shards_per_search), search, blocked)
+}
+
+proof fn parts_cover_the_catalog(
+  catalog: Catalog,
+  lists: [[Entry]],
+  search: Search,
+  request: Request,
+) {
+  require request.videos == catalog.videos,
+    request.rules == search.rules,
+    request.weights == search.weights
+  require lists.size == catalog.search_count()
+  require every number, list in lists {
+    catalog.is_best_of_part(list, number, search, request.blocked)
+  }
+
+  claim request.is_covered(lists, search.round)
+
+  prove every number in 0..lists.size + 1 {
+    every entry: Entry {
+      if request.admits(entry, search.round) and entry.position < catalog.part_start(number) {
+        any list in lists { is_fair_to(entry, list, search.limits()) }
+      }
+    }
+  }
+}
+
 // Returns what a Shortlist would keep of these shards' videos, which have to be consecutive.
 fn Catalog.search(self, shards: [Index], search: Search, blocked: Set<VideoId>) -> List<Entry> {
   require not shards.is_empty()
@@ -50,14 +97,15 @@ fn Catalog.search(self, shards: [Index], search: Search, blocked: Set<VideoId>) 
 
   claim search.has_found(result, shards[0].start, shards[shards.size - 1].end(), @videos, blocked)
 
-  if search.count == 0 or search.rules.per_creator == 0 { return [] }
+  limits = search.limits()
+  if limits.size == 0 or limits.per_creator == 0 { return [] }
 
   // A video that a sweep finds costs several times as much as one that's scanned. So a sweep that
   // finds many and can use few, as when most are blocked or tie, gives way to a scan.
   last = shards[shards.size - 1]
   proof index.consecutive_shards_leave_no_gap(shards)
   size = last.start + last.size - shards[0].start
-  budget = size / 16 + 8 * search.count
+  budget = size / 16 + 8 * limits.size
   if size > width and @sweep(shards, search, blocked, budget) is some(entries) { return entries }
   @scan(shards[0].start, size, search, blocked)
 }
@@ -79,7 +127,7 @@ fn Catalog.sweep(
   }
 
   var ceilings = Ceilings.new(search.weights, @averages.lowest_age_hours)
-  if search.only_newcomers { ceilings = ceilings.for_newcomers(search.rules) }
+  if search.round is :reserved { ceilings = ceilings.for_newcomers(search.rules) }
 
   proof index.consecutive_shards_leave_no_gap(shards)
   prove every position: Int {
@@ -247,20 +295,4 @@ fn Catalog.scores_of(self, videos: [Video], weights: Weights) -> List<i32> {
 
 fn entry_for(video: Video, position: Int, score: i32) -> Entry {
   Entry { score, id: video.id, creator: video.creator, position }
-}
-
-// Removes the best of the lists' first entries, and returns its position.
-fn Catalog.take_best(self, edit lists: [[Entry]]) -> Int? {
-  var best = 0
-  for at, list in lists {
-    if list.is_empty() { continue }
-    if lists[best].is_empty() or selection.outranks(list[0], lists[best][0]) { best = at }
-  }
-
-  position = try lists.get(best)?.first()?.position
-  lists[best] = lists[best][1..]
-
-  // The videos to come are in another core's cache.
-  if lists[best].get(1) is some(later) { @videos.prefetch(later.position) }
-  position
 }

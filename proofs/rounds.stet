@@ -1,0 +1,281 @@
+// Why two fair rounds give a shelf that keeps every rule.
+
+part of picking
+
+// Each pick stands for the entry at the same place in the choice.
+pub spec fn are_picks_of(picks: [Pick], choice: Choice, request: Request) -> Bool {
+  request.has_unique_ids()
+    and choice.answers(request)
+    and picks.size == choice.entries.size
+    and every at, pick in picks { is_pick_of(pick, choice.entries[at], request) }
+}
+
+pub spec fn is_pick_of(pick: Pick, entry: Entry, request: Request) -> Bool {
+  request.admits(entry, :open)
+    and pick.video == request.videos[entry.position]
+    and pick.score.total() == entry.score
+    and pick.is_newcomer == is_newcomer(pick.video, request.rules)
+}
+
+spec fn entry_at(position: Int, request: Request) -> Entry {
+  require 0 <= position < request.videos.size, position <= Int.max_value()
+
+  claim is_entry(result, request.videos, request.weights)
+
+  video = request.videos[position]
+  score = i32(definition.score_of(video, request.videos, request.weights))
+  Entry { score, id: video.id, creator: video.creator, position }
+}
+
+proof fn ids_tell_entries_apart(request: Request) {
+  require request.has_unique_ids()
+
+  claim every a: Entry {
+    every b: Entry {
+      if request.admits(a, :open) and request.admits(b, :open) and a.id == b.id { a == b }
+    }
+  }
+}
+
+pub proof fn the_shelf_is_allowed(picks: [Pick], choice: Choice, request: Request) {
+  require are_picks_of(picks, choice, request)
+
+  claim is_allowed(picks, request.rules, request.blocked) and is_ranked(picks)
+
+  picks_are_distinct(picks, choice, request)
+  prove every id: VideoId { picks.count(pick => pick.video.id == id) <= 1 } by {
+    an_id_counts_once(picks, id)
+  }
+
+  prove every creator: CreatorId { count_by(creator, picks) <= request.rules.per_creator } by {
+    creators_count_alike(picks, choice.entries, creator)
+    sorting_keeps_the_counts(choice.entries, choice.after_open, creator)
+  }
+}
+
+proof fn an_id_counts_once(picks: [Pick], id: VideoId) {
+  require picks.all_distinct(pick => pick.video.id)
+
+  claim picks.count(pick => pick.video.id == id) <= 1
+
+  pigeonhole(picks.filter(pick => pick.video.id == id), pick => pick.video.id, [id])
+}
+
+proof fn creators_count_alike(picks: [Pick], entries: [Entry], creator: CreatorId) {
+  require picks.size == entries.size
+  require every at, pick in picks { pick.video.creator == entries[at].creator }
+
+  claim count_by(creator, picks) == selection.count_by(creator, entries)
+
+  last = picks.size - 1
+  if last >= 0 {
+    creators_count_alike(picks[..last], entries[..last], creator)
+  }
+}
+
+proof fn sorting_keeps_the_counts(sorted: [Entry], entries: [Entry], creator: CreatorId) {
+  require is_permutation(sorted, entries)
+
+  claim selection.count_by(creator, sorted) == selection.count_by(creator, entries)
+}
+
+proof fn picks_are_distinct(picks: [Pick], choice: Choice, request: Request) {
+  require are_picks_of(picks, choice, request)
+
+  claim picks.all_distinct(pick => pick.video.id)
+  claim every entry in choice.after_open {
+    any pick in picks { is_pick_of(pick, entry, request) }
+  }
+
+  claim every pick in picks {
+    any entry in choice.after_open { is_pick_of(pick, entry, request) }
+  }
+
+  ids_tell_entries_apart(request)
+  prove every entry: Entry { choice.entries.count_of(entry) <= 1 }
+  prove choice.entries.all_distinct(entry => entry)
+}
+
+pub proof fn the_shelf_is_fair(picks: [Pick], choice: Choice, request: Request) {
+  require are_picks_of(picks, choice, request), request.videos.size <= 1 << 48
+
+  spec rules = request.rules
+
+  claim every position, video in request.videos {
+    if is_left_off(video, picks, request.blocked) {
+      score = definition.score_of(video, request.videos, request.weights)
+      crowd_out(picks, video, rules.size, rules)
+        and crowd_out(better_or_reserved(picks, video, score, rules), video, rules.size, rules)
+        and if is_newcomer(video, rules) {
+          crowd_out(
+            better_newcomers(picks, video, score),
+            video,
+            min(rules.newcomer_slots, rules.size),
+            rules,
+          )
+        }
+    }
+  } by {
+    a_video_is_only_left_off_for_better(picks, choice, request, position)
+    a_newcomer_is_only_left_off_for_better(picks, choice, request, position)
+  }
+}
+
+proof fn a_video_is_only_left_off_for_better(
+  picks: [Pick],
+  choice: Choice,
+  request: Request,
+  position: Size,
+) {
+  require are_picks_of(picks, choice, request), position < request.videos.size
+
+  spec (video, rules) = (request.videos[position], request.rules)
+  spec ahead = better_or_reserved(
+    picks,
+    video,
+    definition.score_of(video, request.videos, request.weights),
+    rules,
+  )
+
+  claim if is_left_off(video, picks, request.blocked) {
+    crowd_out(ahead, video, rules.size, rules) and crowd_out(picks, video, rules.size, rules)
+  }
+
+  if not is_left_off(video, picks, request.blocked) { return }
+  (entry, limits) = (entry_at(position, request), Round.open.limits(rules))
+  ids_tell_entries_apart(request)
+  picks_are_distinct(picks, choice, request)
+  others = rivals(entry, choice.after_open, choice.after_reserved)
+  prove request.admits(entry, :open) and not choice.after_open.has(entry)
+  unfold is_fair_despite(entry, choice.after_open, limits, choice.after_reserved)
+  prove not leave_room(others, video.creator, limits)
+
+  prove every rival in others {
+    every pick in picks {
+      if is_pick_of(pick, rival, request) { ahead.has(pick) }
+    }
+  } by {
+    if choice.after_reserved.has(rival) {
+      the_first_round_is_reserved(pick, rival, picks, choice, request)
+    }
+
+    prove beats(pick, video, entry.score) or has_reserved_slot(pick, picks, rules)
+  }
+
+  selection.rivals_fit(entry, choice.after_open, choice.after_reserved, limits)
+  picks_are_as_many(others, ahead, video.creator, request)
+  prove count_by(video.creator, ahead) <= count_by(video.creator, picks)
+}
+
+proof fn a_newcomer_is_only_left_off_for_better(
+  picks: [Pick],
+  choice: Choice,
+  request: Request,
+  position: Size,
+) {
+  require are_picks_of(picks, choice, request), position < request.videos.size
+
+  spec (video, rules) = (request.videos[position], request.rules)
+  spec ahead =
+    better_newcomers(picks, video, definition.score_of(video, request.videos, request.weights))
+
+  claim if is_left_off(video, picks, request.blocked) and is_newcomer(video, rules) {
+    crowd_out(ahead, video, min(rules.newcomer_slots, rules.size), rules)
+  }
+
+  if not is_left_off(video, picks, request.blocked) or not is_newcomer(video, rules) { return }
+  (entry, limits) = (entry_at(position, request), Round.reserved.limits(rules))
+  ids_tell_entries_apart(request)
+  picks_are_distinct(picks, choice, request)
+  others = rivals(entry, choice.after_reserved, [])
+  prove request.admits(entry, :reserved)
+    and request.admits(entry, :open)
+    and not choice.after_open.has(entry)
+  unfold is_fair_despite(entry, choice.after_reserved, limits, [])
+  prove not leave_room(others, video.creator, limits)
+
+  prove every rival in others {
+    choice.after_open.has(rival) and request.admits(rival, :reserved)
+  }
+
+  prove every rival in others {
+    every pick in picks {
+      if is_pick_of(pick, rival, request) { ahead.has(pick) }
+    }
+  } by {
+    prove pick.is_newcomer and beats(pick, video, entry.score)
+  }
+
+  selection.rivals_fit(entry, choice.after_reserved, [], limits)
+  picks_are_as_many(others, ahead, video.creator, request)
+}
+
+proof fn the_first_round_is_reserved(
+  pick: Pick,
+  entry: Entry,
+  picks: [Pick],
+  choice: Choice,
+  request: Request,
+) {
+  require are_picks_of(picks, choice, request), is_pick_of(pick, entry, request)
+  require choice.after_reserved.has(entry)
+
+  claim has_reserved_slot(pick, picks, request.rules)
+
+  picks_are_distinct(picks, choice, request)
+  better = better_newcomers(picks, pick.video, pick.score.total())
+  ids = choice.after_reserved.map(each => each.id)
+  prove every other in choice.after_open {
+    if request.admits(other, :reserved) and outranks(other, entry) { ids.has(other.id) }
+  } by {
+    no_better_newcomer_comes_later(other, entry, choice, request)
+  }
+
+  prove every other in better { ids.has(other.video.id) and other.video.id != entry.id } by {
+    ids_tell_entries_apart(request)
+  }
+
+  pigeonhole(better + [pick], each => each.video.id, ids)
+}
+
+proof fn no_better_newcomer_comes_later(
+  better: Entry,
+  entry: Entry,
+  choice: Choice,
+  request: Request,
+) {
+  require choice.answers(request), choice.after_reserved.has(entry), choice.after_open.has(better)
+  require request.admits(better, :reserved), outranks(better, entry)
+
+  claim choice.after_reserved.has(better)
+
+  (first, later) = (choice.after_reserved[..], choice.after_open[choice.after_reserved.size..])
+  if first.has(better) { return }
+  prove choice.after_open == first + later and later.has(better)
+  prove selection.count_by(better.creator, first)
+    < selection.count_by(better.creator, choice.after_open)
+  others = rivals(better, first, [])
+  prove others.size < first.size
+  prove selection.count_by(better.creator, others) <= selection.count_by(better.creator, first)
+  unfold is_fair_despite(better, first, Round.reserved.limits(request.rules), [])
+}
+
+proof fn picks_are_as_many(entries: [Entry], picks: [Pick], creator: CreatorId, request: Request) {
+  require request.has_unique_ids(), every entry: Entry { entries.count_of(entry) <= 1 }
+  require every entry in entries {
+    any pick in picks { is_pick_of(pick, entry, request) }
+  }
+
+  claim entries.size <= picks.size
+    and selection.count_by(creator, entries) <= count_by(creator, picks)
+
+  ids_tell_entries_apart(request)
+  prove entries.all_distinct(entry => entry)
+  prove entries.all_distinct(entry => entry.id)
+  pigeonhole(entries, entry => entry.id, picks.map(pick => pick.video.id))
+  pigeonhole(
+    entries.filter(entry => entry.creator == creator),
+    entry => entry.id,
+    picks.filter(pick => pick.video.creator == creator).map(pick => pick.video.id),
+  )
+}
