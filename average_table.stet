@@ -23,6 +23,10 @@ pub type AverageTable {
 
 pub spec fn AverageTable.has(self, category: CategoryId) -> Bool { @categories.has(category) }
 
+pub spec fn AverageTable.has_all(self, videos: [Video]) -> Bool {
+  every video in videos { @has(video.category) }
+}
+
 // What `get` returns.
 pub spec fn AverageTable.entry(self, category: CategoryId) -> Averages {
   opaque
@@ -50,14 +54,19 @@ pub fn AverageTable.new(
   claim result.is_for(videos)
   claim every id in categories.ids { result.has(id) }
 
+  proof totals.categories_add_to_the_whole(sums, categories.ids, videos)
   var overall: Totals = [0; 8]
   for number, sum in sums {
     invariant every at in 0..8 { overall[at] == sums[..number].sum(each => Int(each[at])) }
 
+    prove every at in 0..8 {
+      sums[..number + 1].sum(each => Int(each[at])) <= sums.sum(each => Int(each[at]))
+    }
+
     totals.add(edit overall, sum)
   }
 
-  proof totals.categories_add_to_the_whole(sums, categories.ids, videos)
+  proof totals.videos_have_a_tally(overall, videos)
   catalog = totals.tally(overall)
 
   spec ids = categories.ids
@@ -70,6 +79,7 @@ pub fn AverageTable.new(
     for at in 0..part.size {
       invariant every done in 0..at { holds(part[done], videos, ids[start + done]) }
 
+      proof totals.a_category_has_a_tally(sums[start + at], videos, ids[start + at])
       part[at] = pack(Averages.of(totals.tally(sums[start + at]), catalog))
       proof totals.totals_give_the_averages(sums[start + at], overall, videos, ids[start + at])
     }
@@ -115,6 +125,8 @@ fn unpack(packed: Packed) -> Averages {
 }
 
 pub fn AverageTable.get(self, category: CategoryId) -> Averages {
+  proved require @has(category)
+
   claim result == @entry(category)
 
   unpack(@averages[@categories.number(category)])
@@ -134,23 +146,40 @@ pub spec fn AverageRows.holds(self, lane: Lane, averages: Averages) -> Bool {
 
 pub inline fn AverageRows.load(edit self, videos: [Video], source: AverageTable) {
   require videos.size <= lanes
+  proved require source.has_all(videos)
 
   claim every lane, video in videos { @holds(lane, source.entry(video.category)) }
 
   var numbers: Row = [0; lanes]
   source.categories.number_each(videos, edit numbers)
-  rows.each_lane(videos, (lane, _) => {
-    invariant every done in 0..lane {
-      @words[2 * done] == source.averages[numbers[done]][0]
-        and @words[2 * done + 1] == source.averages[numbers[done]][1]
-    }
 
-    @words.chunk(lane, 2).copy_from(source.averages[numbers[lane]])
-  })
+  // The usual case has a constant count, to be unrolled.
+  if videos.size == lanes {
+    @gather(lanes, numbers, source.averages)
+  } else {
+    @gather(videos.size, numbers, source.averages)
+  }
 
   prove every lane, video in videos {
     source.entry(video.category) == unpack(source.averages[numbers[lane]])
   }
+}
+
+inline fn AverageRows.gather(edit self, count: Size, numbers: Row, averages: [Packed]) {
+  require count <= lanes
+  proved require every lane in 0..count { numbers[lane] < averages.size }
+
+  claim every lane in 0..count { @has(lane, averages[numbers[lane]]) }
+
+  for lane in 0..count {
+    invariant every done in 0..lane { @has(done, averages[numbers[done]]) }
+
+    @words.chunk(lane, 2).copy_from(averages[numbers[lane]])
+  }
+}
+
+spec fn AverageRows.has(self, lane: Lane, packed: Packed) -> Bool {
+  @words[2 * lane] == packed[0] and @words[2 * lane + 1] == packed[1]
 }
 
 pub inline fn AverageRows.play_rate(self, lane: Lane) -> u32 { u32.wrap(@words[2 * lane]) & 0xffff }

@@ -11,7 +11,7 @@ pub data Averages { play_rate: Rate, completion_rate: Rate, dislike_rate: Rate, 
 // The evidence of many videos, pooled.
 pub data RateTally { hits: Int = 0, trials: Int = 0 } where 0 <= hits <= trials
 
-pub data AgeTally { hours: Int = 0, videos: Size = 0 } where hours >= 0
+pub data AgeTally { hours: Int = 0, videos: Size = 0 } where 0 <= hours <= videos * u32.max_value()
 
 // Totals over a group of videos.
 pub data Tally { plays: RateTally, completions: RateTally, dislikes: RateTally, ages: AgeTally }

@@ -48,6 +48,8 @@ pub type Catalog { pub readonly videos: List<Video>, averages: AverageTable, sha
 pub fn Catalog.new(take videos: List<Video>) -> Catalog fails DuplicateId {
   require videos.size <= max_videos
 
+  claim terminates
+
   // It keeps the videos as they are, and only refuses an id that really is repeated.
   claim if succeeds { result.videos == videos }
   claim if fails DuplicateId { id } { count_with_id(videos, id) > 1 }
@@ -78,6 +80,8 @@ pub fn Catalog.fill(
   blocked: Set<VideoId>,
   weights: Weights = Weights {},
 ) -> List<Pick> {
+  claim terminates
+
   // No video is blocked or repeated, no creator is over the limit, and the shelf isn't too long.
   claim picking.is_allowed(result, rules, blocked)
   claim picking.is_ranked(result)
@@ -141,6 +145,8 @@ fn Catalog.pick(self, position: Int, rules: Rules, weights: Weights) -> Pick {
 
 // Returns every video's score, in the order of `videos`.
 pub fn Catalog.scores(self, weights: Weights = Weights {}) -> List<i32> {
+  claim terminates
+
   // The vector code gives every video exactly the score of the definition.
   claim result.size == @videos.size
   claim every at, video in @videos { result[at] == score_of(video, @videos, weights) }
@@ -160,6 +166,8 @@ pub fn Catalog.scores(self, weights: Weights = Weights {}) -> List<i32> {
 // Breaks down the score of the video at this position in `videos`.
 pub fn Catalog.explain(self, position: Int, weights: Weights = Weights {}) -> Breakdown {
   require 0 <= position < @videos.size
+
+  claim terminates
 
   // The breakdown is the definition's, and adds up to the score.
   claim result == breakdown_of(@videos[position], @videos, weights)

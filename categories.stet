@@ -66,10 +66,12 @@ pub fn Categories.add(edit self, id: CategoryId) -> u32 {
 }
 
 pub fn Categories.number(self, id: CategoryId) -> u32 {
-  claim @has(id) and result == @number_for(id)
+  proved require @has(id)
+
+  claim result == @number_for(id)
 
   slot = @slots[slot_for(id)]
-  if slot.id == id { slot.number } else { @numbers.get(id) else panic("the category was added") }
+  if slot.id == id { slot.number } else { @numbers.get(id) else never }
 }
 
 // Does `add` for each lane's video.
@@ -93,6 +95,7 @@ pub inline fn Categories.add_each(edit self, videos: [Video], edit numbers: Row)
 
 pub inline fn Categories.number_each(self, videos: [Video], edit numbers: Row) {
   require videos.size <= lanes
+  proved require every video in videos { @has(video.category) }
 
   claim are_numbered(videos, numbers, @ids)
 

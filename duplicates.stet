@@ -8,6 +8,8 @@ part proofs/fingerprints
 
 import parallel
 import sorted/numbers
+import ./index { max_shard_size }
+import ./totals { max_videos }
 import ./video { Video, VideoId }
 
 const bucket_count = 256
@@ -25,7 +27,16 @@ pub type BucketSizes = [u32; bucket_count]
 // The fingerprints of all the groups are in one list, since a large list gets huge pages.
 pub data Fingerprints { sizes: List<BucketSizes>, space: List<u32>, space_per_group: Size }
 
+// No sum of their sizes can overflow.
+pub spec fn are_small<T: Exact>(lists: [[T]]) -> Bool {
+  claim if result { lists.sum(list => list.size) <= max_videos * max_shard_size }
+
+  lists.size <= max_videos and every list in lists { list.size <= max_shard_size }
+}
+
 pub fn Fingerprints.new(groups: [[Video]]) -> Fingerprints {
+  proved require are_small(groups)
+
   claim result.have_room_for(groups.size)
 
   // Five standard deviations leave a few catalogs in a thousand with a bucket that overflows.
@@ -46,7 +57,7 @@ pub spec fn Fingerprints.have_room_for(self, group_count: Int) -> Bool {
 
 // The fingerprints are those of these groups' videos.
 pub spec fn Fingerprints.are_of(self, groups: [[Video]]) -> Bool {
-  @have_room_for(groups.size) and every group, videos in groups {
+  are_small(groups) and @have_room_for(groups.size) and every group, videos in groups {
     are_printed(@sizes[group], piece(@space, group, @space_per_group), videos)
   }
 }
@@ -244,6 +255,8 @@ inline fn Fingerprints.in_bucket(
 
 // Returns the number of every list that has a repeated fingerprint, and perhaps others.
 inline fn lists_with_repeats(lists: [[u32]]) -> List<Int> {
+  proved require are_small(lists)
+
   claim every print: u32 { is_traced(print, lists, result) }
 
   hits = possible_repeats(lists)
@@ -256,6 +269,8 @@ inline fn lists_with_repeats(lists: [[u32]]) -> List<Int> {
     counts = lists.map(list => list.count(print => print == hit))
     prove every group, count in counts { count == lists[group].count_of(hit) }
     prove counts.sum() == count_in_lists(lists, hit)
+    prove every count in counts { 0 <= count <= max_shard_size }
+    prove counts.sum() <= counts.size * max_shard_size
     if counts.sum() == 1 { continue }
 
     spec earlier = suspects
@@ -279,6 +294,8 @@ fn every_group(count: Size) -> List<Int> {
 // Returns every fingerprint that repeats an earlier one, and about 1 in 2,000 of the others. It's a
 // Bloom filter, in which each fingerprint sets a few bits of one word.
 inline fn possible_repeats(lists: [[u32]]) -> List<u32> {
+  proved require are_small(lists)
+
   claim every print: u32 { count_in_lists(lists, print) <= 1 or result.has(print) }
 
   word_count = 1 << u64(lists.sum(list => list.size)).bit_width()

@@ -104,6 +104,10 @@ pub fn Index.of(start: Size, sketches: [Sketch], keys: [SortKey]) -> Index {
   }
 
   sorted = sorted_offsets(keys)
+  prove every number, offsets in sorted {
+    every lane, offset in offsets { offset == item_at(sorted, number * width + lane) }
+  }
+
   blocks = sorted.map(offsets => Block.of(offsets, sketches))
   prove every place in 0..blocks.size * width { offset_at(blocks, place) == item_at(sorted, place) }
 
@@ -113,9 +117,11 @@ pub fn Index.of(start: Size, sketches: [Sketch], keys: [SortKey]) -> Index {
 }
 
 inline fn Block.of(offsets: [u16; width], sketches: [Sketch]) -> Block {
+  proved require every offset in offsets { offset < sketches.size }
+
   claim result.offsets == offsets
   claim every lane, offset in offsets {
-    offset < sketches.size and result.sketches.lane(lane) == sketch.bytes_of(sketches[offset])
+    result.sketches.lane(lane) == sketch.bytes_of(sketches[offset])
   }
 
   var gathered = [Sketch(0); width]
@@ -195,6 +201,8 @@ inline fn first_places(keys: [SortKey]) -> [u32; key_count] {
 }
 
 inline fn set_item(edit rows: [[u16; width]], place: u32, item: u16) {
+  proved require place < rows.size * width
+
   claim every at: Int {
     item_at(rows, at) == if at == place { Int(item) } else { item_at(old rows, at) }
   }

@@ -18,10 +18,7 @@ pub proof fn a_dislike_never_raises_a_score(
 ) {
   require are_more_disliked(before.videos, after.videos), 0 <= at < before.videos.size
 
-  claim if before.scores(weights) returns old_scores and after.scores(weights) returns new_scores {
-    new_scores[at] <= old_scores[at]
-  }
-
+  claim after.scores(weights)[at] <= before.scores(weights)[at]
   claim after.explain(at, weights).total() <= before.explain(at, weights).total()
 
   category = before.videos[at].category

@@ -81,7 +81,7 @@ pub fn rate_points(evidence: Evidence, average: Rate, weight: u16, prior_trials:
 }
 
 fn age_penalty(points: Int, age_hours: u32, half_fade_hours: u32) -> Int {
-  require points >= 0, half_fade_hours > 0
+  require is_part(points), half_fade_hours > 0
 
   claim 0 <= result <= points
 

@@ -286,6 +286,8 @@ spec fn Search.has_scanned(
 }
 
 fn Catalog.scores_of(self, videos: [Video], weights: Weights) -> List<i32> {
+  proved require @averages.has_all(videos)
+
   claim vector_score.are_scores(result, videos, @averages, weights)
 
   var scores = List.filled(videos.size, i32(0))

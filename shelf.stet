@@ -2,6 +2,8 @@
 
 pub module
 
+must not panic
+
 import ./catalog
 import ./picking
 import ./score

@@ -73,14 +73,14 @@ pub spec fn are_shards(shards: [[Video]], videos: [Video], shard_size: Int) -> B
 pub fn shards_of(videos: [Video], shard_size: Size) -> List<[Video]> {
   require 0 < shard_size <= max_shard_size
 
-  claim are_shards(result, videos, shard_size) and result.sum(shard => shard.size) == videos.size
+  claim are_shards(result, videos, shard_size)
   claim every id: VideoId { count_in_groups(result, id) == count_with_id(videos, id) }
 
   var shards = List<[Video]>()
   for at in 0..videos.size.ceil_div(shard_size) {
     spec done = videos[..min(at * shard_size, videos.size)]
 
-    invariant shards.size == at and shards.sum(shard => shard.size) == done.size
+    invariant shards.size == at
     invariant are_shards(shards, done, shard_size)
     invariant every id: VideoId { count_in_groups(shards, id) == count_with_id(done, id) }
 
@@ -198,6 +198,9 @@ pub fn into_indexes(
   videos: ProofOnly<List<Video>>,
 ) -> List<Index> {
   proved require cover(surveys, videos)
+  proved require every survey in surveys {
+    every id in survey.categories { averages.has(id) }
+  }
 
   claim index.span(result, 0, videos.size)
   claim every shard in result { shard.is_of(videos, averages) }
@@ -232,6 +235,8 @@ fn Survey.into_index(
 }
 
 fn best_averages(ids: [CategoryId], averages: AverageTable) -> BestAverages {
+  proved require every id in ids { averages.has(id) }
+
   claim are_covered(result, ids, averages)
 
   var best = BestAverages {}

@@ -70,6 +70,11 @@ pub spec fn amount_in_lanes(rows: Rows, categories: Row, count: Int, number: Int
 
 // Adds lane k of the rows to `totals[categories[k]]`.
 pub simd fn add_rows(edit totals: [Totals], rows: Rows, categories: Row) {
+  proved require every number in categories { number < totals.size }
+  proved require every sums in totals {
+    every at in 0..8 { sums[at] <= Int.max_value() }
+  }
+
   claim every number, sums in totals {
     every at in 0..8 {
       sums[at] == (old totals)[number][at] + amount_in_lanes(rows, categories, lanes, number, at)
@@ -89,6 +94,8 @@ pub simd fn add_rows(edit totals: [Totals], rows: Rows, categories: Row) {
 }
 
 inline fn add_lane(edit sums: Totals, by_video: [Row; 8], lane: Lane) {
+  proved require every at in 0..8 { sums[at] + u32.max_value() <= u64.max_value() }
+
   claim every at in 0..8 {
     sums[at] == (old sums)[at] + by_video[lane / 2][lane % 2 * 8 + at]
   }
@@ -145,12 +152,25 @@ inline fn interleave(rows: [Row; 8]) -> [Row; 8] {
 }
 
 pub fn add(edit totals: Totals, more: Totals) {
+  proved require every at in 0..8 { totals[at] + more[at] <= u64.max_value() }
+
   claim every at in 0..8 { totals[at] == (old totals)[at] + more[at] }
 
   for at in 0..8 { totals[at] += more[at] }
 }
 
+// Some videos could have these totals.
+pub spec fn is_tally(totals: Totals) -> Bool {
+  totals[0] <= totals[1] <= Int.max_value()
+    and totals[2] <= totals[3] <= Int.max_value()
+    and totals[4] <= totals[5] <= Int.max_value()
+    and totals[6] <= totals[7] * u32.max_value()
+    and totals[7] <= max_videos
+}
+
 pub fn tally(totals: Totals) -> Tally {
+  proved require is_tally(totals)
+
   Tally {
     plays: RateTally { hits: Int(totals[0]), trials: Int(totals[1]) },
     completions: RateTally { hits: Int(totals[2]), trials: Int(totals[3]) },

@@ -44,6 +44,7 @@ pub spec fn are_scores(
 
 pub fn write_scores(edit scores: [i32], videos: [Video], averages: AverageTable, weights: Weights) {
   require scores.size == videos.size
+  proved require averages.has_all(videos)
 
   claim are_scores(scores, videos, averages, weights)
 
@@ -64,6 +65,7 @@ pub fn write_scores(edit scores: [i32], videos: [Video], averages: AverageTable,
 // Loads the first `size` videos.
 inline fn Batch.load(edit self, rest: [Video], size: Size, averages: AverageTable) {
   require size <= batch_size, size <= rest.size
+  proved require averages.has_all(rest)
 
   claim every at in 0..size { @holds(at, rest[at], averages) }
 
@@ -121,7 +123,9 @@ simd fn Batch.write_scores(
 spec fn are_points(points: Points, counts: Rows, averages: AverageRows, weights: Weights) -> Bool {
   opaque
 
-  every lane in 0..lanes {
+  claim if result { are_small(points) }
+
+  are_small(points) and every lane in 0..lanes {
     every typical: Averages {
       if averages.holds(lane, typical) {
         parts = Breakdown.of(counts.video(lane), typical, weights)
@@ -129,6 +133,11 @@ spec fn are_points(points: Points, counts: Rows, averages: AverageRows, weights:
       }
     }
   }
+}
+
+// They're too small to overflow a total, even in the spare lanes.
+spec fn are_small(points: Points) -> Bool {
+  every each in points { -2 <= each <= 2 * part_limit }
 }
 
 // The points for plays and completions.
@@ -180,12 +189,23 @@ inline fn total_points(
           == score_with(counts.video(lane), typical, weights)
       }
     }
+  } by {
+    unfold are_points(points, counts, averages, weights)
+    lanes_give_the_parts(counts.video(lane), typical, weights)
+    parts = Breakdown.of(counts.video(lane), typical, weights)
+    prove points[lane] == parts.play_points + parts.completion_points
+    prove age[lane] == (counts.video(lane).age_hours else typical.age_hours)
+    prove faded[lane] == parts.age_penalty
+    prove dislike[lane] == parts.dislike_penalty
+    prove bonus[lane] == parts.uncertainty_bonus
   }
 
   add_parts(points, bonus, faded, dislike)
 }
 
 inline fn add_parts(points: Points, bonus: Points, faded: Points, dislike: Points) -> Points {
+  proved require are_small(points), are_small(bonus), are_small(faded), are_small(dislike)
+
   claim every lane in 0..lanes {
     result[lane] == points[lane] + bonus[lane] - faded[lane] - dislike[lane]
   }

@@ -88,3 +88,17 @@ proof fn square_is_near(estimate: F32, dividend: Int, divisor: Int, root: Int) {
   claim if F64(root) >= F64(estimate) * 0.999_998_9 { remainder < 1 << 31 }
   claim if F64(root) >= F64(estimate) * 1.000_000_8 and root > 0 { remainder < 0 }
 }
+
+proof fn lanes_give_the_parts(each: Video, typical: Averages, weights: Weights) {
+  spec parts = Breakdown.of(each, typical, weights)
+  spec (dislikes, prior) = (video.dislike_evidence(each), weights.prior_trials)
+  spec points = i32(parts.play_points + parts.completion_points)
+
+  claim parts.total() == score_with(each, typical, weights)
+  claim parts.age_penalty
+    == lane_age_penalty(points, each.age_hours else typical.age_hours, weights.half_fade_hours)
+  claim parts.dislike_penalty == lane_rate_points(
+    dislikes.hits, dislikes.trials, typical.dislike_rate, weights.dislike, prior,
+  )
+  claim parts.uncertainty_bonus == lane_bonus(video.exposure(each), weights.uncertainty, prior)
+}

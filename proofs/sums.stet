@@ -97,13 +97,30 @@ pub proof fn totals_are_the_definitions(videos: [Video]) {
   claim total(videos, 6) == total_hours(videos), total(videos, 7) == known_ages(videos)
 }
 
+pub proof fn videos_have_a_tally(sums: Totals, videos: [Video]) {
+  require videos.size <= max_videos, every at in 0..8 { sums[at] == total(videos, at) }
+
+  claim is_tally(sums)
+
+  totals_are_the_definitions(videos)
+  prove known_ages(videos) <= videos.size
+}
+
+pub proof fn a_category_has_a_tally(sums: Totals, videos: [Video], id: CategoryId) {
+  require videos.size <= max_videos, every at in 0..8 { sums[at] == total_in(videos, id, at) }
+
+  claim is_tally(sums)
+
+  videos_have_a_tally(sums, in_category(videos, id))
+}
+
 pub proof fn totals_give_the_averages(
   own: Totals,
   overall: Totals,
   videos: [Video],
   id: CategoryId,
 ) {
-  require videos.size <= max_videos
+  require videos.size <= max_videos, is_tally(own), is_tally(overall)
   require every at in 0..8 { own[at] == total_in(videos, id, at) }
   require every at in 0..8 { overall[at] == total(videos, at) }
 
