@@ -6,7 +6,17 @@ pub spec fn have(lists: [[Entry]], entry: Entry) -> Bool {
   any list in lists { list.has(entry) }
 }
 
-pub spec fn entry_count(lists: [[Entry]]) -> Int { lists.sum(list => list.size) }
+pub spec fn entry_count(lists: [[Entry]]) -> Int {
+  claim result >= 0 and every list in lists { list.size <= result }
+
+  lists.sum(list => list.size)
+}
+
+pub fn count_entries(lists: [[Entry]]) -> i128 {
+  claim result == entry_count(lists)
+
+  lists.sum(list => i128(list.size))
+}
 
 // Removes the best of the lists' first entries.
 pub fn take_best(edit lists: [[Entry]]) -> Entry? {
@@ -15,7 +25,7 @@ pub fn take_best(edit lists: [[Entry]]) -> Entry? {
   claim every list in lists { are_in_order(list) }
   claim if result is some(best) {
     have(old lists, best)
-      and entry_count(lists) < entry_count(old lists)
+      and entry_count(lists) == entry_count(old lists) - 1
       and (every entry: Entry {
         have(old lists, entry) == (entry == best or have(lists, entry))
       })

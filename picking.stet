@@ -149,7 +149,9 @@ fn Shelf.fill(
 
   limits = round.limits(rules)
   proof ids_tell_entries_apart(request)
-  while @chosen.entries.size < limits.size {
+  var left = merging.count_entries(lists)
+  while left > 0 and @chosen.entries.size < limits.size {
+    invariant left == merging.entry_count(lists)
     invariant @chosen.per_creator == rules.per_creator and fit(@chosen.entries, limits)
     invariant before.is_prefix_of(@chosen.entries)
     invariant every list in lists { are_in_order(list) }
@@ -163,10 +165,9 @@ fn Shelf.fill(
       }
     }
 
-    decreases merging.entry_count(lists)
-
     spec so_far = @chosen.entries
     entry = merging.take_best(edit lists) else break
+    left -= 1
     proof selection.refusing_the_worst_is_fair(entry, so_far, limits, before)
     prove @ids.has(entry.id) == so_far.has(entry)
     if not @ids.has(entry.id) and @chosen.offer(entry) { @ids.add(entry.id) }
