@@ -1,6 +1,7 @@
 import random
 import ./tests/plain
 import ./tests/samples { any_blocked, any_rules, any_videos, any_weights, likely_videos }
+import ./video { CategoryId }
 
 test "the shelf doesn't depend on how the catalog is divided among cores" (seed: u64) {
   var rng = random.new(seed)
@@ -42,4 +43,27 @@ test "a sweep finds exactly what a scan does" (seed: u64) {
     expect catalog.sweep(catalog.shards, search, blocked, count)
       == catalog.scan(0, count, search, blocked)
   }
+}
+
+// The proofs would still hold if every sweep gave up, and then a shelf would take 100 times as
+// long.
+test "a sweep of a likely catalog scores few of its videos" {
+  var rng = random.new(u64(each(0..4)))
+  catalog = Catalog.new(likely_videos(edit rng, 4000))
+  rules = Rules { size: 10, per_creator: 2, newcomer_slots: 3 }
+  search = Search { round: each(Round.all), rules, weights: Weights {} }
+  expect catalog.sweep(catalog.shards, search, Set(), 4000 / 16) is not none
+}
+
+test "the picks are the plain version's when a shard has more categories than a sketch can name" (
+  seed: u64,
+) {
+  var rng = random.new(seed)
+  var videos = likely_videos(edit rng, 160)
+  for at, edit video in videos { video.category = CategoryId(at % 75) }
+  (rules, blocked, weights) =
+    (any_rules(edit rng), any_blocked(edit rng, videos), any_weights(edit rng))
+
+  catalog = Catalog.in_shards(videos, rng.between(75, 160))
+  expect catalog.fill(rules, blocked, weights) == plain.picks(videos, rules, blocked, weights)
 }

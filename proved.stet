@@ -3,7 +3,8 @@
 import ./averages { Averages, Rate, full_rate }
 import ./catalog { Catalog }
 import ./definition {
-  averages_for, hits, in_category, known_ages, mean_age, mean_rate, score_of, total_hours, trials,
+  Measure, averages_for, hits, in_category, known_ages, mean_age, mean_rate, score_of, total_hours,
+  trials,
 }
 import ./score { Breakdown, Weights, rate_points }
 import ./video { CategoryId, Evidence, Video, dislike_evidence }
@@ -123,7 +124,62 @@ spec fn only_more_disliked(before: Averages, after: Averages) -> Bool {
     and after.dislike_rate >= before.dislike_rate
 }
 
+// With everything else equal, a video of known age never gains as it, or any other, grows older.
 pub proof fn growing_older_never_raises_a_score(
+  before: Catalog,
+  after: Catalog,
+  at: Int,
+  weights: Weights,
+) {
+  require differ_only_in_age(before.videos, after.videos), 0 <= at < before.videos.size
+  require before.videos[at].age_hours is some(less)
+    and after.videos[at].age_hours is some(more)
+    and less <= more
+
+  claim after.scores(weights)[at] <= before.scores(weights)[at]
+  claim after.explain(at, weights).total() <= before.explain(at, weights).total()
+
+  (young, older) = (before.videos[at], after.videos[at])
+  peers_differ_only_in_age(before.videos, after.videos, young.category)
+  ages_change_no_rate(before.videos, after.videos)
+  ages_change_no_rate(
+    in_category(before.videos, young.category),
+    in_category(after.videos, young.category),
+  )
+  (earlier, later) =
+    (averages_for(before.videos, young.category), averages_for(after.videos, young.category))
+  prove later == Averages { ..earlier, age_hours: later.age_hours }
+  more_hours_never_raise_a_score(young, older, earlier, weights)
+  prove score_of(older, after.videos, weights) <= score_of(young, before.videos, weights)
+}
+
+pub spec fn differ_only_in_age(before: [Video], after: [Video]) -> Bool {
+  before.size == after.size and every at, video in before {
+    after[at] == Video { ..video, age_hours: after[at].age_hours }
+  }
+}
+
+proof fn peers_differ_only_in_age(before: [Video], after: [Video], category: CategoryId) {
+  require differ_only_in_age(before, after)
+
+  claim differ_only_in_age(in_category(before, category), in_category(after, category))
+
+  last = before.size - 1
+  if last >= 0 {
+    peers_differ_only_in_age(before[..last], after[..last], category)
+  }
+}
+
+proof fn ages_change_no_rate(before: [Video], after: [Video]) {
+  require differ_only_in_age(before, after)
+
+  claim every measure: Measure { mean_rate(after, measure) == mean_rate(before, measure) } by {
+    prove hits(after, measure) == hits(before, measure)
+    prove trials(after, measure) == trials(before, measure)
+  }
+}
+
+pub proof fn more_hours_never_raise_a_score(
   young: Video,
   older: Video,
   averages: Averages,
