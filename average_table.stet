@@ -59,10 +59,6 @@ pub fn AverageTable.new(
   for number, sum in sums {
     invariant every at in 0..8 { overall[at] == sums[..number].sum(each => Int(each[at])) }
 
-    prove every at in 0..8 {
-      sums[..number + 1].sum(each => Int(each[at])) <= sums.sum(each => Int(each[at]))
-    }
-
     totals.add(edit overall, sum)
   }
 
@@ -159,10 +155,6 @@ pub inline fn AverageRows.load(edit self, videos: [Video], source: AverageTable)
   } else {
     @gather(videos.size, numbers, source.averages)
   }
-
-  prove every lane, video in videos {
-    source.entry(video.category) == unpack(source.averages[numbers[lane]])
-  }
 }
 
 inline fn AverageRows.gather(edit self, count: Size, numbers: Row, averages: [Packed]) {
@@ -171,11 +163,7 @@ inline fn AverageRows.gather(edit self, count: Size, numbers: Row, averages: [Pa
 
   claim every lane in 0..count { @has(lane, averages[numbers[lane]]) }
 
-  for lane in 0..count {
-    invariant every done in 0..lane { @has(done, averages[numbers[done]]) }
-
-    @words.chunk(lane, 2).copy_from(averages[numbers[lane]])
-  }
+  for lane in 0..count { @words.chunk(lane, 2).copy_from(averages[numbers[lane]]) }
 }
 
 spec fn AverageRows.has(self, lane: Lane, packed: Packed) -> Bool {

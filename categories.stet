@@ -85,8 +85,6 @@ pub inline fn Categories.add_each(edit self, videos: [Video], edit numbers: Row)
   if @read_cache(videos, edit numbers) { return }
   for lane, video in videos {
     invariant are_numbered(videos[..lane], numbers, @ids)
-    invariant every spare in videos.size..lanes { numbers[spare] == (old numbers)[spare] }
-    invariant (old @ids).is_prefix_of(@ids)
 
     slot = @slots[slot_for(video.category)]
     numbers[lane] = if slot.id == video.category { slot.number } else { @add(video.category) }
@@ -100,11 +98,7 @@ pub inline fn Categories.number_each(self, videos: [Video], edit numbers: Row) {
   claim are_numbered(videos, numbers, @ids)
 
   if @read_cache(videos, edit numbers) { return }
-  for lane, video in videos {
-    invariant are_numbered(videos[..lane], numbers, @ids)
-
-    numbers[lane] = @number(video.category)
-  }
+  for lane, video in videos { numbers[lane] = @number(video.category) }
 }
 
 // Returns false if any of the numbers is another category's.
@@ -118,7 +112,6 @@ inline fn Categories.read_cache(self, videos: [Video], edit numbers: Row) -> Boo
   slots = @slots[..]
   rows.each_lane(videos, (lane, video) => {
     invariant if differences == 0 { are_numbered(videos[..lane], numbers, @ids) }
-    invariant every spare in videos.size..lanes { numbers[spare] == (old numbers)[spare] }
 
     slot = slots[slot_for(video.category)]
     numbers[lane] = slot.number

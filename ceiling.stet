@@ -216,8 +216,6 @@ pub simd fn Ceilings.of(self, sketches: Sketches, best: BestAverages) -> Ceiling
 
   var ceilings: CeilingRow = [0; width]
   for lane in 0..width {
-    invariant every done in 0..lane { ceilings[done] == @of_lane(sketches.lane(done), best) }
-
     play = pooled(sketches.play_rate[lane], average_play[lane], showings_trust[lane])
     completion = pooled(sketches.completion_rate[lane], average_completion[lane], plays_trust[lane])
     approval = pooled(sketches.approval_rate[lane], average_approval[lane], plays_trust[lane])

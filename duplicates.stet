@@ -102,10 +102,7 @@ pub inline fn add_ids(
   claim are_printed(sizes, space, earlier + videos)
 
   for done, video in videos {
-    invariant are_printed(sizes, space, earlier + videos[..done])
-
     add_id(edit sizes, edit space, video, proof_only(earlier + videos[..done]))
-    prove earlier + videos[..done] + [video] == earlier + videos[..done + 1]
   }
 }
 
@@ -228,8 +225,6 @@ simd fn suspect_groups(
     every id: VideoId {
       count_with_id(videos, id) <= lists[group].count_of(fingerprint(id)) or bucket_of(id) != bucket
     }
-  } by {
-    an_id_leaves_its_print(videos, id)
   }
 
   lists_with_repeats(lists)
@@ -246,10 +241,7 @@ inline fn Fingerprints.in_bucket(
 
   claim result == prints_in(groups[group], bucket)
 
-  prove group * @space_per_group + @space_per_group <= @space.size
   space = @space.chunk(group, @space_per_group)
-  prove space == piece(@space, group, @space_per_group)
-  proof unfold are_printed(@sizes[group], space, groups[group])
   space.chunk(bucket, space.size / bucket_count)[..@sizes[group][bucket]]
 }
 
@@ -268,9 +260,6 @@ inline fn lists_with_repeats(lists: [[u32]]) -> List<Int> {
 
     counts = lists.map(list => list.count(print => print == hit))
     prove every group, count in counts { count == lists[group].count_of(hit) }
-    prove counts.sum() == count_in_lists(lists, hit)
-    prove every count in counts { 0 <= count <= max_shard_size }
-    prove counts.sum() <= counts.size * max_shard_size
     if counts.sum() == 1 { continue }
 
     spec earlier = suspects
@@ -286,7 +275,7 @@ inline fn lists_with_repeats(lists: [[u32]]) -> List<Int> {
 }
 
 fn every_group(count: Size) -> List<Int> {
-  claim every group in 0..count { result.has(group) } by { prove result[group] == group }
+  claim every group in 0..count { result.has(group) }
 
   List.filled_by(count, group => group)
 }
@@ -318,16 +307,7 @@ simd fn add_to_filter(edit filter: [u64], prints: [u32], edit hits: List<u32>) {
     is_noted(print, times_noted(print, old filter, old hits) + prints.count_of(print), filter, hits)
   }
 
-  for done, print in prints {
-    invariant every each: u32 {
-      is_noted(
-        each,
-        times_noted(each, old filter, old hits) + prints[..done].count_of(each),
-        filter,
-        hits,
-      )
-    }
-
+  for print in prints {
     if add_print(edit filter, print) { hits.push(print) }
   }
 }
@@ -372,12 +352,7 @@ fn ids_in_buckets(videos: [Video], is_wanted: [Bool]) -> List<u64> {
 
   var ids = List<u64>()
   if not is_wanted.has(true) { return ids }
-  for done, video in videos {
-    invariant every id: VideoId {
-      ids.count_of(u64(id))
-        == if is_wanted[bucket_of(id)] { count_with_id(videos[..done], id) } else { 0 }
-    }
-
+  for video in videos {
     if is_wanted[bucket_of(video.id)] { ids.push(u64(video.id)) }
   }
 

@@ -137,10 +137,6 @@ fn summaries_of(blocks: [Block]) -> List<Sketches> {
 
   var summaries = List.filled(blocks.size.ceil_div(width), Sketches {})
   for number, block in blocks {
-    invariant every done in 0..number {
-      summaries[done / width].lane(done % width).summarize(blocks[done].sketches)
-    }
-
     summaries[number / width].summarize(number % width, block.sketches)
   }
 
@@ -162,9 +158,6 @@ fn sorted_offsets(keys: [SortKey]) -> List<[u16; width]> {
     invariant every each in 0..key_count {
       places[each] == count_below(keys, each) + count_equal(keys[..offset], each)
     }
-
-    invariant every place in 0..offsets.size * width { item_at(offsets, place) < keys.size }
-    invariant every done in 0..offset { item_at(offsets, sorted_place(keys, done)) == done }
 
     place = places[key]
     prove place == sorted_place(keys, offset)
@@ -190,10 +183,7 @@ inline fn first_places(keys: [SortKey]) -> [u32; key_count] {
 
   for key in 0..key_count {
     invariant total == count_below(keys, key)
-    invariant every each in 0..key { places[each] == count_below(keys, each) }
-    invariant every each in key..key_count { places[each] == count_equal(keys, each) }
 
-    proof counts_add_up(keys, key)
     total += replace(edit places[key], total)
   }
 

@@ -40,12 +40,6 @@ pub fn take_best(edit lists: [[Entry]]) -> Entry? {
 
   var best = 0
   for at, list in lists {
-    invariant 0 <= best < lists.size
-    invariant every done in 0..at {
-      lists[done].is_empty()
-        or (not lists[best].is_empty() and not outranks(lists[done][0], lists[best][0]))
-    }
-
     if list.is_empty() { continue }
     if lists[best].is_empty() or outranks(list[0], lists[best][0]) { best = at }
   }

@@ -153,8 +153,6 @@ fn Shelf.fill(
   while left > 0 and @chosen.entries.size < limits.size {
     invariant left == merging.entry_count(lists)
     invariant @chosen.per_creator == rules.per_creator and fit(@chosen.entries, limits)
-    invariant before.is_prefix_of(@chosen.entries)
-    invariant every list in lists { are_in_order(list) }
     invariant every entry in @chosen.entries { before.has(entry) or request.admits(entry, round) }
     invariant every entry: Entry {
       if merging.have(lists, entry) {
@@ -176,8 +174,6 @@ fn Shelf.fill(
 
   prove every entry: Entry {
     if merging.have(old lists, entry) { is_fair_despite(entry, @chosen.entries, limits, before) }
-  } by {
-    selection.refusing_the_worst_is_fair(entry, @chosen.entries, limits, before)
   }
 
   prove every list in old lists {

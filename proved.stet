@@ -148,7 +148,6 @@ pub proof fn growing_older_never_raises_a_score(
   )
   (earlier, later) =
     (averages_for(before.videos, young.category), averages_for(after.videos, young.category))
-  prove later == Averages { ..earlier, age_hours: later.age_hours }
   more_hours_never_raise_a_score(young, older, earlier, weights)
   prove score_of(older, after.videos, weights) <= score_of(young, before.videos, weights)
 }
@@ -175,6 +174,8 @@ proof fn ages_change_no_rate(before: [Video], after: [Video]) {
 
   claim every measure: Measure { mean_rate(after, measure) == mean_rate(before, measure) } by {
     prove hits(after, measure) == hits(before, measure)
+
+    // A rate depends on nothing but these two totals.
     prove trials(after, measure) == trials(before, measure)
   }
 }

@@ -65,8 +65,6 @@ pub fn Ranking.settle_above(edit self, limit: Int) {
   var settled = take_above(edit @unsettled, limit, @chosen)
   prove every entry in old @unsettled {
     if @chosen.is_at_limit(entry.creator) { is_fair_to(entry, @chosen.entries, @limits) }
-  } by {
-    selection.refusing_the_worst_is_fair(entry, @chosen.entries, @limits, [])
   }
 
   choose_from(edit @chosen, edit settled, @limits)
@@ -82,14 +80,9 @@ inline fn take_above(edit entries: List<Entry>, limit: Int, chosen: Selection) -
   var above = Heap<Entry>(), kept = 0
   for at in 0..entries.size {
     invariant 0 <= kept <= at and entries[at..] == (old entries)[at..]
-    invariant is_heap(above.items(), outranks)
-    invariant are_divided((old entries)[..at], entries[..kept], above.items(), limit, chosen)
 
-    spec below = entries[..kept]
     entry = entries[at]
     entries[kept] = entry
-    prove entries[..kept] == below and entries[..kept + 1] == below + [entry]
-    prove (old entries)[..at + 1] == (old entries)[..at] + [entry]
     if entry.score <= limit {
       kept += 1
     } else if not chosen.is_at_limit(entry.creator) {
@@ -129,7 +122,6 @@ inline fn choose_from(edit chosen: Selection, edit heap: Heap<Entry>, limits: Li
 
   while chosen.entries.size < limits.size {
     invariant is_heap(heap.items(), outranks) and can_continue(chosen, heap.items(), limits)
-    invariant (old chosen.entries).is_prefix_of(chosen.entries)
     invariant every entry: Entry {
       chosen.entries.count_of(entry) + heap.items().count_of(entry)
         <= (old chosen.entries).count_of(entry) + (old heap.items()).count_of(entry)
@@ -172,8 +164,6 @@ pub fn Ranking.finish(take self) -> List<Entry> {
   // If it's full, it's also fair to the entries that were still to come.
   claim every entry: Entry {
     if @added.has(entry) or entry.score <= @score_limit { is_fair_to(entry, result, @limits) }
-  } by {
-    selection.refusing_the_worst_is_fair(entry, result, @limits, [])
   }
 
   (take @chosen).finish()

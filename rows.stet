@@ -63,9 +63,6 @@ pub fn Rows.load(edit self, videos: [Video]) {
   claim every lane in videos.size..lanes { @video(lane) == (old self).video(lane) }
 
   each_lane(videos, (lane, video) => {
-    invariant every done in 0..lane { @video(done) == numbers_of(videos[done]) }
-    invariant every spare in videos.size..lanes { @video(spare) == (old self).video(spare) }
-
     @ages[lane] = widen(video.age_hours)
     @showings[lane] = widen(video.showings)
     @plays[lane] = widen(video.plays)

@@ -103,7 +103,6 @@ fn Catalog.search(self, shards: [Index], search: Search, blocked: Set<VideoId>) 
   // A video that a sweep finds costs several times as much as one that's scanned. So a sweep that
   // finds many and can use few, as when most are blocked or tie, gives way to a scan.
   last = shards[shards.size - 1]
-  proof index.consecutive_shards_leave_no_gap(shards)
   size = last.start + last.size - shards[0].start
   budget = size / 16 + 8 * limits.size
   if size > width and @sweep(shards, search, blocked, budget) is some(entries) { return entries }
@@ -133,8 +132,6 @@ fn Catalog.sweep(
   prove every position: Int {
     height(ceilings, shards, position) == 0
       or (0 <= position < @videos.size and index.has_position(shards, position))
-  } by {
-    a_video_is_under_its_height(ceilings, shards, @videos, @averages, position)
   }
 
   prove every entry: Entry {
@@ -148,6 +145,7 @@ fn Catalog.sweep(
   var sweep = Sweep.new(shards, ceilings), positions = List<Int>(), spare = budget
   var ranking = Ranking.new(search.limits(), proof_only(sweep.score_limit()))
   while not ranking.is_full() and not sweep.is_finished() {
+    // The ranking has been given exactly the candidates that the level has passed.
     invariant sweep.is_of(shards) and identical(sweep.ceilings, ceilings)
     invariant ranking.limits == search.limits() and ranking.score_limit == sweep.score_limit()
     invariant every entry: Entry {
@@ -256,7 +254,6 @@ fn Catalog.scan(
     for at, score in @scores_of(videos, search.weights) {
       invariant search.has_scanned(best, start, first + at, @videos, blocked)
 
-      prove is_entry(entry_for(videos[at], first + at, score), @videos, search.weights)
       if score < best.min_score() or not search.accepts(videos[at]) { continue }
       entry = entry_for(videos[at], first + at, score)
       if best.wants(entry) and not blocked.has(entry.id) { best.add(entry) }

@@ -92,12 +92,9 @@ fn Shortlist.trim(edit self) {
 
   @entries.sort_with(outranks)
   best = best_of(@entries, @limits, edit @creator_cutoffs)
-  prove every entry in old @entries { is_fair_to(entry, best, @limits) }
 
   @cutoff = if best.size == @limits.size { best.last() } else { none }
-  prove every entry: Entry { beats(entry, @cutoff) or is_fair_to(entry, best, @limits) } by {
-    selection.refusing_the_worst_is_fair(entry, best, @limits, [])
-  }
+  prove every entry: Entry { beats(entry, @cutoff) or is_fair_to(entry, best, @limits) }
 
   @kept = proof_only(best)
   @entries = best

@@ -131,13 +131,11 @@ proof fn starts_rise(low: Int, high: Int) {
 
   if low == high { return }
   starts_rise(low, high - 1)
-  prove class_start(high - 1) <= class_start(high) by { cases high }
 }
 
 pub proof fn classes_rise(low: u32, high: u32) {
   claim if low <= high { class_for(low) <= class_for(high) }
 
-  class_is_reached(low, class_for(low))
   class_is_reached(high, class_for(low))
 }
 
@@ -256,10 +254,7 @@ pub simd fn sketch_rows(
       classes_rise(play.trials[lane], exposure[lane])
       classes_rise(completion.trials[lane], dislike.trials[lane])
       classes_rise(dislike.trials[lane], completion.trials[lane])
-      prove seen == class_for(exposure[lane])
-      prove plays == class_for(max(completion.trials[lane], dislike.trials[lane]))
       prove age == if has_age[lane] != 0 { class_for(age_hours[lane]) } else { no_age }
-      prove bytes_of(join(low[lane], high[lane])).limit(counts.video(lane))
     }
   }
 

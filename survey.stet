@@ -78,12 +78,6 @@ pub fn shards_of(videos: [Video], shard_size: Size) -> List<[Video]> {
 
   var shards = List<[Video]>()
   for at in 0..videos.size.ceil_div(shard_size) {
-    spec done = videos[..min(at * shard_size, videos.size)]
-
-    invariant shards.size == at
-    invariant are_shards(shards, done, shard_size)
-    invariant every id: VideoId { count_in_groups(shards, id) == count_with_id(done, id) }
-
     start = at * shard_size
     shards.push(videos[start..min(start + shard_size, videos.size)])
   }
@@ -108,17 +102,6 @@ pub fn of_each(
   edit sizes = prints.sizes[..]
   edit space = prints.space[..]
   parallel.each_index(surveys.size, at => {
-    invariant every done in 0..at {
-      surveys[done].is_of(videos)
-        and surveys[done].index.start == done * shard_size
-        and surveys[done].index.end() == min(done * shard_size + shard_size, videos.size)
-    }
-
-    invariant every done in 0..at {
-      are_printed(sizes[done], piece(space, done, space_each), shards[done])
-    }
-
-    prove at * space_each + space_each <= shards.size * space_each
     surveys[at] =
       Survey.of(shards[at], at * shard_size, edit sizes[at], edit space.chunk(at, space_each))
   })
@@ -188,7 +171,6 @@ inline fn start_new_totals(
   claim totals.add_up(sums, categories.ids, videos)
 
   if sums.size < categories.ids.size { sums.grow_to(categories.ids.size, [0; 8]) }
-  proof totals.absent_categories_total_zero(videos, known)
 }
 
 // Completes the shards' indexes, which need the averages from all of the surveys.
@@ -210,7 +192,6 @@ pub fn into_indexes(
   var indexes = List<Index>()
   for at, survey in take surveys {
     invariant index.span(indexes, 0, videos_before(all, at))
-    invariant every shard in indexes { shard.is_of(videos, averages) }
 
     indexes.push(survey.into_index(bests[at], proof_only(averages), videos))
   }
@@ -240,11 +221,7 @@ fn best_averages(ids: [CategoryId], averages: AverageTable) -> BestAverages {
   claim are_covered(result, ids, averages)
 
   var best = BestAverages {}
-  for number, id in ids {
-    invariant are_covered(best, ids[..number], averages)
-
-    best.include(number, averages.get(id))
-  }
+  for number, id in ids { best.include(number, averages.get(id)) }
 
   best
 }
@@ -274,7 +251,6 @@ pub fn category_averages(surveys: [Survey], videos: ProofOnly<List<Video>>) -> A
     spec earlier = videos[..survey.index.start]
     spec own = videos[survey.index.start..survey.index.end()]
     add_survey(edit sums, edit categories, survey, proof_only(earlier), proof_only(own))
-    prove earlier + own == videos[..survey.index.end()]
   }
 
   AverageTable.new(categories, sums, videos)

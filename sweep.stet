@@ -92,7 +92,6 @@ fn every_summary(shards: [Index]) -> List<Source> {
     invariant are_all_summaries(sources, shards[..at])
 
     for number in 0..shard.summaries.size {
-      invariant sources.all_distinct(source => source)
       invariant every source: Source {
         sources.has(source)
           == (is_summary(source, shards[..at]) or (source.shard == at and source.number < number))
@@ -158,15 +157,6 @@ inline fn Sweep.pass_summaries(edit self, shards: [Index], drop: Drop) {
     item_has_its_spot(@summary_sources, block.shard, block.number)
   }
 
-  prove every block: Source {
-    if is_block(block, shards)
-        and drop.to < block_ceiling(@ceilings, shards[block.shard], block.number) <= drop.from {
-      passed.has(block)
-    }
-  } by {
-    item_has_its_spot(@summary_sources, block.shard, block.number)
-  }
-
   @opened_sources.append(passed)
 }
 
@@ -178,9 +168,7 @@ inline fn blocks_at(spots: [Int], sources: [Source], shards: [Index]) -> List<So
 
   var blocks = List<Source>()
   blocks.reserve(spots.size)
-  for done, spot in spots {
-    invariant are_blocks_at(blocks, spots[..done], sources, shards)
-
+  for spot in spots {
     proof spot_has_one_item(sources, spot)
     summary = sources[spot / width]
     block = Source { ..summary, number: summary.number * width + spot % width }
@@ -214,9 +202,6 @@ inline fn Sweep.open_blocks(edit self, shards: [Index], _drop: Drop) {
     block = @opened_sources[at]
     shard = shards[block.shard]
     row = @ceilings.of(shard.blocks[block.number].sketches, shard.best)
-    prove every lane in 0..width {
-      row[lane] == left_of_lane(@ceilings, shard, block.number * width + lane, _drop.from)
-    }
 
     @opened.push(row)
   }
@@ -267,7 +252,6 @@ inline fn list_positions(
     shard = shards[block.shard]
     if block.number * width + spot % width < shard.size {
       offset = shard.blocks[block.number].offsets[spot % width]
-      prove offset == offset_at(shard.blocks, item_at(sources, spot))
       positions.push(shard.start + offset)
     }
   }

@@ -50,10 +50,6 @@ pub fn write_scores(edit scores: [i32], videos: [Video], averages: AverageTable,
 
   var batch = Batch {}
   for number in 0..videos.size.ceil_div(batch_size) {
-    invariant every at in 0..min(number * batch_size, videos.size) {
-      scores[at] == score_with(videos[at], averages.entry(videos[at].category), weights)
-    }
-
     start = number * batch_size
     rest = videos[start..]
     size = min(batch_size, rest.size)
@@ -190,14 +186,7 @@ inline fn total_points(
       }
     }
   } by {
-    unfold are_points(points, counts, averages, weights)
     lanes_give_the_parts(counts.video(lane), typical, weights)
-    parts = Breakdown.of(counts.video(lane), typical, weights)
-    prove points[lane] == parts.play_points + parts.completion_points
-    prove age[lane] == (counts.video(lane).age_hours else typical.age_hours)
-    prove faded[lane] == parts.age_penalty
-    prove dislike[lane] == parts.dislike_penalty
-    prove bonus[lane] == parts.uncertainty_bonus
   }
 
   add_parts(points, bonus, faded, dislike)

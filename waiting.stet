@@ -45,7 +45,6 @@ pub inline fn Waiting.push(edit self, ceilings: CeilingRow) {
 
   row = @rows.size
   if row % width == 0 { @peaks.push([0; width]) }
-  prove every spot: Int { ceiling_at(@peaks, spot) == ceiling_at(old @peaks, spot) }
   set_peak(edit @peaks, row, highest(ceilings))
   @rows.push(ceilings)
 }
@@ -78,7 +77,6 @@ pub inline fn Waiting.take_above(edit self, level: u16, edit spots: List<Int>) {
 
   spots.clear()
   for group in 0..@peaks.size {
-    invariant are_peaks(@peaks, @rows)
     invariant are_taken(spots, old @rows, @rows, level, group * width * width)
 
     var rest = lanes_above(@peaks, group, level)
@@ -90,8 +88,6 @@ pub inline fn Waiting.take_above(edit self, level: u16, edit spots: List<Int>) {
 
       lane = take_first(edit rest)
       row = group * width + lane
-      prove lane >= next and ceiling_at(@peaks, row) > level
-      prove are_taken(spots, old @rows, @rows, level, row * width)
       list_row(@rows, row, level, edit spots, proof_only(old @rows))
       peak = clear_row(edit @rows, row, level)
       set_peak(edit @peaks, row, peak)
@@ -148,7 +144,6 @@ inline fn list_row(
     invariant are_listed(spots, before, level, row * width + next)
 
     lane = take_first(edit rest)
-    prove lane >= next and ceiling_at(rows, row * width + lane) > level
     spots.push(row * width + lane)
     spec next = lane + 1
   }

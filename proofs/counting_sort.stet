@@ -22,18 +22,11 @@ spec fn sorted_places(keys: [SortKey]) -> [Int] {
   range_list(0, keys.size).map(offset => sorted_place(keys, offset))
 }
 
-proof fn counts_add_up(keys: [SortKey], key: Int) {
-  claim count_below(keys, key + 1) == count_below(keys, key) + count_equal(keys, key)
-}
-
 proof fn place_is_among_its_keys(keys: [SortKey], offset: Int) {
   require 0 <= offset < keys.size
 
   claim count_below(keys, keys[offset]) <= sorted_place(keys, offset)
   claim 0 <= sorted_place(keys, offset) < count_below(keys, keys[offset] + 1)
-
-  counts_add_up(keys, keys[offset])
-  prove count_equal(keys[..offset + 1], keys[offset]) <= count_equal(keys, keys[offset])
 }
 
 proof fn places_differ(keys: [SortKey], a: Int, b: Int) {
@@ -43,13 +36,6 @@ proof fn places_differ(keys: [SortKey], a: Int, b: Int) {
 
   place_is_among_its_keys(keys, a)
   place_is_among_its_keys(keys, b)
-  if keys[a] < keys[b] {
-    prove count_below(keys, keys[a] + 1) <= count_below(keys, keys[b])
-  }
-
-  if keys[b] < keys[a] {
-    prove count_below(keys, keys[b] + 1) <= count_below(keys, keys[a])
-  }
 
   prove count_equal(keys[..a + 1], keys[a]) <= count_equal(keys[..b], keys[a])
 }
@@ -64,9 +50,7 @@ proof fn places_are_a_permutation(keys: [SortKey]) {
     any offset in 0..keys.size { sorted_place(keys, offset) == place }
   }
 
-  prove every offset in 0..keys.size { 0 <= sorted_place(keys, offset) < keys.size } by {
-    place_is_among_its_keys(keys, offset)
-  }
+  prove every offset in 0..keys.size { 0 <= sorted_place(keys, offset) < keys.size }
 
   prove every b in 0..keys.size {
     every a in 0..b { sorted_place(keys, a) != sorted_place(keys, b) }

@@ -165,8 +165,6 @@ proof fn spot_has_one_item(sources: [Source], spot: Int) {
     if spot_of(sources, item.shard, item.number) == spot {
       item.shard == sources[spot / width].shard and item.number == item_at(sources, spot)
     }
-  } by {
-    item_has_its_spot(sources, item.shard, item.number)
   }
 }
 
@@ -205,7 +203,6 @@ proof fn spot_has_one_position(sources: [Source], shards: [Index], spot: Int) {
     }
   }
 
-  spot_has_one_item(sources, spot)
   if place < shard.size {
     position_has_one_shard(shards, sources[spot / width].shard, own)
   }
@@ -228,8 +225,6 @@ proof fn position_waits(
   if shard_of(shards, position) is some(at) {
     place = shards[at].places[position - shards[at].start]
     item_has_its_spot(sources, at, place)
-    prove spot_of_position(sources, shards, position) == spot_of(sources, at, place)
-    prove height(ceilings, shards, position) == height_at(ceilings, shards[at], place)
   }
 }
 
@@ -256,21 +251,17 @@ pub proof fn a_video_is_under_its_height(
 
   if shard_of(shards, position) is some(at) {
     shard = shards[at]
-    unfold shard.is_of(videos, averages)
     (place, video) = (shard.places[position - shard.start], videos[position])
     typical = averages.entry(video.category)
     bytes = bytes_at(shard.blocks, place)
     block = shard.blocks[place / width].sketches
     summary = shard.summaries[place / width / width].lane(place / width % width)
-    prove offset_at(shard.blocks, place) == position - shard.start and bytes.describe(video)
     prove every lane in 0..width { block.lane(lane).have_valid_classes() } by {
       other = place / width * width + lane
       prove bytes_at(shard.blocks, other)
         .limit(videos[shard.start + offset_at(shard.blocks, other)])
     }
 
-    unfold summary.summarize(block)
-    prove summary.limit(video) and summary.category == sketch.any_category
     if ceilings.want(video) {
       ceiling.a_video_is_under_its_ceiling(ceilings, bytes, shard.best, video, typical)
       ceiling.a_video_is_under_its_summary(ceilings, summary, shard.best, video, typical)

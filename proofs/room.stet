@@ -16,8 +16,6 @@ pub proof fn choosing_more_stays_fair(
     }
   } by {
     prove after == before + after[before.size..]
-    prove rivals(entry, after, favored)
-      == rivals(entry, before, favored) + rivals(entry, after[before.size..], favored)
   }
 }
 
@@ -30,8 +28,6 @@ pub proof fn refusing_the_worst_is_fair(
   claim if (every rival in chosen { favored.has(rival) or not outranks(entry, rival) })
       and not leave_room(chosen, entry.creator, limits) {
     is_fair_despite(entry, chosen, limits, favored)
-  } by {
-    prove rivals(entry, chosen, favored) == chosen
   }
 }
 
@@ -50,12 +46,10 @@ pub proof fn fairness_carries_over(
   prove every each in before {
     after.has(each) or not leave_room(after, each.creator, limits)
   } by {
-    prove few.has(each) and not outranks(entry, each)
-    unfold is_fair_despite(each, chosen, limits, favored)
     a_worse_entry_has_more_rivals(each, entry, chosen, favored)
   }
 
-  rivals_fit(entry, few, [], limits)
+  // Each of the entry's old rivals was either chosen, or was itself crowded out by better ones.
   lack_of_room_carries_over(before, after, entry.creator, limits)
 }
 
@@ -65,11 +59,6 @@ pub proof fn rivals_fit(entry: Entry, entries: [Entry], favored: [Entry], limits
   spec some_of_them = rivals(entry, entries, favored)
 
   claim fit(some_of_them, limits)
-
-  prove every each: Entry { some_of_them.count_of(each) <= entries.count_of(each) }
-  prove every creator: CreatorId {
-    count_by(creator, some_of_them) <= count_by(creator, entries)
-  }
 }
 
 proof fn a_worse_entry_has_more_rivals(

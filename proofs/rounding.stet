@@ -57,8 +57,6 @@ proof fn root_is_between(root: Int, dividend: Int, divisor: Int) {
   require root * root * divisor <= dividend < (root + 1) * (root + 1) * divisor
 
   claim (dividend / divisor).isqrt() == root
-
-  prove root * root <= dividend / divisor < (root + 1) * (root + 1)
 }
 
 proof fn floor_is_near(estimate: F32) {

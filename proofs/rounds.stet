@@ -57,8 +57,6 @@ proof fn an_id_counts_once(picks: [Pick], id: VideoId) {
   require picks.all_distinct(pick => pick.video.id)
 
   claim picks.count(pick => pick.video.id == id) <= 1
-
-  pigeonhole(picks.filter(pick => pick.video.id == id), pick => pick.video.id, [id])
 }
 
 proof fn creators_count_alike(picks: [Pick], entries: [Entry], creator: CreatorId) {
@@ -92,7 +90,6 @@ proof fn picks_are_distinct(picks: [Pick], choice: Choice, request: Request) {
   }
 
   ids_tell_entries_apart(request)
-  prove every entry: Entry { choice.entries.count_of(entry) <= 1 }
   prove choice.entries.all_distinct(entry => entry)
 }
 
@@ -148,7 +145,6 @@ proof fn a_video_is_only_left_off_for_better(
   others = rivals(entry, choice.after_open, choice.after_reserved)
   prove request.admits(entry, :open) and not choice.after_open.has(entry)
   unfold is_fair_despite(entry, choice.after_open, limits, choice.after_reserved)
-  prove not leave_room(others, video.creator, limits)
 
   prove every rival in others {
     every pick in picks {
@@ -158,13 +154,9 @@ proof fn a_video_is_only_left_off_for_better(
     if choice.after_reserved.has(rival) {
       the_first_round_is_reserved(pick, rival, picks, choice, request)
     }
-
-    prove beats(pick, video, entry.score) or has_reserved_slot(pick, picks, rules)
   }
 
-  selection.rivals_fit(entry, choice.after_open, choice.after_reserved, limits)
   picks_are_as_many(others, ahead, video.creator, request)
-  prove count_by(video.creator, ahead) <= count_by(video.creator, picks)
 }
 
 proof fn a_newcomer_is_only_left_off_for_better(
@@ -251,12 +243,8 @@ proof fn no_better_newcomer_comes_later(
 
   (first, later) = (choice.after_reserved[..], choice.after_open[choice.after_reserved.size..])
   if first.has(better) { return }
-  prove choice.after_open == first + later and later.has(better)
   prove selection.count_by(better.creator, first)
     < selection.count_by(better.creator, choice.after_open)
-  others = rivals(better, first, [])
-  prove others.size < first.size
-  prove selection.count_by(better.creator, others) <= selection.count_by(better.creator, first)
   unfold is_fair_despite(better, first, Round.reserved.limits(request.rules), [])
 }
 
@@ -271,7 +259,6 @@ proof fn picks_are_as_many(entries: [Entry], picks: [Pick], creator: CreatorId, 
 
   ids_tell_entries_apart(request)
   prove entries.all_distinct(entry => entry)
-  prove entries.all_distinct(entry => entry.id)
   pigeonhole(entries, entry => entry.id, picks.map(pick => pick.video.id))
   pigeonhole(
     entries.filter(entry => entry.creator == creator),

@@ -14,7 +14,6 @@ pub proof fn a_video_is_under_its_ceiling(
 
   claim ceilings.allow(ceilings.of_lane(bytes, best), score_with(each, averages, ceilings.weights))
 
-  sketch.class_is_reached(video.exposure(each), bytes.exposure_class)
   parts_add_up(ceilings, bytes, best, each, averages)
 }
 
@@ -55,7 +54,6 @@ proof fn parts_add_up(
 
   claim ceilings.allow(ceilings.of_lane(bytes, best), score_with(each, averages, ceilings.weights))
 
-  unfold bytes.limit(each)
   weights: Weights = ceilings.weights
   (prior, unit) = (weights.prior_trials, ceilings.points_per_unit)
   real = Breakdown.of(each, averages, weights)
@@ -72,7 +70,6 @@ proof fn parts_add_up(
 
   finishes = video.completion_evidence(each)
   plays_trust = ceilings.trust[bytes.plays_class]
-  trust_is_limited(ceilings, finishes.trials, bytes.plays_class)
   best_completion = best.completion_rate[bytes.category]
   completion = pooled(bytes.completion_rate, best_completion, plays_trust)
   points_are_limited(
@@ -88,7 +85,6 @@ proof fn parts_add_up(
   )
 
   dislikes = video.dislike_evidence(each)
-  trust_is_limited(ceilings, dislikes.trials, bytes.plays_class)
   best_approval = best.approval_rate[bytes.category]
   approval = pooled(bytes.approval_rate, best_approval, plays_trust)
   approval_is_limited(
@@ -115,9 +111,9 @@ proof fn parts_add_up(
   points = real.play_points + real.completion_points
   fading_is_limited(points, real.age_penalty, age, weights.half_fade_hours, units, unit, freshness)
 
-  ceiling = ceilings.combine(play, completion, approval, freshness, bonus)
-  prove ceilings.of_lane(bytes, best) == ceiling
-  prove real.total() <= ceilings.score_at(ceiling)
+  // Five shares lose 85 eighths of a unit, and the penalties 3 points. That's less than `slack`.
+  prove real.total()
+    <= ceilings.score_at(ceilings.combine(play, completion, approval, freshness, bonus))
 }
 
 // What a wide fraction stands for, with room for two roundings.
@@ -129,7 +125,6 @@ proof fn share_loses_little(eighths: Int, weight: Int, units: u16, unit: Int, fr
 
   claim eighths <= unit * (8 * share(units, fraction) + 17)
 
-  prove 8 * units * wide_parts(fraction) <= parts * (8 * share(units, fraction) + 17)
   prove weight * wide_parts(fraction) <= unit * units * wide_parts(fraction)
 }
 
@@ -148,11 +143,9 @@ proof fn pooling_is_limited(
   claim hits * parts + 32 * average * prior
     <= wide_parts(pooled(rate, best, trust)) * (trials + prior)
 
+  // Only the part of the rate that's above the average has to be weighed by trust.
   gap = max(Int(rate) - best, 0)
-  prove hits * parts <= (byte_parts(best) + 4096 * gap) * trials
-  prove 32 * average * prior <= byte_parts(best) * prior
   prove gap * trials * parts <= gap * byte_parts(trust) * (trials + prior)
-  prove gap * (trials + prior) <= 256 * (trials + prior)
 }
 
 proof fn points_are_limited(
@@ -174,7 +167,6 @@ proof fn points_are_limited(
 
   pooling_is_limited(evidence.hits, evidence.trials, average, prior, rate, best, trust)
   exact = evidence.hits * parts + 32 * average * prior
-  prove weight * average / full_rate * prior * full_rate <= weight * average * prior
   limits_chain(points * parts, weight, exact, limit, evidence.trials + prior)
 }
 
@@ -200,7 +192,6 @@ proof fn approval_is_limited(
   approvals = evidence.trials - evidence.hits
   pooling_is_limited(approvals, evidence.trials, full_rate - average, prior, rate, best, trust)
   exact = approvals * parts + 32 * (full_rate - average) * prior
-  prove (weight * average / full_rate + 1) * prior * full_rate >= weight * average * prior
   limits_chain((spared - 2) * parts, weight, exact, limit, evidence.trials + prior)
 }
 
@@ -211,7 +202,6 @@ proof fn bonus_is_limited(bonus: Int, exposure: u32, weight: u16, prior: u16, by
   claim bonus * parts <= weight * wide_parts(widen(byte))
 
   limit = byte_parts(byte)
-  prove bonus * bonus * (exposure + prior) <= weight * weight * prior
   limits_chain(
     bonus * bonus * parts * parts,
     weight * weight,
@@ -238,9 +228,6 @@ proof fn fading_is_limited(
   claim 8 * (points - penalty - 1) <= unit * (8 * share(units, widen(byte)) + 51)
 
   eighths = 8 * (points - penalty - 1) - 34 * unit
-  prove (points - penalty - 1) * (age + half_fade) <= points * half_fade
-  prove 8 * points * half_fade <= unit * (8 * units + 34) * half_fade
-  prove eighths * (age + half_fade) <= 8 * units * unit * half_fade
   limits_chain(
     eighths * parts,
     8 * units * unit,
@@ -248,6 +235,8 @@ proof fn fading_is_limited(
     wide_parts(widen(byte)),
     age + half_fade,
   )
+
+  // The 51 eighths are the 34 that the points had already lost, and 17 for this share.
   share_loses_little(eighths, units * unit, units, unit, widen(byte))
 }
 
@@ -258,20 +247,6 @@ proof fn trust_is_limited(ceilings: Ceilings, trials: u32, class: Int) {
 
   if class == last_class { return }
   sketch.class_is_reached(trials, class + 1)
-  trust_grows(
-    ceilings.trust[class],
-    trials,
-    class_start(class + 1) - 1,
-    ceilings.weights.prior_trials,
-  )
-}
-
-proof fn trust_grows(share: u8, fewer: Int, more: Int, prior: Int) {
-  require 0 <= fewer <= more, prior > 0, limits_trust(share, more, prior)
-
-  claim limits_trust(share, fewer, prior)
-
-  cases share == 255
 }
 
 proof fn freshness_is_limited(ceilings: Ceilings, age: u32, class: Int) {
@@ -281,11 +256,6 @@ proof fn freshness_is_limited(ceilings: Ceilings, age: u32, class: Int) {
 
   if class == no_age { return }
   sketch.class_is_reached(age, class)
-  prove limits_freshness(
-    ceilings.freshness[class],
-    class_start(class),
-    ceilings.weights.half_fade_hours,
-  )
 }
 
 proof fn newcomers_are_within_the_classes(each: Video, rules: Rules) {
@@ -309,7 +279,7 @@ proof fn root_is_limited(root: F32, dividend: Int, divisor: Int, limit: Int) {
 proof fn table_has_the_start(class: Int) {
   require 0 <= class <= last_class
 
-  claim class_starts[class] == class_start(class) by { cases class }
+  claim class_starts[class] == class_start(class)
 }
 
 proof fn limits_chain(points: Int, weight: Int, numerator: Int, limit: Int, denominator: Int) {

@@ -46,8 +46,6 @@ pub proof fn lanes_add_their_videos(
     }
 
     prove videos[..count] == videos[..count - 1] + [videos[count - 1]]
-  } else {
-    prove every at in 0..8 { amount(counts.video(count - 1), at) == 0 }
   }
 }
 
@@ -72,21 +70,10 @@ proof fn first_categories_add_up(
 
   if count == 0 { return }
   first_categories_add_up(sums, ids, videos, at, count - 1)
-  prove ids[..count] == ids[..count - 1] + [ids[count - 1]]
-  one_more_category(videos, ids[..count - 1], ids[count - 1], at)
 }
 
 spec fn total_among(videos: [Video], ids: [CategoryId], at: Int) -> Int {
   videos.sum(video => if ids.has(video.category) { amount(video, at) } else { 0 })
-}
-
-proof fn one_more_category(videos: [Video], ids: [CategoryId], id: CategoryId, at: Int) {
-  require not ids.has(id)
-
-  claim total_among(videos, ids + [id], at)
-    == total_among(videos, ids, at) + total_in(videos, id, at)
-
-  if videos.size > 0 { one_more_category(videos[..videos.size - 1], ids, id, at) }
 }
 
 pub proof fn totals_are_the_definitions(videos: [Video]) {
@@ -101,9 +88,6 @@ pub proof fn videos_have_a_tally(sums: Totals, videos: [Video]) {
   require videos.size <= max_videos, every at in 0..8 { sums[at] == total(videos, at) }
 
   claim is_tally(sums)
-
-  totals_are_the_definitions(videos)
-  prove known_ages(videos) <= videos.size
 }
 
 pub proof fn a_category_has_a_tally(sums: Totals, videos: [Video], id: CategoryId) {
