@@ -1,6 +1,6 @@
 // The candidate videos, checked and made ready for scoring.
 
-part search
+part search, proofs/parts
 
 import parallel
 import ./average_table { AverageTable }

@@ -36,58 +36,15 @@ spec fn Search.has_found(
     }
 }
 
-spec fn Catalog.has_shards(self, shards: [Index]) -> Bool {
-  index.are_consecutive(shards) and every shard in shards { shard.is_of(@videos, @averages) }
-}
-
 fn Catalog.search_count(self) -> Int { @shards.size.ceil_div(shards_per_search) }
 
-// The position where one search starts, and the one before it ends.
-spec fn Catalog.part_start(self, number: Int) -> Int {
-  @shards.get(number * shards_per_search)?.start else @videos.size
-}
-
-spec fn Catalog.is_best_of_part(
-  self,
-  best: [Entry],
-  number: Int,
-  search: Search,
-  blocked: Set<VideoId>,
-) -> Bool {
-  search.has_found(best, @part_start(number), @part_start(number + 1), @videos, blocked)
-}
-
+// Searches one group of `shards_per_search` shards.
 fn Catalog.search_part(self, number: Int, search: Search, blocked: Set<VideoId>) -> List<Entry> {
   require 0 <= number < @search_count()
 
   claim @is_best_of_part(result, number, search, blocked)
 
   @search(@shards.chunk_up_to(number, shards_per_search), search, blocked)
-}
-
-proof fn parts_cover_the_catalog(
-  catalog: Catalog,
-  lists: [[Entry]],
-  search: Search,
-  request: Request,
-) {
-  require request.videos == catalog.videos,
-    request.rules == search.rules,
-    request.weights == search.weights
-  require lists.size == catalog.search_count()
-  require every number, list in lists {
-    catalog.is_best_of_part(list, number, search, request.blocked)
-  }
-
-  claim request.is_covered(lists, search.round)
-
-  prove every number in 0..lists.size + 1 {
-    every entry: Entry {
-      if request.admits(entry, search.round) and entry.position < catalog.part_start(number) {
-        any list in lists { is_fair_to(entry, list, search.limits()) }
-      }
-    }
-  }
 }
 
 // Returns what a Shortlist would keep of these shards' videos, which have to be consecutive.
