@@ -25,4 +25,3 @@
 - The dislike penalty and the bonus don't fade, and a score can be negative.
 - A newcomer that would have made the shelf anyway still uses a reserved slot, and a reserved slot doesn't move a video up the list.
 - Reserving more slots than the shelf has reserves them all. A size or a creator limit of 0 gives an empty shelf.
-- A catalog holds at most 2^31 videos (about 100 GB), so that its totals can't overflow. Giving `Catalog.new` more is a panic.

@@ -35,7 +35,7 @@ It prints:
 
 | Call | What it does |
 |-|-|
-| `Catalog.new(videos)` | Takes a snapshot, to use until the numbers change. It fails with `DuplicateId` if two videos share an id. Ages and counts are u32s. |
+| `Catalog.new(videos)` | Takes a snapshot, to use until the numbers change. It fails with `DuplicateId` if two videos share an id. Ages and counts are u32s, and there can be up to 2^31 videos, so that no total overflows. |
 | `catalog.fill(rules, blocked, weights)` | Returns the shelf, best first. Each `Pick` has the video, the breakdown of its score, and whether it's a newcomer. |
 | `catalog.scores(weights)` | Returns every score, in the order of `catalog.videos`. |
 | `catalog.explain(position, weights)` | Breaks down the score of any one video. |
@@ -90,17 +90,33 @@ bench/main.stet times other cases:
 
 ## What's proved and what's tested
 
-Proved, for every call that returns:
-- A shelf has no blocked video, no video twice, no creator over the limit, and no more than `size` videos.
-- It runs from the highest total to the lowest, and equal totals are in order of id.
-- In the formula behind `explain` and each pick's breakdown, adding to a video's known dislikes never raises its score, even counting the change to the averages. Grouping the videos into their categories, adding up their counts and looking up their averages are only tested.
-- In the same formula, and with the averages unchanged, growing older never raises a score.
+These are proved of the calls themselves, with their SIMD loops, sketches and parallel passes, for any videos, weights and rules. The claims are in [catalog.stet](catalog.stet) and [proved.stet](proved.stet).
 
-Only tested, mostly against the plain version in [tests/plain.tests](tests/plain.tests):
-- The SIMD scores, and the breakdowns, are identical to the plain version's. [vector_score.stet](vector_score.stet) explains why its arithmetic is exact.
-- The right videos are chosen: newcomers get their slots, the best videos get the others, a tie for the last slot goes to the lower id, and no slot is left empty without need. That rests on no video scoring above its ceiling, which has tests of its own.
-- A repeated id is always found.
+**The catalog**
+- `Catalog.new` fails exactly when two videos share an id, and names such an id. Otherwise it keeps the videos as they were given.
 
-test/million.sh also runs the built code on a million videos, with and without AVX-512, and compares its scores with `explain` and its shelf with a full sort. It checks three whole refreshes against a checksum from the version before the sketches.
+**Scores**
+- `scores`, `explain` and each pick give a video exactly the score of [definition.stet](definition.stet): the whole-number formula in [score.stet](score.stet), with averages that are plain sums over the videos. A breakdown adds up to that score.
+- If two catalogs differ only in that some known counts of dislikes are higher, no video scores higher in the second. That counts the change to the averages.
+- If they differ only in ages, a video whose age is known in both, and is no lower in the second, scores no higher there.
 
-Checked at run time: indexes and sums that the compiler couldn't prove safe, `explain`'s position, and that `prior_trials` and `half_fade_hours` aren't 0. Each of those panics.
+**A shelf**
+- It has no blocked video, no video twice, no creator over the limit, and no more than `size` videos.
+- It runs from the highest score to the lowest, and equal scores are in order of id.
+- Each pick is one of the catalog's videos, with its own breakdown, and is rightly marked as a newcomer or not.
+
+If a video that isn't blocked is left off, then all of these hold. *Better* means a higher score, or the same score and a lower id.
+- The shelf is full, or the video's creator is at the limit.
+- All of those slots, or all of that creator's, went to better videos or to newcomers in reserved slots. The reserved slots are those of the shelf's best `newcomer_slots` newcomers.
+- If it's a newcomer, then better newcomers took all of the reserved slots, or all of its creator's.
+
+**Panics and loops**
+- All four calls end. They panic only on a caller's mistake, which is checked at run time: a position that `explain` doesn't have, or more than 2^31 videos. It's also a panic to make a `Weights` whose `prior_trials` or `half_fade_hours` is 0, `Rules` whose numbers aren't Sizes, or a `Breakdown` with a part outside 0 to 131,070.
+
+**Where the proofs stop.** They take the formula, the meaning of missing numbers ([video.stet](video.stet)) and who is a newcomer (`is_newcomer` in [picking.stet](picking.stet)) as given. They trust the compiler and Stet's own libraries, and say nothing about time or running out of memory. So these are only tested:
+- Those definitions are the ones described above and in NOTES.md. Tests compare them with scores that were worked out by hand, and with a separate plain version in [tests/plain.tests](tests/plain.tests).
+- If several ids repeat, `DuplicateId` names the lowest.
+- On a likely catalog, the ceilings rule out enough videos that `fill` doesn't score them all.
+- The built code is right. test/million.sh runs it on a million videos, with and without AVX-512, and compares its scores with `explain` and its shelf with a full sort. It checks three whole refreshes against a checksum from the version before the sketches.
+
+The longer arguments are in proofs/: [rounding.stet](proofs/rounding.stet) for the F32 arithmetic, [slack.stet](proofs/slack.stet) for the ceilings, and [room.stet](proofs/room.stet) and [rounds.stet](proofs/rounds.stet) for the choice of videos. `stet doc FILE --code` prints a file without its proofs.
