@@ -13,6 +13,7 @@
 5. The shelf runs from the highest score down, with ties going to the lower identifier, and has no video twice.
 6. Newcomers get the slots that are reserved for them, unless too few of them are allowed on.
 7. No slot is left empty while some video is allowed to fill it.
+8. A video only gives way to better ones and to newcomers in reserved slots, and each pick is one of the catalog's videos, with its own score.
 
 ## Other rules
 - A rate needs both of its counts. So if the plays are missing or 0, the finishes and dislikes don't change the video's rates.

@@ -107,8 +107,8 @@ These are proved of the calls themselves, with their SIMD loops, sketches and pa
 
 If a video that isn't blocked is left off, then all of these hold. *Better* means a higher score, or the same score and a lower id.
 - The shelf is full, or the video's creator is at the limit.
-- All of those slots, or all of that creator's, went to better videos or to newcomers in reserved slots. The reserved slots are those of the shelf's best `newcomer_slots` newcomers.
-- If it's a newcomer, then better newcomers took all of the reserved slots, or all of its creator's.
+- All of the shelf's slots, or as many as its creator may have, went to better videos or to newcomers in reserved slots. The reserved slots are those of the shelf's best `newcomer_slots` newcomers.
+- If it's a newcomer, then better newcomers took all of the reserved slots, or as many as its creator may have.
 
 **Panics and loops**
 - All four calls end. They panic only on a caller's mistake, which is checked at run time: a position that `explain` doesn't have, or more than 2^31 videos. It's also a panic to make a `Weights` whose `prior_trials` or `half_fade_hours` is 0, `Rules` whose numbers aren't Sizes, or a `Breakdown` with a part outside 0 to 131,070.
