@@ -324,6 +324,9 @@ inline fn add_print(edit filter: [u64], print: u32) -> Bool {
   bits = bit_patterns[print >> 22]
   edit word = filter[Int(print) & (filter.size - 1)]
   if (bits & ~word) == 0 { return true }
+
+  // Without this step, an importer's proof gets lost in the table of patterns.
+  proof setting_bits_loses_none(word, bits)
   word |= bits
   false
 }

@@ -89,6 +89,9 @@ fn Catalog.sweep(
   prove every position: Int {
     height(ceilings, shards, position) == 0
       or (0 <= position < @videos.size and index.has_position(shards, position))
+  } by {
+    // A sweep only finds the positions of these shards.
+    a_video_is_under_its_height(ceilings, shards, @videos, @averages, position)
   }
 
   prove every entry: Entry {

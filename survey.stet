@@ -171,6 +171,9 @@ inline fn start_new_totals(
   claim totals.add_up(sums, categories.ids, videos)
 
   if sums.size < categories.ids.size { sums.grow_to(categories.ids.size, [0; 8]) }
+
+  // None of the videos so far is in a new category.
+  proof totals.absent_categories_total_zero(videos, known)
 }
 
 // Completes the shards' indexes, which need the averages from all of the surveys.

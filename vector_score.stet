@@ -275,6 +275,9 @@ inline fn lane_bonus(exposure: u32, weight: u32, prior: u32) -> i32 {
   estimate = F32(weight) * (F32(prior) / (F32(exposure) + F32(prior))).sqrt()
   proof if weight < 1 << 16 and 0 < prior < 1 << 16 {
     root_is_bracketed(estimate, weight * weight * prior, exposure + prior)
+
+    // The remainder's products wrap, which changes none of its low 32 bits.
+    wrapping_keeps_a_small_remainder(weight, prior, u32(highest_floor(estimate)), exposure)
   }
 
   round_down(estimate, bonus => weight *% weight *% prior -% bonus *% bonus *% (exposure +% prior))

@@ -30,7 +30,20 @@ spec fn seems_to_have(filter: [u64], print: u32) -> Bool {
   opaque
 
   word = filter.get(Int(print) & (filter.size - 1)) else return false
-  (bit_patterns[print >> 22] & ~word) == 0
+  has_bits(word, bit_patterns[print >> 22])
+}
+
+spec fn has_bits(word: u64, bits: u64) -> Bool {
+  opaque
+
+  (bits & ~word) == 0
+}
+
+proof fn setting_bits_loses_none(word: u64, more: u64) {
+  claim has_bits(word | more, more)
+  claim every bits: u64 {
+    if has_bits(word, bits) { has_bits(word | more, bits) }
+  }
 }
 
 // The filter and the hits count a fingerprint up to two, and may count too high.

@@ -52,6 +52,14 @@ proof fn root_is_bracketed(estimate: F32, dividend: Int, divisor: Int) {
   root_is_between(if remainder < 0 { whole - 1 } else { whole }, dividend, divisor)
 }
 
+proof fn wrapping_keeps_a_small_remainder(weight: u32, prior: u32, root: u32, exposure: u32) {
+  spec remainder = weight * weight * prior - root * root * (exposure + prior)
+
+  claim if -(1 << 31) <= remainder < 1 << 31 {
+    i32.wrap(weight *% weight *% prior -% root *% root *% (exposure +% prior)) == remainder
+  }
+}
+
 proof fn root_is_between(root: Int, dividend: Int, divisor: Int) {
   require 0 <= dividend < 1 << 48, divisor > 0, root >= 0
   require root * root * divisor <= dividend < (root + 1) * (root + 1) * divisor
