@@ -119,4 +119,4 @@ If a video that isn't blocked is left off, then all of these hold. *Better* mean
 - On a likely catalog, the ceilings rule out enough videos that `fill` doesn't score them all.
 - The built code is right. test/million.sh runs it on a million videos, with and without AVX-512, and compares its scores with `explain` and its shelf with a full sort. It checks three whole refreshes against a checksum from the version before the sketches.
 
-The longer arguments are in proofs/: [rounding.stet](proofs/rounding.stet) for the F32 arithmetic, [slack.stet](proofs/slack.stet) for the ceilings, and [room.stet](proofs/room.stet) and [rounds.stet](proofs/rounds.stet) for the choice of videos. `stet doc FILE --code` prints a file without its proofs. The first `stet prove` or release of a program that imports this package proves some of them again, which takes about a minute.
+The longer arguments are in proofs/: [rounding.stet](proofs/rounding.stet) for the F32 arithmetic, [slack.stet](proofs/slack.stet) for the ceilings, and [room.stet](proofs/room.stet) and [rounds.stet](proofs/rounds.stet) for the choice of videos. `stet doc FILE --code` prints a file without its proofs. The first `stet prove` or release of a program that imports this package proves some of them again, which takes about a minute. The gate doesn't try that, so run slow/importer.sh after changing a proof. It also checks the example above.
