@@ -97,7 +97,7 @@ These are proved of the calls themselves, with their SIMD loops, sketches and pa
 
 **Scores**
 - `scores`, `explain` and each pick give a video exactly the score of [definition.stet](definition.stet): the whole-number formula in [score.stet](score.stet), with averages that are plain sums over the videos. A breakdown adds up to that score.
-- If two catalogs differ only in that some known counts of dislikes are higher, no video scores higher in the second. That counts the change to the averages.
+- If two catalogs differ only in that some known counts of dislikes are higher, no video scores higher in the second. That counts the change to the averages. It doesn't cover filling in a missing count, which can raise scores, or a video's place on the shelf (see the open questions in [NOTES.md](NOTES.md)).
 - If they differ only in ages, a video whose age is known in both, and is no lower in the second, scores no higher there.
 
 **A shelf**
@@ -112,6 +112,7 @@ If a video that isn't blocked is left off, then all of these hold. *Better* mean
 
 **Panics and loops**
 - All four calls end. They panic only on a caller's mistake, which is checked at run time: a position that `explain` doesn't have, or more than 2^31 videos. It's also a panic to make a `Weights` whose `prior_trials` or `half_fade_hours` is 0, `Rules` whose numbers aren't Sizes, or a `Breakdown` with a part outside 0 to 131,070.
+- To rely on that, put `claim never panics` on your function that makes the calls. Stet refuses all four in an importer's file that says `must not panic`, though it accepts them under `must only panic explicitly`.
 
 **Where the proofs stop.** They take the formula, the meaning of missing numbers ([video.stet](video.stet)) and who is a newcomer (`is_newcomer` in [picking.stet](picking.stet)) as given. They trust the compiler and Stet's own libraries, and say nothing about time or running out of memory. So these are only tested:
 - Those definitions are the ones described above and in NOTES.md. Tests compare them with scores that were worked out by hand, and with a separate plain version in [tests/plain.tests](tests/plain.tests).
