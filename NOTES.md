@@ -3,7 +3,11 @@
 ## Open questions
 - **Who is a newcomer?** The spec doesn't say. Here it's a video that is both young and little shown, whoever made it. If it means a new creator, a video needs a field that says so.
 - **How much room is fair?** Here the caller reserves a number of slots. They're filled first, so a creator's newcomer can use up that creator's limit and keep their own hit off the shelf.
-- **Is filling in a missing count of dislikes "an extra dislike"?** Not here. A missing count is unknown, not zero, so it costs the category's average, and a real count below that average raises the score. A caller for whom missing means none should pass 0.
+- **Is filling in a missing count of dislikes "an extra dislike"?** Not here. A missing count is unknown, not zero, so it costs the category's average, and a real count below that average raises the score. In a category where 5% of plays are disliked, going from missing to 1 dislike in 2,000 plays took a video from 7,607 to 10,540. A caller for whom missing means none must pass 0. The alternative is to count missing as 0, which favors every video whose dislikes were lost.
+- **Should dislikes count when the plays are missing?** Here they don't, since they give no rate. A video with 50,000 dislikes and no other counts scores as one with 0 does, gets the whole bonus, and is a newcomer if it's young. The alternatives are to count dislikes as showings, as finishes are, and to take their rate from the showings.
+- **Does a newcomer need a minimum score?** Here it doesn't. If no better one is allowed on, a newcomer that was disliked at all of its 900 plays takes a reserved slot from a good video. The alternative is a floor in `Rules`.
+- **Should blocked videos count toward the averages?** Here they do, and a video counts by its trials. So a blocked video with millions of fake plays can set its category's averages, and sink the thinly supported videos there. A caller can avoid that by leaving it out of the catalog.
+- **May an extra dislike win a video a slot?** Here it can, in a near tie. The dislike also raises the category's average, which is rounded, so a rival with no counts can lose a point or two more than the disliked video does. No score rises. A finer average would make that rarer, and would change the scores.
 
 ## Rules that must always hold
 1. A blocked video never appears on the shelf.
@@ -17,7 +21,7 @@
 
 ## Other rules
 - A rate needs both of its counts. So if the plays are missing or 0, the finishes and dislikes don't change the video's rates.
-- More hits than trials, such as more plays than showings, is accepted as a rate of 100%.
+- More hits than trials, such as more plays than showings, is accepted as a rate of 100%. But 0 trials are no evidence, so a video with 0 showings gets the average play rate, whatever its plays.
 - A category's average rate is its total hits over its total trials, rounded down to a multiple of 1/32,768. Its points are rounded down too.
 - Blocked videos still count toward the averages, so blocking one changes no score.
 - A category with no evidence for an average takes the whole catalog's, or 0 if there's none there either.
