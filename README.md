@@ -117,7 +117,7 @@ If a video that isn't blocked is left off, then all of these hold. *Better* mean
 **Where the proofs stop.** They take the formula, the meaning of missing numbers ([video.stet](video.stet)) and who is a newcomer (`is_newcomer` in [picking.stet](picking.stet)) as given. They trust the compiler and Stet's own libraries, and say nothing about time or running out of memory. So these are only tested:
 - Those definitions are the ones described above and in NOTES.md. Tests compare them with scores that were worked out by hand, and with a separate plain version in [tests/plain.tests](tests/plain.tests).
 - If several ids repeat, `DuplicateId` names the lowest.
-- On a likely catalog, the ceilings rule out enough videos that `fill` doesn't score them all.
+- On a likely catalog, `fill` scores few of the videos. test/few_scored.sh counts them for a shelf of 50 from a million, and fails above 1%.
 - The built code is right. test/million.sh runs it on a million videos, with and without AVX-512, and compares its scores with `explain` and its shelf with a full sort. It checks three whole refreshes against a checksum from the version before the sketches.
 
 The longer arguments are in proofs/: [rounding.stet](proofs/rounding.stet) for the F32 arithmetic, [slack.stet](proofs/slack.stet) for the ceilings, and [room.stet](proofs/room.stet) and [rounds.stet](proofs/rounds.stet) for the choice of videos. `stet doc FILE --code` prints a file without its proofs. The first `stet prove` or release of a program that imports this package proves some of them again, which takes about a minute. The gate doesn't try that, so run slow/importer.sh after changing a proof. It also checks the example above.

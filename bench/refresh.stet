@@ -4,7 +4,7 @@
 import random { Rng }
 import shelf { Catalog, CategoryId, CreatorId, Pick, Rules, Video, VideoId, Weights }
 
-const video_count = 1_000_000
+pub const video_count = 1_000_000
 const shelf_count = 40
 
 // The shelves add about 4,000 more.
@@ -63,7 +63,7 @@ fn any_blocked(videos: [Video], edit rng: Rng) -> Set<VideoId> {
   Set.of(List.filled_by(blocked_at_first, _ => videos[rng.below(videos.size)].id))
 }
 
-fn any_video(edit rng: Rng) -> Video {
+pub fn any_video(edit rng: Rng) -> Video {
   is_newcomer = rng.chance(0.02)
   category = uneven(40, edit rng)
   age_hours = rng.between(0, if is_newcomer { 72 } else { two_years_in_hours })

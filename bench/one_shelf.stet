@@ -1,0 +1,16 @@
+// Fills one shelf from the million videos of refresh.stet, and scores nothing else, so that
+// test/few_scored.sh can count the videos that `fill` scores.
+
+import random
+import shelf { Catalog, Rules }
+import ./refresh { any_video, video_count }
+
+data ShelfNotFull { picks: Size }
+
+fn main() {
+  var rng = random.new(1)
+  catalog = Catalog.new(List.filled_by(video_count, _ => any_video(edit rng)))
+  rules = Rules { size: 50, per_creator: 2, newcomer_slots: 10 }
+  picks = catalog.fill(rules, Set()).size
+  if picks < rules.size { fail ShelfNotFull { picks } }
+}
