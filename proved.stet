@@ -1,4 +1,4 @@
-// Laws that compare two scores. This file is only here for its proofs.
+// Laws about dislikes and age. This file is only here for its proofs.
 
 import ./averages { Averages, Rate, full_rate }
 import ./catalog { Catalog }
@@ -6,8 +6,54 @@ import ./definition {
   Measure, averages_for, hits, in_category, known_ages, mean_age, mean_rate, score_of, total_hours,
   trials,
 }
+import ./picking { Rules }
 import ./score { Breakdown, Weights, rate_points }
-import ./video { CategoryId, Evidence, Video, dislike_evidence }
+import ./video { CategoryId, Evidence, Video, VideoId, dislike_evidence }
+
+// Whichever counts are missing, a video pays for its own dislikes. Its rate of them is never taken
+// to be lower than if it had been played `most` times, where none of its counts is above that.
+pub proof fn dislikes_are_paid_for(catalog: Catalog, at: Int, most: u32, weights: Weights) {
+  require 0 <= at < catalog.videos.size, has_no_count_above(catalog.videos[at], most)
+
+  claim catalog.explain(at, weights).dislike_penalty
+    >= weights.dislike * payable_dislikes(catalog.videos[at]) / (most + weights.prior_trials)
+}
+
+spec fn has_no_count_above(video: Video, most: Int) -> Bool {
+  (video.showings else 0) <= most
+    and (video.plays else 0) <= most
+    and (video.finishes else 0) <= most
+    and (video.dislikes else 0) <= most
+}
+
+// A video that's known to have been played pays for at most one dislike for each play.
+spec fn payable_dislikes(video: Video) -> Int {
+  dislikes = video.dislikes else 0
+  if video.plays is some(plays) and plays > 0 { min(dislikes, plays) } else { dislikes }
+}
+
+// A video that many have disliked doesn't pass for an untried one. Its bonus is at most that for as
+// many showings.
+pub proof fn dislikes_wear_off_the_bonus(catalog: Catalog, at: Int, weights: Weights) {
+  require 0 <= at < catalog.videos.size
+
+  spec bonus = catalog.explain(at, weights).uncertainty_bonus
+  spec (whole, prior) = (Int(weights.uncertainty), Int(weights.prior_trials))
+
+  claim bonus * bonus * ((catalog.videos[at].dislikes else 0) + prior) <= whole * whole * prior
+}
+
+// Nor does it pass for a newcomer, by its dislikes or by any other count.
+pub proof fn a_newcomer_has_no_large_count(
+  catalog: Catalog,
+  rules: Rules,
+  blocked: Set<VideoId>,
+  weights: Weights,
+) {
+  claim every pick in catalog.fill(rules, blocked, weights) {
+    if pick.is_newcomer { has_no_count_above(pick.video, rules.newcomer_max_showings) }
+  }
+}
 
 // With everything else equal, extra dislikes on any videos raise no video's score. That counts the
 // change to the averages that the catalog has added up.
