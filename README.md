@@ -56,6 +56,12 @@ It prints:
 
 The points for a rate are `(weight * hits + average_points * prior_trials) / (trials + prior_trials)`, where `average_points` is the weight times the category's average rate, and `prior_trials` is 50 by default. So a rate with little support stays near the average, and one with a missing count is the average. Each part is rounded down. [NOTES.md](NOTES.md) has the rules for missing and odd numbers.
 
+For the bonus and for being a newcomer, a video's showings are the largest of its known showings, plays, finishes and dislikes.
+
+**Dislikes without plays.** If the dislikes are known and the plays are missing or 0, a second penalty is worked out by the same formula, with the dislikes as hits and that largest count as trials. The video pays the larger of that and the usual penalty, which is the average's. No average changes.
+
+This rule is a guess, since the true rate can't be known. Showings usually outnumber plays, so it tends to charge too little: 900 dislikes in 100,000 showings count as 0.9%, even if there were only 900 plays. It can also charge too much, since a video whose only count is its dislikes is taken to be disliked every time. And it doesn't apply once a video has a known play, however many more dislikes it has.
+
 ## The shelf
 
 The best newcomers take up to `newcomer_slots`, and the best remaining videos, new or not, take the rest. Both rounds skip blocked videos, and creators who have reached `per_creator`. A newcomer is at most 72 hours old and has had at most 1,000 showings, and `Rules` can change both limits.
@@ -97,13 +103,14 @@ These are proved of the calls themselves, with their SIMD loops, sketches and pa
 
 **Scores**
 - `scores`, `explain` and each pick give a video exactly the score of [definition.stet](definition.stet): the whole-number formula in [score.stet](score.stet), with averages that are plain sums over the videos. A breakdown adds up to that score.
-- If two catalogs differ only in that some known counts of dislikes are higher, no video scores higher in the second. That counts the change to the averages. It doesn't cover filling in a missing count, which can raise scores, or a video's place on the shelf (see the open questions in [NOTES.md](NOTES.md)).
+- Whichever counts are missing, a video's dislike penalty is at least `weight * dislikes / (its largest count + prior_trials)`, rounded down. If it has one or more known plays, that counts at most one dislike for each. Its bonus is at most that for as many showings as it has dislikes.
+- If two catalogs differ only in that some known counts of dislikes are higher, no video scores higher in the second, whichever other counts are missing. That counts the change to the averages. It doesn't cover filling in a missing count, which can raise scores, or a video's place on the shelf (see the open questions in [NOTES.md](NOTES.md)).
 - If they differ only in ages, a video whose age is known in both, and is no lower in the second, scores no higher there.
 
 **A shelf**
 - It has no blocked video, no video twice, no creator over the limit, and no more than `size` videos.
 - It runs from the highest score to the lowest, and equal scores are in order of id.
-- Each pick is one of the catalog's videos, with its own breakdown, and is rightly marked as a newcomer or not.
+- Each pick is one of the catalog's videos, with its own breakdown, and is rightly marked as a newcomer or not. One that's marked has no count above `newcomer_max_showings`.
 
 If a video that isn't blocked is left off, then all of these hold. *Better* means a higher score, or the same score and a lower id.
 - The shelf is full, or the video's creator is at the limit.
@@ -118,6 +125,6 @@ If a video that isn't blocked is left off, then all of these hold. *Better* mean
 - Those definitions are the ones described above and in NOTES.md. Tests compare them with scores that were worked out by hand, and with a separate plain version in [tests/plain.tests](tests/plain.tests).
 - If several ids repeat, `DuplicateId` names the lowest.
 - On a likely catalog, `fill` scores few of the videos. test/few_scored.sh counts them for a shelf of 50 from a million, and fails above 1%.
-- The built code is right. test/million.sh runs it on a million videos, with and without AVX-512, and compares its scores with `explain` and its shelf with a full sort. It checks three whole refreshes against a checksum from the version before the sketches.
+- The built code is right. test/million.sh runs it on a million videos, with and without AVX-512, and compares its scores with `explain` and its shelf with a full sort. It checks three whole refreshes against a checksum from a build that scores every video for every shelf.
 
 The longer arguments are in proofs/: [rounding.stet](proofs/rounding.stet) for the F32 arithmetic, [slack.stet](proofs/slack.stet) for the ceilings, and [room.stet](proofs/room.stet) and [rounds.stet](proofs/rounds.stet) for the choice of videos. `stet doc FILE --code` prints a file without its proofs. The first `stet prove` or release of a program that imports this package proves some of them again, which takes about a minute. The gate doesn't try that, so run slow/importer.sh after changing a proof. It also checks the example above.

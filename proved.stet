@@ -8,7 +8,9 @@ import ./definition {
 }
 import ./picking { Rules }
 import ./score { Breakdown, Weights, rate_points }
-import ./video { CategoryId, Evidence, Video, VideoId, dislike_evidence }
+import ./video {
+  CategoryId, Evidence, Video, VideoId, dislike_evidence, exposure, fallback_dislike_evidence,
+}
 
 // Whichever counts are missing, a video pays for its own dislikes. Its rate of them is never taken
 // to be lower than if it had been played `most` times, where none of its counts is above that.
@@ -17,6 +19,30 @@ pub proof fn dislikes_are_paid_for(catalog: Catalog, at: Int, most: u32, weights
 
   claim catalog.explain(at, weights).dislike_penalty
     >= weights.dislike * payable_dislikes(catalog.videos[at]) / (most + weights.prior_trials)
+
+  (video, prior) = (catalog.videos[at], weights.prior_trials)
+  averages = averages_for(catalog.videos, video.category)
+  prove catalog.explain(at, weights) == Breakdown.of(video, averages, weights) by {
+    unfold definition.breakdown_of(video, catalog.videos, weights)
+  }
+
+  hits_are_paid_for(dislike_evidence(video), most, averages.dislike_rate, weights.dislike, prior)
+  hits_are_paid_for(
+    fallback_dislike_evidence(video),
+    most,
+    averages.dislike_rate,
+    weights.dislike,
+    prior,
+  )
+}
+
+proof fn hits_are_paid_for(evidence: Evidence, most: u32, average: Rate, weight: u16, prior: u16) {
+  require evidence.trials <= most, prior > 0
+
+  claim rate_points(evidence, average, weight, prior) >= weight * evidence.hits / (most + prior)
+
+  pooled = weight * evidence.hits + weight * average / full_rate * prior
+  quotients_keep_order(weight * evidence.hits, most + prior, pooled, evidence.trials + prior)
 }
 
 spec fn has_no_count_above(video: Video, most: Int) -> Bool {
@@ -41,6 +67,29 @@ pub proof fn dislikes_wear_off_the_bonus(catalog: Catalog, at: Int, weights: Wei
   spec (whole, prior) = (Int(weights.uncertainty), Int(weights.prior_trials))
 
   claim bonus * bonus * ((catalog.videos[at].dislikes else 0) + prior) <= whole * whole * prior
+
+  video = catalog.videos[at]
+  prove bonus == (whole * whole * prior / (exposure(video) + prior)).isqrt() by {
+    unfold definition.breakdown_of(video, catalog.videos, weights)
+  }
+
+  bonus_is_small(
+    bonus,
+    video.dislikes else 0,
+    exposure(video),
+    weights.uncertainty,
+    weights.prior_trials,
+  )
+}
+
+proof fn bonus_is_small(bonus: Int, count: u32, seen: u32, weight: u16, prior: u16) {
+  require count <= seen, prior > 0, bonus == (Int(weight) * weight * prior / (seen + prior)).isqrt()
+
+  claim bonus * bonus * (count + prior) <= weight * weight * prior
+
+  // These keep the search short.
+  prove bonus * bonus <= weight * weight * prior / (seen + prior)
+  prove bonus * bonus * (seen + prior) <= weight * weight * prior
 }
 
 // Nor does it pass for a newcomer, by its dislikes or by any other count.
@@ -149,8 +198,28 @@ pub proof fn more_dislikes_never_raise_a_score(
     weights.dislike,
     weights.prior_trials,
   )
+  points_grow_with_the_rate(
+    fallback_dislike_evidence(before),
+    fallback_dislike_evidence(after),
+    averages_before.dislike_rate,
+    averages_after.dislike_rate,
+    weights.dislike,
+    weights.prior_trials,
+  )
+  bonus_shrinks(exposure(before), exposure(after), weights.uncertainty, weights.prior_trials)
 }
 
+proof fn bonus_shrinks(less: u32, more: u32, weight: u16, prior: u16) {
+  require less <= more, prior > 0
+
+  spec dividend = Int(weight) * weight * prior
+
+  claim (dividend / (more + prior)).isqrt() <= (dividend / (less + prior)).isqrt()
+
+  quotients_keep_order(dividend, more + prior, dividend, less + prior)
+}
+
+// The trials may grow too, once every one of them is a hit.
 proof fn points_grow_with_the_rate(
   fewer: Evidence,
   more: Evidence,
@@ -159,10 +228,48 @@ proof fn points_grow_with_the_rate(
   weight: u16,
   prior_trials: u16,
 ) {
-  require fewer.trials == more.trials, fewer.hits <= more.hits, lower <= higher, prior_trials > 0
+  require fewer.trials == more.trials or fewer.trials <= more.trials == more.hits
+  require fewer.hits <= more.hits, lower <= higher, prior_trials > 0
 
   claim rate_points(fewer, lower, weight, prior_trials)
     <= rate_points(more, higher, weight, prior_trials)
+
+  (low, high) = (weight * lower / full_rate, weight * higher / full_rate)
+  prove 0 <= low <= high <= weight
+  pooling_keeps_order(fewer, more, low, high, weight, prior_trials)
+}
+
+proof fn pooling_keeps_order(
+  fewer: Evidence,
+  more: Evidence,
+  low: Int,
+  high: Int,
+  weight: Int,
+  prior: Int,
+) {
+  require fewer.trials == more.trials or fewer.trials <= more.trials == more.hits
+  require fewer.hits <= more.hits, 0 <= low <= high <= weight, prior > 0
+
+  spec (before, after) = (weight * fewer.hits + low * prior, weight * more.hits + high * prior)
+
+  claim before / (fewer.trials + prior) <= after / (more.trials + prior)
+
+  if fewer.trials == more.trials { return }
+
+  // Each new trial brings the whole weight, which is no less than the points so far.
+  prove before <= weight * (fewer.trials + prior)
+  prove before + weight * (more.trials - fewer.trials) <= after
+  quotients_keep_order(before, fewer.trials + prior, after, more.trials + prior)
+}
+
+proof fn quotients_keep_order(a: Int, b: Int, c: Int, d: Int) {
+  require a >= 0, c >= 0, b > 0, d > 0, a * d <= c * b
+
+  claim a / b <= c / d
+
+  // These keep the search short.
+  prove a / b * b * d <= c * b
+  prove a / b * d <= c
 }
 
 spec fn only_more_disliked(before: Averages, after: Averages) -> Bool {

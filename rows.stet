@@ -49,6 +49,9 @@ pub spec fn EvidenceRows.holds(self, lane: Lane, evidence: Evidence) -> Bool {
   @hits[lane] == evidence.hits and @trials[lane] == evidence.trials
 }
 
+// The hits and the trials.
+pub inline fn EvidenceRows.lane(self, lane: Lane) -> (u32, u32) { (@hits[lane], @trials[lane]) }
+
 pub fn Rows.new() -> Rows {
   claim every lane in 0..lanes { result.video(lane) == no_numbers }
 
@@ -111,11 +114,24 @@ pub inline fn Rows.dislike_evidence(self) -> EvidenceRows {
   evidence(@dislikes, @plays)
 }
 
+pub inline fn Rows.fallback_dislike_evidence(self) -> EvidenceRows {
+  claim every lane in 0..lanes {
+    result.holds(lane, video.fallback_dislike_evidence(@video(lane)))
+  }
+
+  (no_dislikes, exposure) = (missing_lanes(@dislikes), @exposure())
+  EvidenceRows {
+    hits: or_zero(@dislikes),
+    trials: row_of(lane => exposure[lane] & ~no_dislikes[lane]),
+  }
+}
+
 pub inline fn Rows.exposure(self) -> Row {
   claim every lane in 0..lanes { result[lane] == video.exposure(@video(lane)) }
 
-  (showings, plays, finishes) = (or_zero(@showings), or_zero(@plays), or_zero(@finishes))
-  row_of(lane => max(showings[lane], max(plays[lane], finishes[lane])))
+  (showings, plays) = (or_zero(@showings), or_zero(@plays))
+  (finishes, dislikes) = (or_zero(@finishes), or_zero(@dislikes))
+  row_of(lane => max(max(showings[lane], plays[lane]), max(finishes[lane], dislikes[lane])))
 }
 
 // A missing age is 0.

@@ -1,7 +1,10 @@
 // The score of one video, in whole numbers. Every division rounds down.
 
 import ./averages { Averages, Rate, full_rate }
-import ./video { Evidence, Video, completion_evidence, dislike_evidence, exposure, play_evidence }
+import ./video {
+  Evidence, Video, completion_evidence, dislike_evidence, exposure, fallback_dislike_evidence,
+  play_evidence,
+}
 
 pub data Weights {
   // The points for a video that is played at every showing.
@@ -52,12 +55,7 @@ internal fn Breakdown.of(video: Video, averages: Averages, weights: Weights) -> 
     uncertainty_bonus: uncertainty_bonus(exposure(video), weights.uncertainty, prior),
     // The dislike penalty doesn't fade, or a disliked video would gain by growing old.
     age_penalty: age_penalty(play_points + completion_points, age_hours, weights.half_fade_hours),
-    dislike_penalty: rate_points(
-      dislike_evidence(video),
-      averages.dislike_rate,
-      weights.dislike,
-      prior,
-    ),
+    dislike_penalty: dislike_penalty(video, averages.dislike_rate, weights.dislike, prior),
   }
 }
 
@@ -78,6 +76,17 @@ pub fn rate_points(evidence: Evidence, average: Rate, weight: u16, prior_trials:
   average_points = Int(weight) * average / full_rate
   (Int(weight) * evidence.hits + average_points * prior_trials)
     / (Int(evidence.trials) + prior_trials)
+}
+
+// Showings outnumber plays, so the fallback's rate is usually too low. It may only raise a penalty.
+fn dislike_penalty(video: Video, average: Rate, weight: u16, prior_trials: u16) -> Int {
+  require prior_trials > 0
+
+  claim 0 <= result <= weight
+
+  by_plays = rate_points(dislike_evidence(video), average, weight, prior_trials)
+  if (video.plays else 0) > 0 { return by_plays }
+  max(by_plays, rate_points(fallback_dislike_evidence(video), average, weight, prior_trials))
 }
 
 fn age_penalty(points: Int, age_hours: u32, half_fade_hours: u32) -> Int {

@@ -6,10 +6,10 @@
 part proofs/rounding
 
 import ./average_table { AverageRows, AverageTable }
-import ./averages { Averages, full_rate, rate_bits }
+import ./averages { Averages, Rate, full_rate, rate_bits }
 import ./rows { EvidenceRows, Lane, Row, Rows, lanes, row_of }
 import ./score { Breakdown, Weights, score_with }
-import ./video { Video }
+import ./video { Evidence, Video }
 
 // Each stage runs over a whole batch, so that the processor can overlap their slow instructions.
 const batch_rows = 4
@@ -171,9 +171,10 @@ inline fn total_points(
   (has_age, own_age) = (counts.has_age(), counts.age_hours())
   age = row_of(lane => if has_age[lane] != 0 { own_age[lane] } else { averages.age_hours(lane) })
   faded = age_penalty(points, age, weights.half_fade_hours)
-  dislike = rate_points(
+  dislike = dislike_penalty(
     counts.dislike_evidence(),
-    lane => averages.dislike_rate(lane),
+    counts.fallback_dislike_evidence(),
+    averages,
     weights.dislike,
     prior,
   )
@@ -218,6 +219,34 @@ inline fn rate_points(
   })
 }
 
+inline fn dislike_penalty(
+  by_plays: EvidenceRows,
+  fallback: EvidenceRows,
+  averages: AverageRows,
+  weight: u32,
+  prior: u32,
+) -> Points {
+  claim every lane in 0..lanes {
+    result[lane] == lane_dislike_penalty(
+      by_plays.lane(lane),
+      fallback.lane(lane),
+      averages.dislike_rate(lane),
+      weight,
+      prior,
+    )
+  }
+
+  points_of(lane => {
+    lane_dislike_penalty(
+      by_plays.lane(lane),
+      fallback.lane(lane),
+      averages.dislike_rate(lane),
+      weight,
+      prior,
+    )
+  })
+}
+
 inline fn age_penalty(points: Points, ages: Row, half_fade: u32) -> Points {
   claim every lane in 0..lanes {
     result[lane] == lane_age_penalty(points[lane], ages[lane], half_fade)
@@ -238,7 +267,7 @@ inline fn lane_rate_points(hits: u32, trials: u32, average: u32, weight: u32, pr
     result == (weight * hits + weight * average / full_rate * prior) / (trials + prior)
   }
 
-  average_points = (weight *% average) >> rate_bits
+  average_points = points_for(average, weight)
   pooled = F32(weight).mul_add(F32(hits), F32(average_points) * F32(prior))
   estimate = pooled / (F32(trials) + F32(prior))
   proof if hits <= trials and average <= full_rate and weight < 1 << 16 and 0 < prior < 1 << 16 {
@@ -250,6 +279,25 @@ inline fn lane_rate_points(hits: u32, trials: u32, average: u32, weight: u32, pr
   round_down(estimate, points => {
     weight *% hits +% average_points *% prior -% points *% (trials +% prior)
   })
+}
+
+inline fn points_for(rate: u32, weight: u32) -> u32 { (weight *% rate) >> rate_bits }
+
+// Each pair is some hits and their trials. With no trials, the penalty by plays is just the
+// average's points. So a lane needs one division, whether or not it uses the fallback.
+inline fn lane_dislike_penalty(
+  by_plays: (u32, u32),
+  fallback: (u32, u32),
+  average: u32,
+  weight: u32,
+  prior: u32,
+) -> i32 {
+  claim -1 <= result <= part_limit
+
+  has_trials = by_plays.1 > 0
+  (hits, trials) = if has_trials { by_plays } else { fallback }
+  points = lane_rate_points(hits, trials, average, weight, prior)
+  if has_trials { points } else { max(points, i32(points_for(average, weight))) }
 }
 
 inline fn lane_age_penalty(points: i32, age: u32, half_fade: u32) -> i32 {

@@ -1,6 +1,5 @@
 import random { Rng }
 import ./averages { full_rate }
-import ./video { Evidence }
 
 fn any_count(edit rng: Rng) -> Int { rng.between(1, (1 << rng.between(1, 32)) - 1) }
 

@@ -33,8 +33,16 @@ pub fn play_evidence(video: Video) -> Evidence { evidence(video.plays, video.sho
 pub fn completion_evidence(video: Video) -> Evidence { evidence(video.finishes, video.plays) }
 pub fn dislike_evidence(video: Video) -> Evidence { evidence(video.dislikes, video.plays) }
 
-// How many times the video is known to have reached a viewer. Plays and finishes count, so that a
-// popular video whose showings are missing doesn't pass for an untried one.
+// Stands in for `dislike_evidence` when the plays are missing or 0. It's left out of the averages.
+pub fn fallback_dislike_evidence(video: Video) -> Evidence {
+  evidence(video.dislikes, exposure(video))
+}
+
+// How many times the video is known to have reached a viewer. Every count shows that, so a
+// well-known video whose showings are missing doesn't pass for an untried one.
 pub fn exposure(video: Video) -> u32 {
-  max(video.showings else 0, max(video.plays else 0, video.finishes else 0))
+  max(
+    max(video.showings else 0, video.plays else 0),
+    max(video.finishes else 0, video.dislikes else 0),
+  )
 }

@@ -137,7 +137,7 @@ fn add_up_to(size: Size, ranked: [Video], edit chosen: List<Video>) {
 fn is_newcomer(video: Video) -> Bool {
   video.age_hours is some(hours)
     and hours <= rules.newcomer_max_age_hours
-    and [video.showings, video.plays, video.finishes].all(
+    and [video.showings, video.plays, video.finishes, video.dislikes].all(
       seen => (seen else 0) <= rules.newcomer_max_showings
     )
 }

@@ -98,13 +98,42 @@ proof fn square_is_near(estimate: F32, dividend: Int, divisor: Int, root: Int) {
 proof fn lanes_give_the_parts(each: Video, typical: Averages, weights: Weights) {
   spec parts = Breakdown.of(each, typical, weights)
   spec (dislikes, prior) = (video.dislike_evidence(each), weights.prior_trials)
+  spec fallback = video.fallback_dislike_evidence(each)
   spec points = i32(parts.play_points + parts.completion_points)
 
   claim parts.total() == score_with(each, typical, weights)
   claim parts.age_penalty
     == lane_age_penalty(points, each.age_hours else typical.age_hours, weights.half_fade_hours)
-  claim parts.dislike_penalty == lane_rate_points(
-    dislikes.hits, dislikes.trials, typical.dislike_rate, weights.dislike, prior,
+  claim parts.dislike_penalty == lane_dislike_penalty(
+    (dislikes.hits, dislikes.trials),
+    (fallback.hits, fallback.trials),
+    typical.dislike_rate,
+    weights.dislike,
+    prior,
   )
   claim parts.uncertainty_bonus == lane_bonus(video.exposure(each), weights.uncertainty, prior)
+
+  one_division_is_enough(dislikes, fallback, typical.dislike_rate, weights.dislike, prior)
+}
+
+proof fn one_division_is_enough(
+  by_plays: Evidence,
+  fallback: Evidence,
+  average: Rate,
+  weight: u16,
+  prior: u16,
+) {
+  require prior > 0
+
+  spec first = score.rate_points(by_plays, average, weight, prior)
+  spec second = score.rate_points(fallback, average, weight, prior)
+  spec (own, other) = ((by_plays.hits, by_plays.trials), (fallback.hits, fallback.trials))
+
+  claim lane_dislike_penalty(own, other, average, weight, prior)
+    == if by_plays.trials > 0 { first } else { max(first, second) }
+
+  prove points_for(average, weight) == weight * average / full_rate
+  prove if by_plays.trials == 0 { first == points_for(average, weight) }
+  prove first == lane_rate_points(by_plays.hits, by_plays.trials, average, weight, prior)
+  prove second == lane_rate_points(fallback.hits, fallback.trials, average, weight, prior)
 }

@@ -9,7 +9,7 @@ tmp/bench
 stet build bench/main.stet --no-avx512 -o tmp/bench-narrow
 tmp/bench-narrow
 
-# The checksum covers every score and every pick of three refreshes. It comes from the version of
-# the package that scored every video for every shelf.
+# The checksum covers every score and every pick of three refreshes. It comes from a build that
+# scores every video for every shelf, with the sweep taken out of `Catalog.search`.
 stet build bench/refresh.stet -o tmp/refresh
-tmp/refresh 3 | grep '^checksum 7d0a5a03c3620538$'
+tmp/refresh 3 | grep '^checksum 74882e1b2660e8a1$'

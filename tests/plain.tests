@@ -29,16 +29,32 @@ fn average(video: Video, videos: [Video], fraction: fn(Video) -> (Int, Int)) -> 
   }
 }
 
-fn points(video: Video, videos: [Video], measure: Measure, weight: Int, prior: Int) -> Int {
-  rate =
-    average(video, videos, other => (counts(other, measure).0 * 32_768, counts(other, measure).1))
-  (hits, trials) = counts(video, measure)
+fn average_rate(video: Video, videos: [Video], measure: Measure) -> Int {
+  average(video, videos, other => (counts(other, measure).0 * 32_768, counts(other, measure).1))
+}
+
+fn formula(hits: Int, trials: Int, rate: Int, weight: Int, prior: Int) -> Int {
   (weight * hits + prior * (weight * rate / 32_768)) / (trials + prior)
+}
+
+fn points(video: Video, videos: [Video], measure: Measure, weight: Int, prior: Int) -> Int {
+  (hits, trials) = counts(video, measure)
+  formula(hits, trials, average_rate(video, videos, measure), weight, prior)
+}
+
+fn dislike_penalty(video: Video, videos: [Video], weight: Int, prior: Int) -> Int {
+  first = points(video, videos, :dislike, weight, prior)
+  if video.dislikes is some(dislikes) and (video.plays is none or video.plays == 0) {
+    rate = average_rate(video, videos, :dislike)
+    max(first, formula(dislikes, times_seen(video), rate, weight, prior))
+  } else {
+    first
+  }
 }
 
 fn times_seen(video: Video) -> Int {
   var most = 0
-  for count in [video.showings, video.plays, video.finishes] {
+  for count in [video.showings, video.plays, video.finishes, video.dislikes] {
     if count is some(known) and known > most { most = known }
   }
 
@@ -66,7 +82,7 @@ pub fn breakdown(video: Video, videos: [Video], weights: Weights) -> Breakdown {
       Int(weights.uncertainty).pow(2) * prior / (prior + times_seen(video))
     ).isqrt(),
     age_penalty: (play_points + completion_points) * age / (age + weights.half_fade_hours),
-    dislike_penalty: points(video, videos, :dislike, weights.dislike, prior),
+    dislike_penalty: dislike_penalty(video, videos, weights.dislike, prior),
   }
 }
 

@@ -84,6 +84,18 @@ test "extra dislikes raise no video's score" (seed: u64, extra: u32) {
   for position, score in Catalog.new(videos).scores(weights) { expect score <= before[position] }
 }
 
+test "one more dislike raises no score, whichever other counts are missing" {
+  counts: [u32?; 4] = [none, 0, 3, 200]
+  other = Video { id: 1, creator: 1, category: 1, plays: 100, dislikes: u32(each(0, 5, 100)) }
+  (showings, plays, finishes) = (counts[each(0..4)], counts[each(0..4)], counts[each(0..4)])
+  for dislikes in [0, 1, 2, 3, 199, 200, u32.max_value() - 1] {
+    video = Video { id: 2, creator: 2, category: 1, showings, plays, finishes, dislikes }
+    before = Catalog.new([other, video]).scores()
+    after = Catalog.new([other, Video { ..video, dislikes: dislikes + 1 }]).scores()
+    expect after[0] <= before[0] and after[1] <= before[1]
+  }
+}
+
 fn plain_scores(videos: [Video], weights: Weights) -> List<i32> {
   videos.map(video => i32(plain.score(video, videos, weights)))
 }
