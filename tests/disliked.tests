@@ -48,6 +48,7 @@ test "with no plays, dislikes are measured against the showings" {
   catalog = Catalog.new([liked, Video { ..blank, showings: 1000, dislikes: 900 }])
   expect catalog.scores() == [10_470, -40_240]
   expect catalog.explain(1) == typical(218, 51_457)
+  expect ids(catalog, one_slot) == [1]
 }
 
 test "with no plays, a few dislikes still cost the average" {
@@ -73,4 +74,28 @@ test "dislikes count as showings even when the plays are known" {
   expect catalog.explain(1) == typical(218, 60_000)
   expect ids(catalog, two_slots) == [1, 2]
   expect newcomer_marks(catalog, two_slots) == [false, dislikes == 1000]
+}
+
+const older = Video { ..liked, age_hours: 100 }
+
+const hated_newcomer = Video {
+  ..blank,
+  age_hours: 1,
+  showings: 900,
+  plays: 900,
+  finishes: 0,
+  dislikes: 900,
+}
+
+test "a hated newcomer gets no reserved slot, but can have one that's left over" {
+  catalog = Catalog.new([older, hated_newcomer])
+  expect catalog.scores() == [7594, -48_296]
+  expect ids(catalog, one_slot) == [1]
+  expect ids(catalog, two_slots) == [1, 2]
+  expect newcomer_marks(catalog, two_slots) == [false, true]
+}
+
+test "a hated newcomer doesn't use up its creator's limit" {
+  catalog = Catalog.new([older, Video { ..hated_newcomer, creator: 1 }])
+  expect ids(catalog, two_slots) == [1]
 }
