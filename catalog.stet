@@ -111,6 +111,14 @@ pub fn Catalog.fill(
     }
   }
 
+  // A pick below the minimum never keeps a better video off. There'd be no room even without it.
+  claim every video in @videos {
+    if is_left_off(video, result, blocked) {
+      ahead = picking.better_or_at_minimum(result, video, score_of(video, @videos, weights), rules)
+      crowd_out(ahead, video, rules.size, rules)
+    }
+  }
+
   for_reserved = Search { round: :reserved, rules, weights }
   for_any_slot = Search { round: :open, rules, weights }
   found = parallel.filled_by(@search_count(), number => {

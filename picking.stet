@@ -22,6 +22,8 @@ pub data Rules {
   // A newcomer is a video that is within both of these limits.
   newcomer_max_age_hours: u32 = 72,
   newcomer_max_showings: u32 = 1_000,
+  // A newcomer that scores less than this gets no reserved slot, and competes as any video does.
+  newcomer_min_score: Int = 0,
 }
 
 pub data Pick { video: Video, score: Breakdown, is_newcomer: Bool }
@@ -242,4 +244,9 @@ pub spec fn has_reserved_slot(pick: Pick, picks: [Pick], rules: Rules) -> Bool {
 
 pub spec fn better_or_reserved(picks: [Pick], video: Video, score: Int, rules: Rules) -> [Pick] {
   picks.filter(pick => beats(pick, video, score) or has_reserved_slot(pick, picks, rules))
+}
+
+// All of the picks but those that are both worse than the video and below the newcomers' minimum.
+pub spec fn better_or_at_minimum(picks: [Pick], video: Video, score: Int, rules: Rules) -> [Pick] {
+  picks.filter(pick => beats(pick, video, score) or pick.score.total() >= rules.newcomer_min_score)
 }
