@@ -64,7 +64,9 @@ This rule is a guess, since the true rate can't be known. Showings usually outnu
 
 ## The shelf
 
-The best newcomers take up to `newcomer_slots`, and the best remaining videos, new or not, take the rest. Both rounds skip blocked videos, and creators who have reached `per_creator`. A newcomer is at most 72 hours old and has had at most 1,000 showings, and `Rules` can change both limits.
+The best newcomers that score at least `newcomer_min_score` take up to `newcomer_slots`, and the best remaining videos, new or not, take the rest. Both rounds skip blocked videos, and creators who have reached `per_creator`. A newcomer is at most 72 hours old and has had at most 1,000 showings, and `Rules` can change both limits.
+
+`newcomer_min_score` is 0 if it's left out, may be negative, and changes no score. A newcomer below it competes for the other slots as any video does, and its pick is still marked as a newcomer. Reserved slots that go unused are filled like the rest.
 
 ## Speed
 
@@ -114,8 +116,9 @@ These are proved of the calls themselves, with their SIMD loops, sketches and pa
 
 If a video that isn't blocked is left off, then all of these hold. *Better* means a higher score, or the same score and a lower id.
 - The shelf is full, or the video's creator is at the limit.
-- All of the shelf's slots, or as many as its creator may have, went to better videos or to newcomers in reserved slots. The reserved slots are those of the shelf's best `newcomer_slots` newcomers.
-- If it's a newcomer, then better newcomers took all of the reserved slots, or as many as its creator may have.
+- All of the shelf's slots, or as many as its creator may have, went to better videos or to newcomers in reserved slots. The reserved slots are those of the shelf's best `newcomer_slots` newcomers that reach `newcomer_min_score`.
+- There'd be no room for it even without the worse picks that are below that minimum.
+- If it's a newcomer that reaches the minimum, then better newcomers took all of the reserved slots, or as many as its creator may have.
 
 **Panics and loops**
 - All four calls end. They panic only on a caller's mistake, which is checked at run time: a position that `explain` doesn't have, or more than 2^31 videos. It's also a panic to make a `Weights` whose `prior_trials` or `half_fade_hours` is 0, `Rules` whose numbers aren't Sizes, or a `Breakdown` with a part outside 0 to 131,070.

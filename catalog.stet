@@ -94,11 +94,12 @@ pub fn Catalog.fill(
     if is_left_off(video, result, blocked) { crowd_out(result, video, rules.size, rules) }
   }
 
-  // A newcomer is only left off if better newcomers have the reserved slots, or its creator's
-  // share.
+  // A newcomer that reaches the minimum is only left off if better newcomers have the reserved
+  // slots, or its creator's share.
   claim every video in @videos {
-    if is_left_off(video, result, blocked) and picking.is_newcomer(video, rules) {
-      ahead = picking.better_newcomers(result, video, score_of(video, @videos, weights))
+    score = score_of(video, @videos, weights)
+    if is_left_off(video, result, blocked) and picking.is_eligible(video, score, rules) {
+      ahead = picking.better_newcomers(result, video, score)
       crowd_out(ahead, video, min(rules.newcomer_slots, rules.size), rules)
     }
   }

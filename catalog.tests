@@ -45,6 +45,23 @@ test "a sweep finds exactly what a scan does" (seed: u64) {
   }
 }
 
+test "a sweep that stops at the minimum finds every newcomer that reaches it" (seed: u64) {
+  var rng = random.new(seed)
+  catalog = Catalog.new(likely_videos(edit rng, 300))
+  weights = any_weights(edit rng)
+  scores = catalog.scores(weights).map(score => Int(score))
+  all = Rules { size: 300, per_creator: 300, newcomer_slots: 300, newcomer_max_age_hours: 1000 }
+  rules = Rules { ..all, newcomer_min_score: scores[rng.below(300)] + rng.between(-1, 1) }
+
+  search = Search { round: :reserved, rules, weights }
+  found = catalog.sweep(catalog.shards, search, Set(), 300) else panic("the budget covers all")
+  expected = List.filled_by(300, at => at).filter(at => {
+    plain.is_newcomer(catalog.videos[at], rules) and scores[at] >= rules.newcomer_min_score
+  })
+
+  expect found.map(entry => entry.position).sorted() == expected
+}
+
 // The proofs would still hold if every sweep gave up, and then a shelf would take 100 times as
 // long.
 test "a sweep of a likely catalog scores few of its videos" {

@@ -46,8 +46,12 @@ pub fn Round.limits(self, rules: Rules) -> Limits {
   }
 }
 
-pub fn Round.accepts(self, video: Video, rules: Rules) -> Bool {
-  self is :open or is_newcomer(video, rules)
+pub fn Round.min_score(self, rules: Rules) -> Int {
+  if self is :reserved { rules.newcomer_min_score } else { Int.min_value() }
+}
+
+pub fn Round.accepts(self, video: Video, score: i32, rules: Rules) -> Bool {
+  score >= @min_score(rules) and (self is :open or is_newcomer(video, rules))
 }
 
 // All that decides a shelf.
@@ -60,7 +64,7 @@ pub spec fn Request.has_unique_ids(self) -> Bool {
 pub spec fn Request.admits(self, entry: Entry, round: Round) -> Bool {
   is_entry(entry, @videos, @weights)
     and not @blocked.has(entry.id)
-    and round.accepts(@videos[entry.position], @rules)
+    and round.accepts(@videos[entry.position], entry.score, @rules)
 }
 
 // Each list is the best few of some of the round's candidates, and between them they cover all.
@@ -103,7 +107,8 @@ pub spec fn Choice.answers(self, request: Request) -> Bool {
     and are_in_order(@entries)
 }
 
-// Gives the reserved slots to the best newcomers, and the rest to the best videos that remain.
+// Gives the reserved slots to the best newcomers that reach the minimum, and the rest to the best
+// videos that remain.
 pub fn choose(
   rules: Rules,
   edit newcomers: [[Entry]],
@@ -230,15 +235,21 @@ pub spec fn beats(pick: Pick, video: Video, score: Int) -> Bool {
   pick.score.total() > score or (pick.score.total() == score and pick.video.id < video.id)
 }
 
+// The video, with this score, may have a reserved slot.
+pub spec fn is_eligible(video: Video, score: Int, rules: Rules) -> Bool {
+  is_newcomer(video, rules) and score >= rules.newcomer_min_score
+}
+
 pub spec fn better_newcomers(picks: [Pick], video: Video, score: Int) -> [Pick] {
   picks.filter(pick => pick.is_newcomer and beats(pick, video, score))
 }
 
-// The reserved slots belong to the shelf's best newcomers.
+// The reserved slots belong to the shelf's best newcomers, if they reach the minimum.
 pub spec fn has_reserved_slot(pick: Pick, picks: [Pick], rules: Rules) -> Bool {
   opaque
 
   pick.is_newcomer
+    and pick.score.total() >= rules.newcomer_min_score
     and better_newcomers(picks, pick.video, pick.score.total()).size < rules.newcomer_slots
 }
 

@@ -156,14 +156,16 @@ spec fn can_continue(chosen: Selection, to_come: [Entry], limits: Limits) -> Boo
 }
 
 pub fn Ranking.finish(take self) -> List<Entry> {
-  proved require @is_full() or @score_limit == Int.min_value()
+  proved require @is_full() or every entry in @added { entry.score > @score_limit }
 
   claim fit(result, @limits) and are_in_order(result)
   claim every entry in result { @added.has(entry) }
 
   // If it's full, it's also fair to the entries that were still to come.
   claim every entry: Entry {
-    if @added.has(entry) or entry.score <= @score_limit { is_fair_to(entry, result, @limits) }
+    if @added.has(entry) or (@is_full() and entry.score <= @score_limit) {
+      is_fair_to(entry, result, @limits)
+    }
   }
 
   (take @chosen).finish()

@@ -8,13 +8,14 @@ const videos_per_scan_step = 1024
 // What to look for.
 type Search { round: Round, rules: Rules, weights: Weights }
 
-fn Search.accepts(self, video: Video) -> Bool { @round.accepts(video, @rules) }
+fn Search.accepts(self, video: Video, score: i32) -> Bool { @round.accepts(video, score, @rules) }
+fn Search.min_score(self) -> Int { @round.min_score(@rules) }
 fn Search.limits(self) -> Limits { @round.limits(@rules) }
 
 spec fn Search.is_candidate(self, entry: Entry, videos: [Video], blocked: Set<VideoId>) -> Bool {
   is_entry(entry, videos, @weights)
     and not blocked.has(entry.id)
-    and @accepts(videos[entry.position])
+    and @accepts(videos[entry.position], entry.score)
 }
 
 // These are the best candidates that have positions from `start` to `end`, best first.
@@ -66,8 +67,8 @@ fn Catalog.search(self, shards: [Index], search: Search, blocked: Set<VideoId>) 
   @scan(shards[0].start, size, search, blocked)
 }
 
-// Scores the videos with the highest ceilings first, and stops when the rest can't compete. Returns
-// none if that takes more videos than the budget.
+// Scores the videos with the highest ceilings first, and stops when the rest can't compete or
+// can't reach the round's minimum. Returns none if that takes more videos than the budget.
 fn Catalog.sweep(
   self,
   shards: [Index],
@@ -104,7 +105,9 @@ fn Catalog.sweep(
 
   var sweep = Sweep.new(shards, ceilings), positions = List<Int>(), spare = budget
   var ranking = Ranking.new(search.limits(), proof_only(sweep.score_limit()))
-  while not ranking.is_full() and not sweep.is_finished() {
+  while not ranking.is_full()
+      and not sweep.is_finished()
+      and sweep.score_limit() >= search.min_score() {
     // The ranking has been given exactly the candidates that the level has passed.
     invariant sweep.is_of(shards) and identical(sweep.ceilings, ceilings)
     invariant ranking.limits == search.limits() and ranking.score_limit == sweep.score_limit()
@@ -159,7 +162,9 @@ fn Catalog.score_found(
     }
 
     prove is_entry(entry_for(videos[at], positions[at], score), @videos, search.weights)
-    if search.accepts(videos[at]) { ranking.add(entry_for(videos[at], positions[at], score)) }
+    if search.accepts(videos[at], score) {
+      ranking.add(entry_for(videos[at], positions[at], score))
+    }
   }
 }
 
@@ -214,7 +219,7 @@ fn Catalog.scan(
     for at, score in @scores_of(videos, search.weights) {
       invariant search.has_scanned(best, start, first + at, @videos, blocked)
 
-      if score < best.min_score() or not search.accepts(videos[at]) { continue }
+      if score < best.min_score() or not search.accepts(videos[at], score) { continue }
       entry = entry_for(videos[at], first + at, score)
       if best.wants(entry) and not blocked.has(entry.id) { best.add(entry) }
     }

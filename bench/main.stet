@@ -113,14 +113,17 @@ fn report(name: Str, time: Duration) {
 }
 
 fn fill_by_sorting(videos: [Video], scores: [i32], blocked: Set<VideoId>) -> List<Video> {
-  ranked = List
+  order = List
     .filled_by(videos.size, at => (-scores[at], videos[at].id, at))
     .filter(entry => not blocked.has(entry.1))
     .sorted()
+  ranked = order.map(entry => videos[entry.2])
+  newcomers = order
+    .filter(entry => scores[entry.2] >= rules.newcomer_min_score and is_newcomer(videos[entry.2]))
     .map(entry => videos[entry.2])
 
   var chosen = List<Video>()
-  add_up_to(rules.newcomer_slots, ranked.filter(is_newcomer), edit chosen)
+  add_up_to(rules.newcomer_slots, newcomers, edit chosen)
   add_up_to(rules.size, ranked, edit chosen)
   ids = Set.of(chosen.map(video => video.id))
   ranked.filter(video => ids.has(video.id))

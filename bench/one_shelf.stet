@@ -7,10 +7,12 @@ import ./refresh { any_video, video_count }
 
 data ShelfNotFull { picks: Size }
 
+// The argument is the newcomers' minimum score.
 fn main() {
+  newcomer_min_score = Env.args().first()?.to_int() else 0
   var rng = random.new(1)
   catalog = Catalog.new(List.filled_by(video_count, _ => any_video(edit rng)))
-  rules = Rules { size: 50, per_creator: 2, newcomer_slots: 10 }
+  rules = Rules { size: 50, per_creator: 2, newcomer_slots: 10, newcomer_min_score }
   picks = catalog.fill(rules, Set()).size
   if picks < rules.size { fail ShelfNotFull { picks } }
 }

@@ -103,7 +103,8 @@ pub proof fn the_shelf_is_fair(picks: [Pick], choice: Choice, request: Request) 
       score = definition.score_of(video, request.videos, request.weights)
       crowd_out(picks, video, rules.size, rules)
         and crowd_out(better_or_reserved(picks, video, score, rules), video, rules.size, rules)
-        and if is_newcomer(video, rules) {
+        and crowd_out(better_or_at_minimum(picks, video, score, rules), video, rules.size, rules)
+        and if is_eligible(video, score, rules) {
           crowd_out(
             better_newcomers(picks, video, score),
             video,
@@ -115,6 +116,25 @@ pub proof fn the_shelf_is_fair(picks: [Pick], choice: Choice, request: Request) 
   } by {
     a_video_is_only_left_off_for_better(picks, choice, request, position)
     a_newcomer_is_only_left_off_for_better(picks, choice, request, position)
+    reserved_picks_reach_the_minimum(
+      picks,
+      video,
+      definition.score_of(video, request.videos, request.weights),
+      rules,
+    )
+  }
+}
+
+proof fn reserved_picks_reach_the_minimum(picks: [Pick], video: Video, score: Int, rules: Rules) {
+  spec fewer = better_or_reserved(picks, video, score, rules)
+  spec more = better_or_at_minimum(picks, video, score, rules)
+
+  claim fewer.size <= more.size and count_by(video.creator, fewer) <= count_by(video.creator, more)
+
+  prove every pick in picks {
+    if has_reserved_slot(pick, picks, rules) { pick.score.total() >= rules.newcomer_min_score }
+  } by {
+    unfold has_reserved_slot(pick, picks, rules)
   }
 }
 
@@ -168,14 +188,17 @@ proof fn a_newcomer_is_only_left_off_for_better(
   require are_picks_of(picks, choice, request), position < request.videos.size
 
   spec (video, rules) = (request.videos[position], request.rules)
-  spec ahead =
-    better_newcomers(picks, video, definition.score_of(video, request.videos, request.weights))
+  spec score = definition.score_of(video, request.videos, request.weights)
+  spec ahead = better_newcomers(picks, video, score)
 
-  claim if is_left_off(video, picks, request.blocked) and is_newcomer(video, rules) {
+  claim if is_left_off(video, picks, request.blocked) and is_eligible(video, score, rules) {
     crowd_out(ahead, video, min(rules.newcomer_slots, rules.size), rules)
   }
 
-  if not is_left_off(video, picks, request.blocked) or not is_newcomer(video, rules) { return }
+  if not is_left_off(video, picks, request.blocked) or not is_eligible(video, score, rules) {
+    return
+  }
+
   (entry, limits) = (entry_at(position, request), Round.reserved.limits(rules))
   ids_tell_entries_apart(request)
   picks_are_distinct(picks, choice, request)

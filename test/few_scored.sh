@@ -7,19 +7,23 @@ set -e
 # The profiler also leaves this file, which would change later builds.
 trap 'rm -f bench/one_shelf.counts' EXIT
 
-# The counters lose calls if several cores share them.
-rm -f tmp/one_shelf.calls
-stet build bench/one_shelf.stet -o tmp/one_shelf --profile -- env STET_CORES=1 tmp/one_shelf
+# No newcomer reaches the second minimum, so the search for them has to know when to stop.
+for minimum in 0 30000; do
+  # The counters lose calls if several cores share them.
+  rm -f tmp/one_shelf.calls
+  stet build bench/one_shelf.stet -o tmp/one_shelf --profile -- \
+    env STET_CORES=1 tmp/one_shelf $minimum
 
-# Every score comes from one of these two functions. A batch counts as 64 videos, even if it isn't
-# full. If either has no calls, it has probably been renamed, and the count can't be trusted.
-awk '
-  { gsub(",", "", $1) }
-  $2 == "vector_score.Batch.write_scores" { batches += $1 }
-  $2 == "score.Breakdown.of" { singles += $1 }
-  END {
-    scored = 64 * batches + singles
-    print "fill scored up to " scored " videos: " batches + 0 " batches, and " singles + 0 " singly"
-    exit !(batches > 0 && singles > 0 && scored <= 10000)
-  }
-' tmp/one_shelf.calls
+  # Every score comes from one of these two functions. A batch counts as 64 videos, even if it isn't
+  # full. If either has no calls, it has probably been renamed, and the count can't be trusted.
+  awk '
+    { gsub(",", "", $1) }
+    $2 == "vector_score.Batch.write_scores" { batches += $1 }
+    $2 == "score.Breakdown.of" { singles += $1 }
+    END {
+      scored = 64 * batches + singles
+      print "fill scored up to " scored " videos: " batches + 0 " batches, and " singles + 0 " singly"
+      exit !(batches > 0 && singles > 0 && scored <= 10000)
+    }
+  ' tmp/one_shelf.calls
+done

@@ -98,4 +98,11 @@ test "a hated newcomer gets no reserved slot, but can have one that's left over"
 test "a hated newcomer doesn't use up its creator's limit" {
   catalog = Catalog.new([older, Video { ..hated_newcomer, creator: 1 }])
   expect ids(catalog, two_slots) == [1]
+  expect ids(catalog, Rules { ..two_slots, newcomer_min_score: -65_535 }) == [2]
+}
+
+test "a newcomer that scores exactly the minimum gets the reserved slot" {
+  catalog = Catalog.new([older, hated_newcomer])
+  expect ids(catalog, Rules { ..one_slot, newcomer_min_score: -48_296 }) == [2]
+  expect ids(catalog, Rules { ..one_slot, newcomer_min_score: -48_295 }) == [1]
 }

@@ -115,7 +115,9 @@ test "no video is left off without a reason" (seed: u64) {
     worse = picks.filter(pick => pick.score.total() < catalog.explain(position).total())
     expect picks.size == rules.size
     expect worse.size <= rules.newcomer_slots and worse.all(pick => pick.is_newcomer)
-    if plain.is_newcomer(video, rules) {
+    expect worse.all(pick => pick.score.total() >= rules.newcomer_min_score)
+    if plain.is_newcomer(video, rules)
+        and catalog.explain(position).total() >= rules.newcomer_min_score {
       expect worse.is_empty()
       expect picks.count(pick => pick.is_newcomer) >= min(rules.newcomer_slots, rules.size)
     }

@@ -99,10 +99,10 @@ pub fn is_newcomer(video: Video, rules: Rules) -> Bool {
 
 // Fills one slot at a time, each with the best video that may have it.
 pub fn fill(videos: [Video], scores: [Int], rules: Rules, blocked: Set<VideoId>) -> List<Video> {
-  ranked = List
-    .filled_by(videos.size, at => at)
-    .sorted_by(at => (-scores[at], videos[at].id))
-    .map(at => videos[at])
+  order = List.filled_by(videos.size, at => at).sorted_by(at => (-scores[at], videos[at].id))
+  ranked = order.map(at => videos[at])
+  too_low =
+    Set.of(order.filter(at => scores[at] < rules.newcomer_min_score).map(at => videos[at].id))
   var chosen = List<Video>()
   while chosen.size < rules.size {
     allowed = ranked.filter(video => {
@@ -112,7 +112,7 @@ pub fn fill(videos: [Video], scores: [Int], rules: Rules, blocked: Set<VideoId>)
     })
 
     best = allowed.first() else break
-    newcomer = allowed.first_where(video => is_newcomer(video, rules))
+    newcomer = allowed.first_where(video => is_newcomer(video, rules) and not too_low.has(video.id))
     chosen.push(if chosen.size < rules.newcomer_slots { newcomer else best } else { best })
   }
 

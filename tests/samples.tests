@@ -87,6 +87,16 @@ pub fn any_rules(edit rng: Rng) -> Rules {
     newcomer_slots: rng.below(6),
     newcomer_max_age_hours: u32(any_number(edit rng, 32)),
     newcomer_max_showings: u32(any_number(edit rng, 32)),
+    newcomer_min_score: any_min_score(edit rng),
+  }
+}
+
+fn any_min_score(edit rng: Rng) -> Int {
+  match rng.below(8) {
+    0 | 1 | 2 => Int.min_value()
+    3 => Int.max_value()
+    4 | 5 => any_number(edit rng, 17)
+    else => -any_number(edit rng, 16)
   }
 }
 
