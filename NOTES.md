@@ -1,11 +1,7 @@
 # Notes
 
 ## Open questions
-- **Who is a newcomer?** The spec doesn't say. Here it's a video that is both young and little shown, whoever made it. If it means a new creator, a video needs a field that says so.
-- **How much room is fair?** Here the caller reserves a number of slots. They're filled first, so a creator's newcomer can use up that creator's limit and keep their own hit off the shelf.
-- **Is filling in a missing count of dislikes "an extra dislike"?** Not here. A missing count is unknown, not zero, so it costs the category's average, and a real count below that average raises the score. In a category where 5% of plays are disliked, going from missing to 1 dislike in 2,000 plays took a video from 7,607 to 10,540. A caller for whom missing means none must pass 0. The alternative is to count missing as 0, which favors every video whose dislikes were lost.
-- **Should blocked videos count toward the averages?** Here they do, and a video counts by its trials. So a blocked video with millions of fake plays can set its category's averages, and sink the thinly supported videos there. A caller can avoid that by leaving it out of the catalog.
-- **May an extra dislike win a video a slot?** Here it can, in a near tie. The dislike also raises the category's average, which is rounded, so a rival with no counts can lose a point or two more than the disliked video does. No score rises. A finer average would make that rarer, and would change the scores.
+- **Should the second dislike penalty also apply when there are fewer plays than dislikes?** It's only for plays that are missing or 0, so a video with a known play pays for at most one dislike per play. In a category where 1% of plays are disliked, 50,000 dislikes cost 59,940 with 0 plays, and about 1,800 with 1. They still take away the bonus, and the video isn't a newcomer.
 
 ## Rules that must always hold
 1. A blocked video never appears on the shelf.
@@ -22,9 +18,13 @@
 - A rate needs both of its counts. So if the plays are missing or 0, the finishes don't change the video's completion rate, and neither they nor the dislikes count toward an average.
 - More hits than trials, such as more plays than showings, is accepted as a rate of 100%. But 0 trials are no evidence, so a video with 0 showings gets the average play rate, whatever its plays.
 - A category's average rate is its total hits over its total trials, rounded down to a multiple of 1/32,768. Its points are rounded down too.
-- Blocked videos still count toward the averages, so blocking one changes no score.
+- Blocked videos still count toward the averages, so blocking one changes no score. To keep a video's fake plays out of them, leave it out of the catalog.
+- A missing count of dislikes is unknown, so filling it in isn't an extra dislike, and can raise the score.
+- A dislike also raises its category's average, which is rounded, so it can decide a near tie in the disliked video's favor. No score rises.
 - A category with no evidence for an average takes the whole catalog's, or 0 if there's none there either.
 - A video with no age fades as one of its category's average age does, and is never a newcomer.
 - The dislike penalty and the bonus don't fade, and a score can be negative.
+- A newcomer is a young, little-shown video, whoever made it.
+- The caller reserves the slots. They're filled first, even if a creator's newcomer then keeps that creator's own hit off the shelf.
 - A newcomer that reaches the minimum and would have made the shelf anyway still uses a reserved slot, and a reserved slot doesn't move a video up the list.
 - Reserving more slots than the shelf has reserves them all. A size or a creator limit of 0 gives an empty shelf.

@@ -40,6 +40,8 @@ It prints:
 | `catalog.scores(weights)` | Returns every score, in the order of `catalog.videos`. |
 | `catalog.explain(position, weights)` | Breaks down the score of any one video. |
 
+Pass `dislikes: 0` for a video that has none. A missing count is unknown, and costs the category's average.
+
 `weights` can be left out. [demo/main.stet](demo/main.stet) prints whole breakdowns: `stet build demo/main.stet -o tmp/demo && tmp/demo`.
 
 ## The score
@@ -106,7 +108,7 @@ These are proved of the calls themselves, with their SIMD loops, sketches and pa
 **Scores**
 - `scores`, `explain` and each pick give a video exactly the score of [definition.stet](definition.stet): the whole-number formula in [score.stet](score.stet), with averages that are plain sums over the videos. A breakdown adds up to that score.
 - Whichever counts are missing, a video's dislike penalty is at least `weight * dislikes / (its largest count + prior_trials)`, rounded down. If it has one or more known plays, that counts at most one dislike for each. Its bonus is at most that for as many showings as it has dislikes.
-- If two catalogs differ only in that some known counts of dislikes are higher, no video scores higher in the second, whichever other counts are missing. That counts the change to the averages. It doesn't cover filling in a missing count, which can raise scores, or a video's place on the shelf (see the open questions in [NOTES.md](NOTES.md)).
+- If two catalogs differ only in that some known counts of dislikes are higher, no video scores higher in the second, whichever other counts are missing. That counts the change to the averages. It doesn't cover filling in a missing count, which can raise scores, or a video's place on the shelf (see [NOTES.md](NOTES.md)).
 - If they differ only in ages, a video whose age is known in both, and is no lower in the second, scores no higher there.
 
 **A shelf**
