@@ -22,9 +22,7 @@ pub proof fn dislikes_are_paid_for(catalog: Catalog, at: Int, most: u32, weights
 
   (video, prior) = (catalog.videos[at], weights.prior_trials)
   averages = averages_for(catalog.videos, video.category)
-  prove catalog.explain(at, weights) == Breakdown.of(video, averages, weights) by {
-    unfold definition.breakdown_of(video, catalog.videos, weights)
-  }
+  prove catalog.explain(at, weights) == Breakdown.of(video, averages, weights)
 
   hits_are_paid_for(dislike_evidence(video), most, averages.dislike_rate, weights.dislike, prior)
   hits_are_paid_for(
@@ -40,9 +38,6 @@ proof fn hits_are_paid_for(evidence: Evidence, most: u32, average: Rate, weight:
   require evidence.trials <= most, prior > 0
 
   claim rate_points(evidence, average, weight, prior) >= weight * evidence.hits / (most + prior)
-
-  pooled = weight * evidence.hits + weight * average / full_rate * prior
-  quotients_keep_order(weight * evidence.hits, most + prior, pooled, evidence.trials + prior)
 }
 
 spec fn has_no_count_above(video: Video, most: Int) -> Bool {
@@ -69,27 +64,7 @@ pub proof fn dislikes_wear_off_the_bonus(catalog: Catalog, at: Int, weights: Wei
   claim bonus * bonus * ((catalog.videos[at].dislikes else 0) + prior) <= whole * whole * prior
 
   video = catalog.videos[at]
-  prove bonus == (whole * whole * prior / (exposure(video) + prior)).isqrt() by {
-    unfold definition.breakdown_of(video, catalog.videos, weights)
-  }
-
-  bonus_is_small(
-    bonus,
-    video.dislikes else 0,
-    exposure(video),
-    weights.uncertainty,
-    weights.prior_trials,
-  )
-}
-
-proof fn bonus_is_small(bonus: Int, count: u32, seen: u32, weight: u16, prior: u16) {
-  require count <= seen, prior > 0, bonus == (Int(weight) * weight * prior / (seen + prior)).isqrt()
-
-  claim bonus * bonus * (count + prior) <= weight * weight * prior
-
-  // These keep the search short.
-  prove bonus * bonus <= weight * weight * prior / (seen + prior)
-  prove bonus * bonus * (seen + prior) <= weight * weight * prior
+  prove bonus == (whole * whole * prior / (exposure(video) + prior)).isqrt()
 }
 
 // Nor does it pass for a newcomer, by its dislikes or by any other count.
@@ -215,8 +190,6 @@ proof fn bonus_shrinks(less: u32, more: u32, weight: u16, prior: u16) {
   spec dividend = Int(weight) * weight * prior
 
   claim (dividend / (more + prior)).isqrt() <= (dividend / (less + prior)).isqrt()
-
-  quotients_keep_order(dividend, more + prior, dividend, less + prior)
 }
 
 // The trials may grow too, once every one of them is a hit.
@@ -236,40 +209,6 @@ proof fn points_grow_with_the_rate(
 
   (low, high) = (weight * lower / full_rate, weight * higher / full_rate)
   prove 0 <= low <= high <= weight
-  pooling_keeps_order(fewer, more, low, high, weight, prior_trials)
-}
-
-proof fn pooling_keeps_order(
-  fewer: Evidence,
-  more: Evidence,
-  low: Int,
-  high: Int,
-  weight: Int,
-  prior: Int,
-) {
-  require fewer.trials == more.trials or fewer.trials <= more.trials == more.hits
-  require fewer.hits <= more.hits, 0 <= low <= high <= weight, prior > 0
-
-  spec (before, after) = (weight * fewer.hits + low * prior, weight * more.hits + high * prior)
-
-  claim before / (fewer.trials + prior) <= after / (more.trials + prior)
-
-  if fewer.trials == more.trials { return }
-
-  // Each new trial brings the whole weight, which is no less than the points so far.
-  prove before <= weight * (fewer.trials + prior)
-  prove before + weight * (more.trials - fewer.trials) <= after
-  quotients_keep_order(before, fewer.trials + prior, after, more.trials + prior)
-}
-
-proof fn quotients_keep_order(a: Int, b: Int, c: Int, d: Int) {
-  require a >= 0, c >= 0, b > 0, d > 0, a * d <= c * b
-
-  claim a / b <= c / d
-
-  // These keep the search short.
-  prove a / b * b * d <= c * b
-  prove a / b * d <= c
 }
 
 spec fn only_more_disliked(before: Averages, after: Averages) -> Bool {
@@ -326,10 +265,9 @@ proof fn ages_change_no_rate(before: [Video], after: [Video]) {
   require differ_only_in_age(before, after)
 
   claim every measure: Measure { mean_rate(after, measure) == mean_rate(before, measure) } by {
-    prove hits(after, measure) == hits(before, measure)
-
     // A rate depends on nothing but these two totals.
-    prove trials(after, measure) == trials(before, measure)
+    prove hits(after, measure) == hits(before, measure),
+      trials(after, measure) == trials(before, measure)
   }
 }
 

@@ -89,6 +89,7 @@ fn every_summary(shards: [Index]) -> List<Source> {
 
   var sources = List<Source>()
   for at, shard in shards {
+    // The earlier shards are done.
     invariant are_all_summaries(sources, shards[..at])
 
     for number in 0..shard.summaries.size {
@@ -245,6 +246,7 @@ inline fn list_positions(
 
   positions.clear()
   for done, spot in spots {
+    // The earlier spots have given their positions.
     invariant are_positions_at(positions, spots[..done], sources, shards)
 
     proof spot_has_one_position(sources, shards, spot)

@@ -132,8 +132,5 @@ proof fn one_division_is_enough(
   claim lane_dislike_penalty(own, other, average, weight, prior)
     == if by_plays.trials > 0 { first } else { max(first, second) }
 
-  prove points_for(average, weight) == weight * average / full_rate
   prove if by_plays.trials == 0 { first == points_for(average, weight) }
-  prove first == lane_rate_points(by_plays.hits, by_plays.trials, average, weight, prior)
-  prove second == lane_rate_points(fallback.hits, fallback.trials, average, weight, prior)
 }

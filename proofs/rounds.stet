@@ -133,8 +133,6 @@ proof fn reserved_picks_reach_the_minimum(picks: [Pick], video: Video, score: In
 
   prove every pick in picks {
     if has_reserved_slot(pick, picks, rules) { pick.score.total() >= rules.newcomer_min_score }
-  } by {
-    unfold has_reserved_slot(pick, picks, rules)
   }
 }
 
