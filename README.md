@@ -56,7 +56,7 @@ Pass `dislikes: 0` for a video that has none. A missing count is unknown, and co
 | `age_penalty` | `(play_points + completion_points) * age / (age + half_fade_hours)` | `half_fade_hours: 720` |
 | `uncertainty_bonus` | `uncertainty * sqrt(prior_trials / (showings + prior_trials))` | `uncertainty: 1_000` |
 
-The points for a rate are `(weight * hits + average_points * prior_trials) / (trials + prior_trials)`, where `average_points` is the weight times the category's average rate, and `prior_trials` is 50 by default. So a rate with little support stays near the average, and one with a missing count is the average. Each part is rounded down. [NOTES.md](NOTES.md) has the rules for missing and odd numbers.
+The points for a rate are `(weight * hits + average_points * prior_trials) / (trials + prior_trials)`, where `average_points` is the weight times the category's average rate, and `prior_trials` is 50 by default. So a rate with little support stays near the average, and one with a missing count is the average, except as below. Each part is rounded down. [NOTES.md](NOTES.md) has the rules for missing and odd numbers.
 
 For the bonus and for being a newcomer, a video's showings are the largest of its known showings, plays, finishes and dislikes.
 
@@ -123,7 +123,7 @@ If a video that isn't blocked is left off, then all of these hold. *Better* mean
 - If it's a newcomer that reaches the minimum, then better newcomers took all of the reserved slots, or as many as its creator may have.
 
 **Panics and loops**
-- All four calls end. They panic only on a caller's mistake, which is checked at run time: a position that `explain` doesn't have, or more than 2^31 videos. It's also a panic to make a `Weights` whose `prior_trials` or `half_fade_hours` is 0, `Rules` whose numbers aren't Sizes, or a `Breakdown` with a part outside 0 to 131,070.
+- All four calls end. They panic only on a caller's mistake, which is checked at run time: a position that `explain` doesn't have, or more than 2^31 videos. It's also a panic to make a `Weights` whose `prior_trials` or `half_fade_hours` is 0, `Rules` whose `size`, `per_creator` or `newcomer_slots` isn't a Size, or a `Breakdown` with a part outside 0 to 131,070.
 - To rely on that, put `claim never panics` on your function that makes the calls. Stet refuses all four in an importer's file that says `must not panic`, though it accepts them under `must only panic explicitly`.
 
 **Where the proofs stop.** They take the formula, the meaning of missing numbers ([video.stet](video.stet)) and who is a newcomer (`is_newcomer` in [picking.stet](picking.stet)) as given. They trust the compiler and Stet's own libraries, and say nothing about time or running out of memory. So these are only tested:

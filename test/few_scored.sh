@@ -22,7 +22,7 @@ for minimum in 0 30000; do
     $2 == "score.Breakdown.of" { singles += $1 }
     END {
       scored = 64 * batches + singles
-      print "fill scored up to " scored " videos: " batches + 0 " batches, and " singles + 0 " singly"
+      printf "fill scored up to %d videos: %d batches, and %d singly\n", scored, batches, singles
       exit !(batches > 0 && singles > 0 && scored <= 10000)
     }
   ' tmp/one_shelf.calls
