@@ -1,18 +1,22 @@
 # Notes
 
 ## Open questions
-- **Should the second dislike penalty also apply when there are fewer plays than dislikes?** It's only for plays that are missing or 0, so a video with a known play pays for at most one dislike per play. In a category where 1% of plays are disliked, 50,000 dislikes cost 59,940 with 0 plays, and about 1,800 with 1. They still take away the bonus, and the video isn't a newcomer.
+None.
 
 ## Rules that must always hold
+These hold for every shelf, with or without trial slots, and at every turn.
 1. A blocked video never appears on the shelf.
 2. No creator has more videos on the shelf than the limit.
 3. With everything else equal, an extra dislike never raises a score, whichever other counts are missing.
 4. Every score is a whole number, identical to the plain version's, and its breakdown adds up to it.
 5. The shelf runs from the highest score down, with ties going to the lower identifier, and has no video twice.
-6. Newcomers that reach the minimum score get the reserved slots, unless too few of them are allowed on.
+6. Newcomers that reach the minimum score get the reserved slots, unless too few of them are allowed on, or the trial picks leave too little room. Trial picks use up none of them.
 7. No slot is left empty while some video is allowed to fill it.
-8. A video only gives way to better ones and to newcomers in reserved slots, and each pick is one of the catalog's videos, with its own score.
+8. A video only gives way to better ones, to trial picks and to newcomers in reserved slots, and each pick is one of the catalog's videos, with its own score.
 9. A newcomer below the minimum score never keeps a better video off the shelf.
+10. In any run of consecutive turns as long as the cycle, if that isn't 0, every waiting video that stays unblocked is a trial pick at least once, whatever else is blocked at each turn.
+11. Creators take turns at the trial slots, so more uploads win no more of them, and blocking moves no other creator's turn.
+12. The same inputs give the same shelf, whatever the order of the videos or of the calls. A turn that makes no offers gives the shelf that `fill` does.
 
 ## Other rules
 - A rate needs both of its counts. So if the plays are missing or 0, the finishes don't change the video's completion rate, and neither they nor the dislikes count toward an average.
@@ -20,11 +24,14 @@
 - A category's average rate is its total hits over its total trials, rounded down to a multiple of 1/32,768. Its points are rounded down too.
 - Blocked videos still count toward the averages, so blocking one changes no score. To keep a video's fake plays out of them, leave it out of the catalog.
 - A missing count of dislikes is unknown, so filling it in isn't an extra dislike, and can raise the score.
+- A video with a known play pays for at most one dislike per play, however many more it has. They still take away its bonus, and count against its being a newcomer.
 - A dislike also raises its category's average, which is rounded, so it can decide a near tie in the disliked video's favor. No score rises.
 - A category with no evidence for an average takes the whole catalog's, or 0 if there's none there either.
 - A video with no age fades as one of its category's average age does, and is never a newcomer.
 - The dislike penalty and the bonus don't fade, and a score can be negative.
 - A newcomer is a young, little-shown video, whoever made it.
-- The caller reserves the slots. They're filled first, even if a creator's newcomer then keeps that creator's own hit off the shelf.
-- A newcomer that reaches the minimum and would have made the shelf anyway still uses a reserved slot, and a reserved slot doesn't move a video up the list.
+- The caller reserves the slots. They're filled before all but the trial slots, even if a creator's newcomer then keeps that creator's own hit off the shelf.
+- A newcomer that reaches the minimum and would have made the shelf anyway still uses a reserved slot, unless it's a trial pick. Neither kind of slot moves a video up the list.
 - Reserving more slots than the shelf has reserves them all. A size or a creator limit of 0 gives an empty shelf.
+- The slot of an offer that lapses is an ordinary one, and not an extra reserved slot.
+- Turn 0 doesn't follow turn 2^64 - 1, so a count that wraps around starts a new run of turns.
