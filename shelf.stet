@@ -6,6 +6,7 @@ must not panic
 
 import ./catalog
 import ./picking
+import ./rotation
 import ./score
 import ./video
 
@@ -22,3 +23,5 @@ pub type Breakdown = score.Breakdown
 
 pub type Rules = picking.Rules
 pub type Pick = picking.Pick
+
+pub type Rotation = rotation.Rotation
