@@ -126,16 +126,48 @@ pub fn Catalog.fill(
     (@search_part(number, for_reserved, blocked), @search_part(number, for_any_slot, blocked))
   })
 
-  spec request = Request { videos: @videos, rules, blocked, weights }
+  spec request = Request { videos: @videos, rules, blocked, weights, offered: [] }
   var newcomers = found.map(lists => lists.0[..]), best = found.map(lists => lists.1[..])
   proof parts_cover_the_catalog(self, newcomers, for_reserved, request)
   proof parts_cover_the_catalog(self, best, for_any_slot, request)
-  choice = picking.choose(rules, edit newcomers, edit best, proof_only(request))
+  @choose([], edit newcomers, edit best, rules, weights, proof_only(request))
+}
+
+// Fills a shelf that starts with trial picks. The caller has already found the best newcomers.
+internal fn Catalog.fill_around(
+  self,
+  offered: [Entry],
+  best_newcomers: [Entry],
+  rules: Rules,
+  blocked: Set<VideoId>,
+  weights: Weights,
+) -> List<Pick> {
+  for_any_slot = Search { round: :open, rules, weights }
+  found = parallel.filled_by(@search_count(), number => @search_part(number, for_any_slot, blocked))
+
+  spec request = Request { videos: @videos, rules, blocked, weights, offered }
+  var newcomers = [best_newcomers], best = found.map(list => list[..])
+  proof parts_cover_the_catalog(self, best, for_any_slot, request)
+  @choose(offered, edit newcomers, edit best, rules, weights, proof_only(request))
+}
+
+fn Catalog.choose(
+  self,
+  offered: [Entry],
+  edit newcomers: [[Entry]],
+  edit best: [[Entry]],
+  rules: Rules,
+  weights: Weights,
+  request: ProofOnly<Request>,
+) -> List<Pick> {
+  choice = picking.choose(rules, offered, edit newcomers, edit best, request)
   prove every entry in choice.entries { request.admits(entry, :open) }
 
   // The videos are in other cores' caches.
   for entry in choice.entries { @videos.prefetch(entry.position) }
-  picks = choice.entries.map(entry => @pick(entry.position, rules, weights))
+  trial_ids = Set.of(offered.map(entry => entry.id))
+  picks =
+    choice.entries.map(entry => @pick(entry.position, trial_ids.has(entry.id), rules, weights))
 
   prove picking.are_picks_of(picks, choice, request)
   proof picking.the_shelf_is_allowed(picks, choice, request)
@@ -143,13 +175,18 @@ pub fn Catalog.fill(
   picks
 }
 
-fn Catalog.pick(self, position: Int, rules: Rules, weights: Weights) -> Pick {
+fn Catalog.pick(self, position: Int, is_trial: Bool, rules: Rules, weights: Weights) -> Pick {
   require 0 <= position < @videos.size
 
   claim result.video == @videos[position] and picking.is_genuine(result, @videos, rules, weights)
 
   video = @videos[position]
-  Pick { video, score: @explain(position, weights), is_newcomer: picking.is_newcomer(video, rules) }
+  Pick {
+    video,
+    score: @explain(position, weights),
+    is_newcomer: picking.is_newcomer(video, rules),
+    is_trial,
+  }
 }
 
 // Returns every video's score, in the order of `videos`.

@@ -26,7 +26,7 @@ pub data Rules {
   newcomer_min_score: Int = 0,
 }
 
-pub data Pick { video: Video, score: Breakdown, is_newcomer: Bool }
+pub data Pick { video: Video, score: Breakdown, is_newcomer: Bool, is_trial: Bool = false }
 
 pub fn is_newcomer(video: Video, rules: Rules) -> Bool {
   video.age_hours is some(hours)
@@ -34,14 +34,17 @@ pub fn is_newcomer(video: Video, rules: Rules) -> Bool {
     and exposure(video) <= rules.newcomer_max_showings
 }
 
-pub fn reserved_slots(rules: Rules) -> Size { min(rules.newcomer_slots, rules.size) }
-
-// The shelf is filled in two rounds.
+// After any trial picks, the shelf is filled in two rounds.
 pub type Round = reserved | open
 
-pub fn Round.limits(self, rules: Rules) -> Limits {
+// These count all that's on the shelf by the end of the round. Trial picks use up no reserved slot.
+pub fn Round.limits(self, rules: Rules, trials: Size) -> Limits {
   Limits {
-    size: if self is :reserved { reserved_slots(rules) } else { rules.size },
+    size: if self is :reserved {
+      min(trials + rules.newcomer_slots, rules.size)
+    } else {
+      rules.size
+    },
     per_creator: rules.per_creator,
   }
 }
@@ -55,7 +58,18 @@ pub fn Round.accepts(self, video: Video, score: i32, rules: Rules) -> Bool {
 }
 
 // All that decides a shelf.
-pub spec data Request { videos: List<Video>, rules: Rules, blocked: Set<VideoId>, weights: Weights }
+pub spec data Request {
+  videos: List<Video>,
+  rules: Rules,
+  blocked: Set<VideoId>,
+  weights: Weights,
+  // The trial picks.
+  offered: List<Entry>,
+}
+
+pub spec fn Request.limits(self, round: Round) -> Limits {
+  round.limits(@rules, min(@offered.size, @rules.size))
+}
 
 pub spec fn Request.has_unique_ids(self) -> Bool {
   every id: VideoId { count_with_id(@videos, id) <= 1 }
@@ -69,7 +83,7 @@ pub spec fn Request.admits(self, entry: Entry, round: Round) -> Bool {
 
 // Each list is the best few of some of the round's candidates, and between them they cover all.
 pub spec fn Request.is_covered(self, lists: [[Entry]], round: Round) -> Bool {
-  limits = round.limits(@rules)
+  limits = @limits(round)
   (every list in lists { fit(list, limits) and are_in_order(list) })
     and (every entry: Entry {
       if merging.have(lists, entry) { @admits(entry, round) }
@@ -83,7 +97,7 @@ pub spec fn Request.is_covered(self, lists: [[Entry]], round: Round) -> Bool {
 
 // A round that started with `before` on the shelf was right to end with `after`.
 pub spec fn Request.is_round(self, round: Round, before: [Entry], after: [Entry]) -> Bool {
-  limits = round.limits(@rules)
+  limits = @limits(round)
   fit(after, limits)
     and before.is_prefix_of(after)
     and (every entry in after { before.has(entry) or @admits(entry, round) })
@@ -101,16 +115,17 @@ pub data Choice {
 }
 
 pub spec fn Choice.answers(self, request: Request) -> Bool {
-  request.is_round(:reserved, [], @after_reserved)
+  request.is_round(:reserved, request.offered, @after_reserved)
     and request.is_round(:open, @after_reserved, @after_open)
     and is_permutation(@entries, @after_open)
     and are_in_order(@entries)
 }
 
-// Gives the reserved slots to the best newcomers that reach the minimum, and the rest to the best
-// videos that remain.
+// Puts the offered videos on first. Then gives the reserved slots to the best newcomers that reach
+// the minimum, and the rest to the best videos that remain.
 pub fn choose(
   rules: Rules,
+  offered: [Entry],
   edit newcomers: [[Entry]],
   edit best: [[Entry]],
   request: ProofOnly<Request>,
@@ -121,9 +136,15 @@ pub fn choose(
   claim result.answers(request)
 
   var shelf = Shelf { chosen: Selection.new(rules.per_creator) }
-  shelf.fill(:reserved, edit newcomers, rules, request)
+  for entry in offered { shelf.offer(entry) }
+  shelf.fill(
+    Round.reserved.limits(rules, offered.size),
+    edit newcomers,
+    proof_only(:reserved),
+    request,
+  )
   spec after_reserved = shelf.chosen.entries
-  shelf.fill(:open, edit best, rules, request)
+  shelf.fill(Round.open.limits(rules, offered.size), edit best, proof_only(:open), request)
   spec after_open = shelf.chosen.entries
 
   var entries = (take shelf.chosen).finish()
@@ -138,28 +159,33 @@ type Shelf { chosen: Selection, ids: Set<VideoId> = Set() }
     any entry in @chosen.entries { entry.id == id }
   }
 
+// Adds the entry, unless it's already on or its creator is at the limit.
+inline fn Shelf.offer(edit self, entry: Entry) {
+  if not @ids.has(entry.id) and @chosen.offer(entry) { @ids.add(entry.id) }
+}
+
 fn Shelf.fill(
   edit self,
-  round: Round,
+  limits: Limits,
   edit lists: [[Entry]],
-  rules: Rules,
+  round: ProofOnly<Round>,
   request: ProofOnly<Request>,
 ) {
   spec before = old @chosen.entries
 
-  proved require request.rules == rules, request.has_unique_ids(), request.is_covered(lists, round)
-  proved require @chosen.per_creator == rules.per_creator, fit(before, round.limits(rules))
+  proved require request.has_unique_ids(), request.is_covered(lists, round)
+  proved require limits == request.limits(round)
+  proved require @chosen.per_creator == limits.per_creator, fit(before, limits)
   proved require every entry in before { request.admits(entry, :open) }
 
   claim request.is_round(round, before, @chosen.entries)
-    and @chosen.per_creator == rules.per_creator
+    and @chosen.per_creator == limits.per_creator
 
-  limits = round.limits(rules)
   proof ids_tell_entries_apart(request)
   var left = merging.count_entries(lists)
   while left > 0 and @chosen.entries.size < limits.size {
     invariant left == merging.entry_count(lists)
-    invariant @chosen.per_creator == rules.per_creator and fit(@chosen.entries, limits)
+    invariant @chosen.per_creator == limits.per_creator and fit(@chosen.entries, limits)
     invariant every entry in @chosen.entries { before.has(entry) or request.admits(entry, round) }
     invariant every entry: Entry {
       if merging.have(lists, entry) {
@@ -175,7 +201,7 @@ fn Shelf.fill(
     left -= 1
     proof selection.refusing_the_worst_is_fair(entry, so_far, limits, before)
     prove @ids.has(entry.id) == so_far.has(entry)
-    if not @ids.has(entry.id) and @chosen.offer(entry) { @ids.add(entry.id) }
+    @offer(entry)
     proof selection.choosing_more_stays_fair(so_far, @chosen.entries, limits, before)
   }
 

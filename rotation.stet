@@ -1,10 +1,11 @@
 // Shelves with trial slots, which go to each waiting newcomer in turn.
 
 import ./catalog { Catalog }
-import ./picking { Round, Rules }
+import ./picking { Pick, Round, Rules }
 import ./queues { Queues }
 import ./score { Weights }
 import ./selection { Entry }
+import ./video { VideoId }
 
 // What all the turns have in common. It shares its catalog, so that it can be stored, and can't be
 // used with the wrong one.
@@ -48,6 +49,13 @@ pub fn Rotation.new(
     offers_per_turn,
     queues,
   }
+}
+
+// Fills the shelf for one turn, and returns it with the highest score first.
+pub fn Rotation.fill(self, turn: u64, blocked: Set<VideoId>) -> List<Pick> {
+  offered = @queues.offers(turn, @offers_per_turn, blocked)
+  newcomers = @queues.best(Round.reserved.limits(@rules, offered.size), blocked)
+  @catalog.fill_around(offered, newcomers, @rules, blocked, @weights)
 }
 
 // The videos that wait for a trial slot are those that may have a reserved one.

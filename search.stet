@@ -10,7 +10,7 @@ type Search { round: Round, rules: Rules, weights: Weights }
 
 fn Search.accepts(self, video: Video, score: i32) -> Bool { @round.accepts(video, score, @rules) }
 fn Search.min_score(self) -> Int { @round.min_score(@rules) }
-fn Search.limits(self) -> Limits { @round.limits(@rules) }
+fn Search.limits(self) -> Limits { @round.limits(@rules, 0) }
 
 spec fn Search.is_candidate(self, entry: Entry, videos: [Video], blocked: Set<VideoId>) -> Bool {
   is_entry(entry, videos, @weights)

@@ -157,7 +157,7 @@ proof fn a_video_is_only_left_off_for_better(
   }
 
   if not is_left_off(video, picks, request.blocked) { return }
-  (entry, limits) = (entry_at(position, request), Round.open.limits(rules))
+  (entry, limits) = (entry_at(position, request), request.limits(:open))
   ids_tell_entries_apart(request)
   picks_are_distinct(picks, choice, request)
   others = rivals(entry, choice.after_open, choice.after_reserved)
@@ -197,7 +197,7 @@ proof fn a_newcomer_is_only_left_off_for_better(
     return
   }
 
-  (entry, limits) = (entry_at(position, request), Round.reserved.limits(rules))
+  (entry, limits) = (entry_at(position, request), request.limits(:reserved))
   ids_tell_entries_apart(request)
   picks_are_distinct(picks, choice, request)
   others = rivals(entry, choice.after_reserved, [])
@@ -266,7 +266,7 @@ proof fn no_better_newcomer_comes_later(
   if first.has(better) { return }
   prove selection.count_by(better.creator, first)
     < selection.count_by(better.creator, choice.after_open)
-  unfold is_fair_despite(better, first, Round.reserved.limits(request.rules), [])
+  unfold is_fair_despite(better, first, request.limits(:reserved), [])
 }
 
 proof fn picks_are_as_many(entries: [Entry], picks: [Pick], creator: CreatorId, request: Request) {

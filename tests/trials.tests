@@ -1,6 +1,6 @@
 // Trial slots, with shelves that were worked out by hand.
 
-import shelf { Catalog, Rotation, Rules, Video }
+import shelf { Catalog, Rotation, Rules, Video, VideoId }
 
 const hit = Video {
   id: 1,
@@ -41,6 +41,13 @@ fn plan(rotation: Rotation) -> (Int, Int, Int) {
   (rotation.waiting_creators, rotation.waiting_videos, rotation.cycle)
 }
 
+// A star marks a trial pick.
+fn shown(rotation: Rotation, turn: u64, blocked: [VideoId] = []) -> Text {
+  rotation.fill(turn, Set.of(blocked))
+    .map(pick => "{pick.video.id}{if pick.is_trial { "*" } else { "" }}")
+    .join(", ")
+}
+
 test "the videos have the scores that these cases rely on" {
   expect Catalog.new(videos).scores()
     == [16_483, 14_811, 13_139, 3104, 13_124, 13_298, 13_476, 15_026, 13_386, -22_879]
@@ -49,50 +56,98 @@ test "the videos have the scores that these cases rely on" {
 test "creators take turns, and so do each one's videos" {
   rotation = prepare(three, 1, each(false, true))
   expect plan(rotation) == (3, 5, 9)
+  picks = List.filled_by(10, turn => rotation.fill(u64(turn), Set())).flatten()
+  expect picks.filter(pick => pick.is_trial).map(pick => pick.video.id)
+    == [11, 51, 71, 11, 52, 71, 11, 53, 71, 11]
+  expect shown(rotation, 0) == "53, 2, 11*"
+  expect shown(rotation, 1) == "1, 2, 51*"
+  expect shown(rotation, 2) == "1, 53, 71*"
+  expect shown(rotation, 7) == "1, 53*, 2"
 }
 
 test "a turn makes an offer for each trial slot" {
   rotation = prepare(three, 2, each(false, true))
   expect plan(rotation) == (3, 5, 5)
+  expect shown(rotation, 0) == "2, 51*, 11*"
+  expect shown(rotation, 1) == "53, 71*, 11*"
+  expect shown(rotation, 2) == "1, 52*, 71*"
+  expect shown(rotation, 3) == "53*, 2, 11*"
+  expect shown(rotation, 18_446_744_073_709_551_615) == "2, 52*, 11*"
+}
+
+test "a blocked video's offer passes to its creator's next, or lapses" {
+  rotation = prepare(three, 1, each(false, true))
+  expect shown(rotation, 7, [53]) == "1, 2, 51*"
+  expect shown(rotation, 7, [51, 52, 53]) == "1, 2, 71"
+  expect shown(rotation, 8, [53]) == "1, 2, 71*"
+  expect shown(rotation, 8, [51, 52, 53]) == "1, 2, 71*"
+}
+
+test "a trial pick counts toward its creator's limit, and uses up no reserved slot" {
+  is_reversed = each(false, true)
+  rules = Rules { ..three, newcomer_slots: 1 }
+  expect shown(prepare(rules, 1, is_reversed), 1) == "1, 71, 51*"
+  expect shown(prepare(rules, 1, is_reversed), 7) == "1, 53*, 71"
+  expect shown(prepare(Rules { ..rules, per_creator: 2 }, 1, is_reversed), 7) == "1, 53*, 52"
+}
+
+test "the slot of an offer that lapses isn't an extra reserved one" {
+  rotation = prepare(Rules { ..three, size: 2 }, 1, each(false, true))
+  expect shown(rotation, 1, [51, 52, 53]) == "1, 2"
 }
 
 test "a turn makes no more offers than there are creators" {
   rotation = prepare(Rules { ..three, size: 5, per_creator: 2 }, 10, each(false, true))
   expect plan(rotation) == (3, 5, 3)
+  expect shown(rotation, 1) == "1, 53, 52*, 71*, 11*"
 }
 
 test "a turn makes no more offers than the shelf has slots" {
   rotation = prepare(Rules { ..three, size: 2, newcomer_slots: 1 }, 10, each(false, true))
   expect plan(rotation) == (3, 5, 5)
+  expect shown(rotation, 1) == "71*, 11*"
 }
 
 test "a low minimum lets a disliked newcomer wait" {
   rotation = prepare(Rules { ..three, newcomer_min_score: -65_535 }, 1, each(false, true))
   expect plan(rotation) == (4, 6, 12)
+  expect shown(rotation, 3) == "1, 53, 81*"
 }
 
 test "a newcomer waits if it scores exactly the minimum" {
   rotation = prepare(Rules { ..three, newcomer_min_score: 13_386 }, 1, each(false, true))
   expect plan(rotation) == (2, 3, 4)
+  expect shown(rotation, 0) == "1, 2, 52*"
 }
 
 test "there are no offers if nothing is waiting" {
   rotation = prepare(Rules { ..three, newcomer_min_score: 30_000 }, 1, each(false, true))
   expect plan(rotation) == (0, 0, 0)
+  expect shown(rotation, each(0, 1, 7, u64.max_value())) == "1, 53, 2"
 }
 
 test "there are no offers without trial slots" {
   rotation = prepare(three, 0, each(false, true))
   expect plan(rotation) == (3, 5, 0)
+  expect shown(rotation, each(0, 1, 7, u64.max_value())) == "1, 53, 2"
 }
 
 test "there are no offers if the creator limit or the size is 0" {
   rules = each(Rules { ..three, per_creator: 0 }, Rules { ..three, size: 0 })
   rotation = prepare(rules, 1, each(false, true))
   expect plan(rotation) == (3, 5, 0)
+  expect shown(rotation, 1) == ""
 }
 
 test "an empty catalog has no offers" {
   rotation = Rotation.new(Frozen.of(Catalog.new([])), three, 1)
   expect plan(rotation) == (0, 0, 0)
+  expect shown(rotation, 1) == ""
+}
+
+test "the largest limits rank the whole catalog" {
+  most = 1 << 56
+  rotation = prepare(Rules { size: most, per_creator: most, newcomer_slots: most }, most, false)
+  expect plan(rotation) == (3, 5, 3)
+  expect shown(rotation, u64.max_value()) == "1, 53, 2, 52, 71*, 51*, 3, 11*, 4, 81"
 }
