@@ -1,6 +1,6 @@
 // The plain version: slow, obvious, and sharing only its types with the package.
 
-import shelf { Breakdown, Pick, Rules, Video, VideoId, Weights }
+import shelf { Breakdown, CreatorId, Pick, Rules, Video, VideoId, Weights }
 
 type Measure = play | completion | dislike
 
@@ -97,13 +97,20 @@ pub fn is_newcomer(video: Video, rules: Rules) -> Bool {
   age <= rules.newcomer_max_age_hours and times_seen(video) <= rules.newcomer_max_showings
 }
 
-// Fills one slot at a time, each with the best video that may have it.
-pub fn fill(videos: [Video], scores: [Int], rules: Rules, blocked: Set<VideoId>) -> List<Video> {
+// Starts with any offered videos. Then fills one slot at a time, each with the best video that may
+// have it.
+pub fn fill(
+  videos: [Video],
+  scores: [Int],
+  rules: Rules,
+  blocked: Set<VideoId>,
+  offered: [Video] = [],
+) -> List<Video> {
   order = List.filled_by(videos.size, at => at).sorted_by(at => (-scores[at], videos[at].id))
   ranked = order.map(at => videos[at])
   too_low =
     Set.of(order.filter(at => scores[at] < rules.newcomer_min_score).map(at => videos[at].id))
-  var chosen = List<Video>()
+  var chosen = copy offered
   while chosen.size < rules.size {
     allowed = ranked.filter(video => {
       not blocked.has(video.id)
@@ -113,17 +120,54 @@ pub fn fill(videos: [Video], scores: [Int], rules: Rules, blocked: Set<VideoId>)
 
     best = allowed.first() else break
     newcomer = allowed.first_where(video => is_newcomer(video, rules) and not too_low.has(video.id))
-    chosen.push(if chosen.size < rules.newcomer_slots { newcomer else best } else { best })
+    is_reserved = chosen.size - offered.size < rules.newcomer_slots
+    chosen.push(if is_reserved { newcomer else best } else { best })
   }
 
   ranked.filter(video => chosen.has(video))
 }
 
-pub fn picks(videos: [Video], rules: Rules, blocked: Set<VideoId>, weights: Weights) -> List<Pick> {
+pub fn picks(
+  videos: [Video],
+  rules: Rules,
+  blocked: Set<VideoId>,
+  weights: Weights,
+  offered: [Video] = [],
+) -> List<Pick> {
   scores = videos.map(video => score(video, videos, weights))
-  fill(videos, scores, rules, blocked).map(video => Pick {
+  fill(videos, scores, rules, blocked, offered).map(video => Pick {
     video,
     score: breakdown(video, videos, weights),
     is_newcomer: is_newcomer(video, rules),
+    is_trial: offered.has(video),
   })
+}
+
+// `per_turn` is the number of offers that a turn makes.
+pub data Turns { waiting: List<Video>, creators: List<CreatorId>, per_turn: Int, cycle: Int }
+
+pub fn turns(videos: [Video], rules: Rules, trial_slots: Int, weights: Weights) -> Turns {
+  waiting = videos.filter(video => {
+    is_newcomer(video, rules) and score(video, videos, weights) >= rules.newcomer_min_score
+  })
+
+  creators = Set.of(waiting.map(video => video.creator)).keys().sorted()
+  most = creators.map(creator => waiting.count(video => video.creator == creator)).max() else 0
+  var per_turn = [trial_slots, rules.size, creators.size].min() else 0, cycle = 0
+  if rules.per_creator == 0 { per_turn = 0 }
+  while per_turn > 0 and cycle * per_turn < creators.size * most { cycle += 1 }
+  Turns { waiting, creators, per_turn, cycle }
+}
+
+pub fn Turns.offered(self, turn: u64, blocked: Set<VideoId>) -> List<Video> {
+  var offered = List<Video>(), offer = i128(turn) * @per_turn
+  for _ in 0..@per_turn {
+    creator = @creators[Int(offer % @creators.size)]
+    var own = @waiting.filter(video => video.creator == creator).sorted_by(video => video.id)
+    own.rotate_left(Int(offer / @creators.size % own.size))
+    offered.extend(own.filter(video => not blocked.has(video.id)).first_items(1))
+    offer += 1
+  }
+
+  offered
 }

@@ -100,6 +100,20 @@ fn any_min_score(edit rng: Rng) -> Int {
   }
 }
 
+// About half of likely videos are newcomers under these.
+pub fn lenient_rules(edit rng: Rng) -> Rules {
+  Rules { ..any_rules(edit rng), newcomer_max_age_hours: 2000, newcomer_max_showings: 20_000 }
+}
+
+pub fn any_turn(edit rng: Rng) -> u64 {
+  match rng.below(4) {
+    0 => u64(rng.below(20))
+    1 => u64.max_value() - u64(rng.below(20))
+    2 => (u64(1) << 63) - u64(rng.below(20))
+    else => rng.next()
+  }
+}
+
 pub fn any_blocked(edit rng: Rng, videos: [Video]) -> Set<VideoId> {
   share = rng.float() * rng.float()
   Set.of(videos.filter(_ => rng.chance(share)).map(video => video.id))
