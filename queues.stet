@@ -2,13 +2,18 @@
 
 import ./selection { Entry, Limits, outranks }
 import ./shortlist { Shortlist }
-import ./video { VideoId }
+import ./video { CreatorId, VideoId }
+
+// Longer runs pass over a flood from one creator in fewer steps, but a run that's blocked may be
+// read to its end.
+const max_run_size = 64
 
 pub type Queues {
   // The creators are in order of id, and so are each one's videos.
   pub readonly by_id: List<List<Entry>>,
-  // The same videos, with each creator's best first, and the creators in order of their best.
-  by_rank: List<List<Entry>>,
+  // The same videos, in runs that each have one creator. A run is best first, and the runs are in
+  // order of their best.
+  runs: List<List<Entry>>,
 }
 
 pub fn Queues.new(take waiting: List<Entry>) -> Queues {
@@ -16,10 +21,22 @@ pub fn Queues.new(take waiting: List<Entry>) -> Queues {
   var by_id = waiting.group_by(entry => entry.creator).values()
   by_id.sort_with((a, b) => a[0].creator < b[0].creator)
 
-  var by_rank = copy by_id
-  for edit queue in by_rank { queue.sort_with(outranks) }
-  by_rank.sort_with((a, b) => a[0].score > b[0].score)
-  Queues { by_id, by_rank }
+  waiting.sort_with(outranks)
+  Queues { by_id, runs: runs_of(waiting) }
+}
+
+fn runs_of(ranked: [Entry]) -> List<List<Entry>> {
+  var runs = List<List<Entry>>(), latest = Map<CreatorId, Int>()
+  for entry in ranked {
+    if latest.get(entry.creator) is some(number) and runs[number].size < max_run_size {
+      runs[number].push(entry)
+    } else {
+      latest[entry.creator] = runs.size
+      runs.push([entry])
+    }
+  }
+
+  runs
 }
 
 // How many turns it takes to go through the longest queue, and so through them all.
@@ -53,13 +70,13 @@ fn next_unblocked(queue: [Entry], place: Size, blocked: Set<VideoId>) -> Entry? 
     else queue[..place].first_where(entry => not blocked.has(entry.id))
 }
 
-// Returns the best videos that aren't blocked, best first. It leaves a queue as soon as the rest of
+// Returns the best videos that aren't blocked, best first. It leaves a run as soon as the rest of
 // it can't compete, so a flood of one creator's uploads doesn't slow it down.
 pub fn Queues.best(self, limits: Limits, blocked: Set<VideoId>) -> List<Entry> {
   var best = Shortlist.new(limits)
-  for queue in @by_rank {
-    if queue[0].score < best.min_score() { break }
-    for entry in queue {
+  for run in @runs {
+    if run[0].score < best.min_score() { break }
+    for entry in run {
       if not best.wants(entry) { break }
       if not blocked.has(entry.id) { best.add(entry) }
     }

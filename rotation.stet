@@ -54,7 +54,8 @@ pub fn Rotation.new(
 // Fills the shelf for one turn, and returns it with the highest score first.
 pub fn Rotation.fill(self, turn: u64, blocked: Set<VideoId>) -> List<Pick> {
   offered = @queues.offers(turn, @offers_per_turn, blocked)
-  newcomers = @queues.best(Round.reserved.limits(@rules, offered.size), blocked)
+  limits = Round.reserved.limits(@rules, offered.size)
+  newcomers = if offered.size < limits.size { @queues.best(limits, blocked) } else { [] }
   @catalog.fill_around(offered, newcomers, @rules, blocked, @weights)
 }
 

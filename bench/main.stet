@@ -4,7 +4,7 @@ import random { Rng }
 import shelf { Catalog, CategoryId, CreatorId, Rules, Video, VideoId }
 
 const count = 1_000_000
-const rules = Rules { size: 50, per_creator: 2, newcomer_slots: 10 }
+pub const rules = Rules { size: 50, per_creator: 2, newcomer_slots: 10 }
 
 type WrongAnswer = scores_differ | shelves_differ | duplicate_missed
 
@@ -54,7 +54,7 @@ fn use_once(videos: [Video]) -> Int {
   catalog.scores()[0] + catalog.fill(rules, Set()).size
 }
 
-fn typical_video(edit rng: Rng) -> Video {
+pub fn typical_video(edit rng: Rng) -> Video {
   showings = rng.below(1 << rng.between(1, 24))
   plays = rng.below(showings / 4 + 1)
   Video {
@@ -137,7 +137,7 @@ fn add_up_to(size: Size, ranked: [Video], edit chosen: List<Video>) {
   }
 }
 
-fn is_newcomer(video: Video) -> Bool {
+pub fn is_newcomer(video: Video) -> Bool {
   video.age_hours is some(hours)
     and hours <= rules.newcomer_max_age_hours
     and [video.showings, video.plays, video.finishes, video.dislikes].all(
