@@ -85,6 +85,7 @@ pub fn Catalog.fill(
   // No video is blocked or repeated, no creator is over the limit, and the shelf isn't too long.
   claim picking.is_allowed(result, rules, blocked)
   claim picking.is_ranked(result)
+  claim every pick in result { not pick.is_trial }
 
   // Each pick is one of the catalog's videos, with its own breakdown.
   claim every pick in result { picking.is_genuine(pick, @videos, rules, weights) }
@@ -130,7 +131,9 @@ pub fn Catalog.fill(
   var newcomers = found.map(lists => lists.0[..]), best = found.map(lists => lists.1[..])
   proof parts_cover_the_catalog(self, newcomers, for_reserved, request)
   proof parts_cover_the_catalog(self, best, for_any_slot, request)
-  @choose([], edit newcomers, edit best, rules, weights, proof_only(request))
+  picks = @choose([], edit newcomers, edit best, rules, weights, proof_only(request))
+  proof picking.without_trial_picks(picks, rules)
+  picks
 }
 
 // Fills a shelf that starts with trial picks. The caller has already found the best newcomers.
@@ -142,10 +145,15 @@ internal fn Catalog.fill_around(
   blocked: Set<VideoId>,
   weights: Weights,
 ) -> List<Pick> {
+  spec request = Request { videos: @videos, rules, blocked, weights, offered }
+
+  proved require request.has_valid_offers(), request.is_covered([best_newcomers], :reserved)
+
+  claim request.is_met_by(result)
+
   for_any_slot = Search { round: :open, rules, weights }
   found = parallel.filled_by(@search_count(), number => @search_part(number, for_any_slot, blocked))
 
-  spec request = Request { videos: @videos, rules, blocked, weights, offered }
   var newcomers = [best_newcomers], best = found.map(list => list[..])
   proof parts_cover_the_catalog(self, best, for_any_slot, request)
   @choose(offered, edit newcomers, edit best, rules, weights, proof_only(request))
@@ -160,6 +168,12 @@ fn Catalog.choose(
   weights: Weights,
   request: ProofOnly<Request>,
 ) -> List<Pick> {
+  proved require request.videos == @videos, request.offered == offered
+  proved require request.rules == rules, request.weights == weights, request.has_valid_offers()
+  proved require request.is_covered(newcomers, :reserved), request.is_covered(best, :open)
+
+  claim request.is_met_by(result)
+
   choice = picking.choose(rules, offered, edit newcomers, edit best, request)
   prove every entry in choice.entries { request.admits(entry, :open) }
 
@@ -179,6 +193,7 @@ fn Catalog.pick(self, position: Int, is_trial: Bool, rules: Rules, weights: Weig
   require 0 <= position < @videos.size
 
   claim result.video == @videos[position] and picking.is_genuine(result, @videos, rules, weights)
+  claim result.is_trial == is_trial
 
   video = @videos[position]
   Pick {

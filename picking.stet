@@ -81,7 +81,13 @@ pub spec fn Request.admits(self, entry: Entry, round: Round) -> Bool {
     and round.accepts(@videos[entry.position], entry.score, @rules)
 }
 
-// Each list is the best few of some of the round's candidates, and between them they cover all.
+// The trial picks are waiting videos that fit on a shelf together.
+pub spec fn Request.has_valid_offers(self) -> Bool {
+  fit(@offered, @limits(:open)) and every entry in @offered { @admits(entry, :reserved) }
+}
+
+// Each list is the best few of some of the round's candidates, and between them they cover all,
+// unless the trial picks leave the round no room.
 pub spec fn Request.is_covered(self, lists: [[Entry]], round: Round) -> Bool {
   limits = @limits(round)
   (every list in lists { fit(list, limits) and are_in_order(list) })
@@ -89,7 +95,7 @@ pub spec fn Request.is_covered(self, lists: [[Entry]], round: Round) -> Bool {
       if merging.have(lists, entry) { @admits(entry, round) }
     })
     and every entry: Entry {
-      if @admits(entry, round) {
+      if @admits(entry, round) and @offered.size < limits.size {
         any list in lists { is_fair_to(entry, list, limits) }
       }
     }
@@ -130,13 +136,24 @@ pub fn choose(
   edit best: [[Entry]],
   request: ProofOnly<Request>,
 ) -> Choice {
-  proved require request.rules == rules, request.has_unique_ids()
+  proved require request.rules == rules, request.offered == offered
+  proved require request.has_unique_ids(), request.has_valid_offers()
   proved require request.is_covered(newcomers, :reserved), request.is_covered(best, :open)
 
   claim result.answers(request)
 
   var shelf = Shelf { chosen: Selection.new(rules.per_creator) }
-  for entry in offered { shelf.offer(entry) }
+  proof ids_tell_entries_apart(request)
+  for done, entry in offered {
+    invariant shelf.chosen.entries == offered[..done]
+      and shelf.chosen.per_creator == rules.per_creator
+
+    prove not offered[..done].has(entry)
+    prove selection.count_by(entry.creator, offered[..done + 1])
+      <= selection.count_by(entry.creator, offered)
+    shelf.offer(entry)
+  }
+
   shelf.fill(
     Round.reserved.limits(rules, offered.size),
     edit newcomers,
@@ -161,6 +178,15 @@ type Shelf { chosen: Selection, ids: Set<VideoId> = Set() }
 
 // Adds the entry, unless it's already on or its creator is at the limit.
 inline fn Shelf.offer(edit self, entry: Entry) {
+  claim @chosen.per_creator == old @chosen.per_creator
+  claim @chosen.entries
+    == if not (old @ids).has(entry.id)
+        and selection.count_by(entry.creator, old @chosen.entries) < @chosen.per_creator {
+          old @chosen.entries + [entry]
+        } else {
+          old @chosen.entries
+        }
+
   if not @ids.has(entry.id) and @chosen.offer(entry) { @ids.add(entry.id) }
 }
 
@@ -174,7 +200,7 @@ fn Shelf.fill(
   spec before = old @chosen.entries
 
   proved require request.has_unique_ids(), request.is_covered(lists, round)
-  proved require limits == request.limits(round)
+  proved require limits == request.limits(round), request.offered.size <= before.size
   proved require @chosen.per_creator == limits.per_creator, fit(before, limits)
   proved require every entry in before { request.admits(entry, :open) }
 
@@ -215,6 +241,15 @@ fn Shelf.fill(
     }
   } by {
     selection.fairness_carries_over(entry, list, @chosen.entries, limits, before)
+  }
+
+  prove every entry: Entry {
+    if request.offered.size >= limits.size {
+      is_fair_despite(entry, @chosen.entries, limits, before)
+    }
+  } by {
+    selection.refusing_the_worst_is_fair(entry, before, limits, before)
+    selection.choosing_more_stays_fair(before, @chosen.entries, limits, before)
   }
 }
 
@@ -266,15 +301,22 @@ pub spec fn is_eligible(video: Video, score: Int, rules: Rules) -> Bool {
   is_newcomer(video, rules) and score >= rules.newcomer_min_score
 }
 
+// Trial picks don't compete for the reserved slots, so they aren't counted here.
 pub spec fn better_newcomers(picks: [Pick], video: Video, score: Int) -> [Pick] {
-  picks.filter(pick => pick.is_newcomer and beats(pick, video, score))
+  picks.filter(pick => pick.is_newcomer and not pick.is_trial and beats(pick, video, score))
 }
 
-// The reserved slots belong to the shelf's best newcomers, if they reach the minimum.
+pub spec fn trials_or_better_newcomers(picks: [Pick], video: Video, score: Int) -> [Pick] {
+  picks.filter(pick => pick.is_trial or (pick.is_newcomer and beats(pick, video, score)))
+}
+
+// The reserved slots belong to the shelf's best newcomers that aren't trial picks, if they reach
+// the minimum.
 pub spec fn has_reserved_slot(pick: Pick, picks: [Pick], rules: Rules) -> Bool {
   opaque
 
   pick.is_newcomer
+    and not pick.is_trial
     and pick.score.total() >= rules.newcomer_min_score
     and better_newcomers(picks, pick.video, pick.score.total()).size < rules.newcomer_slots
 }
@@ -283,7 +325,50 @@ pub spec fn better_or_reserved(picks: [Pick], video: Video, score: Int, rules: R
   picks.filter(pick => beats(pick, video, score) or has_reserved_slot(pick, picks, rules))
 }
 
+pub spec fn better_trial_or_reserved(
+  picks: [Pick],
+  video: Video,
+  score: Int,
+  rules: Rules,
+) -> [Pick] {
+  picks.filter(
+    pick => beats(pick, video, score) or pick.is_trial or has_reserved_slot(pick, picks, rules)
+  )
+}
+
 // All of the picks but those that are both worse than the video and below the newcomers' minimum.
 pub spec fn better_or_at_minimum(picks: [Pick], video: Video, score: Int, rules: Rules) -> [Pick] {
   picks.filter(pick => beats(pick, video, score) or pick.score.total() >= rules.newcomer_min_score)
+}
+
+// These are the reasons that there have to be for leaving off a video that isn't blocked.
+pub spec fn is_rightly_left_off(video: Video, score: Int, picks: [Pick], rules: Rules) -> Bool {
+  slots = min(picks.count(pick => pick.is_trial) + rules.newcomer_slots, rules.size)
+
+  // There's no room for it, even without the worse picks that have ordinary slots, or without those
+  // that are below the minimum. If it may have a reserved slot, none of those is left either.
+  crowd_out(picks, video, rules.size, rules)
+    and crowd_out(better_trial_or_reserved(picks, video, score, rules), video, rules.size, rules)
+    and crowd_out(better_or_at_minimum(picks, video, score, rules), video, rules.size, rules)
+    and if is_eligible(video, score, rules) {
+      crowd_out(trials_or_better_newcomers(picks, video, score), video, slots, rules)
+    }
+}
+
+// The shelf keeps every rule, and its trial picks are the videos that were offered.
+pub spec fn Request.is_met_by(self, picks: [Pick]) -> Bool {
+  is_allowed(picks, @rules, @blocked)
+    and is_ranked(picks)
+    and (every pick in picks { is_genuine(pick, @videos, @rules, @weights) })
+    and (every pick in picks {
+      pick.is_trial == @offered.any(entry => entry.id == pick.video.id)
+    })
+    and (every entry in @offered {
+      any pick in picks { pick.video.id == entry.id }
+    })
+    and every video in @videos {
+      if is_left_off(video, picks, @blocked) {
+        is_rightly_left_off(video, definition.score_of(video, @videos, @weights), picks, @rules)
+      }
+    }
 }

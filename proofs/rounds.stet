@@ -5,6 +5,7 @@ part of picking
 // Each pick stands for the entry at the same place in the choice.
 pub spec fn are_picks_of(picks: [Pick], choice: Choice, request: Request) -> Bool {
   request.has_unique_ids()
+    and request.has_valid_offers()
     and choice.answers(request)
     and picks.size == choice.entries.size
     and every at, pick in picks { is_pick_of(pick, choice.entries[at], request) }
@@ -15,6 +16,7 @@ pub spec fn is_pick_of(pick: Pick, entry: Entry, request: Request) -> Bool {
     and pick.video == request.videos[entry.position]
     and pick.score.total() == entry.score
     and pick.is_newcomer == is_newcomer(pick.video, request.rules)
+    and pick.is_trial == request.offered.any(offer => offer.id == entry.id)
 }
 
 spec fn entry_at(position: Int, request: Request) -> Entry {
@@ -41,8 +43,12 @@ pub proof fn the_shelf_is_allowed(picks: [Pick], choice: Choice, request: Reques
   require are_picks_of(picks, choice, request)
 
   claim is_allowed(picks, request.rules, request.blocked) and is_ranked(picks)
+  claim every entry in request.offered {
+    any pick in picks { pick.video.id == entry.id }
+  }
 
   picks_are_distinct(picks, choice, request)
+  prove every entry in request.offered { choice.after_open.has(entry) }
   prove every id: VideoId { picks.count(pick => pick.video.id == id) <= 1 } by {
     an_id_counts_once(picks, id)
   }
@@ -98,20 +104,16 @@ pub proof fn the_shelf_is_fair(picks: [Pick], choice: Choice, request: Request) 
 
   spec rules = request.rules
 
+  claim every pick in picks {
+    if pick.is_trial { pick.score.total() >= rules.newcomer_min_score }
+  } by {
+    ids_tell_entries_apart(request)
+  }
+
   claim every position, video in request.videos {
     if is_left_off(video, picks, request.blocked) {
       score = definition.score_of(video, request.videos, request.weights)
-      crowd_out(picks, video, rules.size, rules)
-        and crowd_out(better_or_reserved(picks, video, score, rules), video, rules.size, rules)
-        and crowd_out(better_or_at_minimum(picks, video, score, rules), video, rules.size, rules)
-        and if is_eligible(video, score, rules) {
-          crowd_out(
-            better_newcomers(picks, video, score),
-            video,
-            min(rules.newcomer_slots, rules.size),
-            rules,
-          )
-        }
+      is_rightly_left_off(video, score, picks, rules)
     }
   } by {
     a_video_is_only_left_off_for_better(picks, choice, request, position)
@@ -126,7 +128,11 @@ pub proof fn the_shelf_is_fair(picks: [Pick], choice: Choice, request: Request) 
 }
 
 proof fn reserved_picks_reach_the_minimum(picks: [Pick], video: Video, score: Int, rules: Rules) {
-  spec fewer = better_or_reserved(picks, video, score, rules)
+  require every pick in picks {
+    if pick.is_trial { pick.score.total() >= rules.newcomer_min_score }
+  }
+
+  spec fewer = better_trial_or_reserved(picks, video, score, rules)
   spec more = better_or_at_minimum(picks, video, score, rules)
 
   claim fewer.size <= more.size and count_by(video.creator, fewer) <= count_by(video.creator, more)
@@ -145,7 +151,7 @@ proof fn a_video_is_only_left_off_for_better(
   require are_picks_of(picks, choice, request), position < request.videos.size
 
   spec (video, rules) = (request.videos[position], request.rules)
-  spec ahead = better_or_reserved(
+  spec ahead = better_trial_or_reserved(
     picks,
     video,
     definition.score_of(video, request.videos, request.weights),
@@ -169,7 +175,7 @@ proof fn a_video_is_only_left_off_for_better(
       if is_pick_of(pick, rival, request) { ahead.has(pick) }
     }
   } by {
-    if choice.after_reserved.has(rival) {
+    if choice.after_reserved.has(rival) and not request.offered.has(rival) {
       the_first_round_is_reserved(pick, rival, picks, choice, request)
     }
   }
@@ -187,10 +193,11 @@ proof fn a_newcomer_is_only_left_off_for_better(
 
   spec (video, rules) = (request.videos[position], request.rules)
   spec score = definition.score_of(video, request.videos, request.weights)
-  spec ahead = better_newcomers(picks, video, score)
+  spec ahead = trials_or_better_newcomers(picks, video, score)
+  spec trials = picks.count(pick => pick.is_trial)
 
   claim if is_left_off(video, picks, request.blocked) and is_eligible(video, score, rules) {
-    crowd_out(ahead, video, min(rules.newcomer_slots, rules.size), rules)
+    crowd_out(ahead, video, min(trials + rules.newcomer_slots, rules.size), rules)
   }
 
   if not is_left_off(video, picks, request.blocked) or not is_eligible(video, score, rules) {
@@ -200,11 +207,11 @@ proof fn a_newcomer_is_only_left_off_for_better(
   (entry, limits) = (entry_at(position, request), request.limits(:reserved))
   ids_tell_entries_apart(request)
   picks_are_distinct(picks, choice, request)
-  others = rivals(entry, choice.after_reserved, [])
+  others = rivals(entry, choice.after_reserved, request.offered)
   prove request.admits(entry, :reserved)
     and request.admits(entry, :open)
     and not choice.after_open.has(entry)
-  unfold is_fair_despite(entry, choice.after_reserved, limits, [])
+  unfold is_fair_despite(entry, choice.after_reserved, limits, request.offered)
   prove not leave_room(others, video.creator, limits)
 
   prove every rival in others {
@@ -216,11 +223,25 @@ proof fn a_newcomer_is_only_left_off_for_better(
       if is_pick_of(pick, rival, request) { ahead.has(pick) }
     }
   } by {
-    prove pick.is_newcomer and beats(pick, video, entry.score)
+    prove pick.is_trial or (pick.is_newcomer and beats(pick, video, entry.score))
   }
 
-  selection.rivals_fit(entry, choice.after_reserved, [], limits)
+  selection.rivals_fit(entry, choice.after_reserved, request.offered, limits)
+  trial_picks_were_offered(picks, choice, request)
   picks_are_as_many(others, ahead, video.creator, request)
+}
+
+proof fn trial_picks_were_offered(picks: [Pick], choice: Choice, request: Request) {
+  require are_picks_of(picks, choice, request)
+
+  claim picks.count(pick => pick.is_trial) <= request.offered.size
+
+  picks_are_distinct(picks, choice, request)
+  pigeonhole(
+    picks.filter(pick => pick.is_trial),
+    pick => pick.video.id,
+    request.offered.map(entry => entry.id),
+  )
 }
 
 proof fn the_first_round_is_reserved(
@@ -231,15 +252,25 @@ proof fn the_first_round_is_reserved(
   request: Request,
 ) {
   require are_picks_of(picks, choice, request), is_pick_of(pick, entry, request)
-  require choice.after_reserved.has(entry)
+  require choice.after_reserved.has(entry), not request.offered.has(entry)
 
   claim has_reserved_slot(pick, picks, request.rules)
 
   picks_are_distinct(picks, choice, request)
   better = better_newcomers(picks, pick.video, pick.score.total())
-  ids = choice.after_reserved.map(each => each.id)
+  reserved = choice.after_reserved[request.offered.size..]
+  prove choice.after_reserved == request.offered + reserved
+  prove not pick.is_trial and request.admits(entry, :reserved) by {
+    ids_tell_entries_apart(request)
+  }
+
+  ids = reserved.map(each => each.id)
   prove every other in choice.after_open {
-    if request.admits(other, :reserved) and outranks(other, entry) { ids.has(other.id) }
+    if request.admits(other, :reserved)
+        and outranks(other, entry)
+        and not request.offered.has(other) {
+      ids.has(other.id)
+    }
   } by {
     no_better_newcomer_comes_later(other, entry, choice, request)
   }
@@ -258,7 +289,7 @@ proof fn no_better_newcomer_comes_later(
   request: Request,
 ) {
   require choice.answers(request), choice.after_reserved.has(entry), choice.after_open.has(better)
-  require request.admits(better, :reserved), outranks(better, entry)
+  require request.admits(better, :reserved), outranks(better, entry), not request.offered.has(entry)
 
   claim choice.after_reserved.has(better)
 
@@ -266,7 +297,7 @@ proof fn no_better_newcomer_comes_later(
   if first.has(better) { return }
   prove selection.count_by(better.creator, first)
     < selection.count_by(better.creator, choice.after_open)
-  unfold is_fair_despite(better, first, request.limits(:reserved), [])
+  unfold is_fair_despite(better, first, request.limits(:reserved), request.offered)
 }
 
 proof fn picks_are_as_many(entries: [Entry], picks: [Pick], creator: CreatorId, request: Request) {
@@ -286,4 +317,18 @@ proof fn picks_are_as_many(entries: [Entry], picks: [Pick], creator: CreatorId, 
     entry => entry.id,
     picks.filter(pick => pick.video.creator == creator).map(pick => pick.video.id),
   )
+}
+
+// With no trial picks, the reasons for leaving a video off needn't mention them.
+pub proof fn without_trial_picks(picks: [Pick], rules: Rules) {
+  require every pick in picks { not pick.is_trial }
+
+  claim picks.count(pick => pick.is_trial) == 0
+  claim every video: Video {
+    every score: Int {
+      trials_or_better_newcomers(picks, video, score) == better_newcomers(picks, video, score)
+        and better_trial_or_reserved(picks, video, score, rules)
+          == better_or_reserved(picks, video, score, rules)
+    }
+  }
 }
