@@ -37,6 +37,7 @@ DuplicateId is Shown {
 
 // A snapshot of the videos. Build a new one when their numbers change.
 pub type Catalog { pub readonly videos: List<Video>, averages: AverageTable, shards: List<Index> }
+  claim @videos.size <= max_videos
   // No two videos share an id.
   claim every id: VideoId { count_with_id(@videos, id) <= 1 }
   // Each category has the averages of its own videos.

@@ -86,6 +86,22 @@ pub spec fn count_with_id(videos: [Video], id: VideoId) -> Int {
   videos.count(video => video.id == id)
 }
 
+pub proof fn ids_differ(videos: [Video], earlier: Int, later: Int) {
+  require 0 <= earlier < later < videos.size, count_with_id(videos, videos[later].id) <= 1
+
+  claim videos[earlier].id != videos[later].id
+}
+
+pub proof fn an_id_names_one_video(videos: [Video], video: Video, position: Int) {
+  require videos.has(video), 0 <= position < videos.size, count_with_id(videos, video.id) <= 1
+
+  claim if videos[position].id == video.id { videos[position] == video }
+
+  if videos.find(video) is some(at) and at != position and videos[position].id == video.id {
+    ids_differ(videos, min(at, position), max(at, position))
+  }
+}
+
 pub spec fn count_in_groups(groups: [[Video]], id: VideoId) -> Int {
   groups.sum(videos => count_with_id(videos, id))
 }

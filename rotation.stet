@@ -1,11 +1,13 @@
 // Shelves with trial slots, which go to each waiting newcomer in turn.
 
 import ./catalog { Catalog }
-import ./picking { Pick, Round, Rules }
+import ./definition { score_of }
+import ./duplicates
+import ./picking { Pick, Request, Round, Rules, crowd_out, is_left_off }
 import ./queues { Queues }
 import ./score { Weights }
-import ./selection { Entry }
-import ./video { VideoId }
+import ./selection { Entry, is_entry }
+import ./video { Video, VideoId }
 
 // What all the turns have in common. It shares its catalog, so that it can be stored, and can't be
 // used with the wrong one.
@@ -21,6 +23,31 @@ pub type Rotation {
   offers_per_turn: Size,
   queues: Queues,
 }
+  claim are_the_waiting(@queues.waiting, @catalog.videos, @rules, @weights)
+  claim @waiting_videos
+    == @catalog.videos.count(video => is_waiting(video, @catalog.videos, @rules, @weights))
+  claim @waiting_creators == @queues.by_id.size and @cycle == @queues.cycle(@offers_per_turn)
+  claim @offers_per_turn <= min(@rules.size, @waiting_creators)
+  claim @offers_per_turn == 0 or @rules.per_creator > 0
+
+pub spec fn is_waiting(video: Video, videos: [Video], rules: Rules, weights: Weights) -> Bool {
+  picking.is_eligible(video, score_of(video, videos, weights), rules)
+}
+
+spec fn are_the_waiting(entries: [Entry], videos: [Video], rules: Rules, weights: Weights) -> Bool {
+  every entry: Entry {
+    entries.has(entry)
+      == (is_entry(entry, videos, weights)
+        and is_waiting(videos[entry.position], videos, rules, weights))
+  }
+}
+
+// One of the turn's offers is for the video with this id.
+pub spec fn Rotation.offers(self, id: VideoId, turn: u64, blocked: Set<VideoId>) -> Bool {
+  any entry in @queues.waiting {
+    entry.id == id and @queues.is_offered(entry, turn, @offers_per_turn, blocked)
+  }
+}
 
 pub fn Rotation.new(
   take catalog: Frozen<Catalog>,
@@ -28,6 +55,22 @@ pub fn Rotation.new(
   trial_slots: Size,
   weights: Weights = Weights {},
 ) -> Rotation {
+  claim terminates
+  claim result.catalog.videos == catalog.videos
+    and result.rules == rules
+    and result.weights == weights
+
+  // There's a cycle whenever some video is waiting, and a shelf has a trial slot that it may take.
+  claim result.offers_per_turn
+    == if rules.per_creator == 0 {
+      0
+    } else {
+      min(min(trial_slots, rules.size), result.waiting_creators)
+    }
+
+  claim (result.cycle > 0)
+    == (result.waiting_videos > 0 and trial_slots > 0 and rules.size > 0 and rules.per_creator > 0)
+
   waiting = find_waiting(catalog.value, rules, weights)
   waiting_videos = waiting.size
   queues = Queues.new(waiting)
@@ -53,16 +96,98 @@ pub fn Rotation.new(
 
 // Fills the shelf for one turn, and returns it with the highest score first.
 pub fn Rotation.fill(self, turn: u64, blocked: Set<VideoId>) -> List<Pick> {
+  spec videos = @catalog.videos
+
+  claim terminates
+
+  // No video is blocked or repeated, no creator is over the limit, and the shelf isn't too long.
+  claim picking.is_allowed(result, @rules, blocked)
+  claim picking.is_ranked(result)
+  claim every pick in result { picking.is_genuine(pick, videos, @rules, @weights) }
+
+  // The trial picks are exactly the offered videos.
+  claim every pick in result { pick.is_trial == @offers(pick.video.id, turn, blocked) }
+  claim every id: VideoId {
+    if @offers(id, turn, blocked) {
+      any pick in result { pick.video.id == id }
+    }
+  }
+
+  // Only waiting videos get trial slots, and however many a creator has, it gets one at most.
+  claim every pick in result {
+    if pick.is_trial { is_waiting(pick.video, videos, @rules, @weights) }
+  }
+
+  claim every a in result {
+    every b in result {
+      if a.is_trial and b.is_trial and a.video.creator == b.video.creator {
+        a.video.id == b.video.id
+      }
+    }
+  }
+
+  // No slot is left empty while some video is allowed to fill it.
+  claim every video in videos {
+    if is_left_off(video, result, blocked) { crowd_out(result, video, @rules.size, @rules) }
+  }
+
+  // A video only gives way to better ones, to trial picks and to the newcomers in reserved slots.
+  claim every video in videos {
+    if is_left_off(video, result, blocked) {
+      picking.is_rightly_left_off(video, score_of(video, videos, @weights), result, @rules)
+    }
+  }
+
   offered = @queues.offers(turn, @offers_per_turn, blocked)
   limits = Round.reserved.limits(@rules, offered.size)
   newcomers = if offered.size < limits.size { @queues.best(limits, blocked) } else { [] }
-  @catalog.fill_around(offered, newcomers, @rules, blocked, @weights)
+
+  spec request = Request { videos, rules: @rules, blocked, weights: @weights, offered }
+  prove every entry: Entry {
+    request.admits(entry, :reserved) == (@queues.waiting.has(entry) and not blocked.has(entry.id))
+  }
+
+  prove every entry in offered { request.admits(entry, :reserved) }
+  prove every id: VideoId {
+    @offers(id, turn, blocked) == offered.any(entry => entry.id == id)
+  }
+
+  proof selection.one_each_fits(offered, request.limits(:open))
+  picks = @catalog.fill_around(offered, newcomers, @rules, blocked, @weights)
+  prove every pick in picks {
+    every entry in offered {
+      if entry.id == pick.video.id { pick.video == videos[entry.position] }
+    }
+  } by {
+    duplicates.an_id_names_one_video(videos, pick.video, entry.position)
+  }
+
+  picks
 }
 
 // The videos that wait for a trial slot are those that may have a reserved one.
 fn find_waiting(catalog: Catalog, rules: Rules, weights: Weights) -> List<Entry> {
+  spec videos = catalog.videos
+
+  claim are_the_waiting(result, videos, rules, weights) and result.all_distinct(entry => entry.id)
+  claim result.size == videos.count(video => is_waiting(video, videos, rules, weights))
+
   var waiting = List<Entry>()
   for position, video in catalog.videos {
+    invariant waiting.all_distinct(entry => entry.id)
+    invariant waiting.size
+      == videos[..position].count(each => is_waiting(each, videos, rules, weights))
+    invariant every entry: Entry {
+      waiting.has(entry)
+        == (entry.position < position
+          and is_entry(entry, videos, weights)
+          and is_waiting(videos[entry.position], videos, rules, weights))
+    }
+
+    prove every entry in waiting { entry.id != video.id } by {
+      duplicates.ids_differ(videos, entry.position, position)
+    }
+
     if not picking.is_newcomer(video, rules) { continue }
     score = i32(catalog.explain(position, weights).total())
     if Round.reserved.accepts(video, score, rules) {

@@ -124,3 +124,10 @@ proof fn fewer_by_each_is_fewer(fewer: [Entry], more: [Entry]) {
     fewer_by_each_is_fewer(fewer.without(0), more.without(at))
   }
 }
+
+pub proof fn one_each_fits(entries: [Entry], limits: Limits) {
+  require entries.all_distinct(entry => entry.creator), entries.size <= limits.size
+  require entries.is_empty() or limits.per_creator > 0
+
+  claim fit(entries, limits)
+}
