@@ -44,6 +44,8 @@ spec fn are_the_waiting(entries: [Entry], videos: [Video], rules: Rules, weights
 
 // One of the turn's offers is for the video with this id.
 pub spec fn Rotation.offers(self, id: VideoId, turn: u64, blocked: Set<VideoId>) -> Bool {
+  opaque
+
   any entry in @queues.waiting {
     entry.id == id and @queues.is_offered(entry, turn, @offers_per_turn, blocked)
   }
@@ -163,6 +165,39 @@ pub fn Rotation.fill(self, turn: u64, blocked: Set<VideoId>) -> List<Pick> {
   }
 
   picks
+}
+
+// Any run of consecutive turns as long as the cycle has one in which the video is a trial pick,
+// unless it's blocked then. It doesn't matter what else is blocked, in that turn or any other.
+pub proof fn a_cycle_tries_every_waiting_video(
+  rotation: Rotation,
+  position: Size,
+  start: u64,
+  blocked: Set<VideoId>,
+) {
+  spec videos = rotation.catalog.videos
+
+  require rotation.cycle > 0, start + rotation.cycle - 1 <= u64.max_value()
+  require position < videos.size,
+    is_waiting(videos[position], videos, rotation.rules, rotation.weights)
+
+  // The turn doesn't depend on what's blocked.
+  spec video = videos[position]
+  spec score = i32(score_of(video, videos, rotation.weights))
+  spec entry = Entry { score, id: video.id, creator: video.creator, position }
+  spec turn = rotation.queues.next_turn(entry, start, rotation.offers_per_turn)
+
+  claim start <= turn < start + rotation.cycle
+  claim if rotation.fill(u64(turn), blocked) returns picks {
+    blocked.has(video.id) or any pick in picks { pick.is_trial and pick.video == video }
+  }
+
+  prove blocked.has(video.id) or rotation.offers(video.id, u64(turn), blocked)
+  prove every other in videos {
+    if other.id == video.id { other == video }
+  } by {
+    duplicates.an_id_names_one_video(videos, other, position)
+  }
 }
 
 // The videos that wait for a trial slot are those that may have a reserved one.
