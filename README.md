@@ -1,6 +1,6 @@
 # shelf
 
-A Stet package that scores videos by freshness, completion and uncertainty, and fills a shelf with the best of them. It limits each creator's share, and reserves room for newcomers. A shelf of 50 from a million videos usually takes a fraction of a millisecond.
+A Stet package that scores videos by freshness, completion and uncertainty, and fills a shelf with the best of them. It limits each creator's share, reserves room for newcomers, and can give each of them a turn. A shelf of 50 from a million videos usually takes a fraction of a millisecond.
 
 ## Using it
 
@@ -36,7 +36,7 @@ It prints:
 | Call | What it does |
 |-|-|
 | `Catalog.new(videos)` | Takes a snapshot, to use until the numbers change. It fails with `DuplicateId` if two videos share an id. Ages and counts are u32s, and there can be up to 2^31 videos, so that no total overflows. |
-| `catalog.fill(rules, blocked, weights)` | Returns the shelf, best first. Each `Pick` has the video, the breakdown of its score, and whether it's a newcomer. |
+| `catalog.fill(rules, blocked, weights)` | Returns the shelf, best first. Each `Pick` has the video, the breakdown of its score, and whether it's a newcomer or a [trial pick](#trial-slots). |
 | `catalog.scores(weights)` | Returns every score, in the order of `catalog.videos`. |
 | `catalog.explain(position, weights)` | Breaks down the score of any one video. |
 
@@ -70,6 +70,58 @@ The best newcomers that score at least `newcomer_min_score` take up to `newcomer
 
 `newcomer_min_score` is 0 if it's left out, may be negative, and changes no score. A newcomer below it competes for the other slots as any video does, and its pick is still marked as a newcomer. Reserved slots that go unused are filled like the rest.
 
+## Trial slots
+
+The reserved slots go to the same few newcomers at every visit. Trial slots rotate among them all. Prepare a `Rotation` once for a catalog, and give each visit its own *turn*, which is any u64, such as a count of visits.
+
+```stet
+import video/shelf { Catalog, Rotation, Rules, Video }
+
+fn main() {
+  // A rotation shares its catalog, so freeze that as you make it. You can still make its calls.
+  catalog = Frozen.of(Catalog.new([
+    Video { id: 1, creator: 7, category: 1, age_hours: 90, plays: 5000, finishes: 4000 },
+    Video { id: 2, creator: 8, category: 1, age_hours: 1 },
+    Video { id: 3, creator: 8, category: 1, age_hours: 2 },
+    Video { id: 4, creator: 9, category: 1, age_hours: 3 },
+  ]))
+
+  rules = Rules { size: 2, per_creator: 1, newcomer_slots: 0 }
+  rotation = Rotation.new(catalog, rules, trial_slots: 1)
+  Console.print("{rotation.waiting_videos} videos by {rotation.waiting_creators} creators")
+  for turn in 0..rotation.cycle {
+    trials = rotation.fill(u64(turn), blocked: Set()).filter(pick => pick.is_trial)
+    Console.print("turn {turn} tries {trials.map(pick => pick.video.id)}")
+  }
+}
+```
+
+It prints:
+
+```
+3 videos by 2 creators
+turn 0 tries [2]
+turn 1 tries [4]
+turn 2 tries [3]
+turn 3 tries [4]
+```
+
+| Call or field | What it is |
+|-|-|
+| `Rotation.new(catalog, rules, trial_slots, weights)` | Prepares the turns. `weights` can be left out. |
+| `rotation.fill(turn, blocked)` | Returns that turn's shelf, best first. It changes nothing, so visits can share a rotation. |
+| `rotation.waiting_videos` | How many videos are *waiting*: newcomers that reach `newcomer_min_score`, blocked or not. |
+| `rotation.waiting_creators` | C, the number of creators that have a waiting video. |
+| `rotation.cycle` | How many consecutive turns are enough to try every waiting video that stays unblocked. It's C × M ÷ K, rounded up, where M is the most waiting videos that one creator has. It's 0 if K is. |
+
+**Whose turn it is.** Creators take turns, so more uploads win no more trial slots. A turn makes K offers, where K is the least of `trial_slots`, `size` and C, or 0 if `per_creator` is 0. Turn T makes those numbered T × K to T × K + K - 1. With the creators and each one's waiting videos in order of id, offer S goes to the creator at place S mod C, for its video at place (S ÷ C) mod N, where it has N. If that's blocked, the offer passes to the creator's next one that isn't, going round to the start. If they're all blocked, it lapses, and its slot is an ordinary one.
+
+**The shelf.** The offered videos go on first, and have `is_trial` set. They count toward `size` and `per_creator`, but not `newcomer_slots`. The reserved slots are filled next, as far as there's room, and then the rest. No score changes, and the shelf is still in order of score. If K is 0, it's the shelf of `catalog.fill`.
+
+**The cycle holds for one catalog,** with its rules, weights and trial slots. A refresh needs a new rotation, and can move every place in the lists. **Keep counting turns across refreshes.** If you start again from 0 each time, the creators with the lowest ids get all the trials.
+
+One creator with many waiting videos makes the cycle long, but doesn't delay the others: every creator gets an offer in any C ÷ K consecutive turns, rounded up.
+
 ## Speed
 
 These are for a million videos, on four cores of a 2.7 GHz Xeon with AVX-512. To measure your own, run `stet build bench/refresh.stet -o tmp/refresh && tmp/refresh`.
@@ -92,15 +144,26 @@ bench/main.stet times other cases:
 | `Catalog.new`, when every video has its own category | 150 ms |
 | `new`, `scores` and `fill` for ten videos | 7 µs |
 
+bench/turns.stet times trial slots, for a shelf of 50 with 10 reserved slots and 5 trial slots. These are from another machine, with four cores:
+
+| Case | `Rotation.new` | `rotation.fill` | `catalog.fill` |
+|-|-|-|-|
+| 22,000 videos waiting | 15 ms | 0.06 ms | 0.07 ms |
+| The same, when all of them are blocked | | 0.8 ms | 0.4 ms |
+| 85,000 videos waiting | 45 ms | 0.07 ms | 0.08 ms |
+
+A turn also looks up each blocked video that an offer passes over.
+
 ## How it works
 
 - **`Catalog.new`** reads each video once ([survey.stet](survey.stet)). It adds up the categories' counts, checks the ids, and makes a seven-byte *sketch* of the video. Similar sketches are sorted into blocks of 64, and each block has a summary.
 - **`scores`** scores every video in SIMD loops ([vector_score.stet](vector_score.stet)).
 - **`fill`** turns summaries and sketches into *ceilings*, which no score under its weights can pass ([ceiling.stet](ceiling.stet)). It scores the videos with the highest ceilings, in the same SIMD loops, until no other can reach the shelf. If the ceilings rule out too few, it scores them all ([search.stet](search.stet)). The shelf is exactly the same either way.
+- **`Rotation.new`** scores the newcomers, and lists the waiting ones by creator and by score ([queues.stet](queues.stet)). A turn takes its trial and reserved picks from those lists, and searches for the rest as `fill` does.
 
 ## What's proved and what's tested
 
-These are proved of the calls themselves, with their SIMD loops, sketches and parallel passes, for any videos, weights and rules. The claims are in [catalog.stet](catalog.stet) and [proved.stet](proved.stet).
+These are proved of the calls themselves, with their SIMD loops, sketches and parallel passes, for any videos, weights and rules. The claims are in [catalog.stet](catalog.stet), [rotation.stet](rotation.stet) and [proved.stet](proved.stet).
 
 **The catalog**
 - `Catalog.new` fails exactly when two videos share an id, and names such an id. Otherwise it keeps the videos as they were given.
@@ -111,25 +174,32 @@ These are proved of the calls themselves, with their SIMD loops, sketches and pa
 - If two catalogs differ only in that some known counts of dislikes are higher, no video scores higher in the second, whichever other counts are missing. That counts the change to the averages. It doesn't cover filling in a missing count, which can raise scores, or a video's place on the shelf (see [NOTES.md](NOTES.md)).
 - If they differ only in ages, a video whose age is known in both, and is no lower in the second, scores no higher there.
 
-**A shelf**
+**A shelf,** with or without trial slots
 - It has no blocked video, no video twice, no creator over the limit, and no more than `size` videos.
 - It runs from the highest score to the lowest, and equal scores are in order of id.
-- Each pick is one of the catalog's videos, with its own breakdown, and is rightly marked as a newcomer or not. One that's marked has no count above `newcomer_max_showings`.
+- Each pick is one of the catalog's videos, with its own breakdown, and is rightly marked as a newcomer or not. One that `catalog.fill` marks has no count above `newcomer_max_showings`.
 
 If a video that isn't blocked is left off, then all of these hold. *Better* means a higher score, or the same score and a lower id.
 - The shelf is full, or the video's creator is at the limit.
-- All of the shelf's slots, or as many as its creator may have, went to better videos or to newcomers in reserved slots. The reserved slots are those of the shelf's best `newcomer_slots` newcomers that reach `newcomer_min_score`.
+- All of the shelf's slots, or as many as its creator may have, went to better videos, to trial picks or to newcomers in reserved slots. The reserved slots are those of the shelf's best `newcomer_slots` newcomers that reach `newcomer_min_score` and aren't trial picks.
 - There'd be no room for it even without the worse picks that are below that minimum.
-- If it's a newcomer that reaches the minimum, then better newcomers took all of the reserved slots, or as many as its creator may have.
+- If it's a newcomer that reaches the minimum, then trial picks and better newcomers took as many slots as the trial picks and the reserved slots come to, or the whole shelf, or as many as its creator may have.
+
+**Trial slots**
+- The counts of waiting videos and creators, K and the cycle are as described above.
+- At every turn, the trial picks are exactly the videos that its offers are for. Each is a waiting video, and no creator has two. `catalog.fill` has none.
+- In any run of consecutive turns as long as the cycle, if that isn't 0, each waiting video has a turn at which it's a trial pick unless it's blocked then, whatever else is blocked.
 
 **Panics and loops**
-- All four calls end. They panic only on a caller's mistake, which is checked at run time: a position that `explain` doesn't have, or more than 2^31 videos. It's also a panic to make a `Weights` whose `prior_trials` or `half_fade_hours` is 0, `Rules` whose `size`, `per_creator` or `newcomer_slots` isn't a Size, or a `Breakdown` with a part outside 0 to 131,070.
-- To rely on that, put `claim never panics` on your function that makes the calls. Stet refuses all four in an importer's file that says `must not panic`, though it accepts them under `must only panic explicitly`.
+- All six calls end. They panic only on a caller's mistake, which is checked at run time: a position that `explain` doesn't have, or more than 2^31 videos. It's also a panic to make a `Weights` whose `prior_trials` or `half_fade_hours` is 0, `Rules` whose `size`, `per_creator` or `newcomer_slots` isn't a Size, a `trial_slots` that isn't one, or a `Breakdown` with a part outside 0 to 131,070.
+- To rely on that, put `claim never panics` on your function that makes the calls. Stet refuses the catalog's four in an importer's file that says `must not panic`, though it accepts them under `must only panic explicitly`.
 
-**Where the proofs stop.** They take the formula, the meaning of missing numbers ([video.stet](video.stet)) and who is a newcomer (`is_newcomer` in [picking.stet](picking.stet)) as given. They trust the compiler and Stet's own libraries, and say nothing about time or running out of memory. So these are only tested:
+**Where the proofs stop.** They take the formula, the meaning of missing numbers ([video.stet](video.stet)), who is a newcomer (`is_newcomer` in [picking.stet](picking.stet)) and which video an offer is for (`Queues.offer` in [queues.stet](queues.stet)) as given. They trust the compiler and Stet's own libraries, and say nothing about time or running out of memory. So these are only tested:
 - Those definitions are the ones described above and in NOTES.md. Tests compare them with scores that were worked out by hand, and with a separate plain version in [tests/plain.tests](tests/plain.tests).
 - If several ids repeat, `DuplicateId` names the lowest.
+- A turn's shelf is the same whatever the order of the videos, and is that of `catalog.fill` if K is 0.
+- On a million videos, test/turns.sh checks that the first C ÷ K turns reach every waiting creator, and that on one core a turn takes at most twice as long as `catalog.fill`.
 - On a likely catalog, `fill` scores few of the videos. test/few_scored.sh counts them for a shelf of 50 from a million, and fails above 1%.
 - The built code is right. test/million.sh runs it on a million videos, with and without AVX-512, and compares its scores with `explain` and its shelf with a full sort. It checks three whole refreshes against a checksum from a build that scores every video for every shelf.
 
-The longer arguments are in proofs/: [rounding.stet](proofs/rounding.stet) for the F32 arithmetic, [slack.stet](proofs/slack.stet) for the ceilings, and [room.stet](proofs/room.stet) and [rounds.stet](proofs/rounds.stet) for the choice of videos. `stet doc FILE --code` prints a file without its proofs. The first `stet prove` or release of a program that imports this package proves some of them again, which takes about a minute. The gate doesn't try that, so run slow/importer.sh after changing a proof. It also checks the example above.
+The longer arguments are in proofs/: [rounding.stet](proofs/rounding.stet) for the F32 arithmetic, [slack.stet](proofs/slack.stet) for the ceilings, [room.stet](proofs/room.stet) and [rounds.stet](proofs/rounds.stet) for the choice of videos, and [cycle.stet](proofs/cycle.stet) for the turns. `stet doc FILE --code` prints a file without its proofs. The first `stet prove` or release of a program that imports this package proves some of them again, which takes about a minute. The gate doesn't try that, so run slow/importer.sh after changing a proof. It also checks the examples above.

@@ -8,7 +8,7 @@ package=$PWD
 scratch=$(mktemp -d)
 trap 'rm -rf "$scratch"' EXIT
 
-# Prints README.md's first block of code, or its second.
+# Prints README.md's block of code that has this number.
 readme_block() {
   awk -v wanted="$1" '/^```/ { fences++; next } fences == 2 * wanted - 1' "$package/README.md"
 }
@@ -17,24 +17,28 @@ stet new "$scratch/importer" tool empty
 cd "$scratch/importer"
 stet add "$package" video/shelf
 
-# The README's example prints what the README says.
-readme_block 1 > src/main.stet
-stet build
-tmp/main > "$scratch/printed"
-readme_block 2 | diff - "$scratch/printed"
+# The README's examples print what the README says.
+for block in 1 3; do
+  readme_block $block > src/main.stet
+  stet build
+  tmp/main > "$scratch/printed"
+  readme_block $((block + 1)) | diff - "$scratch/printed"
+done
 
 stet prove deps --fresh
 
-# A caller can prove that its use of all four calls never panics.
+# A caller can prove that its use of all six calls never panics.
 cat > src/main.stet <<'STET'
-import video/shelf { Catalog, Rules, Video }
+import video/shelf { Catalog, Rotation, Rules, Video }
 
 fn main() {
   claim never panics
 
   catalog = Catalog.new([Video { id: 1, creator: 1, category: 1 }])
-  picks = catalog.fill(Rules { size: 1, per_creator: 1, newcomer_slots: 1 }, Set())
+  rules = Rules { size: 1, per_creator: 1, newcomer_slots: 1 }
+  picks = catalog.fill(rules, Set())
   Console.print("{picks.size} {catalog.scores()} {catalog.explain(0).total()}")
+  Console.print("{Rotation.new(Frozen.of(catalog), rules, 1).fill(0, Set()).size}")
 }
 STET
 stet prove --fresh
