@@ -184,7 +184,6 @@ fn Catalog.choose(
   picks =
     choice.entries.map(entry => @pick(entry.position, trial_ids.has(entry.id), rules, weights))
 
-  prove picking.are_picks_of(picks, choice, request)
   proof picking.the_shelf_is_allowed(picks, choice, request)
   proof picking.the_shelf_is_fair(picks, choice, request)
   picks

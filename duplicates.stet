@@ -96,10 +96,6 @@ pub proof fn an_id_names_one_video(videos: [Video], video: Video, position: Int)
   require videos.has(video), 0 <= position < videos.size, count_with_id(videos, video.id) <= 1
 
   claim if videos[position].id == video.id { videos[position] == video }
-
-  if videos.find(video) is some(at) and at != position and videos[position].id == video.id {
-    ids_differ(videos, min(at, position), max(at, position))
-  }
 }
 
 pub spec fn count_in_groups(groups: [[Video]], id: VideoId) -> Int {

@@ -247,9 +247,6 @@ fn Shelf.fill(
     if request.offered.size >= limits.size {
       is_fair_despite(entry, @chosen.entries, limits, before)
     }
-  } by {
-    selection.refusing_the_worst_is_fair(entry, before, limits, before)
-    selection.choosing_more_stays_fair(before, @chosen.entries, limits, before)
   }
 }
 

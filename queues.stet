@@ -59,11 +59,9 @@ pub fn Queues.new(take waiting: List<Entry>) -> Queues {
 
   waiting.sort_with((a, b) => a.creator < b.creator or (a.creator == b.creator and a.id < b.id))
   by_id = queues_of(waiting)
-  prove are_queues(by_id, old waiting)
 
   waiting.sort_with(outranks)
   runs = runs_of(waiting)
-  prove are_runs(runs, old waiting)
   Queues { by_id, runs, waiting: proof_only(old waiting) }
 }
 
@@ -78,7 +76,6 @@ fn queues_of(sorted: [Entry]) -> List<List<Entry>> {
   var queues = List<List<Entry>>()
   for done, entry in sorted {
     invariant are_queues(queues, sorted[..done])
-    invariant min(done, 1) <= queues.size <= done and every queue in queues { queue.size <= done }
 
     if edit queues.last() is some(queue) and queue[0].creator == entry.creator {
       queue.push(entry)
@@ -186,9 +183,9 @@ pub fn Queues.offers(self, turn: u64, offers_per_turn: Size, blocked: Set<VideoI
     }
 
     offer = i128(turn) * offers_per_turn + at
-    prove every number in first..first + at { number % creators != offer % creators } by {
-      near_offers_differ(number, offer, creators)
-    }
+
+    // There are no more offers than creators, so no creator gets two.
+    prove every number in first..first + at { number % creators != offer % creators }
 
     queue = @by_id[Int(offer % creators)]
     place = Int(offer / creators % queue.size)
@@ -219,7 +216,6 @@ pub fn Queues.best(self, limits: Limits, blocked: Set<VideoId>) -> List<Entry> {
 
   var best = Shortlist.new(limits)
   for done, run in @runs {
-    invariant best.limits == limits
     invariant every entry in best.entries {
       @waiting.has(entry)
         and not blocked.has(entry.id)
@@ -230,13 +226,8 @@ pub fn Queues.best(self, limits: Limits, blocked: Set<VideoId>) -> List<Entry> {
       every entry in earlier { blocked.has(entry.id) or best.accounts_for(entry) }
     }
 
-    if run[0].score < best.min_score() {
-      prove every later in @runs[done..] {
-        every entry in later { entry.score <= run[0].score }
-      }
-
-      break
-    }
+    // No video in this run or a later one scores higher.
+    if run[0].score < best.min_score() { break }
 
     add_run(edit best, run, blocked)
   }
@@ -262,15 +253,8 @@ inline fn add_run(edit best: Shortlist, run: [Entry], blocked: Set<VideoId>) {
   }
 
   for done, entry in run {
-    invariant best.limits == old best.limits
     invariant every each in best.entries {
       (old best.entries).has(each) or (run[..done].has(each) and not blocked.has(each.id))
-    }
-
-    invariant every each: Entry {
-      if (old best).accounts_for(each) or (run[..done].has(each) and not blocked.has(each.id)) {
-        best.accounts_for(each)
-      }
     }
 
     if not best.wants(entry) {

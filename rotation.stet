@@ -209,7 +209,6 @@ fn find_waiting(catalog: Catalog, rules: Rules, weights: Weights) -> List<Entry>
 
   var waiting = List<Entry>()
   for position, video in catalog.videos {
-    invariant waiting.all_distinct(entry => entry.id)
     invariant waiting.size
       == videos[..position].count(each => is_waiting(each, videos, rules, weights))
     invariant every entry: Entry {

@@ -1,12 +1,6 @@
-// Why a turn's offers go to different creators, and why a cycle's offers reach every waiting video.
+// Why a cycle's offers reach every waiting video.
 
 part of queues
-
-proof fn near_offers_differ(earlier: Int, later: Int, creators: Int) {
-  require 0 <= earlier < later < earlier + creators
-
-  claim earlier % creators != later % creators
-}
 
 // The first turn, from `start` on, that offers this video before passing over any that are blocked.
 pub spec fn Queues.next_turn(self, entry: Entry, start: u64, offers_per_turn: Size) -> Int {

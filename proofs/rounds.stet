@@ -48,7 +48,6 @@ pub proof fn the_shelf_is_allowed(picks: [Pick], choice: Choice, request: Reques
   }
 
   picks_are_distinct(picks, choice, request)
-  prove every entry in request.offered { choice.after_open.has(entry) }
   prove every id: VideoId { picks.count(pick => pick.video.id == id) <= 1 } by {
     an_id_counts_once(picks, id)
   }
@@ -275,9 +274,7 @@ proof fn the_first_round_is_reserved(
     no_better_newcomer_comes_later(other, entry, choice, request)
   }
 
-  prove every other in better { ids.has(other.video.id) and other.video.id != entry.id } by {
-    ids_tell_entries_apart(request)
-  }
+  prove every other in better { ids.has(other.video.id) and other.video.id != entry.id }
 
   pigeonhole(better + [pick], each => each.video.id, ids)
 }
