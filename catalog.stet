@@ -176,7 +176,6 @@ fn Catalog.choose(
   claim request.is_met_by(result)
 
   choice = picking.choose(rules, offered, edit newcomers, edit best, request)
-  prove every entry in choice.entries { request.admits(entry, :open) }
 
   // The videos are in other cores' caches.
   for entry in choice.entries { @videos.prefetch(entry.position) }

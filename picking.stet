@@ -141,6 +141,7 @@ pub fn choose(
   proved require request.is_covered(newcomers, :reserved), request.is_covered(best, :open)
 
   claim result.answers(request)
+  claim every entry in result.entries { request.admits(entry, :open) }
 
   var shelf = Shelf { chosen: Selection.new(rules.per_creator) }
   proof ids_tell_entries_apart(request)
