@@ -176,16 +176,43 @@ fn Catalog.choose(
   claim request.is_met_by(result)
 
   choice = picking.choose(rules, offered, edit newcomers, edit best, request)
+  picks = @picks_for(choice.entries, offered, rules, weights)
 
-  // The videos are in other cores' caches.
-  for entry in choice.entries { @videos.prefetch(entry.position) }
-  trial_ids = Set.of(offered.map(entry => entry.id))
-  picks =
-    choice.entries.map(entry => @pick(entry.position, trial_ids.has(entry.id), rules, weights))
-
+  // This ties each pick to its entry, which is all that the lemmas need.
+  prove picking.are_picks_of(picks, choice, request)
   proof picking.the_shelf_is_allowed(picks, choice, request)
   proof picking.the_shelf_is_fair(picks, choice, request)
   picks
+}
+
+fn Catalog.picks_for(
+  self,
+  entries: [Entry],
+  offered: [Entry],
+  rules: Rules,
+  weights: Weights,
+) -> List<Pick> {
+  proved require every entry in entries { 0 <= entry.position < @videos.size }
+
+  claim result.size == entries.size
+  claim every at, pick in result {
+    pick.video == @videos[entries[at].position]
+      and picking.is_genuine(pick, @videos, rules, weights)
+      and pick.is_trial == offered.any(offer => offer.id == entries[at].id)
+  }
+
+  // The videos are in other cores' caches.
+  for entry in entries { @videos.prefetch(entry.position) }
+  trial_ids = ids_of(offered)
+  entries.map(entry => @pick(entry.position, trial_ids.has(entry.id), rules, weights))
+}
+
+fn ids_of(entries: [Entry]) -> Set<VideoId> {
+  claim every id: VideoId { result.has(id) == entries.any(entry => entry.id == id) }
+
+  var ids = Set<VideoId>()
+  for entry in entries { ids.add(entry.id) }
+  ids
 }
 
 fn Catalog.pick(self, position: Int, is_trial: Bool, rules: Rules, weights: Weights) -> Pick {

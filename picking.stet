@@ -142,19 +142,11 @@ pub fn choose(
 
   claim result.answers(request)
   claim every entry in result.entries { request.admits(entry, :open) }
+  claim every entry in result.entries { 0 <= entry.position < request.videos.size }
 
-  var shelf = Shelf { chosen: Selection.new(rules.per_creator) }
   proof ids_tell_entries_apart(request)
-  for done, entry in offered {
-    invariant shelf.chosen.entries == offered[..done]
-      and shelf.chosen.per_creator == rules.per_creator
-
-    prove not offered[..done].has(entry)
-    prove selection.count_by(entry.creator, offered[..done + 1])
-      <= selection.count_by(entry.creator, offered)
-    shelf.offer(entry)
-  }
-
+  prove offered.all_distinct(entry => entry)
+  var shelf = Shelf.of(offered, rules.per_creator)
   shelf.fill(
     Round.reserved.limits(rules, offered.size),
     edit newcomers,
@@ -176,6 +168,27 @@ type Shelf { chosen: Selection, ids: Set<VideoId> = Set() }
   claim every id in @ids {
     any entry in @chosen.entries { entry.id == id }
   }
+
+fn Shelf.of(entries: [Entry], per_creator: Size) -> Shelf {
+  proved require entries.all_distinct(entry => entry.id)
+  proved require every creator: CreatorId { selection.count_by(creator, entries) <= per_creator }
+
+  claim result.chosen.entries == entries and result.chosen.per_creator == per_creator
+
+  var shelf = Shelf { chosen: Selection.new(per_creator) }
+  for done, entry in entries {
+    invariant shelf.chosen.entries == entries[..done] and shelf.chosen.per_creator == per_creator
+
+    // These steps keep the proof short for an importer, who doesn't get proofs/found.
+    prove not shelf.ids.has(entry.id)
+    prove selection.count_by(entry.creator, entries[..done])
+      < selection.count_by(entry.creator, entries)
+    prove entries[..done + 1] == entries[..done] + [entry]
+    shelf.offer(entry)
+  }
+
+  shelf
+}
 
 // Adds the entry, unless it's already on or its creator is at the limit.
 inline fn Shelf.offer(edit self, entry: Entry) {
