@@ -145,7 +145,6 @@ pub fn choose(
   claim every entry in result.entries { 0 <= entry.position < request.videos.size }
 
   proof ids_tell_entries_apart(request)
-  prove offered.all_distinct(entry => entry)
   var shelf = Shelf.of(offered, rules.per_creator)
   shelf.fill(
     Round.reserved.limits(rules, offered.size),
@@ -183,7 +182,6 @@ fn Shelf.of(entries: [Entry], per_creator: Size) -> Shelf {
     prove not shelf.ids.has(entry.id)
     prove selection.count_by(entry.creator, entries[..done])
       < selection.count_by(entry.creator, entries)
-    prove entries[..done + 1] == entries[..done] + [entry]
     shelf.offer(entry)
   }
 
