@@ -1,22 +1,26 @@
 # Notes
 
 ## Open questions
-None.
+The pin's ticket says that the pinned video gets a slot, and doesn't mention these clashes with the rules below. For now the rules win, and the shelf is then as it would be with no pin.
+- **Should a pin give way to trial picks?** It does, at a turn whose trial picks take the whole shelf, or all the slots that its creator may have. Otherwise a waiting video would miss its trial (rule 10), or the size or the creator limit would be broken. That can be every turn: when K is the size, or when the limit is 1, every waiting creator gets an offer at each turn, and the pin's creator is one of them. A limit of 2 or more, with fewer trial slots than the size, always leaves room.
+- **Should a blocked video stay off when it's pinned?** It does (rule 1). So does any pin if the creator limit is 0 (rule 2).
 
 ## Rules that must always hold
-These hold for every shelf, with or without trial slots, and at every turn.
+These hold for every shelf, with or without trial slots or a pin, and at every turn.
 1. A blocked video never appears on the shelf.
 2. No creator has more videos on the shelf than the limit.
 3. With everything else equal, an extra dislike never raises a score, whichever other counts are missing.
 4. Every score is a whole number, identical to the plain version's, and its breakdown adds up to it.
 5. The shelf runs from the highest score down, with ties going to the lower identifier, and has no video twice.
-6. Newcomers that reach the minimum score get the reserved slots, unless too few of them are allowed on, or the trial picks leave too little room. Trial picks use up none of them.
+6. Newcomers that reach the minimum score get the reserved slots, unless too few of them are allowed on, or the trial picks and the pinned video leave too little room. Neither of those uses one up.
 7. No slot is left empty while some video is allowed to fill it.
-8. A video only gives way to better ones, to trial picks and to newcomers in reserved slots, and each pick is one of the catalog's videos, with its own score.
-9. A newcomer below the minimum score never keeps a better video off the shelf.
+8. A video only gives way to better ones, to trial picks, to the pinned video and to newcomers in reserved slots, and each pick is one of the catalog's videos, with its own score.
+9. A newcomer below the minimum score never keeps a better video off the shelf, unless it's pinned.
 10. In any run of consecutive turns as long as the cycle, if that isn't 0, every waiting video that stays unblocked is a trial pick at least once, whatever else is blocked at each turn.
 11. Creators take turns at the trial slots, so more uploads win no more of them, and blocking moves no other creator's turn.
 12. The same inputs give the same shelf, whatever the order of the videos or of the calls. A turn that makes no offers gives the shelf that `fill` does.
+13. The pinned video is on the shelf, and is the only pick that's marked as pinned, unless it's blocked or isn't in the catalog, or the limits and the trial picks leave it no room.
+14. A pin changes no score, no trial pick and none of a rotation's three planning numbers.
 
 ## Other rules
 - A rate needs both of its counts. So if the plays are missing or 0, the finishes don't change the video's completion rate, and neither they nor the dislikes count toward an average.
@@ -30,8 +34,9 @@ These hold for every shelf, with or without trial slots, and at every turn.
 - A video with no age fades as one of its category's average age does, and is never a newcomer.
 - The dislike penalty and the bonus don't fade, and a score can be negative.
 - A newcomer is a young, little-shown video, whoever made it.
-- The caller reserves the slots. They're filled before all but the trial slots, even if a creator's newcomer then keeps that creator's own hit off the shelf.
-- A newcomer that reaches the minimum and would have made the shelf anyway still uses a reserved slot, unless it's a trial pick. Neither kind of slot moves a video up the list.
+- The caller reserves the slots. They're filled before all but the trial slots and the pin's, even if a creator's newcomer then keeps that creator's own hit off the shelf.
+- A newcomer that reaches the minimum and would have made the shelf anyway still uses a reserved slot, unless it's a trial pick or pinned. Neither kind of slot moves a video up the list.
 - Reserving more slots than the shelf has reserves them all. A size or a creator limit of 0 gives an empty shelf.
 - The slot of an offer that lapses is an ordinary one, and not an extra reserved slot.
+- The pinned video counts toward its creator's limit, so it can keep that creator's better videos off, and its newcomers out of the reserved slots.
 - Turn 0 doesn't follow turn 2^64 - 1, so a count that wraps around starts a new run of turns.
