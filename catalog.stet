@@ -122,19 +122,27 @@ pub fn Catalog.fill(
     }
   }
 
-  for_reserved = Search { round: :reserved, rules, weights }
+  placed = picking.place([], @find_pinned(rules, weights), rules, blocked)
+  for_reserved = Search { round: :reserved, rules, weights, placed: placed.size }
   for_any_slot = Search { round: :open, rules, weights }
   found = parallel.filled_by(@search_count(), number => {
     (@search_part(number, for_reserved, blocked), @search_part(number, for_any_slot, blocked))
   })
 
-  spec request = Request { videos: @videos, rules, blocked, weights, offered: [] }
+  spec request = Request { videos: @videos, rules, blocked, weights, offered: [], placed }
   var newcomers = found.map(lists => lists.0[..]), best = found.map(lists => lists.1[..])
   proof parts_cover_the_catalog(self, newcomers, for_reserved, request)
   proof parts_cover_the_catalog(self, best, for_any_slot, request)
-  picks = @choose([], edit newcomers, edit best, rules, weights, proof_only(request))
+  picks = @choose([], placed, edit newcomers, edit best, rules, weights, proof_only(request))
   proof picking.without_trial_picks(picks, rules)
   picks
+}
+
+// Returns none if there's no pin, or no video has its id.
+internal fn Catalog.find_pinned(self, rules: Rules, weights: Weights) -> Entry? {
+  id = try rules.pin
+  position = try @videos.find_where(video => video.id == id)
+  entry_for(@videos[position], position, i32(@explain(position, weights).total()))
 }
 
 // Fills a shelf that starts with trial picks. The caller has already found the best newcomers.
@@ -146,7 +154,7 @@ internal fn Catalog.fill_around(
   blocked: Set<VideoId>,
   weights: Weights,
 ) -> List<Pick> {
-  spec request = Request { videos: @videos, rules, blocked, weights, offered }
+  spec request = Request { videos: @videos, rules, blocked, weights, offered, placed: offered }
 
   proved require request.has_valid_offers(), request.is_covered([best_newcomers], :reserved)
 
@@ -157,25 +165,26 @@ internal fn Catalog.fill_around(
 
   var newcomers = [best_newcomers], best = found.map(list => list[..])
   proof parts_cover_the_catalog(self, best, for_any_slot, request)
-  @choose(offered, edit newcomers, edit best, rules, weights, proof_only(request))
+  @choose(offered, offered, edit newcomers, edit best, rules, weights, proof_only(request))
 }
 
 fn Catalog.choose(
   self,
   offered: [Entry],
+  placed: [Entry],
   edit newcomers: [[Entry]],
   edit best: [[Entry]],
   rules: Rules,
   weights: Weights,
   request: ProofOnly<Request>,
 ) -> List<Pick> {
-  proved require request.videos == @videos, request.offered == offered
+  proved require request.videos == @videos, request.offered == offered, request.placed == placed
   proved require request.rules == rules, request.weights == weights, request.has_valid_offers()
   proved require request.is_covered(newcomers, :reserved), request.is_covered(best, :open)
 
   claim request.is_met_by(result)
 
-  choice = picking.choose(rules, offered, edit newcomers, edit best, request)
+  choice = picking.choose(rules, placed, edit newcomers, edit best, request)
   picks = @picks_for(choice.entries, offered, rules, weights)
 
   // This ties each pick to its entry, which is all that the lemmas need.
@@ -227,6 +236,7 @@ fn Catalog.pick(self, position: Int, is_trial: Bool, rules: Rules, weights: Weig
     score: @explain(position, weights),
     is_newcomer: picking.is_newcomer(video, rules),
     is_trial,
+    is_pinned: rules.pin == video.id,
   }
 }
 

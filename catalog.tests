@@ -1,6 +1,6 @@
 import random
 import ./tests/plain
-import ./tests/samples { any_blocked, any_rules, any_videos, any_weights, likely_videos }
+import ./tests/samples { any_blocked, any_pin, any_rules, any_videos, any_weights, likely_videos }
 import ./video { CategoryId }
 
 test "the shelf doesn't depend on how the catalog is divided among cores" (seed: u64) {
@@ -14,6 +14,10 @@ test "the shelf doesn't depend on how the catalog is divided among cores" (seed:
   scores = List.filled_by(videos.size, position => catalog.explain(position, weights).total())
   expect catalog.fill(rules, blocked, weights).map(pick => pick.video)
     == plain.fill(videos, scores, rules, blocked)
+
+  pinned = Rules { ..rules, pin: any_pin(edit rng, videos) }
+  expect catalog.fill(pinned, blocked, weights).map(pick => pick.video)
+    == plain.fill(videos, scores, pinned, blocked)
 }
 
 test "a sweep finds exactly what a scan does" (seed: u64) {

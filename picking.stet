@@ -24,9 +24,18 @@ pub data Rules {
   newcomer_max_showings: u32 = 1_000,
   // A newcomer that scores less than this gets no reserved slot, and competes as any video does.
   newcomer_min_score: Int = 0,
+  // The video with this id gets a slot whatever its score or age, unless it's blocked, or the
+  // limits and the trial picks leave it no room. An id that isn't in the catalog changes nothing.
+  pin: VideoId? = none,
 }
 
-pub data Pick { video: Video, score: Breakdown, is_newcomer: Bool, is_trial: Bool = false }
+pub data Pick {
+  video: Video,
+  score: Breakdown,
+  is_newcomer: Bool,
+  is_trial: Bool = false,
+  is_pinned: Bool = false,
+}
 
 pub fn is_newcomer(video: Video, rules: Rules) -> Bool {
   video.age_hours is some(hours)
@@ -34,14 +43,14 @@ pub fn is_newcomer(video: Video, rules: Rules) -> Bool {
     and exposure(video) <= rules.newcomer_max_showings
 }
 
-// After any trial picks, the shelf is filled in two rounds.
+// Any trial picks and the pinned video are *placed* first. Then the shelf is filled in two rounds.
 pub type Round = reserved | open
 
-// These count all that's on the shelf by the end of the round. Trial picks use up no reserved slot.
-pub fn Round.limits(self, rules: Rules, trials: Size) -> Limits {
+// These count all that's on the shelf by the end of the round. Placed videos use no reserved slot.
+pub fn Round.limits(self, rules: Rules, placed: Size) -> Limits {
   Limits {
     size: if self is :reserved {
-      min(trials + rules.newcomer_slots, rules.size)
+      min(placed + rules.newcomer_slots, rules.size)
     } else {
       rules.size
     },
@@ -65,6 +74,8 @@ pub spec data Request {
   weights: Weights,
   // The trial picks.
   offered: List<Entry>,
+  // Those, and the pinned video if it has a slot.
+  placed: List<Entry>,
 }
 
 pub spec fn Request.limits(self, round: Round) -> Limits {
@@ -127,16 +138,31 @@ pub spec fn Choice.answers(self, request: Request) -> Bool {
     and are_in_order(@entries)
 }
 
-// Puts the offered videos on first. Then gives the reserved slots to the best newcomers that reach
+// Returns the offered videos, and then the pinned one if it may join them. It never takes an
+// offered video's slot, since the cycle promises each waiting video its trial.
+pub fn place(offered: [Entry], pinned: Entry?, rules: Rules, blocked: Set<VideoId>) -> List<Entry> {
+  var placed = copy offered
+  if pinned is some(pin)
+      and not blocked.has(pin.id)
+      and not offered.has(pin)
+      and offered.size < rules.size
+      and offered.count(entry => entry.creator == pin.creator) < rules.per_creator {
+    placed.push(pin)
+  }
+
+  placed
+}
+
+// Puts the placed videos on first. Then gives the reserved slots to the best newcomers that reach
 // the minimum, and the rest to the best videos that remain.
 pub fn choose(
   rules: Rules,
-  offered: [Entry],
+  placed: [Entry],
   edit newcomers: [[Entry]],
   edit best: [[Entry]],
   request: ProofOnly<Request>,
 ) -> Choice {
-  proved require request.rules == rules, request.offered == offered
+  proved require request.rules == rules, request.placed == placed
   proved require request.has_unique_ids(), request.has_valid_offers()
   proved require request.is_covered(newcomers, :reserved), request.is_covered(best, :open)
 
@@ -145,15 +171,15 @@ pub fn choose(
   claim every entry in result.entries { 0 <= entry.position < request.videos.size }
 
   proof ids_tell_entries_apart(request)
-  var shelf = Shelf.of(offered, rules.per_creator)
+  var shelf = Shelf.of(placed, rules.per_creator)
   shelf.fill(
-    Round.reserved.limits(rules, offered.size),
+    Round.reserved.limits(rules, placed.size),
     edit newcomers,
     proof_only(:reserved),
     request,
   )
   spec after_reserved = shelf.chosen.entries
-  shelf.fill(Round.open.limits(rules, offered.size), edit best, proof_only(:open), request)
+  shelf.fill(Round.open.limits(rules, placed.size), edit best, proof_only(:open), request)
   spec after_open = shelf.chosen.entries
 
   var entries = (take shelf.chosen).finish()

@@ -144,7 +144,15 @@ pub fn Rotation.fill(self, turn: u64, blocked: Set<VideoId>) -> List<Pick> {
   limits = Round.reserved.limits(@rules, offered.size)
   newcomers = if offered.size < limits.size { @queues.best(limits, blocked) } else { [] }
 
-  spec request = Request { videos, rules: @rules, blocked, weights: @weights, offered }
+  spec request = Request {
+    videos,
+    rules: @rules,
+    blocked,
+    weights: @weights,
+    offered,
+    placed: offered,
+  }
+
   prove every entry: Entry {
     request.admits(entry, :reserved) == (@queues.waiting.has(entry) and not blocked.has(entry.id))
   }

@@ -97,8 +97,8 @@ pub fn is_newcomer(video: Video, rules: Rules) -> Bool {
   age <= rules.newcomer_max_age_hours and times_seen(video) <= rules.newcomer_max_showings
 }
 
-// Starts with any offered videos. Then fills one slot at a time, each with the best video that may
-// have it.
+// Starts with any offered videos. Then fills one slot at a time, with the pinned video if it's
+// allowed on, and otherwise with the best video that may have the slot.
 pub fn fill(
   videos: [Video],
   scores: [Int],
@@ -110,7 +110,7 @@ pub fn fill(
   ranked = order.map(at => videos[at])
   too_low =
     Set.of(order.filter(at => scores[at] < rules.newcomer_min_score).map(at => videos[at].id))
-  var chosen = copy offered
+  var chosen = copy offered, reserved_left = Int(rules.newcomer_slots)
   while chosen.size < rules.size {
     allowed = ranked.filter(video => {
       not blocked.has(video.id)
@@ -120,8 +120,12 @@ pub fn fill(
 
     best = allowed.first() else break
     newcomer = allowed.first_where(video => is_newcomer(video, rules) and not too_low.has(video.id))
-    is_reserved = chosen.size - offered.size < rules.newcomer_slots
-    chosen.push(if is_reserved { newcomer else best } else { best })
+    if allowed.first_where(video => rules.pin == video.id) is some(pinned) {
+      chosen.push(pinned)
+    } else {
+      chosen.push(if reserved_left > 0 { newcomer else best } else { best })
+      reserved_left -= 1
+    }
   }
 
   ranked.filter(video => chosen.has(video))
@@ -140,6 +144,7 @@ pub fn picks(
     score: breakdown(video, videos, weights),
     is_newcomer: is_newcomer(video, rules),
     is_trial: offered.has(video),
+    is_pinned: rules.pin == video.id,
   })
 }
 

@@ -105,6 +105,11 @@ pub fn lenient_rules(edit rng: Rng) -> Rules {
   Rules { ..any_rules(edit rng), newcomer_max_age_hours: 2000, newcomer_max_showings: 20_000 }
 }
 
+// It's usually one of the videos.
+pub fn any_pin(edit rng: Rng, videos: [Video]) -> VideoId {
+  if rng.chance(0.9) and rng.choice(videos) is some(video) { video.id } else { VideoId(rng.next()) }
+}
+
 pub fn any_turn(edit rng: Rng) -> u64 {
   match rng.below(4) {
     0 => u64(rng.below(20))

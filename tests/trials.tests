@@ -1,6 +1,6 @@
 // Trial slots, with shelves that were worked out by hand.
 
-import shelf { Catalog, Rotation, Rules, Video, VideoId }
+import shelf { Catalog, Pick, Rotation, Rules, Video, VideoId }
 
 const hit = Video {
   id: 1,
@@ -16,7 +16,7 @@ const hit = Video {
 const untried = Video { ..hit, showings: 0, plays: 0, finishes: 0 }
 const tried = Video { ..untried, showings: 500, plays: 50 }
 
-const videos: List<Video> = [
+pub const videos: List<Video> = [
   hit,
   Video { ..hit, id: 2, creator: 2, finishes: 800 },
   Video { ..hit, id: 3, creator: 3, finishes: 700 },
@@ -29,7 +29,7 @@ const videos: List<Video> = [
   Video { ..tried, id: 81, creator: 8, age_hours: 1, dislikes: 50 },
 ]
 
-const three = Rules { size: 3, per_creator: 1, newcomer_slots: 0 }
+pub const three = Rules { size: 3, per_creator: 1, newcomer_slots: 0 }
 
 // Every case is tried with the videos in both orders.
 fn prepare(rules: Rules, trial_slots: Size, is_reversed: Bool) -> Rotation {
@@ -41,11 +41,18 @@ fn plan(rotation: Rotation) -> (Int, Int, Int) {
   (rotation.waiting_creators, rotation.waiting_videos, rotation.cycle)
 }
 
-// A star marks a trial pick.
-fn shown(rotation: Rotation, turn: u64, blocked: [VideoId] = []) -> Text {
-  rotation.fill(turn, Set.of(blocked))
-    .map(pick => "{pick.video.id}{if pick.is_trial { "*" } else { "" }}")
+// A star marks a trial pick, and a caret the pinned video.
+pub fn listed(picks: [Pick]) -> Text {
+  picks
+    .map(pick => {
+      (star, caret) = (if pick.is_trial { "*" } else { "" }, if pick.is_pinned { "^" } else { "" })
+      "{pick.video.id}{star}{caret}"
+    })
     .join(", ")
+}
+
+fn shown(rotation: Rotation, turn: u64, blocked: [VideoId] = []) -> Text {
+  listed(rotation.fill(turn, Set.of(blocked)))
 }
 
 test "the videos have the scores that these cases rely on" {

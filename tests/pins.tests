@@ -1,0 +1,87 @@
+// Pins, with shelves that were worked out by hand, and then with random catalogs.
+
+import random
+import shelf { Catalog, Pick, Rules, VideoId }
+import ./plain
+import ./samples { any_blocked, any_pin, any_videos, any_weights, lenient_rules, likely_videos }
+import ./trials { listed, three, videos }
+
+// Every case is tried with the videos in both orders.
+fn picks_of(rules: Rules, blocked: [VideoId] = []) -> List<Pick> {
+  picks = Catalog.new(videos).fill(rules, Set.of(blocked))
+  expect Catalog.new(videos.reversed()).fill(rules, Set.of(blocked)) == picks
+  picks
+}
+
+fn shelf_of(rules: Rules, blocked: [VideoId] = []) -> Text { listed(picks_of(rules, blocked)) }
+
+test "the pinned video takes a better one's slot, and keeps its own score" {
+  expect shelf_of(three) == "1, 53, 2"
+  picks = picks_of(Rules { ..three, pin: 4 })
+  expect listed(picks) == "1, 53, 4^"
+  expect picks[2].score.total() == 3104
+}
+
+test "a newcomer below the minimum can be pinned" {
+  picks = picks_of(Rules { ..three, pin: 81 })
+  expect listed(picks) == "1, 53, 81^"
+  expect picks[2].is_newcomer
+}
+
+test "the pinned video is marked even if it would have got on anyway" {
+  expect shelf_of(Rules { ..three, pin: 2 }) == "1, 53, 2^"
+}
+
+test "a pin that isn't in the catalog changes nothing" {
+  expect shelf_of(Rules { ..three, pin: 99 }) == "1, 53, 2"
+  expect Catalog.new([]).fill(Rules { ..three, pin: 99 }, Set()) == []
+}
+
+test "the pinned video keeps its place in the order" {
+  expect shelf_of(Rules { ..three, size: 10, pin: 4 }) == "1, 53, 2, 71, 3, 4^, 81"
+}
+
+test "the pinned video goes on before the reserved slots, and doesn't use one up" {
+  rules = Rules { ..three, size: 2, newcomer_slots: 1 }
+  expect shelf_of(rules) == "1, 53"
+  expect shelf_of(Rules { ..rules, pin: 71 }) == "53, 71^"
+  expect shelf_of(Rules { ..rules, size: 1, pin: 4 }) == "4^"
+}
+
+test "a reserved slot passes over the pinned video, and over its creator's at the limit" {
+  rules = Rules { ..three, size: 2, newcomer_slots: 1 }
+  expect shelf_of(Rules { ..rules, pin: 53 }) == "53^, 71"
+  expect shelf_of(Rules { ..rules, pin: 51 }) == "71, 51^"
+}
+
+test "the pinned video counts toward its creator's limit" {
+  expect shelf_of(Rules { ..three, pin: 11 }) == "53, 2, 11^"
+  expect shelf_of(Rules { ..three, per_creator: 2, pin: 11 }) == "1, 53, 11^"
+}
+
+test "a pin gets no slot if the size or the creator limit is 0" {
+  expect shelf_of(Rules { ..three, size: 0, pin: 4 }) == ""
+  expect shelf_of(Rules { ..three, per_creator: 0, pin: 4 }) == ""
+}
+
+test "a blocked video stays off when it's pinned, and its slot is an ordinary one" {
+  expect shelf_of(Rules { ..three, pin: 4 }, [4]) == "1, 53, 2"
+  expect shelf_of(Rules { ..three, size: 2, newcomer_slots: 1, pin: 11 }, [11]) == "1, 53"
+}
+
+test "a pin works with the largest limits" {
+  most = 1 << 56
+  expect shelf_of(Rules { size: most, per_creator: most, newcomer_slots: most, pin: 4 })
+    == "1, 53, 2, 52, 71, 51, 3, 11, 4^, 81"
+}
+
+test "a shelf with a pin is the plain version's, whatever order the videos come in" (seed: u64) {
+  var rng = random.new(seed)
+  count = rng.below(50)
+  given = if rng.chance(0.5) { any_videos(edit rng, count) } else { likely_videos(edit rng, count) }
+  rules = Rules { ..lenient_rules(edit rng), pin: any_pin(edit rng, given) }
+  (blocked, weights) = (any_blocked(edit rng, given), any_weights(edit rng))
+  expected = plain.picks(given, rules, blocked, weights)
+  expect Catalog.new(given).fill(rules, blocked, weights) == expected
+  expect Catalog.new(given.reversed()).fill(rules, blocked, weights) == expected
+}
