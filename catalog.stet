@@ -145,16 +145,18 @@ internal fn Catalog.find_pinned(self, rules: Rules, weights: Weights) -> Entry? 
   entry_for(@videos[position], position, i32(@explain(position, weights).total()))
 }
 
-// Fills a shelf that starts with trial picks. The caller has already found the best newcomers.
+// Fills a shelf that starts with the placed videos, of which the offered ones are trial picks. The
+// caller has already found the best newcomers.
 internal fn Catalog.fill_around(
   self,
   offered: [Entry],
+  placed: [Entry],
   best_newcomers: [Entry],
   rules: Rules,
   blocked: Set<VideoId>,
   weights: Weights,
 ) -> List<Pick> {
-  spec request = Request { videos: @videos, rules, blocked, weights, offered, placed: offered }
+  spec request = Request { videos: @videos, rules, blocked, weights, offered, placed }
 
   proved require request.has_valid_offers(), request.is_covered([best_newcomers], :reserved)
 
@@ -165,7 +167,7 @@ internal fn Catalog.fill_around(
 
   var newcomers = [best_newcomers], best = found.map(list => list[..])
   proof parts_cover_the_catalog(self, best, for_any_slot, request)
-  @choose(offered, offered, edit newcomers, edit best, rules, weights, proof_only(request))
+  @choose(offered, placed, edit newcomers, edit best, rules, weights, proof_only(request))
 }
 
 fn Catalog.choose(

@@ -22,6 +22,8 @@ pub type Rotation {
   pub readonly cycle: Int,
   offers_per_turn: Size,
   queues: Queues,
+  // It's found once, since that reads the whole catalog.
+  pinned: Entry?,
 }
   claim are_the_waiting(@queues.waiting, @catalog.videos, @rules, @weights)
   claim @waiting_videos
@@ -84,6 +86,7 @@ pub fn Rotation.new(
   }
 
   cycle = queues.cycle(offers_per_turn)
+  pinned = catalog.find_pinned(rules, weights)
   Rotation {
     catalog,
     rules,
@@ -93,6 +96,7 @@ pub fn Rotation.new(
     cycle,
     offers_per_turn,
     queues,
+    pinned,
   }
 }
 
@@ -141,17 +145,11 @@ pub fn Rotation.fill(self, turn: u64, blocked: Set<VideoId>) -> List<Pick> {
   }
 
   offered = @queues.offers(turn, @offers_per_turn, blocked)
-  limits = Round.reserved.limits(@rules, offered.size)
-  newcomers = if offered.size < limits.size { @queues.best(limits, blocked) } else { [] }
+  placed = picking.place(offered, @pinned, @rules, blocked)
+  limits = Round.reserved.limits(@rules, placed.size)
+  newcomers = if placed.size < limits.size { @queues.best(limits, blocked) } else { [] }
 
-  spec request = Request {
-    videos,
-    rules: @rules,
-    blocked,
-    weights: @weights,
-    offered,
-    placed: offered,
-  }
+  spec request = Request { videos, rules: @rules, blocked, weights: @weights, offered, placed }
 
   prove every entry: Entry {
     request.admits(entry, :reserved) == (@queues.waiting.has(entry) and not blocked.has(entry.id))
@@ -163,7 +161,7 @@ pub fn Rotation.fill(self, turn: u64, blocked: Set<VideoId>) -> List<Pick> {
   }
 
   proof selection.one_each_fits(offered, request.limits(:open))
-  picks = @catalog.fill_around(offered, newcomers, @rules, blocked, @weights)
+  picks = @catalog.fill_around(offered, placed, newcomers, @rules, blocked, @weights)
   prove every pick in picks {
     every entry in offered {
       if entry.id == pick.video.id { pick.video == videos[entry.position] }

@@ -4,7 +4,7 @@ import random
 import shelf { Catalog, Pick, Rules, VideoId }
 import ./plain
 import ./samples { any_blocked, any_pin, any_videos, any_weights, lenient_rules, likely_videos }
-import ./trials { listed, three, videos }
+import ./trials { listed, plan, prepare, shown, three, videos }
 
 // Every case is tried with the videos in both orders.
 fn picks_of(rules: Rules, blocked: [VideoId] = []) -> List<Pick> {
@@ -73,6 +73,53 @@ test "a pin works with the largest limits" {
   most = 1 << 56
   expect shelf_of(Rules { size: most, per_creator: most, newcomer_slots: most, pin: 4 })
     == "1, 53, 2, 52, 71, 51, 3, 11, 4^, 81"
+}
+
+test "the pinned video has a slot at each turn, and changes no planning number" {
+  is_reversed = each(false, true)
+  rotation = prepare(Rules { ..three, pin: 4 }, 1, is_reversed)
+  expect plan(rotation) == (3, 5, 9)
+  expect shown(rotation, 0) == "53, 11*, 4^"
+  expect shown(rotation, 1) == "1, 51*, 4^"
+  expect shown(rotation, 2) == "1, 71*, 4^"
+  expect shown(prepare(Rules { ..three, newcomer_slots: 1, pin: 4 }, 1, is_reversed), 1)
+    == "71, 51*, 4^"
+}
+
+test "a pinned trial pick has both marks, and takes one slot" {
+  rotation = prepare(Rules { ..three, pin: 71 }, 1, each(false, true))
+  expect plan(rotation) == (3, 5, 9)
+  expect shown(rotation, 1) == "1, 71^, 51*"
+  expect shown(rotation, 2) == "1, 53, 71*^"
+}
+
+test "a pinned trial pick leaves the reserved slots as they were" {
+  rules = Rules { ..three, per_creator: 2, newcomer_slots: 1, pin: 71 }
+  expect shown(prepare(rules, 1, each(false, true)), 2) == "1, 53, 71*^"
+}
+
+test "the pinned video gives way to its creator's trial pick, only if that reaches the limit" {
+  is_reversed = each(false, true)
+  rotation = prepare(Rules { ..three, pin: 1 }, 1, is_reversed)
+  expect shown(rotation, 0) == "53, 2, 11*"
+  expect shown(rotation, 0, [11]) == "1^, 53, 2"
+  expect shown(rotation, 1) == "1^, 2, 51*"
+  expect shown(prepare(Rules { ..three, per_creator: 2, pin: 1 }, 1, is_reversed), 0)
+    == "1^, 53, 11*"
+}
+
+test "the pinned video gives way to trial picks that fill the shelf, unless an offer lapses" {
+  rotation = prepare(Rules { ..three, pin: 4 }, 3, each(false, true))
+  expect plan(rotation) == (3, 5, 3)
+  expect shown(rotation, 0) == "71*, 51*, 11*"
+  expect shown(rotation, 0, [71]) == "51*, 11*, 4^"
+}
+
+test "a turn has no pinned video if that's blocked then, or isn't in the catalog" {
+  rotation = prepare(Rules { ..three, pin: 4 }, 1, each(false, true))
+  expect shown(rotation, 1, [4]) == "1, 2, 51*"
+  expect shown(rotation, 1) == "1, 51*, 4^"
+  expect shown(prepare(Rules { ..three, pin: 99 }, 1, false), 1) == "1, 2, 51*"
 }
 
 test "a shelf with a pin is the plain version's, whatever order the videos come in" (seed: u64) {

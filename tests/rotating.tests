@@ -4,7 +4,10 @@ import parallel
 import random { Rng }
 import shelf { Catalog, CreatorId, Pick, Rotation, Rules, Video, VideoId }
 import ./plain
-import ./samples { any_blocked, any_turn, any_videos, any_weights, lenient_rules, likely_videos }
+import ./samples {
+  any_blocked, any_pin, any_turn, any_videos, any_weights, lenient_rules, likely_videos,
+}
+import ./trials { plan }
 
 fn any_rotation(edit rng: Rng, count: Size) -> Rotation {
   creators = u64(1 << rng.below(6))
@@ -80,6 +83,37 @@ test "with no trial slots, every turn gives the shelf that fill does" (seed: u64
     (lenient_rules(edit rng), any_blocked(edit rng, catalog.videos), any_weights(edit rng))
   expect Rotation.new(catalog, rules, 0, weights).fill(any_turn(edit rng), blocked)
     == catalog.fill(rules, blocked, weights)
+}
+
+fn with_any_pin(edit rng: Rng, rotation: Rotation, trial_slots: Size) -> Rotation {
+  rules = Rules { ..rotation.rules, pin: any_pin(edit rng, rotation.catalog.videos) }
+  Rotation.new(rotation.catalog, rules, trial_slots, rotation.weights)
+}
+
+test "a turn's shelf with a pin is the plain version's" (seed: u64) {
+  var rng = random.new(seed)
+  trial_slots = rng.below(7)
+  rotation = with_any_pin(edit rng, any_rotation(edit rng, rng.below(50)), trial_slots)
+  (videos, rules, weights) = (rotation.catalog.videos, rotation.rules, rotation.weights)
+  (turn, blocked) = (any_turn(edit rng), any_blocked(edit rng, videos))
+  offered = plain.turns(videos, rules, trial_slots, weights).offered(turn, blocked)
+  expect rotation.fill(turn, blocked) == plain.picks(videos, rules, blocked, weights, offered)
+}
+
+test "a pin changes no plan or trial pick, and nothing at all if it gets no slot" (seed: u64) {
+  var rng = random.new(seed)
+  (sample, trial_slots) = (any_rotation(edit rng, rng.below(200)), rng.below(7))
+  without = Rotation.new(sample.catalog, sample.rules, trial_slots, sample.weights)
+  pinned = with_any_pin(edit rng, sample, trial_slots)
+  expect plan(pinned) == plan(without)
+
+  for _ in 0..5 {
+    (turn, blocked) = (any_turn(edit rng), any_blocked(edit rng, sample.catalog.videos))
+    (picks, usual) = (pinned.fill(turn, blocked), without.fill(turn, blocked))
+    expect trial_videos(picks) == trial_videos(usual)
+    expect picks.size == usual.size
+    expect picks.any(pick => pick.is_pinned) or picks == usual
+  }
 }
 
 test "a flood of uploads wins its creator no extra turns" {

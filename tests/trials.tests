@@ -32,12 +32,12 @@ pub const videos: List<Video> = [
 pub const three = Rules { size: 3, per_creator: 1, newcomer_slots: 0 }
 
 // Every case is tried with the videos in both orders.
-fn prepare(rules: Rules, trial_slots: Size, is_reversed: Bool) -> Rotation {
+pub fn prepare(rules: Rules, trial_slots: Size, is_reversed: Bool) -> Rotation {
   catalog = Catalog.new(if is_reversed { videos.reversed() } else { videos })
   Rotation.new(Frozen.of(catalog), rules, trial_slots)
 }
 
-fn plan(rotation: Rotation) -> (Int, Int, Int) {
+pub fn plan(rotation: Rotation) -> (Int, Int, Int) {
   (rotation.waiting_creators, rotation.waiting_videos, rotation.cycle)
 }
 
@@ -51,7 +51,7 @@ pub fn listed(picks: [Pick]) -> Text {
     .join(", ")
 }
 
-fn shown(rotation: Rotation, turn: u64, blocked: [VideoId] = []) -> Text {
+pub fn shown(rotation: Rotation, turn: u64, blocked: [VideoId] = []) -> Text {
   listed(rotation.fill(turn, Set.of(blocked)))
 }
 
