@@ -1,8 +1,8 @@
 // Times a rotation's turns against plain shelves, on a million videos, and checks that every
-// waiting creator gets a turn.
+// waiting creator gets a turn, and that a pinned video is on every shelf.
 
 import random
-import shelf { Catalog, CreatorId, Rotation, Rules, Video, VideoId }
+import shelf { Catalog, CreatorId, Pick, Rotation, Rules, Video, VideoId }
 import ./main { is_newcomer, rules, typical_video }
 import ./refresh { any_video, video_count }
 
@@ -10,9 +10,10 @@ const trial_slots = 5
 const timed_turns = 1000
 const spammer = CreatorId(1 << 32)
 
-type WrongAnswer = too_few_trial_picks | creator_missed | turns_are_slow
+type WrongAnswer = too_few_trial_picks | creator_missed | pin_missed | turns_are_slow
 
-// With the argument `strict`, it also fails if a turn takes over twice as long as a shelf.
+// With the argument `strict`, it also fails if a turn takes over twice as long as a shelf, or if
+// a pin makes it take half as long again.
 fn main() {
   var rng = random.new(1)
   videos = List.filled_by(video_count, _ => any_video(edit rng))
@@ -20,6 +21,7 @@ fn main() {
   rotation = prepare("refresh.stet's videos", catalog, rules)
   check_every_creator(rotation)
   compare(rotation, Set())
+  check_pin(rotation)
   compare(rotation, Set.of(videos.filter(is_newcomer).map(video => video.id)))
   compare(prepare("no reserved slots", catalog, Rules { ..rules, newcomer_slots: 0 }), Set())
 
@@ -49,6 +51,7 @@ fn main() {
   crowded = prepare("main.stet's videos", younger, rules)
   check_every_creator(crowded)
   compare(crowded, Set())
+  check_pin(crowded)
 }
 
 fn prepare(name: Str, catalog: Frozen<Catalog>, shelf_rules: Rules) -> Rotation {
@@ -90,9 +93,51 @@ fn compare(rotation: Rotation, blocked: Set<VideoId>) {
     turns.push(middle - start)
   }
 
-  (turn, plain) = (turns.sorted()[timed_turns / 2], shelves.sorted()[timed_turns / 2])
+  (turn, plain) = (median(turns), median(shelves))
   Console.print(
     "  with {blocked.size} blocked, a turn takes {turn.micros()} µs and a shelf {plain.micros()} µs"
   )
-  if Env.args().any(arg => arg == "strict") and turn > plain * 2 { fail WrongAnswer.turns_are_slow }
+  if is_strict() and turn > plain * 2 { fail WrongAnswer.turns_are_slow }
 }
+
+// Pins a video with the lowest score, and times the turns against those of the same rotation
+// without it.
+fn check_pin(unpinned: Rotation) {
+  catalog = unpinned.catalog
+  worst = catalog.scores().find_min_by(score => score) else panic("the catalog isn't empty")
+  pin = catalog.videos[worst].id
+  pinned = prepare("the same with a pin", catalog, Rules { ..rules, pin })
+
+  var with_pin = List<Duration>(), without = List<Duration>()
+  for turn in 0..timed_turns {
+    start = Clock.monotonic()
+    picks = pinned.fill(u64(turn), Set())
+    middle = Clock.monotonic()
+    _ = unpinned.fill(u64(turn), Set())
+    without.push(Clock.monotonic() - middle)
+    with_pin.push(middle - start)
+    check_marked(picks, pin)
+  }
+
+  (turn, usual) = (median(with_pin), median(without))
+  Console.print("  a turn takes {turn.micros()} µs, and {usual.micros()} µs with no pin")
+  if is_strict() and turn * 2 > usual * 3 { fail WrongAnswer.turns_are_slow }
+
+  // The last video takes the longest to find.
+  last = catalog.videos[video_count - 1].id
+  shelves = List.filled_by(9, _ => {
+    start = Clock.monotonic()
+    check_marked(catalog.fill(Rules { ..rules, pin: last }, Set()), last)
+    Clock.monotonic() - start
+  })
+
+  Console.print("  a shelf takes {median(shelves).micros()} µs with the last video pinned")
+}
+
+fn check_marked(picks: [Pick], pin: VideoId) {
+  marked = picks.filter(pick => pick.is_pinned).map(pick => pick.video.id)
+  if picks.size != rules.size or marked != [pin] { fail WrongAnswer.pin_missed }
+}
+
+fn median(times: [Duration]) -> Duration { times.sorted()[times.size / 2] }
+fn is_strict() -> Bool { Env.args().any(arg => arg == "strict") }
