@@ -88,8 +88,15 @@ pub fn Catalog.fill(
   claim picking.is_ranked(result)
   claim every pick in result { not pick.is_trial }
 
-  // Each pick is one of the catalog's videos, with its own breakdown.
+  // Each pick is one of the catalog's videos, with its own breakdown, and is marked if it's pinned.
   claim every pick in result { picking.is_genuine(pick, @videos, rules, weights) }
+
+  // The pinned video is on, unless it's blocked or the shelf can have no video at all.
+  claim every video in @videos {
+    if rules.pin == video.id and is_left_off(video, result, blocked) {
+      rules.size == 0 or rules.per_creator == 0
+    }
+  }
 
   // No slot is left empty while some video is allowed to fill it.
   claim every video in @videos {
@@ -97,32 +104,37 @@ pub fn Catalog.fill(
   }
 
   // A newcomer that reaches the minimum is only left off if better newcomers have the reserved
-  // slots, or its creator's share.
+  // slots, or its creator's share. The pinned video counts toward that share, but has its own slot.
   claim every video in @videos {
     score = score_of(video, @videos, weights)
     if is_left_off(video, result, blocked) and picking.is_eligible(video, score, rules) {
-      ahead = picking.better_newcomers(result, video, score)
-      crowd_out(ahead, video, min(rules.newcomer_slots, rules.size), rules)
+      ahead = picking.placed_or_better_newcomers(result, video, score)
+      pins = result.count(pick => picking.is_placed(pick))
+      crowd_out(ahead, video, min(pins + rules.newcomer_slots, rules.size), rules)
     }
   }
 
-  // A video only gives way to better ones, and to the newcomers in the reserved slots.
+  // A video only gives way to better ones, to the pinned one and to newcomers in reserved slots.
   claim every video in @videos {
     if is_left_off(video, result, blocked) {
-      ahead = picking.better_or_reserved(result, video, score_of(video, @videos, weights), rules)
+      ahead =
+        picking.better_placed_or_reserved(result, video, score_of(video, @videos, weights), rules)
       crowd_out(ahead, video, rules.size, rules)
     }
   }
 
-  // A pick below the minimum never keeps a better video off. There'd be no room even without it.
+  // A pick below the minimum never keeps a better video off, unless it's pinned. There'd be no room
+  // even without it.
   claim every video in @videos {
     if is_left_off(video, result, blocked) {
-      ahead = picking.better_or_at_minimum(result, video, score_of(video, @videos, weights), rules)
+      ahead =
+        picking.better_pinned_or_at_minimum(result, video, score_of(video, @videos, weights), rules)
       crowd_out(ahead, video, rules.size, rules)
     }
   }
 
-  placed = picking.place([], @find_pinned(rules, weights), rules, blocked)
+  pinned = @find_pinned(rules, weights)
+  placed = picking.place([], pinned, rules, blocked)
   for_reserved = Search { round: :reserved, rules, weights, placed: placed.size }
   for_any_slot = Search { round: :open, rules, weights }
   found = parallel.filled_by(@search_count(), number => {
@@ -130,16 +142,17 @@ pub fn Catalog.fill(
   })
 
   spec request = Request { videos: @videos, rules, blocked, weights, offered: [], placed }
+  proof picking.the_start_is_valid(request, pinned)
   var newcomers = found.map(lists => lists.0[..]), best = found.map(lists => lists.1[..])
   proof parts_cover_the_catalog(self, newcomers, for_reserved, request)
   proof parts_cover_the_catalog(self, best, for_any_slot, request)
-  picks = @choose([], placed, edit newcomers, edit best, rules, weights, proof_only(request))
-  proof picking.without_trial_picks(picks, rules)
-  picks
+  @choose([], placed, edit newcomers, edit best, rules, weights, proof_only(request))
 }
 
 // Returns none if there's no pin, or no video has its id.
 internal fn Catalog.find_pinned(self, rules: Rules, weights: Weights) -> Entry? {
+  claim picking.is_the_pin(result, @videos, rules, weights)
+
   id = try rules.pin
   position = try @videos.find_where(video => video.id == id)
   entry_for(@videos[position], position, i32(@explain(position, weights).total()))
@@ -158,7 +171,7 @@ internal fn Catalog.fill_around(
 ) -> List<Pick> {
   spec request = Request { videos: @videos, rules, blocked, weights, offered, placed }
 
-  proved require request.has_valid_offers(), request.is_covered([best_newcomers], :reserved)
+  proved require request.has_valid_start(), request.is_covered([best_newcomers], :reserved)
 
   claim request.is_met_by(result)
 
@@ -181,7 +194,7 @@ fn Catalog.choose(
   request: ProofOnly<Request>,
 ) -> List<Pick> {
   proved require request.videos == @videos, request.offered == offered, request.placed == placed
-  proved require request.rules == rules, request.weights == weights, request.has_valid_offers()
+  proved require request.rules == rules, request.weights == weights, request.has_valid_start()
   proved require request.is_covered(newcomers, :reserved), request.is_covered(best, :open)
 
   claim request.is_met_by(result)
@@ -193,6 +206,7 @@ fn Catalog.choose(
   prove picking.are_picks_of(picks, choice, request)
   proof picking.the_shelf_is_allowed(picks, choice, request)
   proof picking.the_shelf_is_fair(picks, choice, request)
+  proof picking.the_pin_only_gives_way_to_trials(picks, choice, request)
   picks
 }
 

@@ -79,7 +79,7 @@ pub spec data Request {
 }
 
 pub spec fn Request.limits(self, round: Round) -> Limits {
-  round.limits(@rules, min(@offered.size, @rules.size))
+  round.limits(@rules, min(@placed.size, @rules.size))
 }
 
 pub spec fn Request.has_unique_ids(self) -> Bool {
@@ -92,13 +92,38 @@ pub spec fn Request.admits(self, entry: Entry, round: Round) -> Bool {
     and round.accepts(@videos[entry.position], entry.score, @rules)
 }
 
-// The trial picks are waiting videos that fit on a shelf together.
-pub spec fn Request.has_valid_offers(self) -> Bool {
-  fit(@offered, @limits(:open)) and every entry in @offered { @admits(entry, :reserved) }
+// The trial picks are waiting videos, and the placed videos fit on a shelf together.
+pub spec fn Request.has_valid_start(self) -> Bool {
+  fit(@placed, @limits(:open))
+    and (every entry in @offered { @admits(entry, :reserved) })
+    and (every entry in @placed { @admits(entry, :open) })
+    and @places_the_pin()
+}
+
+// The trial picks are followed by the pinned video alone, if they leave room for it.
+pub spec fn Request.places_the_pin(self) -> Bool {
+  opaque
+
+  @offered.is_prefix_of(@placed)
+    and (every entry in @placed { @offered.has(entry) or @rules.pin == entry.id })
+    and every entry: Entry {
+      if @admits(entry, :open) and @rules.pin == entry.id {
+        @placed.has(entry) or not leave_room(@offered, entry.creator, @limits(:open))
+      }
+    }
+}
+
+// This is the entry of the video that the pin names, or none if there's no such video.
+pub spec fn is_the_pin(pinned: Entry?, videos: [Video], rules: Rules, weights: Weights) -> Bool {
+  if pinned is some(entry) {
+    is_entry(entry, videos, weights) and rules.pin == entry.id
+  } else {
+    every video in videos { rules.pin != video.id }
+  }
 }
 
 // Each list is the best few of some of the round's candidates, and between them they cover all,
-// unless the trial picks leave the round no room.
+// unless the placed videos leave the round no room.
 pub spec fn Request.is_covered(self, lists: [[Entry]], round: Round) -> Bool {
   limits = @limits(round)
   (every list in lists { fit(list, limits) and are_in_order(list) })
@@ -106,7 +131,7 @@ pub spec fn Request.is_covered(self, lists: [[Entry]], round: Round) -> Bool {
       if merging.have(lists, entry) { @admits(entry, round) }
     })
     and every entry: Entry {
-      if @admits(entry, round) and @offered.size < limits.size {
+      if @admits(entry, round) and @placed.size < limits.size {
         any list in lists { is_fair_to(entry, list, limits) }
       }
     }
@@ -132,7 +157,7 @@ pub data Choice {
 }
 
 pub spec fn Choice.answers(self, request: Request) -> Bool {
-  request.is_round(:reserved, request.offered, @after_reserved)
+  request.is_round(:reserved, request.placed, @after_reserved)
     and request.is_round(:open, @after_reserved, @after_open)
     and is_permutation(@entries, @after_open)
     and are_in_order(@entries)
@@ -141,6 +166,8 @@ pub spec fn Choice.answers(self, request: Request) -> Bool {
 // Returns the offered videos, and then the pinned one if it may join them. It never takes an
 // offered video's slot, since the cycle promises each waiting video its trial.
 pub fn place(offered: [Entry], pinned: Entry?, rules: Rules, blocked: Set<VideoId>) -> List<Entry> {
+  claim result == with_pin(offered, pinned, rules, blocked)
+
   var placed = copy offered
   if pinned is some(pin)
       and not blocked.has(pin.id)
@@ -153,6 +180,23 @@ pub fn place(offered: [Entry], pinned: Entry?, rules: Rules, blocked: Set<VideoI
   placed
 }
 
+pub spec fn with_pin(
+  offered: [Entry],
+  pinned: Entry?,
+  rules: Rules,
+  blocked: Set<VideoId>,
+) -> [Entry] {
+  opaque
+
+  pin = pinned else return offered
+  has_room = leave_room(offered, pin.creator, Round.open.limits(rules, 0))
+  if has_room and not blocked.has(pin.id) and not offered.has(pin) {
+    offered + [pin]
+  } else {
+    offered
+  }
+}
+
 // Puts the placed videos on first. Then gives the reserved slots to the best newcomers that reach
 // the minimum, and the rest to the best videos that remain.
 pub fn choose(
@@ -163,7 +207,7 @@ pub fn choose(
   request: ProofOnly<Request>,
 ) -> Choice {
   proved require request.rules == rules, request.placed == placed
-  proved require request.has_unique_ids(), request.has_valid_offers()
+  proved require request.has_unique_ids(), request.has_valid_start()
   proved require request.is_covered(newcomers, :reserved), request.is_covered(best, :open)
 
   claim result.answers(request)
@@ -238,7 +282,7 @@ fn Shelf.fill(
   spec before = old @chosen.entries
 
   proved require request.has_unique_ids(), request.is_covered(lists, round)
-  proved require limits == request.limits(round), request.offered.size <= before.size
+  proved require limits == request.limits(round), request.placed.size <= before.size
   proved require @chosen.per_creator == limits.per_creator, fit(before, limits)
   proved require every entry in before { request.admits(entry, :open) }
 
@@ -282,7 +326,7 @@ fn Shelf.fill(
   }
 
   prove every entry: Entry {
-    if request.offered.size >= limits.size {
+    if request.placed.size >= limits.size {
       is_fair_despite(entry, @chosen.entries, limits, before)
     }
   }
@@ -309,11 +353,12 @@ spec fn count_by(creator: CreatorId, picks: [Pick]) -> Int {
   picks.count(pick => pick.video.creator == creator)
 }
 
-// The pick is one of the videos, with that video's own breakdown.
+// The pick is one of the videos, with that video's own breakdown and marks.
 pub spec fn is_genuine(pick: Pick, videos: [Video], rules: Rules, weights: Weights) -> Bool {
   videos.has(pick.video)
     and pick.score == definition.breakdown_of(pick.video, videos, weights)
     and pick.is_newcomer == is_newcomer(pick.video, rules)
+    and pick.is_pinned == (rules.pin == pick.video.id)
 }
 
 // The video is neither blocked nor on the shelf.
@@ -336,57 +381,65 @@ pub spec fn is_eligible(video: Video, score: Int, rules: Rules) -> Bool {
   is_newcomer(video, rules) and score >= rules.newcomer_min_score
 }
 
-// Trial picks don't compete for the reserved slots, so they aren't counted here.
+pub spec fn is_placed(pick: Pick) -> Bool { pick.is_trial or pick.is_pinned }
+
+// Placed videos don't compete for the reserved slots, so they aren't counted here.
 pub spec fn better_newcomers(picks: [Pick], video: Video, score: Int) -> [Pick] {
-  picks.filter(pick => pick.is_newcomer and not pick.is_trial and beats(pick, video, score))
+  picks.filter(pick => pick.is_newcomer and not is_placed(pick) and beats(pick, video, score))
 }
 
-pub spec fn trials_or_better_newcomers(picks: [Pick], video: Video, score: Int) -> [Pick] {
-  picks.filter(pick => pick.is_trial or (pick.is_newcomer and beats(pick, video, score)))
+pub spec fn placed_or_better_newcomers(picks: [Pick], video: Video, score: Int) -> [Pick] {
+  picks.filter(pick => is_placed(pick) or (pick.is_newcomer and beats(pick, video, score)))
 }
 
-// The reserved slots belong to the shelf's best newcomers that aren't trial picks, if they reach
-// the minimum.
+// The reserved slots belong to the shelf's best newcomers that weren't placed, if they reach the
+// minimum.
 pub spec fn has_reserved_slot(pick: Pick, picks: [Pick], rules: Rules) -> Bool {
   opaque
 
   pick.is_newcomer
-    and not pick.is_trial
+    and not is_placed(pick)
     and pick.score.total() >= rules.newcomer_min_score
     and better_newcomers(picks, pick.video, pick.score.total()).size < rules.newcomer_slots
 }
 
-pub spec fn better_or_reserved(picks: [Pick], video: Video, score: Int, rules: Rules) -> [Pick] {
-  picks.filter(pick => beats(pick, video, score) or has_reserved_slot(pick, picks, rules))
-}
-
-pub spec fn better_trial_or_reserved(
+pub spec fn better_placed_or_reserved(
   picks: [Pick],
   video: Video,
   score: Int,
   rules: Rules,
 ) -> [Pick] {
   picks.filter(
-    pick => beats(pick, video, score) or pick.is_trial or has_reserved_slot(pick, picks, rules)
+    pick => beats(pick, video, score) or is_placed(pick) or has_reserved_slot(pick, picks, rules)
   )
 }
 
-// All of the picks but those that are both worse than the video and below the newcomers' minimum.
-pub spec fn better_or_at_minimum(picks: [Pick], video: Video, score: Int, rules: Rules) -> [Pick] {
-  picks.filter(pick => beats(pick, video, score) or pick.score.total() >= rules.newcomer_min_score)
+// All of the picks but those that are worse than the video, not pinned, and below the newcomers'
+// minimum.
+pub spec fn better_pinned_or_at_minimum(
+  picks: [Pick],
+  video: Video,
+  score: Int,
+  rules: Rules,
+) -> [Pick] {
+  picks.filter(
+    pick => beats(pick, video, score)
+      or pick.is_pinned
+      or pick.score.total() >= rules.newcomer_min_score
+  )
 }
 
 // These are the reasons that there have to be for leaving off a video that isn't blocked.
 pub spec fn is_rightly_left_off(video: Video, score: Int, picks: [Pick], rules: Rules) -> Bool {
-  slots = min(picks.count(pick => pick.is_trial) + rules.newcomer_slots, rules.size)
+  slots = min(picks.count(pick => is_placed(pick)) + rules.newcomer_slots, rules.size)
 
   // There's no room for it, even without the worse picks that have ordinary slots, or without those
   // that are below the minimum. If it may have a reserved slot, none of those is left either.
   crowd_out(picks, video, rules.size, rules)
-    and crowd_out(better_trial_or_reserved(picks, video, score, rules), video, rules.size, rules)
-    and crowd_out(better_or_at_minimum(picks, video, score, rules), video, rules.size, rules)
+    and crowd_out(better_placed_or_reserved(picks, video, score, rules), video, rules.size, rules)
+    and crowd_out(better_pinned_or_at_minimum(picks, video, score, rules), video, rules.size, rules)
     and if is_eligible(video, score, rules) {
-      crowd_out(trials_or_better_newcomers(picks, video, score), video, slots, rules)
+      crowd_out(placed_or_better_newcomers(picks, video, score), video, slots, rules)
     }
 }
 
@@ -400,6 +453,11 @@ pub spec fn Request.is_met_by(self, picks: [Pick]) -> Bool {
     })
     and (every entry in @offered {
       any pick in picks { pick.video.id == entry.id }
+    })
+    and (every video in @videos {
+      if @rules.pin == video.id and is_left_off(video, picks, @blocked) {
+        crowd_out(picks.filter(pick => pick.is_trial), video, @rules.size, @rules)
+      }
     })
     and every video in @videos {
       if is_left_off(video, picks, @blocked) {

@@ -31,6 +31,7 @@ pub type Rotation {
   claim @waiting_creators == @queues.by_id.size and @cycle == @queues.cycle(@offers_per_turn)
   claim @offers_per_turn <= min(@rules.size, @waiting_creators)
   claim @offers_per_turn == 0 or @rules.per_creator > 0
+  claim picking.is_the_pin(@pinned, @catalog.videos, @rules, @weights)
 
 pub spec fn is_waiting(video: Video, videos: [Video], rules: Rules, weights: Weights) -> Bool {
   picking.is_eligible(video, score_of(video, videos, weights), rules)
@@ -132,12 +133,20 @@ pub fn Rotation.fill(self, turn: u64, blocked: Set<VideoId>) -> List<Pick> {
     }
   }
 
+  // The pinned video is on, unless it's blocked or the trial picks alone leave it no room.
+  claim every video in videos {
+    if @rules.pin == video.id and is_left_off(video, result, blocked) {
+      crowd_out(result.filter(pick => pick.is_trial), video, @rules.size, @rules)
+    }
+  }
+
   // No slot is left empty while some video is allowed to fill it.
   claim every video in videos {
     if is_left_off(video, result, blocked) { crowd_out(result, video, @rules.size, @rules) }
   }
 
-  // A video only gives way to better ones, to trial picks and to the newcomers in reserved slots.
+  // A video only gives way to better ones, to trial picks, to the pinned video and to the newcomers
+  // in reserved slots.
   claim every video in videos {
     if is_left_off(video, result, blocked) {
       picking.is_rightly_left_off(video, score_of(video, videos, @weights), result, @rules)
@@ -161,6 +170,7 @@ pub fn Rotation.fill(self, turn: u64, blocked: Set<VideoId>) -> List<Pick> {
   }
 
   proof selection.one_each_fits(offered, request.limits(:open))
+  proof picking.the_start_is_valid(request, @pinned)
   picks = @catalog.fill_around(offered, placed, newcomers, @rules, blocked, @weights)
   prove every pick in picks {
     every entry in offered {

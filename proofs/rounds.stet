@@ -5,7 +5,7 @@ part of picking
 // Each pick stands for the entry at the same place in the choice.
 pub spec fn are_picks_of(picks: [Pick], choice: Choice, request: Request) -> Bool {
   request.has_unique_ids()
-    and request.has_valid_offers()
+    and request.has_valid_start()
     and choice.answers(request)
     and picks.size == choice.entries.size
     and every at, pick in picks { is_pick_of(pick, choice.entries[at], request) }
@@ -17,6 +17,7 @@ pub spec fn is_pick_of(pick: Pick, entry: Entry, request: Request) -> Bool {
     and pick.score.total() == entry.score
     and pick.is_newcomer == is_newcomer(pick.video, request.rules)
     and pick.is_trial == request.offered.any(offer => offer.id == entry.id)
+    and pick.is_pinned == (request.rules.pin == entry.id)
 }
 
 spec fn entry_at(position: Int, request: Request) -> Entry {
@@ -39,6 +40,58 @@ proof fn ids_tell_entries_apart(request: Request) {
   }
 }
 
+pub proof fn the_start_is_valid(request: Request, pinned: Entry?) {
+  require request.has_unique_ids(),
+    is_the_pin(pinned, request.videos, request.rules, request.weights)
+  require fit(request.offered, request.limits(:open))
+  require every entry in request.offered { request.admits(entry, :reserved) }
+  require request.placed == with_pin(request.offered, pinned, request.rules, request.blocked)
+
+  claim request.has_valid_start()
+
+  ids_tell_entries_apart(request)
+  unfold with_pin(request.offered, pinned, request.rules, request.blocked)
+  unfold request.places_the_pin()
+}
+
+// A pinned video that wasn't placed finds no room in either round, so a pick's marks say whether it
+// was placed.
+proof fn the_marks_show_what_was_placed(choice: Choice, request: Request) {
+  require request.has_unique_ids(), request.has_valid_start(), choice.answers(request)
+
+  claim every entry in request.offered { request.placed.has(entry) }
+  claim every entry in choice.after_open {
+    request.placed.has(entry)
+      == (request.offered.any(offer => offer.id == entry.id) or request.rules.pin == entry.id)
+  } by {
+    ids_tell_entries_apart(request)
+    later = choice.after_open[request.offered.size..]
+    prove choice.after_open == request.offered + later
+    prove request.offered.has(entry) or selection.count_by(entry.creator, later) > 0
+  }
+
+  unfold request.places_the_pin()
+}
+
+pub proof fn the_pin_only_gives_way_to_trials(picks: [Pick], choice: Choice, request: Request) {
+  require are_picks_of(picks, choice, request), request.videos.size <= 1 << 48
+
+  spec trials = picks.filter(pick => pick.is_trial)
+
+  claim every position, video in request.videos {
+    if request.rules.pin == video.id and is_left_off(video, picks, request.blocked) {
+      crowd_out(trials, video, request.rules.size, request.rules)
+    }
+  } by {
+    entry = entry_at(position, request)
+    prove request.admits(entry, :open)
+    picks_are_as_many(request.offered, trials, video.creator, request)
+  }
+
+  picks_are_distinct(picks, choice, request)
+  unfold request.places_the_pin()
+}
+
 pub proof fn the_shelf_is_allowed(picks: [Pick], choice: Choice, request: Request) {
   require are_picks_of(picks, choice, request)
 
@@ -48,6 +101,7 @@ pub proof fn the_shelf_is_allowed(picks: [Pick], choice: Choice, request: Reques
   }
 
   picks_are_distinct(picks, choice, request)
+  the_marks_show_what_was_placed(choice, request)
   prove every id: VideoId { picks.count(pick => pick.video.id == id) <= 1 } by {
     an_id_counts_once(picks, id)
   }
@@ -131,8 +185,8 @@ proof fn reserved_picks_reach_the_minimum(picks: [Pick], video: Video, score: In
     if pick.is_trial { pick.score.total() >= rules.newcomer_min_score }
   }
 
-  spec fewer = better_trial_or_reserved(picks, video, score, rules)
-  spec more = better_or_at_minimum(picks, video, score, rules)
+  spec fewer = better_placed_or_reserved(picks, video, score, rules)
+  spec more = better_pinned_or_at_minimum(picks, video, score, rules)
 
   claim fewer.size <= more.size and count_by(video.creator, fewer) <= count_by(video.creator, more)
 
@@ -150,7 +204,7 @@ proof fn a_video_is_only_left_off_for_better(
   require are_picks_of(picks, choice, request), position < request.videos.size
 
   spec (video, rules) = (request.videos[position], request.rules)
-  spec ahead = better_trial_or_reserved(
+  spec ahead = better_placed_or_reserved(
     picks,
     video,
     definition.score_of(video, request.videos, request.weights),
@@ -165,6 +219,7 @@ proof fn a_video_is_only_left_off_for_better(
   (entry, limits) = (entry_at(position, request), request.limits(:open))
   ids_tell_entries_apart(request)
   picks_are_distinct(picks, choice, request)
+  the_marks_show_what_was_placed(choice, request)
   others = rivals(entry, choice.after_open, choice.after_reserved)
   prove request.admits(entry, :open) and not choice.after_open.has(entry)
   unfold is_fair_despite(entry, choice.after_open, limits, choice.after_reserved)
@@ -174,7 +229,7 @@ proof fn a_video_is_only_left_off_for_better(
       if is_pick_of(pick, rival, request) { ahead.has(pick) }
     }
   } by {
-    if choice.after_reserved.has(rival) and not request.offered.has(rival) {
+    if choice.after_reserved.has(rival) and not request.placed.has(rival) {
       the_first_round_is_reserved(pick, rival, picks, choice, request)
     }
   }
@@ -192,11 +247,11 @@ proof fn a_newcomer_is_only_left_off_for_better(
 
   spec (video, rules) = (request.videos[position], request.rules)
   spec score = definition.score_of(video, request.videos, request.weights)
-  spec ahead = trials_or_better_newcomers(picks, video, score)
-  spec trials = picks.count(pick => pick.is_trial)
+  spec ahead = placed_or_better_newcomers(picks, video, score)
+  spec placed = picks.count(pick => is_placed(pick))
 
   claim if is_left_off(video, picks, request.blocked) and is_eligible(video, score, rules) {
-    crowd_out(ahead, video, min(trials + rules.newcomer_slots, rules.size), rules)
+    crowd_out(ahead, video, min(placed + rules.newcomer_slots, rules.size), rules)
   }
 
   if not is_left_off(video, picks, request.blocked) or not is_eligible(video, score, rules) {
@@ -206,15 +261,16 @@ proof fn a_newcomer_is_only_left_off_for_better(
   (entry, limits) = (entry_at(position, request), request.limits(:reserved))
   ids_tell_entries_apart(request)
   picks_are_distinct(picks, choice, request)
-  others = rivals(entry, choice.after_reserved, request.offered)
+  the_marks_show_what_was_placed(choice, request)
+  others = rivals(entry, choice.after_reserved, request.placed)
   prove request.admits(entry, :reserved)
     and request.admits(entry, :open)
     and not choice.after_open.has(entry)
-  unfold is_fair_despite(entry, choice.after_reserved, limits, request.offered)
+  unfold is_fair_despite(entry, choice.after_reserved, limits, request.placed)
   prove not leave_room(others, video.creator, limits)
 
   prove every rival in others {
-    choice.after_open.has(rival) and request.admits(rival, :reserved)
+    choice.after_open.has(rival) and (request.placed.has(rival) or request.admits(rival, :reserved))
   }
 
   prove every rival in others {
@@ -222,24 +278,25 @@ proof fn a_newcomer_is_only_left_off_for_better(
       if is_pick_of(pick, rival, request) { ahead.has(pick) }
     }
   } by {
-    prove pick.is_trial or (pick.is_newcomer and beats(pick, video, entry.score))
+    prove is_placed(pick) or (pick.is_newcomer and beats(pick, video, entry.score))
   }
 
-  selection.rivals_fit(entry, choice.after_reserved, request.offered, limits)
-  trial_picks_were_offered(picks, choice, request)
+  selection.rivals_fit(entry, choice.after_reserved, request.placed, limits)
+  marked_picks_were_placed(picks, choice, request)
   picks_are_as_many(others, ahead, video.creator, request)
 }
 
-proof fn trial_picks_were_offered(picks: [Pick], choice: Choice, request: Request) {
+proof fn marked_picks_were_placed(picks: [Pick], choice: Choice, request: Request) {
   require are_picks_of(picks, choice, request)
 
-  claim picks.count(pick => pick.is_trial) <= request.offered.size
+  claim picks.count(pick => is_placed(pick)) <= request.placed.size
 
   picks_are_distinct(picks, choice, request)
+  the_marks_show_what_was_placed(choice, request)
   pigeonhole(
-    picks.filter(pick => pick.is_trial),
+    picks.filter(pick => is_placed(pick)),
     pick => pick.video.id,
-    request.offered.map(entry => entry.id),
+    request.placed.map(entry => entry.id),
   )
 }
 
@@ -251,15 +308,16 @@ proof fn the_first_round_is_reserved(
   request: Request,
 ) {
   require are_picks_of(picks, choice, request), is_pick_of(pick, entry, request)
-  require choice.after_reserved.has(entry), not request.offered.has(entry)
+  require choice.after_reserved.has(entry), not request.placed.has(entry)
 
   claim has_reserved_slot(pick, picks, request.rules)
 
   picks_are_distinct(picks, choice, request)
+  the_marks_show_what_was_placed(choice, request)
   better = better_newcomers(picks, pick.video, pick.score.total())
-  reserved = choice.after_reserved[request.offered.size..]
-  prove choice.after_reserved == request.offered + reserved
-  prove not pick.is_trial and request.admits(entry, :reserved) by {
+  reserved = choice.after_reserved[request.placed.size..]
+  prove choice.after_reserved == request.placed + reserved
+  prove not is_placed(pick) and request.admits(entry, :reserved) by {
     ids_tell_entries_apart(request)
   }
 
@@ -267,7 +325,7 @@ proof fn the_first_round_is_reserved(
   prove every other in choice.after_open {
     if request.admits(other, :reserved)
         and outranks(other, entry)
-        and not request.offered.has(other) {
+        and not request.placed.has(other) {
       ids.has(other.id)
     }
   } by {
@@ -286,7 +344,7 @@ proof fn no_better_newcomer_comes_later(
   request: Request,
 ) {
   require choice.answers(request), choice.after_reserved.has(entry), choice.after_open.has(better)
-  require request.admits(better, :reserved), outranks(better, entry), not request.offered.has(entry)
+  require request.admits(better, :reserved), outranks(better, entry), not request.placed.has(entry)
 
   claim choice.after_reserved.has(better)
 
@@ -294,7 +352,7 @@ proof fn no_better_newcomer_comes_later(
   if first.has(better) { return }
   prove selection.count_by(better.creator, first)
     < selection.count_by(better.creator, choice.after_open)
-  unfold is_fair_despite(better, first, request.limits(:reserved), request.offered)
+  unfold is_fair_despite(better, first, request.limits(:reserved), request.placed)
 }
 
 proof fn picks_are_as_many(entries: [Entry], picks: [Pick], creator: CreatorId, request: Request) {
@@ -314,18 +372,4 @@ proof fn picks_are_as_many(entries: [Entry], picks: [Pick], creator: CreatorId, 
     entry => entry.id,
     picks.filter(pick => pick.video.creator == creator).map(pick => pick.video.id),
   )
-}
-
-// With no trial picks, the reasons for leaving a video off needn't mention them.
-pub proof fn without_trial_picks(picks: [Pick], rules: Rules) {
-  require every pick in picks { not pick.is_trial }
-
-  claim picks.count(pick => pick.is_trial) == 0
-  claim every video: Video {
-    every score: Int {
-      trials_or_better_newcomers(picks, video, score) == better_newcomers(picks, video, score)
-        and better_trial_or_reserved(picks, video, score, rules)
-          == better_or_reserved(picks, video, score, rules)
-    }
-  }
 }
