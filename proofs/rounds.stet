@@ -50,8 +50,6 @@ pub proof fn the_start_is_valid(request: Request, pinned: Entry?) {
   claim request.has_valid_start()
 
   ids_tell_entries_apart(request)
-  unfold with_pin(request.offered, pinned, request.rules, request.blocked)
-  unfold request.places_the_pin()
 }
 
 // A pinned video that wasn't placed finds no room in either round, so a pick's marks say whether it
@@ -108,7 +106,6 @@ pub proof fn the_shelf_is_allowed(picks: [Pick], choice: Choice, request: Reques
 
   prove every creator: CreatorId { count_by(creator, picks) <= request.rules.per_creator } by {
     creators_count_alike(picks, choice.entries, creator)
-    sorting_keeps_the_counts(choice.entries, choice.after_open, creator)
   }
 }
 
@@ -128,12 +125,6 @@ proof fn creators_count_alike(picks: [Pick], entries: [Entry], creator: CreatorI
   if last >= 0 {
     creators_count_alike(picks[..last], entries[..last], creator)
   }
-}
-
-proof fn sorting_keeps_the_counts(sorted: [Entry], entries: [Entry], creator: CreatorId) {
-  require is_permutation(sorted, entries)
-
-  claim selection.count_by(creator, sorted) == selection.count_by(creator, entries)
 }
 
 proof fn picks_are_distinct(picks: [Pick], choice: Choice, request: Request) {
@@ -267,12 +258,12 @@ proof fn a_newcomer_is_only_left_off_for_better(
     and request.admits(entry, :open)
     and not choice.after_open.has(entry)
   unfold is_fair_despite(entry, choice.after_reserved, limits, request.placed)
-  prove not leave_room(others, video.creator, limits)
 
   prove every rival in others {
     choice.after_open.has(rival) and (request.placed.has(rival) or request.admits(rival, :reserved))
   }
 
+  // Whatever kept it out of the reserved round was placed, or is a better newcomer.
   prove every rival in others {
     every pick in picks {
       if is_pick_of(pick, rival, request) { ahead.has(pick) }
@@ -281,6 +272,7 @@ proof fn a_newcomer_is_only_left_off_for_better(
     prove is_placed(pick) or (pick.is_newcomer and beats(pick, video, entry.score))
   }
 
+  // No rival is counted twice, so there are as many such picks.
   selection.rivals_fit(entry, choice.after_reserved, request.placed, limits)
   marked_picks_were_placed(picks, choice, request)
   picks_are_as_many(others, ahead, video.creator, request)
@@ -317,9 +309,7 @@ proof fn the_first_round_is_reserved(
   better = better_newcomers(picks, pick.video, pick.score.total())
   reserved = choice.after_reserved[request.placed.size..]
   prove choice.after_reserved == request.placed + reserved
-  prove not is_placed(pick) and request.admits(entry, :reserved) by {
-    ids_tell_entries_apart(request)
-  }
+  prove not is_placed(pick) and request.admits(entry, :reserved)
 
   ids = reserved.map(each => each.id)
   prove every other in choice.after_open {
