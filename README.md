@@ -1,6 +1,6 @@
 # shelf
 
-A Stet package that scores videos by freshness, completion and uncertainty, and fills a shelf with the best of them. It limits each creator's share, reserves room for newcomers, and can give each of them a turn. A shelf of 50 from a million videos usually takes a fraction of a millisecond.
+A Stet package that scores videos by freshness, completion and uncertainty, and fills a shelf with the best of them. It limits each creator's share, reserves room for newcomers, and can give each of them a turn. An editor can pin a video to it. A shelf of 50 from a million videos usually takes a fraction of a millisecond.
 
 ## Using it
 
@@ -36,7 +36,7 @@ It prints:
 | Call | What it does |
 |-|-|
 | `Catalog.new(videos)` | Takes a snapshot, to use until the numbers change. It fails with `DuplicateId` if two videos share an id. Ages and counts are u32s, and there can be up to 2^31 videos, so that no total overflows. |
-| `catalog.fill(rules, blocked, weights)` | Returns the shelf, best first. Each `Pick` has the video, the breakdown of its score, and whether it's a newcomer or a [trial pick](#trial-slots). |
+| `catalog.fill(rules, blocked, weights)` | Returns the shelf, best first. Each `Pick` has the video, the breakdown of its score, and whether it's a newcomer, a [trial pick](#trial-slots) or [pinned](#a-pin). |
 | `catalog.scores(weights)` | Returns every score, in the order of `catalog.videos`. |
 | `catalog.explain(position, weights)` | Breaks down the score of any one video. |
 
@@ -116,11 +116,47 @@ turn 3 tries [4]
 
 **Whose turn it is.** Creators take turns, so more uploads win no more trial slots. A turn makes K offers, where K is the least of `trial_slots`, `size` and C, or 0 if `per_creator` is 0. Turn T makes those numbered T × K to T × K + K - 1. With the creators and each one's waiting videos in order of id, offer S goes to the creator at place S mod C, for its video at place (S ÷ C) mod N, where it has N. If that's blocked, the offer passes to the creator's next one that isn't, going round to the start. If they're all blocked, it lapses, and its slot is an ordinary one.
 
-**The shelf.** The offered videos go on first, and have `is_trial` set. They count toward `size` and `per_creator`, but not `newcomer_slots`. The reserved slots are filled next, as far as there's room, and then the rest. No score changes, and the shelf is still in order of score. If K is 0, it's the shelf of `catalog.fill`.
+**The shelf.** The offered videos go on first, and have `is_trial` set. They count toward `size` and `per_creator`, but not `newcomer_slots`. Next come any [pinned video](#a-pin) and the reserved slots, as far as there's room, and then the rest. No score changes, and the shelf is still in order of score. If K is 0, it's the shelf of `catalog.fill`.
 
 **The cycle holds for one catalog,** with its rules, weights and trial slots. A refresh needs a new rotation, and can move every place in the lists. **Keep counting turns across refreshes.** If you start again from 0 each time, the creators with the lowest ids get all the trials.
 
 One creator with many waiting videos makes the cycle long, but doesn't delay the others: every creator gets an offer in any C ÷ K consecutive turns, rounded up.
+
+## A pin
+
+To put one video on the shelf whatever its score or age, give its id as the rules' `pin`. There's none if it's left out. It works for `catalog.fill`, and for the turns of a rotation that's prepared with those rules.
+
+```stet
+import video/shelf { Catalog, Rules, Video }
+
+fn main() {
+  catalog = Catalog.new([
+    Video { id: 1, creator: 7, category: 1, age_hours: 90, plays: 5000, finishes: 4000 },
+    Video { id: 2, creator: 8, category: 1, age_hours: 90, plays: 5000, finishes: 3900 },
+    Video { id: 3, creator: 9, category: 1, age_hours: 90, plays: 9000, finishes: 900 },
+  ])
+
+  rules = Rules { size: 2, per_creator: 1, newcomer_slots: 0, pin: 3 }
+  for pick in catalog.fill(rules, blocked: Set()) {
+    Console.print("{pick.video.id}{if pick.is_pinned { " (pinned)" } else { "" }}")
+  }
+}
+```
+
+It prints:
+
+```
+1
+3 (pinned)
+```
+
+The pinned video goes on after any trial picks, and before the reserved slots are filled. It counts toward `size` and `per_creator`, but not `newcomer_slots`, so a better video may give way to it. It keeps its own score and its place in the order. Its pick has `is_pinned` set, even if it would have got on anyway. If it's also a trial pick, it has both marks and takes one slot. A pin changes no score, no trial pick and none of a rotation's three numbers.
+
+**A pin doesn't always get a slot.** In these cases no pick is marked, and the shelf is as it would be with no pin:
+- No video in the catalog has that id.
+- The video is blocked.
+- `size` or `per_creator` is 0.
+- At this turn, other videos' trial picks take the whole shelf, or all the slots that its creator may have. They come first so that the cycle still tries every waiting video. This can't happen if `trial_slots` is below `size` and `per_creator` is at least 2.
 
 ## Speed
 
@@ -154,6 +190,8 @@ bench/turns.stet times trial slots, for a shelf of 50 with 10 reserved slots and
 
 A turn also looks up each blocked video that an offer passes over.
 
+Finding a pinned video takes up to about 4 ms, in each `catalog.fill` or once in `Rotation.new`. A turn takes as long with a pin as without.
+
 ## How it works
 
 - **`Catalog.new`** reads each video once ([survey.stet](survey.stet)). It adds up the categories' counts, checks the ids, and makes a seven-byte *sketch* of the video. Similar sketches are sorted into blocks of 64, and each block has a summary.
@@ -174,18 +212,19 @@ These are proved of the calls themselves, with their SIMD loops, sketches and pa
 - If two catalogs differ only in that some known counts of dislikes are higher, no video scores higher in the second, whichever other counts are missing. That counts the change to the averages. It doesn't cover filling in a missing count, which can raise scores, or a video's place on the shelf (see [NOTES.md](NOTES.md)).
 - If they differ only in ages, a video whose age is known in both, and is no lower in the second, scores no higher there.
 
-**A shelf,** with or without trial slots
+**A shelf,** with or without trial slots or a pin
 - It has no blocked video, no video twice, no creator over the limit, and no more than `size` videos.
 - It runs from the highest score to the lowest, and equal scores are in order of id.
-- Each pick is one of the catalog's videos, with its own breakdown, and is rightly marked as a newcomer or not. One that `catalog.fill` marks has no count above `newcomer_max_showings`.
+- Each pick is one of the catalog's videos, with its own breakdown, and is rightly marked as a newcomer or not, and as pinned or not. One that `catalog.fill` marks has no count above `newcomer_max_showings`.
 
 If a video that isn't blocked is left off, then all of these hold. *Better* means a higher score, or the same score and a lower id.
 - The shelf is full, or the video's creator is at the limit.
-- All of the shelf's slots, or as many as its creator may have, went to better videos, to trial picks or to newcomers in reserved slots. The reserved slots are those of the shelf's best `newcomer_slots` newcomers that reach `newcomer_min_score` and aren't trial picks.
-- There'd be no room for it even without the worse picks that are below that minimum.
-- If it's a newcomer that reaches the minimum, then trial picks and better newcomers took as many slots as the trial picks and the reserved slots come to, or the whole shelf, or as many as its creator may have.
+- All of the shelf's slots, or as many as its creator may have, went to better videos, to trial picks, to the pinned video or to newcomers in reserved slots. The reserved slots are those of the shelf's best `newcomer_slots` newcomers that reach `newcomer_min_score` and aren't trial picks or pinned.
+- There'd be no room for it even without the worse picks that are below that minimum and aren't pinned.
+- If it's a newcomer that reaches the minimum, then trial picks, the pinned video and better newcomers took as many slots as the first two and the reserved slots come to, or the whole shelf, or as many as its creator may have.
+- If it's the pinned video, then trial picks alone took all of the shelf's slots, or as many as its creator may have. For `catalog.fill`, that means that `size` or `per_creator` is 0.
 
-**Trial slots**
+**Trial slots,** with or without a pin
 - The counts of waiting videos and creators, K and the cycle are as described above.
 - At every turn, the trial picks are exactly the videos that its offers are for. Each is a waiting video, and no creator has two. `catalog.fill` has none.
 - In any run of consecutive turns as long as the cycle, if that isn't 0, each waiting video has a turn at which it's a trial pick unless it's blocked then, whatever else is blocked.
@@ -198,7 +237,8 @@ If a video that isn't blocked is left off, then all of these hold. *Better* mean
 - Those definitions are the ones described above and in NOTES.md. Tests compare them with scores that were worked out by hand, and with a separate plain version in [tests/plain.tests](tests/plain.tests).
 - If several ids repeat, `DuplicateId` names the lowest.
 - A turn's shelf is the same whatever the order of the videos, and is that of `catalog.fill` if K is 0.
-- On a million videos, test/turns.sh checks that the first C ÷ K turns reach every waiting creator, and that on one core a turn takes at most twice as long as `catalog.fill`.
+- A pin that gets no slot leaves the shelf as it would be with no pin.
+- On a million videos, test/turns.sh checks that the first C ÷ K turns reach every waiting creator, and that on one core a turn takes at most twice as long as `catalog.fill`. With the lowest-scoring video pinned, it checks that each of the first 1,000 turns has it, and that a turn takes at most half as long again as with no pin.
 - On a likely catalog, `fill` scores few of the videos. test/few_scored.sh counts them for a shelf of 50 from a million, and fails above 1%.
 - The built code is right. test/million.sh runs it on a million videos, with and without AVX-512, and compares its scores with `explain` and its shelf with a full sort. It checks three whole refreshes against a checksum from a build that scores every video for every shelf.
 

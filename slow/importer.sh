@@ -18,7 +18,7 @@ cd "$scratch/importer"
 stet add "$package" video/shelf
 
 # The README's examples print what the README says.
-for block in 1 3; do
+for block in 1 3 5; do
   readme_block $block > src/main.stet
   stet build
   tmp/main > "$scratch/printed"
@@ -35,7 +35,7 @@ fn main() {
   claim never panics
 
   catalog = Catalog.new([Video { id: 1, creator: 1, category: 1 }])
-  rules = Rules { size: 1, per_creator: 1, newcomer_slots: 1 }
+  rules = Rules { size: 1, per_creator: 1, newcomer_slots: 1, pin: 1 }
   picks = catalog.fill(rules, Set())
   Console.print("{picks.size} {catalog.scores()} {catalog.explain(0).total()}")
   Console.print("{Rotation.new(Frozen.of(catalog), rules, 1).fill(0, Set()).size}")
