@@ -208,35 +208,40 @@ These are proved of the calls themselves, with their SIMD loops, sketches and pa
 
 **Scores**
 - `scores`, `explain` and each pick give a video exactly the score of [definition.stet](definition.stet): the whole-number formula in [score.stet](score.stet), with averages that are plain sums over the videos. A breakdown adds up to that score.
-- Whichever counts are missing, a video's dislike penalty is at least `weight * dislikes / (its largest count + prior_trials)`, rounded down. If it has one or more known plays, that counts at most one dislike for each. Its bonus is at most that for as many showings as it has dislikes.
-- If two catalogs differ only in that some known counts of dislikes are higher, no video scores higher in the second, whichever other counts are missing. That counts the change to the averages. It doesn't cover filling in a missing count, which can raise scores, or a video's place on the shelf (see [NOTES.md](NOTES.md)).
-- If they differ only in ages, a video whose age is known in both, and is no lower in the second, scores no higher there.
+- A video's dislike penalty is at least `weight * dislikes / (its largest count + prior_trials)`, rounded down, whichever other counts are missing. But once it has a known play, only one dislike per play counts. So a video with many dislikes and few plays may pay very little.
+- Dislikes wear off the bonus. A video with N dislikes gets no more of it than one that was shown N times.
+- With everything else equal, extra dislikes raise no video's score, even through the averages. That's for counts that were already known: filling in a missing one can raise a score. And it's about scores, not places: a dislike can still win a near tie (see [NOTES.md](NOTES.md)).
+- With everything else equal, a video of known age never scores higher for growing older, whatever happens to the others' ages.
 
 **A shelf,** with or without trial slots or a pin
 - It has no blocked video, no video twice, no creator over the limit, and no more than `size` videos.
 - It runs from the highest score to the lowest, and equal scores are in order of id.
-- Each pick is one of the catalog's videos, with its own breakdown, and is rightly marked as a newcomer or not, and as pinned or not. One that `catalog.fill` marks has no count above `newcomer_max_showings`.
+- Each pick is one of the catalog's videos, with its own breakdown, and is rightly marked as a newcomer or not, and as pinned or not.
+- A pick that `catalog.fill` marks as a newcomer has no more showings, plays, finishes or dislikes than `newcomer_max_showings`.
 
-If a video that isn't blocked is left off, then all of these hold. *Better* means a higher score, or the same score and a lower id.
-- The shelf is full, or the video's creator is at the limit.
-- All of the shelf's slots, or as many as its creator may have, went to better videos, to trial picks, to the pinned video or to newcomers in reserved slots. The reserved slots are those of the shelf's best `newcomer_slots` newcomers that reach `newcomer_min_score` and aren't trial picks or pinned.
-- There'd be no room for it even without the worse picks that are below that minimum and aren't pinned.
-- If it's a newcomer that reaches the minimum, then trial picks, the pinned video and better newcomers took as many slots as the first two and the reserved slots come to, or the whole shelf, or as many as its creator may have.
-- If it's the pinned video, then trial picks alone took all of the shelf's slots, or as many as its creator may have. For `catalog.fill`, that means that `size` or `per_creator` is 0.
+**Why a video is left off,** if it isn't blocked
+
+Picks *crowd out* a video if they take the whole shelf, or all the slots that its creator may have. *Better* means a higher score, or the same score and a lower id.
+- It's only left off if it's crowded out, so no slot stays empty that it could fill.
+- It only gives way to better videos, trial picks, the pinned video and newcomers in reserved slots. The reserved slots are those of the shelf's best `newcomer_slots` newcomers that reach `newcomer_min_score` and aren't trial picks or pinned.
+- It never gives way to a worse video that's below that minimum, unless that one is pinned.
+- A newcomer that reaches the minimum is only left off if better newcomers have all the reserved slots, or if better newcomers, trial picks and the pinned video together crowd it out.
+- The pinned video is only left off if trial picks alone crowd it out, which [can happen](#a-pin) at every turn. `catalog.fill` only leaves it off if `size` or `per_creator` is 0.
 
 **Trial slots,** with or without a pin
 - The counts of waiting videos and creators, K and the cycle are as described above.
 - At every turn, the trial picks are exactly the videos that its offers are for. Each is a waiting video, and no creator has two. `catalog.fill` has none.
-- In any run of consecutive turns as long as the cycle, if that isn't 0, each waiting video has a turn at which it's a trial pick unless it's blocked then, whatever else is blocked.
+- In any run of consecutive turns as long as the cycle, if that isn't 0, each waiting video has a turn at which it's a trial pick unless it's blocked then, whatever else is blocked. That's for one rotation. Across refreshes, a video can go longer than a cycle without a trial, even if you keep counting turns.
 
 **Panics and loops**
-- All six calls end. They panic only on a caller's mistake, which is checked at run time: a position that `explain` doesn't have, or more than 2^31 videos. It's also a panic to make a `Weights` whose `prior_trials` or `half_fade_hours` is 0, `Rules` whose `size`, `per_creator` or `newcomer_slots` isn't a Size, a `trial_slots` that isn't one, or a `Breakdown` with a part outside 0 to 131,070.
-- To rely on that, put `claim never panics` on your function that makes the calls. Stet refuses the catalog's four in an importer's file that says `must not panic`, though it accepts them under `must only panic explicitly`.
+- All six calls end. They panic only on a caller's mistake, which is checked at run time: a position that `explain` doesn't have, or more than 2^31 videos.
+- Making a value that's out of range is a panic too: a `prior_trials` or `half_fade_hours` of 0; a `size`, `per_creator`, `newcomer_slots` or `trial_slots` outside 0 to 2^56; or a part of a `Breakdown` outside 0 to 131,070.
+- To prove that your own calls can't panic, put `claim never panics` on the function that makes them. Stet refuses the catalog's four calls in an importer's file that says `must not panic`, though it accepts them under `must only panic explicitly`.
 
-**Where the proofs stop.** They take the formula, the meaning of missing numbers ([video.stet](video.stet)), who is a newcomer (`is_newcomer` in [picking.stet](picking.stet)) and which video an offer is for (`Queues.offer` in [queues.stet](queues.stet)) as given. They trust the compiler and Stet's own libraries, and say nothing about time or running out of memory. So these are only tested:
+**Where the proofs stop.** They take the formula, the meaning of missing numbers ([video.stet](video.stet)), who is a newcomer (`is_newcomer` in [picking.stet](picking.stet)) and which videos a turn offers (`Queues.offer` and `Queues.is_offered` in [queues.stet](queues.stet)) as given. They trust the compiler and Stet's own libraries, and say nothing about time or running out of memory. So these are only tested:
 - Those definitions are the ones described above and in NOTES.md. Tests compare them with scores that were worked out by hand, and with a separate plain version in [tests/plain.tests](tests/plain.tests).
 - If several ids repeat, `DuplicateId` names the lowest.
-- A turn's shelf is the same whatever the order of the videos, and is that of `catalog.fill` if K is 0.
+- A shelf is the same whatever the order of the videos, and a turn's shelf is that of `catalog.fill` if K is 0.
 - A pin that gets no slot leaves the shelf as it would be with no pin.
 - On a million videos, test/turns.sh checks that the first C ÷ K turns reach every waiting creator, and that on one core a turn takes at most twice as long as `catalog.fill`. With the lowest-scoring video pinned, it checks that each of the first 1,000 turns has it, and that a turn takes at most half as long again as with no pin.
 - On a likely catalog, `fill` scores few of the videos. test/few_scored.sh counts them for a shelf of 50 from a million, and fails above 1%.
