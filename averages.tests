@@ -1,4 +1,6 @@
+import ./tests/new_categories { seen, uploads }
 import ./tests/tallies { tally_of }
+import ./tests/trials
 import ./video { Video }
 
 const blank = Video { id: 1, creator: 1, category: 1 }
@@ -37,4 +39,21 @@ test "a category with no evidence takes the catalog's averages" {
 test "with no evidence anywhere, the averages are zero" {
   expect averages_of([blank])
     == Averages { play_rate: 0, completion_rate: 0, dislike_rate: 0, age_hours: 0 }
+}
+
+fn rates(category: [Video], catalog: [Video]) -> (Int, Int, Int) {
+  found = Averages.of(tally_of(category), tally_of(catalog))
+  (found.play_rate, found.completion_rate, found.dislike_rate)
+}
+
+test "a category's missing trials are made up at the catalog's rates" {
+  category = uploads(seen(1, 1, 1, 0))
+  catalog = category + trials.videos
+  expect rates(catalog, catalog) == (3277, 20_303, 399)
+  expect rates(category, catalog) == (3306, 20_315, 398)
+}
+
+test "a category can have enough trials for one rate and not the others" {
+  category = uploads(seen(2000, 100, 90, 0))
+  expect rates(category, category + trials.videos) == (1638, 21_416, 351)
 }
