@@ -1,4 +1,4 @@
-// Laws about dislikes and age. This file is only here for its proofs.
+// Laws about dislikes, age and new categories. This file is only here for its proofs.
 
 import ./averages { Averages, Rate, full_rate }
 import ./catalog { Catalog }
@@ -7,7 +7,7 @@ import ./definition {
   trials,
 }
 import ./picking { Rules }
-import ./score { Breakdown, Weights, rate_points }
+import ./score { Breakdown, Weights, rate_points, score_with }
 import ./video {
   CategoryId, Evidence, Video, VideoId, dislike_evidence, exposure, fallback_dislike_evidence,
 }
@@ -293,4 +293,139 @@ proof fn share_grows(points: Int, less: Int, more: Int, rest: Int) {
   require points >= 0, 0 <= less <= more, rest > 0
 
   claim points * less / (less + rest) <= points * more / (more + rest)
+}
+
+// Each trial moves a category's rate at most 0.1 percentage points from the whole catalog's.
+pub proof fn few_trials_barely_move_an_average(videos: [Video], category: CategoryId) {
+  spec (peers, typical) = (in_category(videos, category), averages_for(videos, category))
+  spec overall = own_averages(videos)
+
+  claim is_near(typical.play_rate, overall.play_rate, trials(peers, :play))
+  claim is_near(typical.completion_rate, overall.completion_rate, trials(peers, :completion))
+  claim is_near(typical.dislike_rate, overall.dislike_rate, trials(peers, :dislike))
+}
+
+// Rounding down can lose less than one 32,768th more.
+spec fn is_near(rate: Rate, overall: Rate, count: Int) -> Bool {
+  1000 * (rate - overall) <= count * full_rate and 1000 * (overall - rate - 1) < count * full_rate
+}
+
+// The averages of just these videos, however few trials they have.
+spec fn own_averages(videos: [Video]) -> Averages {
+  Averages {
+    play_rate: mean_rate(videos, :play) else 0,
+    completion_rate: mean_rate(videos, :completion) else 0,
+    dislike_rate: mean_rate(videos, :dislike) else 0,
+    age_hours: mean_age(videos) else 0,
+  }
+}
+
+// A few viewers can't lift or sink a whole category. Each of its videos scores about what it would
+// at the whole catalog's rates.
+pub proof fn few_viewers_barely_move_a_score(catalog: Catalog, at: Int, weights: Weights) {
+  require 0 <= at < catalog.videos.size
+
+  spec video = catalog.videos[at]
+  spec peers = in_category(catalog.videos, video.category)
+  spec typical = averages_for(catalog.videos, video.category)
+  spec overall = Averages { ..own_averages(catalog.videos), age_hours: typical.age_hours }
+
+  claim gap(catalog.scores(weights)[at], score_with(video, overall, weights))
+    <= leeway(weights.play, trials(peers, :play))
+      + leeway(weights.completion, trials(peers, :completion))
+      + leeway(weights.dislike, trials(peers, :dislike))
+
+  prove catalog.scores(weights)[at] == score_with(video, typical, weights)
+  few_trials_barely_move_an_average(catalog.videos, video.category)
+  near_rates_give_near_scores(
+    video,
+    typical,
+    overall,
+    (trials(peers, :play), trials(peers, :completion), trials(peers, :dislike)),
+    weights,
+  )
+}
+
+spec fn gap(a: Int, b: Int) -> Int { (a - b).abs() }
+
+// A thousandth of the weight for each trial, and 3 points for rounding.
+spec fn leeway(weight: u16, count: Int) -> Int { weight * count / 1000 + 3 }
+
+proof fn near_rates_give_near_scores(
+  video: Video,
+  typical: Averages,
+  overall: Averages,
+  counts: (Int, Int, Int),
+  weights: Weights,
+) {
+  require is_near(typical.play_rate, overall.play_rate, counts.0)
+  require is_near(typical.completion_rate, overall.completion_rate, counts.1)
+  require is_near(typical.dislike_rate, overall.dislike_rate, counts.2)
+  require typical.age_hours == overall.age_hours
+
+  claim gap(score_with(video, typical, weights), score_with(video, overall, weights))
+    <= leeway(weights.play, counts.0)
+      + leeway(weights.completion, counts.1)
+      + leeway(weights.dislike, counts.2)
+
+  prior = weights.prior_trials
+  points_are_near(typical.play_rate, overall.play_rate, counts.0, weights.play, prior)
+  points_are_near(
+    typical.completion_rate, overall.completion_rate, counts.1, weights.completion, prior,
+  )
+  points_are_near(typical.dislike_rate, overall.dislike_rate, counts.2, weights.dislike, prior)
+
+  (a, b) = (Breakdown.of(video, typical, weights), Breakdown.of(video, overall, weights))
+  fading_widens_no_gap(
+    a.play_points + a.completion_points,
+    b.play_points + b.completion_points,
+    video.age_hours else typical.age_hours,
+    weights.half_fade_hours,
+  )
+}
+
+proof fn points_are_near(rate: Rate, overall: Rate, count: Int, weight: u16, prior: u16) {
+  require is_near(rate, overall, count), prior > 0
+
+  claim every evidence: Evidence {
+    gap(rate_points(evidence, rate, weight, prior), rate_points(evidence, overall, weight, prior))
+      <= leeway(weight, count)
+  } by {
+    (a, b) = (Int(weight) * rate / full_rate, Int(weight) * overall / full_rate)
+    average_points_are_near(rate, overall, count, weight)
+    pooling_widens_no_gap(a, b, Int(weight) * evidence.hits, evidence.trials, prior)
+  }
+}
+
+proof fn average_points_are_near(rate: Rate, overall: Rate, count: Int, weight: u16) {
+  require is_near(rate, overall, count)
+
+  claim gap(weight * rate / full_rate, weight * overall / full_rate) <= leeway(weight, count)
+}
+
+proof fn pooling_widens_no_gap(a: Int, b: Int, own: Int, count: Int, prior: Int) {
+  require a >= 0, b >= 0, own >= 0, count >= 0, prior > 0
+
+  claim gap((own + a * prior) / (count + prior), (own + b * prior) / (count + prior)) <= gap(a, b)
+}
+
+proof fn fading_widens_no_gap(a: Int, b: Int, age: Int, half_fade: Int) {
+  require a >= 0, b >= 0, age >= 0, half_fade > 0
+
+  claim gap(a - a * age / (age + half_fade), b - b * age / (age + half_fade)) <= gap(a, b)
+}
+
+// With 1,000 trials for each rate, a category's videos are scored by its own rates alone.
+pub proof fn enough_trials_count_in_full(catalog: Catalog, at: Int, weights: Weights) {
+  require 0 <= at < catalog.videos.size
+
+  spec video = catalog.videos[at]
+  spec peers = in_category(catalog.videos, video.category)
+  spec age_hours = mean_age(peers) else own_averages(catalog.videos).age_hours
+
+  require trials(peers, :play) >= 1000, trials(peers, :completion) >= 1000
+  require trials(peers, :dislike) >= 1000
+
+  claim catalog.explain(at, weights)
+    == Breakdown.of(video, Averages { ..own_averages(peers), age_hours }, weights)
 }
