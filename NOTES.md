@@ -9,7 +9,7 @@ The pin's ticket says that the pinned video gets a slot, and doesn't mention the
 These hold for every shelf, with or without trial slots or a pin, and at every turn.
 1. A blocked video never appears on the shelf.
 2. No creator has more videos on the shelf than the limit.
-3. With everything else equal, an extra dislike never raises a score, whichever other counts are missing.
+3. With everything else equal, an extra dislike never raises any video's score, in its own category or another, whichever other counts are missing.
 4. Every score is a whole number, identical to the plain version's, and its breakdown adds up to it.
 5. The shelf runs from the highest score down, with ties going to the lower identifier, and has no video twice.
 6. Newcomers that reach the minimum score get the reserved slots, unless too few of them are allowed on, or the trial picks and the pinned video leave too little room. Neither of those uses one up.
@@ -21,16 +21,18 @@ These hold for every shelf, with or without trial slots or a pin, and at every t
 12. The same inputs give the same shelf, whatever the order of the videos or of the calls. A turn that makes no offers gives the shelf that `fill` does.
 13. The pinned video is on the shelf, and is the only pick that's marked as pinned, unless it's blocked or isn't in the catalog, or the limits and the trial picks leave it no room.
 14. A pin changes no score, no trial pick and none of a rotation's three planning numbers.
+15. Under 1,000 trials, a category's average rate differs from the whole catalog's by at most 0.1 percentage points for each trial that it has, apart from rounding.
+16. A category with at least 1,000 trials for each rate is scored by its own rates alone.
 
 ## Other rules
 - A rate needs both of its counts. So if the plays are missing or 0, the finishes don't change the video's completion rate, and neither they nor the dislikes count toward an average.
 - More hits than trials, such as more plays than showings, is accepted as a rate of 100%. But 0 trials are no evidence, so a video with 0 showings gets the average play rate, whatever its plays.
-- A category's average rate is its total hits over its total trials, rounded down to a multiple of 1/32,768. Its points are rounded down too.
+- An average rate's points are rounded down before they're pooled with a video's own hits.
 - Blocked videos still count toward the averages, so blocking one changes no score. To keep a video's fake plays out of them, leave it out of the catalog.
 - A missing count of dislikes is unknown, so filling it in isn't an extra dislike, and can raise the score.
 - A video with a known play pays for at most one dislike per play, however many more it has. They still take away its bonus, and count against its being a newcomer.
-- A dislike also raises its category's average, which is rounded, so it can decide a near tie in the disliked video's favor. No score rises.
-- A category with no evidence for an average takes the whole catalog's, or 0 if there's none there either.
+- A dislike also raises its category's average, and that of any category with under 1,000 trials. Those are rounded, so it can decide a near tie in the disliked video's favor. No score rises.
+- A category's average age counts in full, however few videos it has. With no known age it takes the whole catalog's, or 0 if there's none there either.
 - A video with no age fades as one of its category's average age does, and is never a newcomer.
 - The dislike penalty and the bonus don't fade, and a score can be negative.
 - A newcomer is a young, little-shown video, whoever made it.

@@ -60,6 +60,14 @@ The points for a rate are `(weight * hits + average_points * prior_trials) / (tr
 
 For the bonus and for being a newcomer, a video's showings are the largest of its known showings, plays, finishes and dislikes.
 
+**A category's averages.** An average rate is total hits over total trials, in 32,768ths, rounded down. If a category has fewer than 1,000 trials for a rate, the missing ones are made up at the whole catalog's average:
+
+    (hits * 32_768 + catalog_average * (1_000 - trials)) / 1_000
+
+So each trial moves a new category's rate at most 0.1 percentage points from the catalog's. The catalog's average includes that category, and is 0 if there's no evidence anywhere. The play, completion and dislike rates are each judged by their own trials, and no weight changes the 1,000. A category's average age isn't made up in this way.
+
+This rule has two limits. It counts trials and not videos, so one much-played video can still set its category's averages. And the whole catalog's average counts in full however thin it is, so if the catalog has only one play, that one viewer sets it.
+
 **Dislikes without plays.** If the dislikes are known and the plays are missing or 0, a second penalty is worked out by the same formula, with the dislikes as hits and that largest count as trials. The video pays the larger of that and the usual penalty, which is the average's. No average changes.
 
 This rule is a guess, since the true rate can't be known. Showings usually outnumber plays, so it tends to charge too little: 900 dislikes in 100,000 showings count as 0.9%, even if there were only 900 plays. It can also charge too much, since a video whose only count is its dislikes is taken to be disliked every time. And it doesn't apply once a video has a known play, however many more dislikes it has.

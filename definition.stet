@@ -1,6 +1,6 @@
 // What a score is, in terms of the videos alone. The catalog is proved to agree with this.
 
-import ./averages { Averages, Rate, full_rate }
+import ./averages { Averages, Rate, enough_trials, full_rate }
 import ./score { Breakdown, Weights, score_with }
 import ./video { CategoryId, Evidence, Video }
 
@@ -22,9 +22,9 @@ pub spec fn averages_for(videos: [Video], category: CategoryId) -> Averages {
 
   peers = in_category(videos, category)
   Averages {
-    play_rate: mean_rate(peers, :play) else mean_rate(videos, :play) else 0,
-    completion_rate: mean_rate(peers, :completion) else mean_rate(videos, :completion) else 0,
-    dislike_rate: mean_rate(peers, :dislike) else mean_rate(videos, :dislike) else 0,
+    play_rate: category_rate(peers, videos, :play),
+    completion_rate: category_rate(peers, videos, :completion),
+    dislike_rate: category_rate(peers, videos, :dislike),
     age_hours: mean_age(peers) else mean_age(videos) else 0,
   }
 }
@@ -43,8 +43,16 @@ pub spec fn Measure.of(self, each: Video) -> Evidence {
   }
 }
 
-pub spec fn mean_rate(videos: [Video], measure: Measure) -> Rate? {
-  if trials(videos, measure) == 0 { return none }
+// If the peers have too few trials, the missing ones are made up at the rate of all the videos.
+pub spec fn category_rate(peers: [Video], videos: [Video], measure: Measure) -> Rate {
+  missing = enough_trials - trials(peers, measure)
+  if missing <= 0 { return mean_rate(peers, measure) }
+  made_up = Int(mean_rate(videos, measure)) * missing
+  u16((hits(peers, measure) * full_rate + made_up) / enough_trials)
+}
+
+pub spec fn mean_rate(videos: [Video], measure: Measure) -> Rate {
+  if trials(videos, measure) == 0 { return 0 }
   u16(hits(videos, measure) * full_rate / trials(videos, measure))
 }
 

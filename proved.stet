@@ -136,18 +136,15 @@ proof fn peers_are_more_disliked(before: [Video], after: [Video], category: Cate
 proof fn only_the_dislike_rate_grows(before: [Video], after: [Video]) {
   require are_more_disliked(before, after)
 
-  claim mean_rate(after, :play) == mean_rate(before, :play)
-  claim mean_rate(after, :completion) == mean_rate(before, :completion)
+  claim hits(after, :play) == hits(before, :play)
+  claim trials(after, :play) == trials(before, :play)
+  claim hits(after, :completion) == hits(before, :completion)
+  claim trials(after, :completion) == trials(before, :completion)
+  claim hits(after, :dislike) >= hits(before, :dislike)
+  claim trials(after, :dislike) == trials(before, :dislike)
+  claim mean_rate(after, :dislike) >= mean_rate(before, :dislike)
   claim mean_age(after) == mean_age(before)
-  claim (mean_rate(after, :dislike) is none) == (mean_rate(before, :dislike) is none)
-  claim (mean_rate(after, :dislike) else 0) >= (mean_rate(before, :dislike) else 0)
 
-  prove hits(after, :play) == hits(before, :play)
-  prove trials(after, :play) == trials(before, :play)
-  prove hits(after, :completion) == hits(before, :completion)
-  prove trials(after, :completion) == trials(before, :completion)
-  prove hits(after, :dislike) >= hits(before, :dislike)
-  prove trials(after, :dislike) == trials(before, :dislike)
   prove total_hours(after) == total_hours(before), known_ages(after) == known_ages(before)
 }
 
@@ -264,10 +261,10 @@ proof fn peers_differ_only_in_age(before: [Video], after: [Video], category: Cat
 proof fn ages_change_no_rate(before: [Video], after: [Video]) {
   require differ_only_in_age(before, after)
 
-  claim every measure: Measure { mean_rate(after, measure) == mean_rate(before, measure) } by {
-    // A rate depends on nothing but these two totals.
-    prove hits(after, measure) == hits(before, measure),
-      trials(after, measure) == trials(before, measure)
+  // A rate depends on nothing but these two totals.
+  claim every measure: Measure {
+    hits(after, measure) == hits(before, measure)
+      and trials(after, measure) == trials(before, measure)
   }
 }
 
@@ -313,9 +310,9 @@ spec fn is_near(rate: Rate, overall: Rate, count: Int) -> Bool {
 // The averages of just these videos, however few trials they have.
 spec fn own_averages(videos: [Video]) -> Averages {
   Averages {
-    play_rate: mean_rate(videos, :play) else 0,
-    completion_rate: mean_rate(videos, :completion) else 0,
-    dislike_rate: mean_rate(videos, :dislike) else 0,
+    play_rate: mean_rate(videos, :play),
+    completion_rate: mean_rate(videos, :completion),
+    dislike_rate: mean_rate(videos, :dislike),
     age_hours: mean_age(videos) else 0,
   }
 }

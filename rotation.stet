@@ -235,11 +235,17 @@ fn find_waiting(catalog: Catalog, rules: Rules, weights: Weights) -> List<Entry>
     }
 
     prove every entry in waiting { entry.id != video.id } by {
+      prove waiting.has(entry)
       duplicates.ids_differ(videos, entry.position, position)
     }
 
+    // Without this, the count takes a long search, which an importer would have to repeat.
+    prove videos[..position + 1].count(each => is_waiting(each, videos, rules, weights))
+      == waiting.size + Int(is_waiting(video, videos, rules, weights))
+
     if not picking.is_newcomer(video, rules) { continue }
     score = i32(catalog.explain(position, weights).total())
+    prove Round.reserved.accepts(video, score, rules) == is_waiting(video, videos, rules, weights)
     if Round.reserved.accepts(video, score, rules) {
       waiting.push(Entry { score, id: video.id, creator: video.creator, position })
     }

@@ -70,8 +70,8 @@ test "dislikes count as showings even when the plays are known" {
   dislikes = u32(each(1000, 1001))
   hated = Video { ..blank, category: 2, showings: 100, plays: 10, finishes: 5, dislikes }
   catalog = Catalog.new([liked, hated])
-  expect catalog.scores() == [10_470, -48_783]
-  expect catalog.explain(1) == typical(218, 60_000)
+  expect catalog.scores() == [10_470, -261]
+  expect catalog.explain(1) == typical(218, 11_478)  // (60,000 * 10 + 1,774 * 50) / 60
   expect ids(catalog, two_slots) == [1, 2]
   expect newcomer_marks(catalog, two_slots) == [false, dislikes == 1000]
 }

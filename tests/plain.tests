@@ -17,20 +17,28 @@ fn counts(video: Video, measure: Measure) -> (Int, Int) {
   (Int(min(hits, trials)), Int(trials))
 }
 
-// Divides one total by another, over the video's category, or else over all the videos.
-fn average(video: Video, videos: [Video], fraction: fn(Video) -> (Int, Int)) -> Int {
-  peers = videos.filter(other => other.category == video.category)
-  if peers.any(other => fraction(other).1 > 0) {
-    peers.sum(other => fraction(other).0) / peers.sum(other => fraction(other).1)
-  } else if videos.any(other => fraction(other).1 > 0) {
-    videos.sum(other => fraction(other).0) / videos.sum(other => fraction(other).1)
-  } else {
-    0
-  }
+fn peers_of(video: Video, videos: [Video]) -> List<Video> {
+  videos.filter(other => other.category == video.category)
 }
 
+fn totals(videos: [Video], measure: Measure) -> (Int, Int) {
+  (videos.sum(video => counts(video, measure).0), videos.sum(video => counts(video, measure).1))
+}
+
+// A category with fewer than 1,000 trials gets the rest at the average of all the videos.
 fn average_rate(video: Video, videos: [Video], measure: Measure) -> Int {
-  average(video, videos, other => (counts(other, measure).0 * 32_768, counts(other, measure).1))
+  (all_hits, all_trials) = totals(videos, measure)
+  overall = if all_trials > 0 { all_hits * 32_768 / all_trials } else { 0 }
+  (hits, trials) = totals(peers_of(video, videos), measure)
+  missing = max(1000 - trials, 0)
+  (hits * 32_768 + overall * missing) / (trials + missing)
+}
+
+// It's over the video's category, or else over all the videos.
+fn average_age(video: Video, videos: [Video]) -> Int {
+  var ages = peers_of(video, videos).filter_map(other => other.age_hours)
+  if ages.is_empty() { ages = videos.filter_map(other => other.age_hours) }
+  if ages.is_empty() { 0 } else { ages.sum(hours => Int(hours)) / ages.size }
 }
 
 fn formula(hits: Int, trials: Int, rate: Int, weight: Int, prior: Int) -> Int {
@@ -65,15 +73,7 @@ pub fn breakdown(video: Video, videos: [Video], weights: Weights) -> Breakdown {
   prior = Int(weights.prior_trials)
   play_points = points(video, videos, :play, weights.play, prior)
   completion_points = points(video, videos, :completion, weights.completion, prior)
-  age = if video.age_hours is some(hours) {
-    Int(hours)
-  } else {
-    average(video, videos, other => if other.age_hours is some(known) {
-      (Int(known), 1)
-    } else {
-      (0, 0)
-    })
-  }
+  age = if video.age_hours is some(hours) { Int(hours) } else { average_age(video, videos) }
 
   Breakdown {
     play_points,
