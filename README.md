@@ -215,11 +215,16 @@ These are proved of the calls themselves, with their SIMD loops, sketches and pa
 - `Catalog.new` fails exactly when two videos share an id, and names such an id. Otherwise it keeps the videos as they were given.
 
 **Scores**
-- `scores`, `explain` and each pick give a video exactly the score of [definition.stet](definition.stet): the whole-number formula in [score.stet](score.stet), with averages that are plain sums over the videos. A breakdown adds up to that score.
+- `scores`, `explain` and each pick give a video exactly the score of [definition.stet](definition.stet): the whole-number formula in [score.stet](score.stet), with the averages described above, from plain sums over the videos. A breakdown adds up to that score.
 - A video's dislike penalty is at least `weight * dislikes / (its largest count + prior_trials)`, rounded down, whichever other counts are missing. But once it has a known play, only one dislike per play counts. So a video with many dislikes and few plays may pay very little.
 - Dislikes wear off the bonus. A video with N dislikes gets no more of it than one that was shown N times.
 - With everything else equal, extra dislikes raise no video's score, even through the averages. That's for counts that were already known: filling in a missing one can raise a score. And it's about scores, not places: a dislike can still win a near tie (see [NOTES.md](NOTES.md)).
 - With everything else equal, a video of known age never scores higher for growing older, whatever happens to the others' ages.
+
+**A new category**
+- A category's average rate differs from the whole catalog's by at most 0.1 percentage points for each trial that it has. Rounding down can take off less than one 32,768th more.
+- So a few viewers can't lift or sink its videos. Compared with a video's score at the catalog's rates, each of its category's trials is worth at most a thousandth of that rate's weight, and rounding at most 9 points in all. With the default weights, one showing and one play come to under 100 points. That leaves out the category's average age, which one video can set for those with no age.
+- With at least 1,000 trials for each rate, a category's videos are scored by its own rates alone.
 
 **A shelf,** with or without trial slots or a pin
 - It has no blocked video, no video twice, no creator over the limit, and no more than `size` videos.
@@ -246,12 +251,13 @@ Picks *crowd out* a video if they take the whole shelf, or all the slots that it
 - Making a value that's out of range is a panic too: a `prior_trials` or `half_fade_hours` of 0; a `size`, `per_creator`, `newcomer_slots` or `trial_slots` outside 0 to 2^56; or a part of a `Breakdown` outside 0 to 131,070.
 - To prove that your own calls can't panic, put `claim never panics` on the function that makes them. Stet refuses the catalog's four calls in an importer's file that says `must not panic`, though it accepts them under `must only panic explicitly`.
 
-**Where the proofs stop.** They take the formula, the meaning of missing numbers ([video.stet](video.stet)), who is a newcomer (`is_newcomer` in [picking.stet](picking.stet)) and which videos a turn offers (`Queues.offer` and `Queues.is_offered` in [queues.stet](queues.stet)) as given. They trust the compiler and Stet's own libraries, and say nothing about time or running out of memory. So these are only tested:
+**Where the proofs stop.** They take the formulas for a score and an average, the meaning of missing numbers ([video.stet](video.stet)), who is a newcomer (`is_newcomer` in [picking.stet](picking.stet)) and which videos a turn offers (`Queues.offer` and `Queues.is_offered` in [queues.stet](queues.stet)) as given. They trust the compiler and Stet's own libraries, and say nothing about time or running out of memory. So these are only tested:
 - Those definitions are the ones described above and in NOTES.md. Tests compare them with scores that were worked out by hand, and with a separate plain version in [tests/plain.tests](tests/plain.tests).
 - If several ids repeat, `DuplicateId` names the lowest.
 - A shelf is the same whatever the order of the videos, and a turn's shelf is that of `catalog.fill` if K is 0.
 - A pin that gets no slot leaves the shelf as it would be with no pin.
 - On a million videos, test/turns.sh checks that the first C ÷ K turns reach every waiting creator, and that on one core a turn takes at most twice as long as `catalog.fill`. With the lowest-scoring video pinned, it checks that each of the first 1,000 turns has it, and that a turn takes at most half as long again as with no pin.
+- test/new_category.sh adds 60 uploads in a new category to a million videos, and checks that their first play wins them no slot and costs them no trial.
 - On a likely catalog, `fill` scores few of the videos. test/few_scored.sh counts them for a shelf of 50 from a million, and fails above 1%.
 - The built code is right. test/million.sh runs it on a million videos, with and without AVX-512, and compares its scores with `explain` and its shelf with a full sort. It checks three whole refreshes against a checksum from a build that scores every video for every shelf.
 

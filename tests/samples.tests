@@ -63,6 +63,21 @@ pub fn likely_videos(edit rng: Rng, count: Size) -> List<Video> {
   })
 }
 
+// Most of these categories have few trials, or very nearly 1,000.
+pub fn thinly_tried_videos(edit rng: Rng, count: Size) -> List<Video> {
+  likely_videos(edit rng, count).map(video => Video {
+    ..video,
+    showings: usually(few_trials(edit rng), edit rng),
+    plays: usually(few_trials(edit rng), edit rng),
+    finishes: usually(few_trials(edit rng), edit rng),
+    dislikes: usually(few_trials(edit rng) / 4, edit rng),
+  })
+}
+
+fn few_trials(edit rng: Rng) -> Int {
+  if rng.chance(0.2) { rng.between(998, 1002) } else { rng.below(1 << rng.below(10)) }
+}
+
 fn usually(number: Int, edit rng: Rng) -> u32? {
   if rng.chance(0.1) { none } else { u32(number) }
 }

@@ -1,0 +1,6 @@
+#!/bin/sh
+# Adds a new category to a million videos. The program fails if one viewer decides its scores.
+set -e
+
+stet build bench/new_category.stet -o tmp/new_category
+tmp/new_category
