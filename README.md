@@ -80,7 +80,9 @@ The best newcomers that score at least `newcomer_min_score` take up to `newcomer
 
 ## Trial slots
 
-The reserved slots go to the same few newcomers at every visit. Trial slots rotate among them all. Prepare a `Rotation` once for a catalog, and give each visit its own *turn*, which is any u64, such as a count of visits.
+The reserved slots go to the same few newcomers at every visit. Trial slots rotate among them all. Prepare a `Rotation` once for a catalog, and give each visit a *turn*, such as a count of visits. It's a u64, and can start anywhere.
+
+**The turn must go up by one** for the videos to take turns. The package can't know which turns you skipped, so their offers are never made. If turns go up in steps, such as 0, 60, 120 from a clock in seconds that's read each minute, one video can be the trial pick every time while the others get no trial. To get a turn from a clock, divide it by the time between readings: here, `seconds / 60` gives 0, 1, 2. If visits are irregular, count them instead, or divide by a period so long that each one has a visit.
 
 ```stet
 import video/shelf { Catalog, Rotation, Rules, Video }

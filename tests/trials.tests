@@ -72,6 +72,23 @@ test "creators take turns, and so do each one's videos" {
   expect shown(rotation, 7) == "1, 53*, 2"
 }
 
+test "turns from a clock only try every video once they're divided by their step" {
+  rotation = prepare(three, 1, each(false, true))
+  seconds = List.filled_by(1000, minute => u64(60 * minute))
+  expect trial_counts(rotation, seconds) == [(11, 1000)]
+  expect trial_counts(rotation, seconds.map(second => second / 60))
+    == [(11, 334), (51, 111), (52, 111), (53, 111), (71, 333)]
+}
+
+fn trial_counts(rotation: Rotation, turns: [u64]) -> List<(VideoId, Int)> {
+  var counts = Map<VideoId, Int>()
+  for pick in turns.flat_map(turn => rotation.fill(turn, Set())) {
+    if pick.is_trial { counts.increment(pick.video.id) }
+  }
+
+  counts.map((id, count) => (id, count)).sorted()
+}
+
 test "a turn makes an offer for each trial slot" {
   rotation = prepare(three, 2, each(false, true))
   expect plan(rotation) == (3, 5, 5)
