@@ -1,9 +1,7 @@
 # Notes
 
 ## Open questions
-The pin's ticket says that the pinned video gets a slot, and doesn't mention these clashes with the rules below. For now the rules win, and the shelf is then as it would be with no pin.
-- **Should a pin give way to trial picks?** It does, at a turn whose trial picks take the whole shelf, or all the slots that its creator may have. Otherwise a waiting video would miss its trial (rule 10), or the size or the creator limit would be broken. That can be every turn: when K is the size, or when the limit is 1, every waiting creator gets an offer at each turn, and the pin's creator is one of them. A limit of 2 or more, with fewer trial slots than the size, always leaves room.
-- **Should a blocked video stay off when it's pinned?** It does (rule 1). So does any pin if the creator limit is 0 (rule 2).
+None.
 
 ## Rules that must always hold
 These hold for every shelf, with or without trial slots or a pin, and at every turn.
@@ -23,6 +21,8 @@ These hold for every shelf, with or without trial slots or a pin, and at every t
 14. A pin changes no score, no trial pick and none of a rotation's three planning numbers.
 15. Under 1,000 trials, a category's average rate differs from the whole catalog's by at most 0.1 percentage points for each trial that it has, apart from rounding.
 16. A category with at least 1,000 trials for each rate is scored by its own rates alone.
+17. A pin gives way to trial picks that take the whole shelf, or all the slots that its creator may have, even if they do so at every turn. The shelf is then as it would be with no pin.
+18. A blocked video stays off when it's pinned, as does any pin if the creator limit is 0.
 
 ## Other rules
 - A rate needs both of its counts. So if the plays are missing or 0, the finishes don't change the video's completion rate, and neither they nor the dislikes count toward an average.

@@ -68,6 +68,8 @@ So each trial moves a new category's rate at most 0.1 percentage points from the
 
 This rule has two limits. It counts trials and not videos, so one much-played video can still set its category's averages. And the whole catalog's average counts in full however thin it is, so if the catalog has only one play, that one viewer sets it.
 
+**Showings without plays.** A video that's often shown and never played loses its play points, but keeps its category's completion points, however often it's shown. So it can outrank one that people play and seldom finish.
+
 **Dislikes without plays.** If the dislikes are known and the plays are missing or 0, a second penalty is worked out by the same formula, with the dislikes as hits and that largest count as trials. The video pays the larger of that and the usual penalty, which is the average's. No average changes.
 
 This rule is a guess, since the true rate can't be known. Showings usually outnumber plays, so it tends to charge too little: 900 dislikes in 100,000 showings count as 0.9%, even if there were only 900 plays. It can also charge too much, since a video whose only count is its dislikes is taken to be disliked every time. And it doesn't apply once a video has a known play, however many more dislikes it has.

@@ -1,5 +1,7 @@
 # Reviews
 
+The owner has answered the ten questions below. For 8, a category's missing trials are now made up at the catalog's average, and for 10, README.md says that a turn must go up by one. The others keep their rules.
+
 ## 2027-01-08, after the pin (46a4504)
 **No bug found.**
 
@@ -14,7 +16,7 @@ README.md or NOTES.md allows each of these, but each could hurt a user. Unless i
 
 1. **Should one play wipe out nearly all of a video's dislikes?** Video 9 has 100,000 showings, 50,000 dislikes and no count of finishes. With 0 plays it scores -19,083. With 1 play it scores 8,996, and outranks video 4, which nobody disliked (3,100). Missing plays can hide dislikes too: with 900 dislikes it scores 11,049 if its plays are missing, and -46,461 if they're 900.
 2. **Should a blocked video be able to shut out its category's newcomers?** Block video 9, with a million showings and plays, 0 finishes and 500,000 dislikes. Video 71 falls from 13,386 to -19,381, and every newcomer falls below the minimum. So none gets a reserved or trial slot: the waiting videos go from 5 to 0, and the cycle from 9 to 0. Blocking an abusive video doesn't undo its harm, though leaving it out of the catalog does.
-3. **Should a pin be able to miss every turn?** (This is open in NOTES.md.) Pin video 1, with size 10, a creator limit of 1 and 3 trial slots. It's off at all three turns of the cycle, though the shelf has only 7 picks, since its creator's video 11 is always a trial pick. With size 3 and 3 trial slots, the trial picks leave no room for a pin on video 4. The only sign is that no pick is marked, so an editor's correction could go unseen. A pinned video that's blocked stays off too, which seems right.
+3. **Should a pin be able to miss every turn?** Pin video 1, with size 10, a creator limit of 1 and 3 trial slots. It's off at all three turns of the cycle, though the shelf has only 7 picks, since its creator's video 11 is always a trial pick. With size 3 and 3 trial slots, the trial picks leave no room for a pin on video 4. The only sign is that no pick is marked, so an editor's correction could go unseen. A pinned video that's blocked stays off too, which seems right.
 4. **Should the cycle survive refreshes?** Take 1,000 creators with one waiting video each, and a shelf of 5 that's all trial slots. Count turns from 1,000,000 without a break, and refresh every 21 turns with one more creator. The cycle is always 200 to 202, but after 210 turns 211 of the first 1,000 videos have had no trial. So a team that refreshes more often than once a cycle has no promise that a video is tried before it ages out.
 5. **Should a creator's newcomer keep that creator's hit off?** With only videos 1, 4 and 11, size 2 and a creator limit of 1, reserving a slot changes `[1, 4]` to `[11, 4]`. The upload, which scores 11,560, costs its creator the slot of a video that scores 16,418.
 6. **May a first dislike raise a score, if the count was missing?** Video 9 has 10,000 showings, 1,000 plays and 800 finishes. It scores 14,144 with no count of dislikes, and 14,789 with 1. That matters if the feed leaves the count out until there's a dislike.

@@ -2,6 +2,7 @@ import random
 import shelf { Catalog, DuplicateId, Video, VideoId, Weights }
 import ./plain
 import ./samples { any_videos, any_weights }
+import ./trials
 
 test "two videos can't share an id" {
   videos = [7, 3, 9, 7].map(id => Video { id: VideoId(id), creator: 1, category: 1 })
@@ -94,6 +95,15 @@ test "one more dislike raises no score, whichever other counts are missing" {
     after = Catalog.new([other, Video { ..video, dislikes: dislikes + 1 }]).scores()
     expect after[0] <= before[0] and after[1] <= before[1]
   }
+}
+
+test "a video that's often shown and never played keeps its category's completion points" {
+  hit = trials.videos[0]
+  ignored = Video { ..hit, id: 9, showings: 1_000_000, plays: 0, finishes: 0 }
+  parts = Catalog.new(trials.videos + [ignored]).explain(10)
+  expect parts.play_points == 0
+  expect parts.completion_points == 12_390  // 20,000 * 2,540 / 4,100
+  expect parts.total() == 10_157
 }
 
 fn plain_scores(videos: [Video], weights: Weights) -> List<i32> {
