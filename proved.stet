@@ -106,8 +106,6 @@ pub proof fn a_dislike_never_raises_a_score(
     averages_for(after.videos, category),
     weights,
   )
-  prove score_of(after.videos[at], after.videos, weights)
-    <= score_of(before.videos[at], before.videos, weights)
 }
 
 // They're the same videos, except that some known counts of dislikes may be higher.
@@ -332,6 +330,7 @@ pub proof fn few_viewers_barely_move_a_score(catalog: Catalog, at: Int, weights:
       + leeway(weights.completion, trials(peers, :completion))
       + leeway(weights.dislike, trials(peers, :dislike))
 
+  // The two scores differ only in their averages.
   prove catalog.scores(weights)[at] == score_with(video, typical, weights)
   few_trials_barely_move_an_average(catalog.videos, video.category)
   near_rates_give_near_scores(
@@ -389,15 +388,8 @@ proof fn points_are_near(rate: Rate, overall: Rate, count: Int, weight: u16, pri
       <= leeway(weight, count)
   } by {
     (a, b) = (Int(weight) * rate / full_rate, Int(weight) * overall / full_rate)
-    average_points_are_near(rate, overall, count, weight)
     pooling_widens_no_gap(a, b, Int(weight) * evidence.hits, evidence.trials, prior)
   }
-}
-
-proof fn average_points_are_near(rate: Rate, overall: Rate, count: Int, weight: u16) {
-  require is_near(rate, overall, count)
-
-  claim gap(weight * rate / full_rate, weight * overall / full_rate) <= leeway(weight, count)
 }
 
 proof fn pooling_widens_no_gap(a: Int, b: Int, own: Int, count: Int, prior: Int) {
