@@ -222,7 +222,7 @@ These are proved of the calls themselves, with their SIMD loops, sketches and pa
 - `scores`, `explain` and each pick give a video exactly the score of [definition.stet](definition.stet): the whole-number formula in [score.stet](score.stet), with the averages described above, from plain sums over the videos. A breakdown adds up to that score.
 - A video's dislike penalty is at least `weight * dislikes / (its largest count + prior_trials)`, rounded down, whichever other counts are missing. But once it has a known play, only one dislike per play counts. So a video with many dislikes and few plays may pay very little.
 - Dislikes wear off the bonus. A video with N dislikes gets no more of it than one that was shown N times.
-- With everything else equal, extra dislikes raise no video's score, even through the averages. That's for counts that were already known: filling in a missing one can raise a score. And it's about scores, not places: a dislike can still win a near tie (see [NOTES.md](NOTES.md)).
+- With everything else equal, extra dislikes raise no video's score, even through the averages. That's for counts that were already known: filling in a missing one can raise a score. And it's about scores, not places: a dislike also raises its category's average, and that of any category with under 1,000 trials. Those are rounded, so it can decide a near tie in the disliked video's favor.
 - With everything else equal, a video of known age never scores higher for growing older, whatever happens to the others' ages.
 
 **A new category**
