@@ -1,6 +1,7 @@
 // Heavily disliked videos, with scores that were worked out by hand.
 
-import shelf { Breakdown, Catalog, Rules, Video, VideoId }
+import shelf { Breakdown, Catalog, Rotation, Rules, Video, VideoId }
+import ./trials { listed, plan, three }
 
 const liked = Video {
   id: 1,
@@ -105,4 +106,51 @@ test "a newcomer that scores exactly the minimum gets the reserved slot" {
   catalog = Catalog.new([older, hated_newcomer])
   expect ids(catalog, Rules { ..one_slot, newcomer_min_score: -48_296 }) == [2]
   expect ids(catalog, Rules { ..one_slot, newcomer_min_score: -48_295 }) == [1]
+}
+
+// Video 9 comes first, and then the ten, which are in its category.
+fn nine_and_the_ten(showings: u32, plays: u32, finishes: u32?, dislikes: u32?) -> Catalog {
+  nine = Video { ..older, id: 9, creator: 9, showings, plays, finishes, dislikes }
+  Catalog.new([nine] + trials.videos)
+}
+
+test "a hated video sinks its category's newcomers, even if it's blocked" {
+  catalog = Frozen.of(nine_and_the_ten(1_000_000, 1_000_000, 0, 500_000))
+  picks = catalog.fill(three, each(Set<VideoId>(), Set.of([VideoId(9)])))
+  expect listed(picks) == "1, 2, 3"
+  expect picks.map(pick => pick.score.total()) == [14_618, 12_946, 11_273]
+
+  newcomer = catalog.videos.find_where(video => video.id == 71) else panic("it's one of the ten")
+  expect catalog.scores()[newcomer] == -19_381
+  expect plan(Rotation.new(catalog, three, 1)) == (0, 0, 0)
+}
+
+test "filling in a missing count of dislikes can raise a score" {
+  expect nine_and_the_ten(10_000, 1000, 800, none).scores()[0] == 14_144
+  expect nine_and_the_ten(10_000, 1000, 800, 0).scores()[0] == 14_847
+  expect nine_and_the_ten(10_000, 1000, 800, 1).scores()[0] == 14_789
+}
+
+test "a video with one play pays for only one of its dislikes" {
+  unplayed = nine_and_the_ten(100_000, 0, none, 50_000).explain(0)
+  expect unplayed.total() == -19_083 and unplayed.dislike_penalty == 29_985
+
+  played = nine_and_the_ten(100_000, 1, none, 50_000).explain(0)
+  expect played.total() == 8996 and played.dislike_penalty == 1906
+}
+
+test "a dislike can decide a near tie in the disliked video's favor" {
+  unknown = Video { ..blank, id: 1, creator: 1, age_hours: 100 }
+  popular = Video { ..unknown, showings: 1_000_000, plays: 100_000 }
+  second = Video { ..popular, id: 2, creator: 2, finishes: 61_328, dislikes: 101 }
+  third = Video { ..popular, id: 3, creator: 3, finishes: 50_000, dislikes: 100 }
+  rules = Rules { ..three, size: 1 }
+
+  before = Catalog.new([unknown, second, third])
+  expect before.scores()[..2] == [11_594, 11_594]
+  expect ids(before, rules) == [1]
+
+  after = Catalog.new([unknown, Video { ..second, dislikes: 102 }, third])
+  expect after.scores()[..2] == [11_592, 11_593]
+  expect ids(after, rules) == [2]
 }

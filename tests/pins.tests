@@ -1,7 +1,7 @@
 // Pins, with shelves that were worked out by hand, and then with random catalogs.
 
 import random
-import shelf { Catalog, Pick, Rules, VideoId }
+import shelf { Catalog, CategoryId, CreatorId, Pick, Rotation, Rules, Video, VideoId }
 import ./plain
 import ./samples { any_blocked, any_pin, any_videos, any_weights, lenient_rules, likely_videos }
 import ./trials { listed, plan, prepare, shown, three, videos }
@@ -120,6 +120,25 @@ test "a turn has no pinned video if that's blocked then, or isn't in the catalog
   expect shown(rotation, 1, [4]) == "1, 2, 51*"
   expect shown(rotation, 1) == "1, 51*, 4^"
   expect shown(prepare(Rules { ..three, pin: 99 }, 1, false), 1) == "1, 2, 51*"
+}
+
+test "a video with the largest ids and no counts can be pinned, and waits its turn" {
+  last = Video {
+    id: VideoId(u64.max_value()),
+    creator: CreatorId(u64.max_value()),
+    category: CategoryId(u32.max_value()),
+    age_hours: 0,
+  }
+
+  rules = Rules { ..three, pin: last.id }
+  catalog = Frozen.of(Catalog.new(videos + [last]))
+  expect catalog.scores().last() == 13_659
+  expect listed(catalog.fill(rules, Set())) == "1, 53, {last.id}^"
+
+  rotation = Rotation.new(catalog, rules, 1)
+  expect plan(rotation) == (4, 6, 12)
+  expect shown(rotation, 0) == "53, {last.id}^, 11*"
+  expect shown(rotation, 3) == "1, 53, {last.id}*^"
 }
 
 test "a shelf with a pin is the plain version's, whatever order the videos come in" (seed: u64) {

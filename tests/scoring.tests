@@ -9,6 +9,12 @@ test "two videos can't share an id" {
   expect Catalog.new(videos) fails DuplicateId { id: 7 }
 }
 
+test "the lowest of several repeated ids is named" {
+  videos = [9, 3, 9, 3, 7].map(id => Video { id: VideoId(id), creator: 1, category: 1 })
+  expect Catalog.new(videos) fails DuplicateId { id: 3 }
+  expect "{DuplicateId { id: 3 }}" == "more than one video has the id 3"
+}
+
 test "every breakdown is the plain version's" (seed: u64, count: u8) {
   var rng = random.new(seed)
   videos = any_videos(edit rng, count % 50)

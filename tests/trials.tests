@@ -1,6 +1,6 @@
 // Trial slots, with shelves that were worked out by hand.
 
-import shelf { Catalog, Pick, Rotation, Rules, Video, VideoId }
+import shelf { Breakdown, Catalog, Pick, Rotation, Rules, Video, VideoId, Weights }
 
 const hit = Video {
   id: 1,
@@ -142,6 +142,41 @@ test "a newcomer waits if it scores exactly the minimum" {
   rotation = prepare(Rules { ..three, newcomer_min_score: 13_386 }, 1, each(false, true))
   expect plan(rotation) == (2, 3, 4)
   expect shown(rotation, 0) == "1, 2, 52*"
+}
+
+test "a video waits if it's exactly at both of a newcomer's limits" {
+  is_reversed = each(false, true)
+  rules = Rules { ..three, newcomer_max_age_hours: 15, newcomer_max_showings: 500 }
+  at_both = prepare(rules, 1, is_reversed)
+  expect plan(at_both) == (2, 3, 4)
+  expect shown(at_both, 2) == "1, 53*, 2"
+
+  fewer_showings = prepare(Rules { ..rules, newcomer_max_showings: 499 }, 1, is_reversed)
+  expect plan(fewer_showings) == (2, 2, 2)
+  expect shown(fewer_showings, 2) == "1, 2, 52*"
+
+  younger = Rules { ..fewer_showings.rules, newcomer_max_age_hours: 14 }
+  expect plan(prepare(younger, 1, is_reversed)) == (1, 1, 1)
+}
+
+test "with weights of 0, every video ties at the minimum, so all of the newcomers wait" {
+  weights = Weights { play: 0, completion: 0, dislike: 0, uncertainty: 0 }
+  rules = Rules { ..three, newcomer_slots: 1 }
+  catalog = Frozen.of(Catalog.new(videos))
+  for position in 0..videos.size {
+    expect catalog.explain(position, weights) == Breakdown {
+      play_points: 0,
+      completion_points: 0,
+      uncertainty_bonus: 0,
+      age_penalty: 0,
+      dislike_penalty: 0,
+    }
+  }
+
+  expect listed(catalog.fill(rules, Set(), weights)) == "2, 3, 11"
+  rotation = Rotation.new(catalog, rules, 1, weights)
+  expect plan(rotation) == (4, 6, 12)
+  expect shown(rotation, 3) == "2, 11, 81*"
 }
 
 test "there are no offers if nothing is waiting" {
