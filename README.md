@@ -255,7 +255,7 @@ Picks *crowd out* a video if they take the whole shelf, or all the slots that it
 - Making a value that's out of range is a panic too: a `prior_trials` or `half_fade_hours` of 0; a `size`, `per_creator`, `newcomer_slots` or `trial_slots` outside 0 to 2^56; or a part of a `Breakdown` outside 0 to 131,070.
 - To prove that your own calls can't panic, put `claim never panics` on the function that makes them. Stet refuses the catalog's four calls in an importer's file that says `must not panic`, though it accepts them under `must only panic explicitly`.
 
-**Where the proofs stop.** They take the formulas for a score and an average, the meaning of missing numbers ([video.stet](video.stet)), who is a newcomer (`is_newcomer` in [picking.stet](picking.stet)) and which videos a turn offers (`Queues.offer` and `Queues.is_offered` in [queues.stet](queues.stet)) as given. They trust the compiler and Stet's own libraries, and say nothing about time or running out of memory. So these are only tested:
+**Where the proofs stop.** They take the formulas for a score and an average, the meaning of missing numbers ([video.stet](video.stet)), who is a newcomer (`is_newcomer` in [rules.stet](rules.stet)) and which videos a turn offers (`Queues.offer` and `Queues.is_offered` in [queues.stet](queues.stet)) as given. They trust the compiler and Stet's own libraries, and say nothing about time or running out of memory. So these are only tested:
 - Those definitions are the ones described above and in NOTES.md. Tests compare them with scores that were worked out by hand, and with a separate plain version in [tests/plain.tests](tests/plain.tests).
 - If several ids repeat, `DuplicateId` names the lowest.
 - A shelf is the same whatever the order of the videos, and a turn's shelf is that of `catalog.fill` if K is 0.

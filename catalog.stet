@@ -8,8 +8,10 @@ import ./ceiling { Ceilings }
 import ./definition { breakdown_of, score_of }
 import ./duplicates { Fingerprints, count_with_id }
 import ./index { Index, max_shard_size }
-import ./picking { Pick, Request, Round, Rules, crowd_out, is_left_off }
+import ./picking { Request, Round }
+import ./promises { crowd_out, is_left_off }
 import ./ranking { Ranking }
+import ./rules { Pick, Rules, is_newcomer }
 import ./score { Breakdown, Weights }
 import ./selection { Entry, Limits, are_in_order, fit, is_entry, is_fair_to }
 import ./shortlist { Shortlist }
@@ -84,12 +86,12 @@ pub fn Catalog.fill(
   claim terminates
 
   // No video is blocked or repeated, no creator is over the limit, and the shelf isn't too long.
-  claim picking.is_allowed(result, rules, blocked)
-  claim picking.is_ranked(result)
+  claim promises.is_allowed(result, rules, blocked)
+  claim promises.is_ranked(result)
   claim every pick in result { not pick.is_trial }
 
   // Each pick is one of the catalog's videos, with its own breakdown, and is marked if it's pinned.
-  claim every pick in result { picking.is_genuine(pick, @videos, rules, weights) }
+  claim every pick in result { promises.is_genuine(pick, @videos, rules, weights) }
 
   // The pinned video is on, unless it's blocked or the shelf can have no video at all.
   claim every video in @videos {
@@ -107,9 +109,9 @@ pub fn Catalog.fill(
   // slots, or its creator's share. The pinned video counts toward that share, but has its own slot.
   claim every video in @videos {
     score = score_of(video, @videos, weights)
-    if is_left_off(video, result, blocked) and picking.is_eligible(video, score, rules) {
-      ahead = picking.placed_or_better_newcomers(result, video, score)
-      pins = result.count(pick => picking.is_placed(pick))
+    if is_left_off(video, result, blocked) and promises.is_eligible(video, score, rules) {
+      ahead = promises.placed_or_better_newcomers(result, video, score)
+      pins = result.count(pick => promises.is_placed(pick))
       crowd_out(ahead, video, min(pins + rules.newcomer_slots, rules.size), rules)
     }
   }
@@ -118,7 +120,7 @@ pub fn Catalog.fill(
   claim every video in @videos {
     if is_left_off(video, result, blocked) {
       ahead =
-        picking.better_placed_or_reserved(result, video, score_of(video, @videos, weights), rules)
+        promises.better_placed_or_reserved(result, video, score_of(video, @videos, weights), rules)
       crowd_out(ahead, video, rules.size, rules)
     }
   }
@@ -127,8 +129,12 @@ pub fn Catalog.fill(
   // even without it.
   claim every video in @videos {
     if is_left_off(video, result, blocked) {
-      ahead =
-        picking.better_pinned_or_at_minimum(result, video, score_of(video, @videos, weights), rules)
+      ahead = promises.better_pinned_or_at_minimum(
+        result,
+        video,
+        score_of(video, @videos, weights),
+        rules,
+      )
       crowd_out(ahead, video, rules.size, rules)
     }
   }
@@ -222,7 +228,7 @@ fn Catalog.picks_for(
   claim result.size == entries.size
   claim every at, pick in result {
     pick.video == @videos[entries[at].position]
-      and picking.is_genuine(pick, @videos, rules, weights)
+      and promises.is_genuine(pick, @videos, rules, weights)
       and pick.is_trial == offered.any(offer => offer.id == entries[at].id)
   }
 
@@ -243,14 +249,14 @@ fn ids_of(entries: [Entry]) -> Set<VideoId> {
 fn Catalog.pick(self, position: Int, is_trial: Bool, rules: Rules, weights: Weights) -> Pick {
   require 0 <= position < @videos.size
 
-  claim result.video == @videos[position] and picking.is_genuine(result, @videos, rules, weights)
+  claim result.video == @videos[position] and promises.is_genuine(result, @videos, rules, weights)
   claim result.is_trial == is_trial
 
   video = @videos[position]
   Pick {
     video,
     score: @explain(position, weights),
-    is_newcomer: picking.is_newcomer(video, rules),
+    is_newcomer: is_newcomer(video, rules),
     is_trial,
     is_pinned: rules.pin == video.id,
   }

@@ -6,7 +6,7 @@
 part proofs/slack
 
 import ./averages { Averages, Rate, full_rate }
-import ./picking { Rules }
+import ./rules { Rules, is_newcomer }
 import ./score { Breakdown, Weights, score_with }
 import ./sketch {
   BestAverages, ByteRow, Bytes, Sketches, byte_parts, class_for, class_start, is_at_most,
@@ -165,7 +165,7 @@ fn to_byte(fraction: F32) -> u8 { u8((fraction * 256.0).to_int_clamped(0, 255)) 
 // Gives 0 to the videos that can't be newcomers.
 pub fn Ceilings.for_newcomers(self, rules: Rules) -> Ceilings {
   claim every video: Video {
-    if picking.is_newcomer(video, rules) { result.want(video) }
+    if is_newcomer(video, rules) { result.want(video) }
   } by {
     newcomers_are_within_the_classes(video, rules)
   }

@@ -1,6 +1,5 @@
 import random { Rng }
 import ./averages { Averages, full_rate }
-import ./picking
 import ./rows { Rows, lanes }
 import ./score { Breakdown }
 import ./tests/samples { any_number, any_rules, any_videos, any_weights }
@@ -78,7 +77,7 @@ test "no video scores above its ceiling, and no newcomer is left out" (seed: u64
     for lane, video in block.videos {
       expect row[lane] > 0
       expect block.score(lane, weights) <= ceilings.to_score(row[lane])
-      if picking.is_newcomer(video, rules) { expect newcomer_row[lane] == row[lane] }
+      if is_newcomer(video, rules) { expect newcomer_row[lane] == row[lane] }
     }
   }
 }

@@ -1,47 +1,22 @@
-// The rules of a shelf, and the choice of its videos.
+// Chooses a shelf's videos from the best that the searches have found.
 
 part proofs/rounds
 
 import ./definition
 import ./duplicates { count_with_id }
 import ./merging
-import ./score { Breakdown, Weights }
+import ./promises {
+  beats, better_newcomers, better_pinned_or_at_minimum, better_placed_or_reserved, count_by,
+  crowd_out, has_reserved_slot, is_allowed, is_eligible, is_genuine, is_left_off, is_placed,
+  is_ranked, is_rightly_left_off, placed_or_better_newcomers,
+}
+import ./rules { Pick, Rules, is_newcomer }
+import ./score { Weights }
 import ./selection {
   Entry, Limits, Selection, are_in_order, fit, is_entry, is_fair_despite, is_fair_to, leave_room,
   outranks, rivals,
 }
-import ./video { CreatorId, Video, VideoId, exposure }
-
-pub data Rules {
-  // The most videos on the shelf.
-  size: Size,
-  // The most videos by one creator.
-  per_creator: Size,
-  // How many slots are offered to newcomers first. Those that they can't fill go to other videos.
-  newcomer_slots: Size,
-  // A newcomer is a video that is within both of these limits.
-  newcomer_max_age_hours: u32 = 72,
-  newcomer_max_showings: u32 = 1_000,
-  // A newcomer that scores less than this gets no reserved slot, and competes as any video does.
-  newcomer_min_score: Int = 0,
-  // The video with this id gets a slot whatever its score or age, unless it's blocked, or the
-  // limits and the trial picks leave it no room. An id that isn't in the catalog changes nothing.
-  pin: VideoId? = none,
-}
-
-pub data Pick {
-  video: Video,
-  score: Breakdown,
-  is_newcomer: Bool,
-  is_trial: Bool = false,
-  is_pinned: Bool = false,
-}
-
-pub fn is_newcomer(video: Video, rules: Rules) -> Bool {
-  video.age_hours is some(hours)
-    and hours <= rules.newcomer_max_age_hours
-    and exposure(video) <= rules.newcomer_max_showings
-}
+import ./video { CreatorId, Video, VideoId }
 
 // Any trial picks and the pinned video are *placed* first. Then the shelf is filled in two rounds.
 pub type Round = reserved | open
@@ -330,117 +305,6 @@ fn Shelf.fill(
       is_fair_despite(entry, @chosen.entries, limits, before)
     }
   }
-}
-
-// The shelf isn't too long, has no blocked or repeated video, and has no creator over the limit.
-pub spec fn is_allowed(picks: [Pick], rules: Rules, blocked: Set<VideoId>) -> Bool {
-  picks.size <= rules.size
-    and (every pick in picks { not blocked.has(pick.video.id) })
-    and (every id: VideoId { picks.count(pick => pick.video.id == id) <= 1 })
-    and every creator: CreatorId { count_by(creator, picks) <= rules.per_creator }
-}
-
-// Higher scores come first, and then lower ids.
-pub spec fn is_ranked(picks: [Pick]) -> Bool {
-  every at in 1..picks.size {
-    picks[at - 1].score.total() > picks[at].score.total()
-      or (picks[at - 1].score.total() == picks[at].score.total()
-        and picks[at - 1].video.id <= picks[at].video.id)
-  }
-}
-
-spec fn count_by(creator: CreatorId, picks: [Pick]) -> Int {
-  picks.count(pick => pick.video.creator == creator)
-}
-
-// The pick is one of the videos, with that video's own breakdown and marks.
-pub spec fn is_genuine(pick: Pick, videos: [Video], rules: Rules, weights: Weights) -> Bool {
-  videos.has(pick.video)
-    and pick.score == definition.breakdown_of(pick.video, videos, weights)
-    and pick.is_newcomer == is_newcomer(pick.video, rules)
-    and pick.is_pinned == (rules.pin == pick.video.id)
-}
-
-// The video is neither blocked nor on the shelf.
-pub spec fn is_left_off(video: Video, picks: [Pick], blocked: Set<VideoId>) -> Bool {
-  not blocked.has(video.id) and every pick in picks { pick.video != video }
-}
-
-// These picks take all of the slots, or as many as the video's creator may have.
-pub spec fn crowd_out(picks: [Pick], video: Video, slots: Int, rules: Rules) -> Bool {
-  picks.size >= slots or count_by(video.creator, picks) >= rules.per_creator
-}
-
-// The pick has a higher score than the video, or ties with it and has a lower id.
-pub spec fn beats(pick: Pick, video: Video, score: Int) -> Bool {
-  pick.score.total() > score or (pick.score.total() == score and pick.video.id < video.id)
-}
-
-// The video, with this score, may have a reserved slot.
-pub spec fn is_eligible(video: Video, score: Int, rules: Rules) -> Bool {
-  is_newcomer(video, rules) and score >= rules.newcomer_min_score
-}
-
-pub spec fn is_placed(pick: Pick) -> Bool { pick.is_trial or pick.is_pinned }
-
-// Placed videos don't compete for the reserved slots, so they aren't counted here.
-pub spec fn better_newcomers(picks: [Pick], video: Video, score: Int) -> [Pick] {
-  picks.filter(pick => pick.is_newcomer and not is_placed(pick) and beats(pick, video, score))
-}
-
-pub spec fn placed_or_better_newcomers(picks: [Pick], video: Video, score: Int) -> [Pick] {
-  picks.filter(pick => is_placed(pick) or (pick.is_newcomer and beats(pick, video, score)))
-}
-
-// The reserved slots belong to the shelf's best newcomers that weren't placed, if they reach the
-// minimum.
-pub spec fn has_reserved_slot(pick: Pick, picks: [Pick], rules: Rules) -> Bool {
-  opaque
-
-  pick.is_newcomer
-    and not is_placed(pick)
-    and pick.score.total() >= rules.newcomer_min_score
-    and better_newcomers(picks, pick.video, pick.score.total()).size < rules.newcomer_slots
-}
-
-pub spec fn better_placed_or_reserved(
-  picks: [Pick],
-  video: Video,
-  score: Int,
-  rules: Rules,
-) -> [Pick] {
-  picks.filter(
-    pick => beats(pick, video, score) or is_placed(pick) or has_reserved_slot(pick, picks, rules)
-  )
-}
-
-// All of the picks but those that are worse than the video, not pinned, and below the newcomers'
-// minimum.
-pub spec fn better_pinned_or_at_minimum(
-  picks: [Pick],
-  video: Video,
-  score: Int,
-  rules: Rules,
-) -> [Pick] {
-  picks.filter(
-    pick => beats(pick, video, score)
-      or pick.is_pinned
-      or pick.score.total() >= rules.newcomer_min_score
-  )
-}
-
-// These are the reasons that there have to be for leaving off a video that isn't blocked.
-pub spec fn is_rightly_left_off(video: Video, score: Int, picks: [Pick], rules: Rules) -> Bool {
-  slots = min(picks.count(pick => is_placed(pick)) + rules.newcomer_slots, rules.size)
-
-  // There's no room for it, even without the worse picks that have ordinary slots, or without those
-  // that are below the minimum. If it may have a reserved slot, none of those is left either.
-  crowd_out(picks, video, rules.size, rules)
-    and crowd_out(better_placed_or_reserved(picks, video, score, rules), video, rules.size, rules)
-    and crowd_out(better_pinned_or_at_minimum(picks, video, score, rules), video, rules.size, rules)
-    and if is_eligible(video, score, rules) {
-      crowd_out(placed_or_better_newcomers(picks, video, score), video, slots, rules)
-    }
 }
 
 // The shelf keeps every rule, and its trial picks are the videos that were offered.

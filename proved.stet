@@ -6,7 +6,7 @@ import ./definition {
   Measure, averages_for, hits, in_category, known_ages, mean_age, mean_rate, score_of, total_hours,
   trials,
 }
-import ./picking { Rules }
+import ./rules { Rules }
 import ./score { Breakdown, Weights, rate_points, score_with }
 import ./video {
   CategoryId, Evidence, Video, VideoId, dislike_evidence, exposure, fallback_dislike_evidence,

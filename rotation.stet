@@ -3,8 +3,10 @@
 import ./catalog { Catalog }
 import ./definition { score_of }
 import ./duplicates
-import ./picking { Pick, Request, Round, Rules, crowd_out, is_left_off }
+import ./picking { Request, Round }
+import ./promises { crowd_out, is_left_off }
 import ./queues { Queues }
+import ./rules { Pick, Rules, is_newcomer }
 import ./score { Weights }
 import ./selection { Entry, is_entry }
 import ./video { Video, VideoId }
@@ -34,7 +36,7 @@ pub type Rotation {
   claim picking.is_the_pin(@pinned, @catalog.videos, @rules, @weights)
 
 pub spec fn is_waiting(video: Video, videos: [Video], rules: Rules, weights: Weights) -> Bool {
-  picking.is_eligible(video, score_of(video, videos, weights), rules)
+  promises.is_eligible(video, score_of(video, videos, weights), rules)
 }
 
 spec fn are_the_waiting(entries: [Entry], videos: [Video], rules: Rules, weights: Weights) -> Bool {
@@ -108,9 +110,9 @@ pub fn Rotation.fill(self, turn: u64, blocked: Set<VideoId>) -> List<Pick> {
   claim terminates
 
   // No video is blocked or repeated, no creator is over the limit, and the shelf isn't too long.
-  claim picking.is_allowed(result, @rules, blocked)
-  claim picking.is_ranked(result)
-  claim every pick in result { picking.is_genuine(pick, videos, @rules, @weights) }
+  claim promises.is_allowed(result, @rules, blocked)
+  claim promises.is_ranked(result)
+  claim every pick in result { promises.is_genuine(pick, videos, @rules, @weights) }
 
   // The trial picks are exactly the offered videos.
   claim every pick in result { pick.is_trial == @offers(pick.video.id, turn, blocked) }
@@ -149,7 +151,7 @@ pub fn Rotation.fill(self, turn: u64, blocked: Set<VideoId>) -> List<Pick> {
   // in reserved slots.
   claim every video in videos {
     if is_left_off(video, result, blocked) {
-      picking.is_rightly_left_off(video, score_of(video, videos, @weights), result, @rules)
+      promises.is_rightly_left_off(video, score_of(video, videos, @weights), result, @rules)
     }
   }
 
@@ -243,7 +245,7 @@ fn find_waiting(catalog: Catalog, rules: Rules, weights: Weights) -> List<Entry>
     prove videos[..position + 1].count(each => is_waiting(each, videos, rules, weights))
       == waiting.size + Int(is_waiting(video, videos, rules, weights))
 
-    if not picking.is_newcomer(video, rules) { continue }
+    if not is_newcomer(video, rules) { continue }
     score = i32(catalog.explain(position, weights).total())
     prove Round.reserved.accepts(video, score, rules) == is_waiting(video, videos, rules, weights)
     if Round.reserved.accepts(video, score, rules) {

@@ -5,8 +5,8 @@ pub module
 must not panic
 
 import ./catalog
-import ./picking
 import ./rotation
+import ./rules
 import ./score
 import ./video
 
@@ -21,7 +21,7 @@ pub type DuplicateId = catalog.DuplicateId
 pub type Weights = score.Weights
 pub type Breakdown = score.Breakdown
 
-pub type Rules = picking.Rules
-pub type Pick = picking.Pick
+pub type Rules = rules.Rules
+pub type Pick = rules.Pick
 
 pub type Rotation = rotation.Rotation

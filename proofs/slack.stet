@@ -259,7 +259,7 @@ proof fn freshness_is_limited(ceilings: Ceilings, age: u32, class: Int) {
 }
 
 proof fn newcomers_are_within_the_classes(each: Video, rules: Rules) {
-  claim if picking.is_newcomer(each, rules) {
+  claim if is_newcomer(each, rules) {
     class_for(video.exposure(each)) <= class_for(rules.newcomer_max_showings)
       and class_for(each.age_hours else 0) <= class_for(rules.newcomer_max_age_hours)
   }
