@@ -8,9 +8,10 @@ import ./ceiling { Ceilings }
 import ./definition { breakdown_of, score_of }
 import ./duplicates { Fingerprints, count_with_id }
 import ./index { Index, max_shard_size }
-import ./picking { Request, Round }
+import ./picking { Request }
 import ./promises { crowd_out, is_left_off }
 import ./ranking { Ranking }
+import ./round { Round }
 import ./rules { Pick, Rules, is_newcomer }
 import ./score { Breakdown, Weights }
 import ./selection { Entry, Limits, are_in_order, fit, is_entry, is_fair_to }

@@ -3,9 +3,10 @@
 import ./catalog { Catalog }
 import ./definition { score_of }
 import ./duplicates
-import ./picking { Request, Round }
+import ./picking { Request }
 import ./promises { crowd_out, is_left_off }
 import ./queues { Queues }
+import ./round { Round }
 import ./rules { Pick, Rules, is_newcomer }
 import ./score { Weights }
 import ./selection { Entry, is_entry }
