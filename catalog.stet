@@ -9,7 +9,7 @@ import ./definition { breakdown_of, score_of }
 import ./duplicates { Fingerprints, count_with_id }
 import ./index { Index, max_shard_size }
 import ./picking { Request }
-import ./promises { crowd_out, is_left_off }
+import ./promises { is_allowed, is_fair, is_genuine, is_left_off, is_ranked }
 import ./ranking { Ranking }
 import ./round { Round }
 import ./rules { Pick, Rules, is_newcomer }
@@ -86,13 +86,11 @@ pub fn Catalog.fill(
 ) -> List<Pick> {
   claim terminates
 
-  // No video is blocked or repeated, no creator is over the limit, and the shelf isn't too long.
-  claim promises.is_allowed(result, rules, blocked)
-  claim promises.is_ranked(result)
-  claim every pick in result { not pick.is_trial }
-
-  // Each pick is one of the catalog's videos, with its own breakdown, and is marked if it's pinned.
-  claim every pick in result { promises.is_genuine(pick, @videos, rules, weights) }
+  // It's a right shelf, as promises.stet defines that.
+  claim is_allowed(result, rules, blocked)
+  claim is_ranked(result)
+  claim every pick in result { is_genuine(pick, @videos, rules, weights) }
+  claim is_fair(result, @videos, rules, blocked, weights)
 
   // The pinned video is on, unless it's blocked or the shelf can have no video at all.
   claim every video in @videos {
@@ -101,44 +99,7 @@ pub fn Catalog.fill(
     }
   }
 
-  // No slot is left empty while some video is allowed to fill it.
-  claim every video in @videos {
-    if is_left_off(video, result, blocked) { crowd_out(result, video, rules.size, rules) }
-  }
-
-  // A newcomer that reaches the minimum is only left off if better newcomers have the reserved
-  // slots, or its creator's share. The pinned video counts toward that share, but has its own slot.
-  claim every video in @videos {
-    score = score_of(video, @videos, weights)
-    if is_left_off(video, result, blocked) and promises.is_eligible(video, score, rules) {
-      ahead = promises.placed_or_better_newcomers(result, video, score)
-      pins = result.count(pick => promises.is_placed(pick))
-      crowd_out(ahead, video, min(pins + rules.newcomer_slots, rules.size), rules)
-    }
-  }
-
-  // A video only gives way to better ones, to the pinned one and to newcomers in reserved slots.
-  claim every video in @videos {
-    if is_left_off(video, result, blocked) {
-      ahead =
-        promises.better_placed_or_reserved(result, video, score_of(video, @videos, weights), rules)
-      crowd_out(ahead, video, rules.size, rules)
-    }
-  }
-
-  // A pick below the minimum never keeps a better video off, unless it's pinned. There'd be no room
-  // even without it.
-  claim every video in @videos {
-    if is_left_off(video, result, blocked) {
-      ahead = promises.better_pinned_or_at_minimum(
-        result,
-        video,
-        score_of(video, @videos, weights),
-        rules,
-      )
-      crowd_out(ahead, video, rules.size, rules)
-    }
-  }
+  claim every pick in result { not pick.is_trial }
 
   pinned = @find_pinned(rules, weights)
   placed = picking.place([], pinned, rules, blocked)
@@ -153,7 +114,11 @@ pub fn Catalog.fill(
   var newcomers = found.map(lists => lists.0[..]), best = found.map(lists => lists.1[..])
   proof parts_cover_the_catalog(self, newcomers, for_reserved, request)
   proof parts_cover_the_catalog(self, best, for_any_slot, request)
-  @choose([], placed, edit newcomers, edit best, rules, weights, proof_only(request))
+  picks = @choose([], placed, edit newcomers, edit best, rules, weights, proof_only(request))
+
+  // Only trial picks can crowd out the pinned video, and there are none.
+  prove picks.filter(pick => pick.is_trial).is_empty()
+  picks
 }
 
 // Returns none if there's no pin, or no video has its id.
@@ -229,7 +194,7 @@ fn Catalog.picks_for(
   claim result.size == entries.size
   claim every at, pick in result {
     pick.video == @videos[entries[at].position]
-      and promises.is_genuine(pick, @videos, rules, weights)
+      and is_genuine(pick, @videos, rules, weights)
       and pick.is_trial == offered.any(offer => offer.id == entries[at].id)
   }
 
@@ -250,7 +215,7 @@ fn ids_of(entries: [Entry]) -> Set<VideoId> {
 fn Catalog.pick(self, position: Int, is_trial: Bool, rules: Rules, weights: Weights) -> Pick {
   require 0 <= position < @videos.size
 
-  claim result.video == @videos[position] and promises.is_genuine(result, @videos, rules, weights)
+  claim result.video == @videos[position] and is_genuine(result, @videos, rules, weights)
   claim result.is_trial == is_trial
 
   video = @videos[position]

@@ -7,8 +7,8 @@ import ./duplicates { count_with_id }
 import ./merging
 import ./promises {
   beats, better_newcomers, better_pinned_or_at_minimum, better_placed_or_reserved, count_by,
-  crowd_out, has_reserved_slot, is_allowed, is_eligible, is_genuine, is_left_off, is_placed,
-  is_ranked, is_rightly_left_off, placed_or_better_newcomers,
+  crowd_out, has_reserved_slot, is_allowed, is_eligible, is_fair, is_genuine, is_left_off,
+  is_placed, is_ranked, is_rightly_left_off, placed_or_better_newcomers,
 }
 import ./round { Round }
 import ./rules { Pick, Rules, is_newcomer }

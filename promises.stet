@@ -1,4 +1,5 @@
-// What a right shelf is. `Catalog.fill` and `Rotation.fill` state their claims in these words.
+// What a right shelf is. `Catalog.fill` and `Rotation.fill` both claim that theirs is allowed,
+// ranked, genuine and fair. The rest of this file defines the words that those four use.
 
 import ./definition
 import ./rules { Pick, Rules, is_newcomer }
@@ -22,16 +23,43 @@ pub spec fn is_ranked(picks: [Pick]) -> Bool {
   }
 }
 
-pub spec fn count_by(creator: CreatorId, picks: [Pick]) -> Int {
-  picks.count(pick => pick.video.creator == creator)
-}
-
 // The pick is one of the videos, with that video's own breakdown and marks.
 pub spec fn is_genuine(pick: Pick, videos: [Video], rules: Rules, weights: Weights) -> Bool {
   videos.has(pick.video)
     and pick.score == definition.breakdown_of(pick.video, videos, weights)
     and pick.is_newcomer == is_newcomer(pick.video, rules)
     and pick.is_pinned == (rules.pin == pick.video.id)
+}
+
+// Each video that isn't blocked is on the shelf, or was left off for all of the reasons below.
+pub spec fn is_fair(
+  picks: [Pick],
+  videos: [Video],
+  rules: Rules,
+  blocked: Set<VideoId>,
+  weights: Weights,
+) -> Bool {
+  every video in videos {
+    if is_left_off(video, picks, blocked) {
+      is_rightly_left_off(video, definition.score_of(video, videos, weights), picks, rules)
+    }
+  }
+}
+
+pub spec fn is_rightly_left_off(video: Video, score: Int, picks: [Pick], rules: Rules) -> Bool {
+  slots = min(picks.count(pick => is_placed(pick)) + rules.newcomer_slots, rules.size)
+
+  // No slot is left empty while the video is allowed to fill it.
+  crowd_out(picks, video, rules.size, rules)
+    // It only gives way to better videos, to placed ones and to newcomers in reserved slots.
+    and crowd_out(better_placed_or_reserved(picks, video, score, rules), video, rules.size, rules)
+    // It never gives way to a worse video that's below the minimum, unless that one is pinned.
+    and crowd_out(better_pinned_or_at_minimum(picks, video, score, rules), video, rules.size, rules)
+    // If it may have a reserved slot, better newcomers have them all, or its creator's share.
+    // Placed videos count toward that share, but have slots of their own.
+    and if is_eligible(video, score, rules) {
+      crowd_out(placed_or_better_newcomers(picks, video, score), video, slots, rules)
+    }
 }
 
 // The video is neither blocked nor on the shelf.
@@ -44,6 +72,10 @@ pub spec fn crowd_out(picks: [Pick], video: Video, slots: Int, rules: Rules) -> 
   picks.size >= slots or count_by(video.creator, picks) >= rules.per_creator
 }
 
+pub spec fn count_by(creator: CreatorId, picks: [Pick]) -> Int {
+  picks.count(pick => pick.video.creator == creator)
+}
+
 // The pick has a higher score than the video, or ties with it and has a lower id.
 pub spec fn beats(pick: Pick, video: Video, score: Int) -> Bool {
   pick.score.total() > score or (pick.score.total() == score and pick.video.id < video.id)
@@ -54,6 +86,7 @@ pub spec fn is_eligible(video: Video, score: Int, rules: Rules) -> Bool {
   is_newcomer(video, rules) and score >= rules.newcomer_min_score
 }
 
+// Trial picks and the pinned video are *placed* on the shelf before any others are chosen.
 pub spec fn is_placed(pick: Pick) -> Bool { pick.is_trial or pick.is_pinned }
 
 // Placed videos don't compete for the reserved slots, so they aren't counted here.
@@ -100,18 +133,4 @@ pub spec fn better_pinned_or_at_minimum(
       or pick.is_pinned
       or pick.score.total() >= rules.newcomer_min_score
   )
-}
-
-// These are the reasons that there have to be for leaving off a video that isn't blocked.
-pub spec fn is_rightly_left_off(video: Video, score: Int, picks: [Pick], rules: Rules) -> Bool {
-  slots = min(picks.count(pick => is_placed(pick)) + rules.newcomer_slots, rules.size)
-
-  // There's no room for it, even without the worse picks that have ordinary slots, or without those
-  // that are below the minimum. If it may have a reserved slot, none of those is left either.
-  crowd_out(picks, video, rules.size, rules)
-    and crowd_out(better_placed_or_reserved(picks, video, score, rules), video, rules.size, rules)
-    and crowd_out(better_pinned_or_at_minimum(picks, video, score, rules), video, rules.size, rules)
-    and if is_eligible(video, score, rules) {
-      crowd_out(placed_or_better_newcomers(picks, video, score), video, slots, rules)
-    }
 }

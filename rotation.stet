@@ -4,7 +4,7 @@ import ./catalog { Catalog }
 import ./definition { score_of }
 import ./duplicates
 import ./picking { Request }
-import ./promises { crowd_out, is_left_off }
+import ./promises { crowd_out, is_allowed, is_fair, is_genuine, is_left_off, is_ranked }
 import ./queues { Queues }
 import ./round { Round }
 import ./rules { Pick, Rules, is_newcomer }
@@ -110,10 +110,18 @@ pub fn Rotation.fill(self, turn: u64, blocked: Set<VideoId>) -> List<Pick> {
 
   claim terminates
 
-  // No video is blocked or repeated, no creator is over the limit, and the shelf isn't too long.
-  claim promises.is_allowed(result, @rules, blocked)
-  claim promises.is_ranked(result)
-  claim every pick in result { promises.is_genuine(pick, videos, @rules, @weights) }
+  // It's a right shelf, as promises.stet defines that.
+  claim is_allowed(result, @rules, blocked)
+  claim is_ranked(result)
+  claim every pick in result { is_genuine(pick, videos, @rules, @weights) }
+  claim is_fair(result, videos, @rules, blocked, @weights)
+
+  // The pinned video is on, unless it's blocked or the trial picks alone leave it no room.
+  claim every video in videos {
+    if @rules.pin == video.id and is_left_off(video, result, blocked) {
+      crowd_out(result.filter(pick => pick.is_trial), video, @rules.size, @rules)
+    }
+  }
 
   // The trial picks are exactly the offered videos.
   claim every pick in result { pick.is_trial == @offers(pick.video.id, turn, blocked) }
@@ -133,26 +141,6 @@ pub fn Rotation.fill(self, turn: u64, blocked: Set<VideoId>) -> List<Pick> {
       if a.is_trial and b.is_trial and a.video.creator == b.video.creator {
         a.video.id == b.video.id
       }
-    }
-  }
-
-  // The pinned video is on, unless it's blocked or the trial picks alone leave it no room.
-  claim every video in videos {
-    if @rules.pin == video.id and is_left_off(video, result, blocked) {
-      crowd_out(result.filter(pick => pick.is_trial), video, @rules.size, @rules)
-    }
-  }
-
-  // No slot is left empty while some video is allowed to fill it.
-  claim every video in videos {
-    if is_left_off(video, result, blocked) { crowd_out(result, video, @rules.size, @rules) }
-  }
-
-  // A video only gives way to better ones, to trial picks, to the pinned video and to the newcomers
-  // in reserved slots.
-  claim every video in videos {
-    if is_left_off(video, result, blocked) {
-      promises.is_rightly_left_off(video, score_of(video, videos, @weights), result, @rules)
     }
   }
 

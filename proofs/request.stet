@@ -125,9 +125,5 @@ pub spec fn Request.is_met_by(self, picks: [Pick]) -> Bool {
         crowd_out(picks.filter(pick => pick.is_trial), video, @rules.size, @rules)
       }
     })
-    and every video in @videos {
-      if is_left_off(video, picks, @blocked) {
-        is_rightly_left_off(video, definition.score_of(video, @videos, @weights), picks, @rules)
-      }
-    }
+    and is_fair(picks, @videos, @rules, @blocked, @weights)
 }
