@@ -103,18 +103,11 @@ pub fn Catalog.fill(
 
   pinned = @find_pinned(rules, weights)
   placed = picking.place([], pinned, rules, blocked)
-  for_reserved = Search { round: :reserved, rules, weights, placed: placed.size }
-  for_any_slot = Search { round: :open, rules, weights }
-  found = parallel.filled_by(@search_count(), number => {
-    (@search_part(number, for_reserved, blocked), @search_part(number, for_any_slot, blocked))
-  })
-
-  spec request = Request { videos: @videos, rules, blocked, weights, offered: [], placed }
-  proof picking.the_start_is_valid(request, pinned)
-  var newcomers = found.map(lists => lists.0[..]), best = found.map(lists => lists.1[..])
-  proof parts_cover_the_catalog(self, newcomers, for_reserved, request)
-  proof parts_cover_the_catalog(self, best, for_any_slot, request)
-  picks = @choose([], placed, edit newcomers, edit best, rules, weights, proof_only(request))
+  proof picking.the_start_is_valid(
+    Request { videos: @videos, rules, blocked, weights, offered: [], placed },
+    pinned,
+  )
+  picks = @fill_around([], placed, none, rules, blocked, weights)
 
   // Only trial picks can crowd out the pinned video, and there are none.
   prove picks.filter(pick => pick.is_trial).is_empty()
@@ -130,27 +123,45 @@ internal fn Catalog.find_pinned(self, rules: Rules, weights: Weights) -> Entry? 
   entry_for(@videos[position], position, i32(@explain(position, weights).total()))
 }
 
-// Fills a shelf that starts with the placed videos, of which the offered ones are trial picks. The
-// caller has already found the best newcomers.
+// Fills a shelf that starts with the placed videos, of which the offered ones are trial picks. A
+// rotation passes the best newcomers, since its queues give them faster than a search would.
 internal fn Catalog.fill_around(
   self,
   offered: [Entry],
   placed: [Entry],
-  best_newcomers: [Entry],
+  best_newcomers: [Entry]?,
   rules: Rules,
   blocked: Set<VideoId>,
   weights: Weights,
 ) -> List<Pick> {
   spec request = Request { videos: @videos, rules, blocked, weights, offered, placed }
 
-  proved require request.has_valid_start(), request.is_covered([best_newcomers], :reserved)
+  proved require request.has_valid_start()
+  proved require if best_newcomers is some(known) { request.is_covered([known], :reserved) }
 
   claim request.is_met_by(result)
 
+  // One pass searches for both rounds, so that the other cores are only woken once.
+  for_reserved = Search { round: :reserved, rules, weights, placed_count: placed.size }
   for_any_slot = Search { round: :open, rules, weights }
-  found = parallel.filled_by(@search_count(), number => @search_part(number, for_any_slot, blocked))
+  found = parallel.filled_by(@search_count(), number => {
+    (
+      if best_newcomers is none { @search_part(number, for_reserved, blocked) } else { [] },
+      @search_part(number, for_any_slot, blocked),
+    )
+  })
 
-  var newcomers = [best_newcomers], best = found.map(list => list[..])
+  var newcomers: List<[Entry]> = if best_newcomers is some(known) {
+    [known]
+  } else {
+    found.map(lists => lists.0[..])
+  }
+
+  var best = found.map(lists => lists.1[..])
+  prove if best_newcomers is none { request.is_covered(newcomers, :reserved) } by {
+    parts_cover_the_catalog(self, newcomers, for_reserved, request)
+  }
+
   proof parts_cover_the_catalog(self, best, for_any_slot, request)
   @choose(offered, placed, edit newcomers, edit best, rules, weights, proof_only(request))
 }

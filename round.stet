@@ -8,10 +8,10 @@ import ./video { Video }
 pub type Round = reserved | open
 
 // These count all that's on the shelf by the end of the round. Placed videos use no reserved slot.
-pub fn Round.limits(self, rules: Rules, placed: Size) -> Limits {
+pub fn Round.limits(self, rules: Rules, placed_count: Size) -> Limits {
   Limits {
     size: if self is :reserved {
-      min(placed + rules.newcomer_slots, rules.size)
+      min(placed_count + rules.newcomer_slots, rules.size)
     } else {
       rules.size
     },

@@ -5,12 +5,12 @@ part of catalog
 // A scan scores this many videos at a time.
 const videos_per_scan_step = 1024
 
-// What to look for. `placed` counts the videos that go on the shelf before the rounds.
-type Search { round: Round, rules: Rules, weights: Weights, placed: Size = 0 }
+// What to look for. `placed_count` is how many videos go on the shelf before the rounds.
+type Search { round: Round, rules: Rules, weights: Weights, placed_count: Size = 0 }
 
 fn Search.accepts(self, video: Video, score: i32) -> Bool { @round.accepts(video, score, @rules) }
 fn Search.min_score(self) -> Int { @round.min_score(@rules) }
-fn Search.limits(self) -> Limits { @round.limits(@rules, @placed) }
+fn Search.limits(self) -> Limits { @round.limits(@rules, @placed_count) }
 
 spec fn Search.is_candidate(self, entry: Entry, videos: [Video], blocked: Set<VideoId>) -> Bool {
   is_entry(entry, videos, @weights)

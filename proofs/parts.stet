@@ -30,7 +30,7 @@ proof fn parts_cover_the_catalog(
   require request.videos == catalog.videos,
     request.rules == search.rules,
     request.weights == search.weights
-  require search.round is :open or search.placed == request.placed.size
+  require search.round is :open or search.placed_count == request.placed.size
   require lists.size == catalog.search_count()
   require every number, list in lists {
     catalog.is_best_of_part(list, number, search, request.blocked)

@@ -239,10 +239,10 @@ proof fn a_newcomer_is_only_left_off_for_better(
   spec (video, rules) = (request.videos[position], request.rules)
   spec score = definition.score_of(video, request.videos, request.weights)
   spec ahead = placed_or_better_newcomers(picks, video, score)
-  spec placed = picks.count(pick => is_placed(pick))
+  spec placed_count = picks.count(pick => is_placed(pick))
 
   claim if is_left_off(video, picks, request.blocked) and is_eligible(video, score, rules) {
-    crowd_out(ahead, video, min(placed + rules.newcomer_slots, rules.size), rules)
+    crowd_out(ahead, video, min(placed_count + rules.newcomer_slots, rules.size), rules)
   }
 
   if not is_left_off(video, picks, request.blocked) or not is_eligible(video, score, rules) {
