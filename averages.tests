@@ -1,6 +1,5 @@
-import ./tests/new_categories { seen, uploads }
+import ./tests/fixtures { seen, the_ten, uploads }
 import ./tests/tallies { tally_of }
-import ./tests/trials
 import ./video { Video }
 
 const blank = Video { id: 1, creator: 1, category: 1 }
@@ -48,12 +47,12 @@ fn rates(category: [Video], catalog: [Video]) -> (Int, Int, Int) {
 
 test "a category's missing trials are made up at the catalog's rates" {
   category = uploads(seen(1, 1, 1, 0))
-  catalog = category + trials.videos
+  catalog = category + the_ten
   expect rates(catalog, catalog) == (3277, 20_303, 399)
   expect rates(category, catalog) == (3306, 20_315, 398)
 }
 
 test "a category can have enough trials for one rate and not the others" {
   category = uploads(seen(2000, 100, 90, 0))
-  expect rates(category, category + trials.videos) == (1638, 21_416, 351)
+  expect rates(category, category + the_ten) == (1638, 21_416, 351)
 }

@@ -1,7 +1,8 @@
 // Heavily disliked videos, with scores that were worked out by hand.
 
 import shelf { Breakdown, Catalog, Rotation, Rules, Video, VideoId }
-import ./trials { listed, plan, three }
+import ./fixtures { the_ten, three }
+import ./trials { listed, plan }
 
 const liked = Video {
   id: 1,
@@ -111,7 +112,7 @@ test "a newcomer that scores exactly the minimum gets the reserved slot" {
 // Video 9 comes first, and then the ten, which are in its category.
 fn nine_and_the_ten(showings: u32, plays: u32, finishes: u32?, dislikes: u32?) -> Catalog {
   nine = Video { ..older, id: 9, creator: 9, showings, plays, finishes, dislikes }
-  Catalog.new([nine] + trials.videos)
+  Catalog.new([nine] + the_ten)
 }
 
 test "a hated video sinks its category's newcomers, even if it's blocked" {

@@ -2,33 +2,13 @@
 
 import random
 import shelf { Catalog, Rotation, Video, Weights }
+import ./fixtures { seen, the_ten, three, unseen, uploads }
 import ./plain
 import ./samples { any_turn, any_weights, lenient_rules, thinly_tried_videos }
-import ./trials { listed, plan, three }
-
-const unseen = Video {
-  id: 91,
-  creator: 91,
-  category: 2,
-  age_hours: 100,
-  showings: 0,
-  plays: 0,
-  finishes: 0,
-  dislikes: 0,
-}
-
-pub fn seen(showings: u32, plays: u32, finishes: u32, dislikes: u32) -> Video {
-  Video { ..unseen, id: 9, creator: 9, showings, plays, finishes, dislikes }
-}
-
-// The video, and two more of its age that were never shown.
-pub fn uploads(first: Video) -> List<Video> {
-  second = Video { ..unseen, age_hours: first.age_hours }
-  [first, second, Video { ..second, id: 92, creator: 92 }]
-}
+import ./trials { listed, plan }
 
 // The category comes first, and the ten videos after it are all in another.
-fn with_the_ten(category: [Video]) -> Catalog { Catalog.new(category + trials.videos) }
+fn with_the_ten(category: [Video]) -> Catalog { Catalog.new(category + the_ten) }
 
 fn scores(category: [Video], weights: Weights = Weights {}) -> List<i32> {
   copy with_the_ten(category).scores(weights)[..category.size]
@@ -83,7 +63,7 @@ test "a new category changes no score in one that has enough trials" {
     )
   )
 
-  expect with_the_ten(category).scores()[category.size..] == Catalog.new(trials.videos).scores()
+  expect with_the_ten(category).scores()[category.size..] == Catalog.new(the_ten).scores()
 }
 
 test "the whole catalog's averages count in full, however thin they are" {

@@ -2,14 +2,15 @@
 
 import random
 import shelf { Catalog, CategoryId, CreatorId, Pick, Rotation, Rules, Video, VideoId }
+import ./fixtures { the_ten, three }
 import ./plain
 import ./samples { any_blocked, any_pin, any_videos, any_weights, lenient_rules, likely_videos }
-import ./trials { listed, plan, prepare, shown, three, videos }
+import ./trials { listed, plan, prepare, shown }
 
 // Every case is tried with the videos in both orders.
 fn picks_of(rules: Rules, blocked: [VideoId] = []) -> List<Pick> {
-  picks = Catalog.new(videos).fill(rules, Set.of(blocked))
-  expect Catalog.new(videos.reversed()).fill(rules, Set.of(blocked)) == picks
+  picks = Catalog.new(the_ten).fill(rules, Set.of(blocked))
+  expect Catalog.new(the_ten.reversed()).fill(rules, Set.of(blocked)) == picks
   picks
 }
 
@@ -131,7 +132,7 @@ test "a video with the largest ids and no counts can be pinned, and waits its tu
   }
 
   rules = Rules { ..three, pin: last.id }
-  catalog = Frozen.of(Catalog.new(videos + [last]))
+  catalog = Frozen.of(Catalog.new(the_ten + [last]))
   expect catalog.scores().last() == 13_659
   expect listed(catalog.fill(rules, Set())) == "1, 53, {last.id}^"
 

@@ -1,8 +1,8 @@
 import random
 import shelf { Catalog, DuplicateId, Video, VideoId, Weights }
+import ./fixtures { the_ten }
 import ./plain
 import ./samples { any_videos, any_weights }
-import ./trials
 
 test "two videos can't share an id" {
   videos = [7, 3, 9, 7].map(id => Video { id: VideoId(id), creator: 1, category: 1 })
@@ -104,9 +104,9 @@ test "one more dislike raises no score, whichever other counts are missing" {
 }
 
 test "a video that's often shown and never played keeps its category's completion points" {
-  hit = trials.videos[0]
+  hit = the_ten[0]
   ignored = Video { ..hit, id: 9, showings: 1_000_000, plays: 0, finishes: 0 }
-  parts = Catalog.new(trials.videos + [ignored]).explain(10)
+  parts = Catalog.new(the_ten + [ignored]).explain(10)
   expect parts.play_points == 0
   expect parts.completion_points == 12_390  // 20,000 * 2,540 / 4,100
   expect parts.total() == 10_157

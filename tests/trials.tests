@@ -1,39 +1,11 @@
 // Trial slots, with shelves that were worked out by hand.
 
-import shelf { Breakdown, Catalog, Pick, Rotation, Rules, Video, VideoId, Weights }
-
-const hit = Video {
-  id: 1,
-  creator: 1,
-  category: 1,
-  age_hours: 100,
-  showings: 10_000,
-  plays: 1000,
-  finishes: 900,
-  dislikes: 0,
-}
-
-const untried = Video { ..hit, showings: 0, plays: 0, finishes: 0 }
-const tried = Video { ..untried, showings: 500, plays: 50 }
-
-pub const videos: List<Video> = [
-  hit,
-  Video { ..hit, id: 2, creator: 2, finishes: 800 },
-  Video { ..hit, id: 3, creator: 3, finishes: 700 },
-  Video { ..hit, id: 4, creator: 4, finishes: 100 },
-  Video { ..untried, id: 11, creator: 1, age_hours: 30 },
-  Video { ..untried, id: 51, creator: 5, age_hours: 20 },
-  Video { ..untried, id: 52, creator: 5, age_hours: 10 },
-  Video { ..tried, id: 53, creator: 5, age_hours: 5, finishes: 40 },
-  Video { ..untried, id: 71, creator: 7, age_hours: 15 },
-  Video { ..tried, id: 81, creator: 8, age_hours: 1, dislikes: 50 },
-]
-
-pub const three = Rules { size: 3, per_creator: 1, newcomer_slots: 0 }
+import shelf { Breakdown, Catalog, Pick, Rotation, Rules, VideoId, Weights }
+import ./fixtures { the_ten, three }
 
 // Every case is tried with the videos in both orders.
 pub fn prepare(rules: Rules, trial_slots: Size, is_reversed: Bool) -> Rotation {
-  catalog = Catalog.new(if is_reversed { videos.reversed() } else { videos })
+  catalog = Catalog.new(if is_reversed { the_ten.reversed() } else { the_ten })
   Rotation.new(Frozen.of(catalog), rules, trial_slots)
 }
 
@@ -56,7 +28,7 @@ pub fn shown(rotation: Rotation, turn: u64, blocked: [VideoId] = []) -> Text {
 }
 
 test "the videos have the scores that these cases rely on" {
-  expect Catalog.new(videos).scores()
+  expect Catalog.new(the_ten).scores()
     == [16_483, 14_811, 13_139, 3104, 13_124, 13_298, 13_476, 15_026, 13_386, -22_879]
 }
 
@@ -162,8 +134,8 @@ test "a video waits if it's exactly at both of a newcomer's limits" {
 test "with weights of 0, every video ties at the minimum, so all of the newcomers wait" {
   weights = Weights { play: 0, completion: 0, dislike: 0, uncertainty: 0 }
   rules = Rules { ..three, newcomer_slots: 1 }
-  catalog = Frozen.of(Catalog.new(videos))
-  for position in 0..videos.size {
+  catalog = Frozen.of(Catalog.new(the_ten))
+  for position in 0..the_ten.size {
     expect catalog.explain(position, weights) == Breakdown {
       play_points: 0,
       completion_points: 0,
