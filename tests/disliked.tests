@@ -1,8 +1,8 @@
 // Heavily disliked videos, with scores that were worked out by hand.
 
-import shelf { Breakdown, Catalog, Rotation, Rules, Video, VideoId }
+import shelf { Breakdown, Catalog, Rules, Video }
 import ./fixtures { the_ten, three }
-import ./trials { listed, plan }
+import ./shelves { fill, listed, plan, prepare }
 
 const liked = Video {
   id: 1,
@@ -19,12 +19,8 @@ const blank = Video { id: 2, creator: 2, category: 1, age_hours: 0 }
 const one_slot = Rules { size: 1, per_creator: 1, newcomer_slots: 1 }
 const two_slots = Rules { ..one_slot, size: 2 }
 
-fn ids(catalog: Catalog, rules: Rules) -> List<VideoId> {
-  catalog.fill(rules, Set()).map(pick => pick.video.id)
-}
-
 fn newcomer_marks(catalog: Catalog, rules: Rules) -> List<Bool> {
-  catalog.fill(rules, Set()).map(pick => pick.is_newcomer)
+  fill(catalog.videos, rules).map(pick => pick.is_newcomer)
 }
 
 // The breakdown of a video of age 0 whose play and completion rates are those of `liked`.
@@ -42,7 +38,7 @@ test "dislikes count when every other count is missing" {
   catalog = Catalog.new([liked, Video { ..blank, dislikes: 50_000 }])
   expect catalog.scores() == [10_470, -48_910]
   expect catalog.explain(1) == typical(31, 59_940)
-  expect ids(catalog, one_slot) == [1]
+  expect listed(fill(catalog.videos, one_slot)) == "1"
   expect newcomer_marks(catalog, two_slots) == [false, false]
 }
 
@@ -50,7 +46,7 @@ test "with no plays, dislikes are measured against the showings" {
   catalog = Catalog.new([liked, Video { ..blank, showings: 1000, dislikes: 900 }])
   expect catalog.scores() == [10_470, -40_240]
   expect catalog.explain(1) == typical(218, 51_457)
-  expect ids(catalog, one_slot) == [1]
+  expect listed(fill(catalog.videos, one_slot)) == "1"
 }
 
 test "with no plays, a few dislikes still cost the average" {
@@ -58,14 +54,14 @@ test "with no plays, a few dislikes still cost the average" {
   catalog = Catalog.new([liked, Video { ..blank, showings: 1000, dislikes }])
   expect catalog.scores() == [10_470, 10_619]
   expect catalog.explain(1) == typical(218, 598)
-  expect ids(catalog, one_slot) == [2]
+  expect listed(fill(catalog.videos, one_slot)) == "2"
 }
 
 test "dislikes count when there are 0 plays" {
   catalog = Catalog.new([liked, Video { ..blank, showings: 200, plays: 0, dislikes: 40 }])
   expect catalog.scores() == [10_470, 924]
   expect catalog.explain(1) == Breakdown { ..typical(447, 9719), play_points: 196 }
-  expect ids(catalog, one_slot) == [2]
+  expect listed(fill(catalog.videos, one_slot)) == "2"
 }
 
 test "dislikes count as showings even when the plays are known" {
@@ -74,7 +70,7 @@ test "dislikes count as showings even when the plays are known" {
   catalog = Catalog.new([liked, hated])
   expect catalog.scores() == [10_470, -261]
   expect catalog.explain(1) == typical(218, 11_478)  // (60,000 * 10 + 1,774 * 50) / 60
-  expect ids(catalog, two_slots) == [1, 2]
+  expect listed(fill(catalog.videos, two_slots)) == "1, 2"
   expect newcomer_marks(catalog, two_slots) == [false, dislikes == 1000]
 }
 
@@ -92,21 +88,21 @@ const hated_newcomer = Video {
 test "a hated newcomer gets no reserved slot, but can have one that's left over" {
   catalog = Catalog.new([older, hated_newcomer])
   expect catalog.scores() == [7594, -48_296]
-  expect ids(catalog, one_slot) == [1]
-  expect ids(catalog, two_slots) == [1, 2]
+  expect listed(fill(catalog.videos, one_slot)) == "1"
+  expect listed(fill(catalog.videos, two_slots)) == "1, 2"
   expect newcomer_marks(catalog, two_slots) == [false, true]
 }
 
 test "a hated newcomer doesn't use up its creator's limit" {
   catalog = Catalog.new([older, Video { ..hated_newcomer, creator: 1 }])
-  expect ids(catalog, two_slots) == [1]
-  expect ids(catalog, Rules { ..two_slots, newcomer_min_score: -65_535 }) == [2]
+  expect listed(fill(catalog.videos, two_slots)) == "1"
+  expect listed(fill(catalog.videos, Rules { ..two_slots, newcomer_min_score: -65_535 })) == "2"
 }
 
 test "a newcomer that scores exactly the minimum gets the reserved slot" {
   catalog = Catalog.new([older, hated_newcomer])
-  expect ids(catalog, Rules { ..one_slot, newcomer_min_score: -48_296 }) == [2]
-  expect ids(catalog, Rules { ..one_slot, newcomer_min_score: -48_295 }) == [1]
+  expect listed(fill(catalog.videos, Rules { ..one_slot, newcomer_min_score: -48_296 })) == "2"
+  expect listed(fill(catalog.videos, Rules { ..one_slot, newcomer_min_score: -48_295 })) == "1"
 }
 
 // Video 9 comes first, and then the ten, which are in its category.
@@ -116,14 +112,15 @@ fn nine_and_the_ten(showings: u32, plays: u32, finishes: u32?, dislikes: u32?) -
 }
 
 test "a hated video sinks its category's newcomers, even if it's blocked" {
-  catalog = Frozen.of(nine_and_the_ten(1_000_000, 1_000_000, 0, 500_000))
-  picks = catalog.fill(three, each(Set<VideoId>(), Set.of([VideoId(9)])))
+  catalog = nine_and_the_ten(1_000_000, 1_000_000, 0, 500_000)
+  picks = fill(catalog.videos, three)
+  expect fill(catalog.videos, three, [9]) == picks
   expect listed(picks) == "1, 2, 3"
   expect picks.map(pick => pick.score.total()) == [14_618, 12_946, 11_273]
 
   newcomer = catalog.videos.find_where(video => video.id == 71) else panic("it's one of the ten")
   expect catalog.scores()[newcomer] == -19_381
-  expect plan(Rotation.new(catalog, three, 1)) == (0, 0, 0)
+  expect plan(prepare(catalog.videos, three, 1)) == (0, 0, 0)
 }
 
 test "filling in a missing count of dislikes can raise a score" {
@@ -149,9 +146,9 @@ test "a dislike can decide a near tie in the disliked video's favor" {
 
   before = Catalog.new([unknown, second, third])
   expect before.scores()[..2] == [11_594, 11_594]
-  expect ids(before, rules) == [1]
+  expect listed(fill(before.videos, rules)) == "1"
 
   after = Catalog.new([unknown, Video { ..second, dislikes: 102 }, third])
   expect after.scores()[..2] == [11_592, 11_593]
-  expect ids(after, rules) == [2]
+  expect listed(fill(after.videos, rules)) == "2"
 }

@@ -3,6 +3,7 @@ import shelf { Catalog, CategoryId, CreatorId, Rules, Video, VideoId }
 import ./fixtures { three }
 import ./plain
 import ./samples { any_blocked, any_rules, any_videos, any_weights }
+import ./shelves { fill, listed }
 
 // Outscores any `newcomer`, and scores higher with a higher quality.
 fn hit(id: VideoId, creator: CreatorId, quality: u32) -> Video {
@@ -21,38 +22,35 @@ fn newcomer(id: VideoId, creator: CreatorId, quality: u32) -> Video {
   Video { id, creator, category: 2, age_hours: 72, showings: 1000, plays: 10 * quality }
 }
 
-fn ids(videos: [Video], rules: Rules, blocked: [VideoId]) -> List<VideoId> {
-  Catalog.new(copy videos).fill(rules, Set.of(blocked)).map(pick => pick.video.id)
-}
-
 const two_each = Rules { ..three, per_creator: 2 }
 const hits = [hit(1, 1, 9), hit(2, 1, 8), hit(3, 1, 7), hit(4, 2, 6), hit(5, 3, 5)]
 
 test "a creator's third video gives way to a worse one" {
-  expect ids(hits, two_each, []) == [1, 2, 4]
+  expect listed(fill(hits, two_each)) == "1, 2, 4"
 }
 
 test "a blocked video doesn't use up its creator's limit" {
-  expect ids(hits, two_each, [1]) == [2, 3, 4]
+  expect listed(fill(hits, two_each, [1])) == "2, 3, 4"
 }
 
 test "ties go to the lower id" {
-  expect ids([hit(9, 1, 5), hit(4, 2, 5), hit(7, 3, 5), hit(2, 4, 5)], two_each, []) == [2, 4, 7]
+  expect listed(fill([hit(9, 1, 5), hit(4, 2, 5), hit(7, 3, 5), hit(2, 4, 5)], two_each))
+    == "2, 4, 7"
 }
 
 test "a lower id wins a tie even if it comes long after the shelf could be filled" {
   videos = List.filled_by(200, at => newcomer(VideoId(200 - at), CreatorId(at), 5))
-  expect ids(videos, Rules { ..two_each, newcomer_slots: each(0, 3) }, []) == [1, 2, 3]
+  expect listed(fill(videos, Rules { ..two_each, newcomer_slots: each(0, 3) })) == "1, 2, 3"
 }
 
 test "the best newcomer that isn't blocked gets the reserved slot" {
   videos = hits[..] + [newcomer(6, 4, 1), newcomer(7, 5, 2), newcomer(8, 6, 3)]
-  expect ids(videos, Rules { ..two_each, newcomer_slots: 1 }, [8]) == [1, 2, 7]
+  expect listed(fill(videos, Rules { ..two_each, newcomer_slots: 1 }, [8])) == "1, 2, 7"
 }
 
 test "a newcomer counts toward its creator's limit" {
-  expect ids(hits[..] + [newcomer(6, 1, 1)], Rules { ..two_each, newcomer_slots: 1 }, [])
-    == [1, 4, 6]
+  expect listed(fill(hits[..] + [newcomer(6, 1, 1)], Rules { ..two_each, newcomer_slots: 1 }))
+    == "1, 4, 6"
 }
 
 test "with no true newcomer, the reserved slots go to other videos" {
@@ -64,7 +62,7 @@ test "with no true newcomer, the reserved slots go to other videos" {
     Video { ..new, plays: 1001, finishes: 0 },
   )
 
-  expect ids(hits[..] + [almost], Rules { ..two_each, newcomer_slots: 9 }, []) == [1, 2, 4]
+  expect listed(fill(hits[..] + [almost], Rules { ..two_each, newcomer_slots: 9 })) == "1, 2, 4"
 }
 
 test "a video with no counts wins by its category's averages, however late that category comes" {
@@ -81,19 +79,20 @@ test "a video with no counts wins by its category's averages, however late that 
 
   videos.push(Video { id: 200, creator: 1, category: 5, age_hours: 0 })
   videos.push(Video { id: 201, creator: 2, category: CategoryId(best), age_hours: 0 })
-  expect ids(videos, Rules { size: 1, per_creator: 1, newcomer_slots: each(0, 1) }, []) == [201]
+  expect listed(fill(videos, Rules { size: 1, per_creator: 1, newcomer_slots: each(0, 1) }))
+    == "201"
 }
 
 test "a shelf can be empty" {
-  expect ids([], two_each, []) == []
-  expect ids(hits, two_each, [1, 2, 3, 4, 5]) == []
-  expect ids(hits, Rules { ..two_each, size: 0 }, []) == []
-  expect ids(hits, Rules { ..two_each, per_creator: 0 }, []) == []
+  expect listed(fill([], two_each)) == ""
+  expect listed(fill(hits, two_each, [1, 2, 3, 4, 5])) == ""
+  expect listed(fill(hits, Rules { ..two_each, size: 0 })) == ""
+  expect listed(fill(hits, Rules { ..two_each, per_creator: 0 })) == ""
 }
 
 test "the largest limits rank the whole catalog" {
   rules = Rules { size: 1 << 56, per_creator: 1 << 56, newcomer_slots: 1 << 56 }
-  expect ids(hits[..] + [newcomer(6, 1, 1)], rules, []) == [1, 2, 3, 4, 5, 6]
+  expect listed(fill(hits[..] + [newcomer(6, 1, 1)], rules)) == "1, 2, 3, 4, 5, 6"
 }
 
 test "the shelf is the plain version's, whatever order the videos come in" (seed: u64) {

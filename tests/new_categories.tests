@@ -5,7 +5,7 @@ import shelf { Catalog, Rotation, Video, Weights }
 import ./fixtures { seen, the_ten, three, unseen, uploads }
 import ./plain
 import ./samples { any_turn, any_weights, lenient_rules, thinly_tried_videos }
-import ./trials { listed, plan }
+import ./shelves { fill, listed, plan, prepare }
 
 // The category comes first, and the ten videos after it are all in another.
 fn with_the_ten(category: [Video]) -> Catalog { Catalog.new(category + the_ten) }
@@ -16,13 +16,13 @@ fn scores(category: [Video], weights: Weights = Weights {}) -> List<i32> {
 
 test "one finished play doesn't give a new category the shelf" {
   category = uploads(seen(1, 1, 1, 0))
-  expect listed(with_the_ten(category).fill(three, Set())) == "1, 53, 2"
+  expect listed(fill(category + the_ten, three)) == "1, 53, 2"
   expect scores(category) == [12_335, 12_044, 12_044]
 }
 
 test "one dislike doesn't cost a new category its trial slots" {
   category = uploads(Video { ..seen(1, 1, 0, 1), age_hours: 10 })
-  expect plan(Rotation.new(Frozen.of(with_the_ten(category)), three, 1)) == (6, 8, 18)
+  expect plan(prepare(category + the_ten, three, 1)) == (6, 8, 18)
   expect scores(category) == [12_160, 13_396, 13_396]
 }
 

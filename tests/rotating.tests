@@ -7,7 +7,7 @@ import ./plain
 import ./samples {
   any_blocked, any_pin, any_turn, any_videos, any_weights, lenient_rules, likely_videos,
 }
-import ./trials { plan }
+import ./shelves { plan }
 
 fn any_rotation(edit rng: Rng, count: Size) -> Rotation {
   creators = u64(1 << rng.below(6))
