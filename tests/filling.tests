@@ -2,7 +2,7 @@ import random
 import shelf { Catalog, CategoryId, CreatorId, Rules, Video, VideoId }
 import ./fixtures { three }
 import ./plain
-import ./samples { any_blocked, any_rules, any_videos, any_weights }
+import ./samples { any_blocked, any_rules, any_videos }
 import ./shelves { fill, listed }
 
 // Outscores any `newcomer`, and scores higher with a higher quality.
@@ -93,16 +93,6 @@ test "a shelf can be empty" {
 test "the largest limits rank the whole catalog" {
   rules = Rules { size: 1 << 56, per_creator: 1 << 56, newcomer_slots: 1 << 56 }
   expect listed(fill(hits[..] + [newcomer(6, 1, 1)], rules)) == "1, 2, 3, 4, 5, 6"
-}
-
-test "the shelf is the plain version's, whatever order the videos come in" (seed: u64) {
-  var rng = random.new(seed)
-  videos = any_videos(edit rng, rng.below(50))
-  (rules, blocked, weights) =
-    (any_rules(edit rng), any_blocked(edit rng, videos), any_weights(edit rng))
-  expected = plain.picks(videos, rules, blocked, weights)
-  expect Catalog.new(videos).fill(rules, blocked, weights) == expected
-  expect Catalog.new(videos.reversed()).fill(rules, blocked, weights) == expected
 }
 
 test "no video is left off without a reason" (seed: u64) {

@@ -1,10 +1,7 @@
 // Categories with few trials, whose averages lean on the whole catalog's.
 
-import random
-import shelf { Catalog, Rotation, Video, Weights }
+import shelf { Catalog, Video, Weights }
 import ./fixtures { seen, the_ten, three, unseen, uploads }
-import ./plain
-import ./samples { any_turn, any_weights, lenient_rules, thinly_tried_videos }
 import ./shelves { fill, listed, plan, prepare }
 
 // The category comes first, and the ten videos after it are all in another.
@@ -82,17 +79,4 @@ test "the second dislike penalty uses the same average as the first" {
   // The catalog's rate is 407, so the category's is (32,768 + 407 * 999) / 1,000 = 439, or 803
   // points.
   expect catalog.explain(0).dislike_penalty == 6401  // (60,000 * 10 + 803 * 50) / 100
-}
-
-test "scores, shelves and turns are the plain version's when trials are few" (seed: u64) {
-  var rng = random.new(seed)
-  videos = thinly_tried_videos(edit rng, rng.below(30))
-  (rules, weights, turn) = (lenient_rules(edit rng), any_weights(edit rng), any_turn(edit rng))
-  catalog = Frozen.of(Catalog.new(videos))
-  expect catalog.scores(weights) == videos.map(video => i32(plain.score(video, videos, weights)))
-  expect catalog.fill(rules, Set(), weights) == plain.picks(videos, rules, Set(), weights)
-
-  offered = plain.turns(videos, rules, 2, weights).offered(turn, Set())
-  expect Rotation.new(catalog, rules, 2, weights).fill(turn, Set())
-    == plain.picks(videos, rules, Set(), weights, offered)
 }

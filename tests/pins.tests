@@ -1,10 +1,7 @@
-// Pins, with shelves that were worked out by hand, and then with random catalogs.
+// Pins, with shelves that were worked out by hand.
 
-import random
 import shelf { Catalog, CategoryId, CreatorId, Rules, Video, VideoId }
 import ./fixtures { the_ten, three }
-import ./plain
-import ./samples { any_blocked, any_pin, any_videos, any_weights, lenient_rules, likely_videos }
 import ./shelves { at_turn, fill, listed, plan, prepare }
 
 test "the pinned video takes a better one's slot, and keeps its own score" {
@@ -134,15 +131,4 @@ test "a video with the largest ids and no counts can be pinned, and waits its tu
   expect plan(rotation) == (4, 6, 12)
   expect listed(at_turn(rotation, 0)) == "53, {last.id}^, 11*"
   expect listed(at_turn(rotation, 3)) == "1, 53, {last.id}*^"
-}
-
-test "a shelf with a pin is the plain version's, whatever order the videos come in" (seed: u64) {
-  var rng = random.new(seed)
-  count = rng.below(50)
-  given = if rng.chance(0.5) { any_videos(edit rng, count) } else { likely_videos(edit rng, count) }
-  rules = Rules { ..lenient_rules(edit rng), pin: any_pin(edit rng, given) }
-  (blocked, weights) = (any_blocked(edit rng, given), any_weights(edit rng))
-  expected = plain.picks(given, rules, blocked, weights)
-  expect Catalog.new(given).fill(rules, blocked, weights) == expected
-  expect Catalog.new(given.reversed()).fill(rules, blocked, weights) == expected
 }

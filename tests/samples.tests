@@ -1,7 +1,7 @@
 // Random inputs, which lean toward ties, missing numbers and the ends of ranges.
 
 import random { Rng }
-import shelf { CategoryId, CreatorId, Rules, Video, VideoId, Weights }
+import shelf { Catalog, CategoryId, CreatorId, Rotation, Rules, Video, VideoId, Weights }
 
 pub fn any_number(edit rng: Rng, bits: Int) -> Int {
   match rng.below(5) {
@@ -61,6 +61,14 @@ pub fn likely_videos(edit rng: Rng, count: Size) -> List<Video> {
       dislikes: usually(rng.below(plays / 10 + 1), edit rng),
     }
   })
+}
+
+// Half of the time these are likely videos, with so few creators that each has several.
+pub fn videos_for_turns(edit rng: Rng, count: Size) -> List<Video> {
+  creators = u64(1 << rng.below(6))
+  if rng.chance(0.5) { return any_videos(edit rng, count) }
+  likely_videos(edit rng, count)
+    .map(video => Video { ..video, creator: CreatorId(u64(video.id) % creators) })
 }
 
 // Most of these categories have few trials, or very nearly 1,000.
@@ -137,4 +145,9 @@ pub fn any_turn(edit rng: Rng) -> u64 {
 pub fn any_blocked(edit rng: Rng, videos: [Video]) -> Set<VideoId> {
   share = rng.float() * rng.float()
   Set.of(videos.filter(_ => rng.chance(share)).map(video => video.id))
+}
+
+pub fn any_rotation(edit rng: Rng, count: Size) -> Rotation {
+  catalog = Frozen.of(Catalog.new(videos_for_turns(edit rng, count)))
+  Rotation.new(catalog, lenient_rules(edit rng), rng.below(7), any_weights(edit rng))
 }

@@ -41,3 +41,7 @@ pub fn listed(picks: [Pick]) -> Text {
 pub fn plan(rotation: Rotation) -> (Int, Int, Int) {
   (rotation.waiting_creators, rotation.waiting_videos, rotation.cycle)
 }
+
+pub fn trial_videos(picks: [Pick]) -> List<Video> {
+  picks.filter(pick => pick.is_trial).map(pick => pick.video)
+}
