@@ -1,3 +1,5 @@
+// A plain shelf: its limits, its ties and its reserved slots.
+
 import random
 import shelf { Catalog, CategoryId, CreatorId, Rules, Video, VideoId }
 import ./fixtures { three }

@@ -1,8 +1,10 @@
-// Pins, with shelves that were worked out by hand.
+// The pinned video, on a plain shelf and at a rotation's turns.
 
-import shelf { Catalog, CategoryId, CreatorId, Rules, Video, VideoId }
+import random
+import shelf { Catalog, CategoryId, CreatorId, Rotation, Rules, Video, VideoId }
 import ./fixtures { the_ten, three }
-import ./shelves { at_turn, fill, listed, plan, prepare }
+import ./samples { any_blocked, any_pin, any_rotation, any_turn }
+import ./shelves { at_turn, fill, listed, plan, prepare, trial_videos }
 
 test "the pinned video takes a better one's slot, and keeps its own score" {
   expect listed(fill(the_ten, three)) == "1, 53, 2"
@@ -131,4 +133,21 @@ test "a video with the largest ids and no counts can be pinned, and waits its tu
   expect plan(rotation) == (4, 6, 12)
   expect listed(at_turn(rotation, 0)) == "53, {last.id}^, 11*"
   expect listed(at_turn(rotation, 3)) == "1, 53, {last.id}*^"
+}
+
+test "a pin changes no plan or trial pick, and nothing at all if it gets no slot" (seed: u64) {
+  var rng = random.new(seed)
+  (sample, trial_slots) = (any_rotation(edit rng, rng.below(200)), rng.below(7))
+  without = Rotation.new(sample.catalog, sample.rules, trial_slots, sample.weights)
+  rules = Rules { ..sample.rules, pin: any_pin(edit rng, sample.catalog.videos) }
+  pinned = Rotation.new(sample.catalog, rules, trial_slots, sample.weights)
+  expect plan(pinned) == plan(without)
+
+  for _ in 0..5 {
+    (turn, blocked) = (any_turn(edit rng), any_blocked(edit rng, sample.catalog.videos))
+    (picks, usual) = (pinned.fill(turn, blocked), without.fill(turn, blocked))
+    expect trial_videos(picks) == trial_videos(usual)
+    expect picks.size == usual.size
+    expect picks.any(pick => pick.is_pinned) or picks == usual
+  }
 }

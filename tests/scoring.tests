@@ -1,3 +1,5 @@
+// Making a catalog, and its scores.
+
 import random
 import shelf { Catalog, DuplicateId, Video, VideoId, Weights }
 import ./fixtures { the_ten }
@@ -13,6 +15,11 @@ test "the lowest of several repeated ids is named" {
   videos = [9, 3, 9, 3, 7].map(id => Video { id: VideoId(id), creator: 1, category: 1 })
   expect Catalog.new(videos) fails DuplicateId { id: 3 }
   expect "{DuplicateId { id: 3 }}" == "more than one video has the id 3"
+}
+
+test "the ten videos have the scores that the worked cases rely on" {
+  expect Catalog.new(the_ten).scores()
+    == [16_483, 14_811, 13_139, 3104, 13_124, 13_298, 13_476, 15_026, 13_386, -22_879]
 }
 
 test "every breakdown is the plain version's" (seed: u64, count: u8) {
@@ -80,27 +87,6 @@ test "the vector bonus is exact where it steps down by a point" (seed: u64) {
     .map(showings => Video { id: VideoId(showings), creator: 1, category: 1, showings })
 
   expect Catalog.new(videos).scores(weights) == plain_scores(videos, weights)
-}
-
-test "extra dislikes raise no video's score" (seed: u64, extra: u32) {
-  var rng = random.new(seed)
-  var videos = any_videos(edit rng, rng.between(1, 40))
-  weights = any_weights(edit rng)
-  before = Catalog.new(videos).scores(weights)
-  videos[0].dislikes = videos[0].dislikes.map(dislikes => dislikes.saturating_add(extra))
-  for position, score in Catalog.new(videos).scores(weights) { expect score <= before[position] }
-}
-
-test "one more dislike raises no score, whichever other counts are missing" {
-  counts: [u32?; 4] = [none, 0, 3, 200]
-  other = Video { id: 1, creator: 1, category: 1, plays: 100, dislikes: u32(each(0, 5, 100)) }
-  (showings, plays, finishes) = (counts[each(0..4)], counts[each(0..4)], counts[each(0..4)])
-  for dislikes in [0, 1, 2, 3, 199, 200, u32.max_value() - 1] {
-    video = Video { id: 2, creator: 2, category: 1, showings, plays, finishes, dislikes }
-    before = Catalog.new([other, video]).scores()
-    after = Catalog.new([other, Video { ..video, dislikes: dislikes + 1 }]).scores()
-    expect after[0] <= before[0] and after[1] <= before[1]
-  }
 }
 
 test "a video that's often shown and never played keeps its category's completion points" {

@@ -1,13 +1,12 @@
-// Trial slots, with shelves that were worked out by hand.
+// Trial slots, with turns that were worked out by hand, and then with larger catalogs.
 
-import shelf { Breakdown, Catalog, Rotation, Rules, VideoId, Weights }
+import parallel
+import random
+import shelf { Breakdown, Catalog, CreatorId, Rotation, Rules, Video, VideoId, Weights }
 import ./fixtures { the_ten, three }
-import ./shelves { at_turn, fill, listed, plan, prepare }
-
-test "the videos have the scores that these cases rely on" {
-  expect Catalog.new(the_ten).scores()
-    == [16_483, 14_811, 13_139, 3104, 13_124, 13_298, 13_476, 15_026, 13_386, -22_879]
-}
+import ./plain
+import ./samples { any_blocked, any_rotation, any_turn, any_weights, lenient_rules, likely_videos }
+import ./shelves { at_turn, fill, listed, plan, prepare, trial_videos }
 
 test "creators take turns, and so do each one's videos" {
   rotation = prepare(the_ten, three, 1)
@@ -156,4 +155,56 @@ test "the largest limits rank the whole catalog" {
   rotation = prepare(the_ten, Rules { size: most, per_creator: most, newcomer_slots: most }, most)
   expect plan(rotation) == (3, 5, 3)
   expect listed(at_turn(rotation, u64.max_value())) == "1, 53, 2, 52, 71*, 51*, 3, 11*, 4, 81"
+}
+
+test "a cycle tries every waiting video that stays unblocked, whatever else is" (seed: u64) {
+  var rng = random.new(seed)
+  rotation = any_rotation(edit rng, rng.below(40))
+  if rotation.cycle == 0 { return }
+
+  waiting = plain.turns(rotation.catalog.videos, rotation.rules, 0, rotation.weights).waiting
+  (staying, first) = (waiting.filter(_ => rng.chance(0.5)), any_turn(edit rng))
+  others = rotation.catalog.videos.filter(video => not staying.has(video))
+  start = min(first, u64.max_value() - u64(rotation.cycle - 1))
+  var tried = List<Video>()
+  for step in 0..rotation.cycle {
+    tried.append(trial_videos(rotation.fill(start + u64(step), any_blocked(edit rng, others))))
+  }
+
+  expect staying.all(video => tried.has(video))
+}
+
+test "with no trial slots, every turn gives the shelf that fill does" (seed: u64) {
+  var rng = random.new(seed)
+  catalog = Frozen.of(Catalog.new(likely_videos(edit rng, rng.below(300))))
+  (rules, blocked, weights) =
+    (lenient_rules(edit rng), any_blocked(edit rng, catalog.videos), any_weights(edit rng))
+  expect Rotation.new(catalog, rules, 0, weights).fill(any_turn(edit rng), blocked)
+    == catalog.fill(rules, blocked, weights)
+}
+
+test "a flood of uploads wins its creator no extra turns" {
+  videos = List.filled_by(300, at => Video {
+    id: VideoId(at),
+    creator: CreatorId(min(at, 2)),
+    category: 1,
+    age_hours: 0,
+  })
+
+  rules = Rules { size: 5, per_creator: 5, newcomer_slots: 0 }
+  rotation = Rotation.new(Frozen.of(Catalog.new(videos)), rules, 2)
+  tried = List.filled_by(30, turn => trial_videos(rotation.fill(u64(turn), Set()))).flatten()
+  expect [0, 1, 2].map(creator => tried.count(video => video.creator == CreatorId(creator)))
+    == [20, 20, 20]
+}
+
+test "visits that share a rotation get the same shelves, in any order or all at once" {
+  var rng = random.new(1)
+  catalog = Frozen.of(Catalog.new(likely_videos(edit rng, 300)))
+  rules = Rules { size: 8, per_creator: 2, newcomer_slots: 2 }
+  rotation = Rotation.new(catalog, rules, 3)
+  blocked = List.filled_by(20, _ => any_blocked(edit rng, catalog.videos))
+  backward = List.filled_by(20, at => rotation.fill(u64(19 - at), blocked[19 - at]))
+  expect rotation.cycle > 0
+  expect parallel.filled_by(20, at => rotation.fill(u64(at), blocked[at])) == backward.reversed()
 }

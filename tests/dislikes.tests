@@ -1,7 +1,9 @@
-// Heavily disliked videos, with scores that were worked out by hand.
+// What dislikes do to scores and shelves.
 
+import random
 import shelf { Breakdown, Catalog, Rules, Video }
 import ./fixtures { the_ten, three }
+import ./samples { any_videos, any_weights }
 import ./shelves { fill, listed, plan, prepare }
 
 const liked = Video {
@@ -151,4 +153,25 @@ test "a dislike can decide a near tie in the disliked video's favor" {
   after = Catalog.new([unknown, Video { ..second, dislikes: 102 }, third])
   expect after.scores()[..2] == [11_592, 11_593]
   expect listed(fill(after.videos, rules)) == "2"
+}
+
+test "extra dislikes raise no video's score" (seed: u64, extra: u32) {
+  var rng = random.new(seed)
+  var videos = any_videos(edit rng, rng.between(1, 40))
+  weights = any_weights(edit rng)
+  before = Catalog.new(videos).scores(weights)
+  videos[0].dislikes = videos[0].dislikes.map(dislikes => dislikes.saturating_add(extra))
+  for position, score in Catalog.new(videos).scores(weights) { expect score <= before[position] }
+}
+
+test "one more dislike raises no score, whichever other counts are missing" {
+  counts: [u32?; 4] = [none, 0, 3, 200]
+  other = Video { id: 1, creator: 1, category: 1, plays: 100, dislikes: u32(each(0, 5, 100)) }
+  (showings, plays, finishes) = (counts[each(0..4)], counts[each(0..4)], counts[each(0..4)])
+  for dislikes in [0, 1, 2, 3, 199, 200, u32.max_value() - 1] {
+    video = Video { id: 2, creator: 2, category: 1, showings, plays, finishes, dislikes }
+    before = Catalog.new([other, video]).scores()
+    after = Catalog.new([other, Video { ..video, dislikes: dislikes + 1 }]).scores()
+    expect after[0] <= before[0] and after[1] <= before[1]
+  }
 }
