@@ -1,11 +1,9 @@
-// Adds a new category of 60 uploads to the million videos of main.stet, and checks that its first
+// Adds a new category of 60 uploads to a million videos, and checks that its first
 // viewer neither lifts them onto the shelf nor costs them their trials.
 
 import random
 import shelf { Catalog, CreatorId, Rotation, Video, VideoId }
-import ./main { rules, typical_video }
-
-const count = 1_000_000
+import ./inputs { rules, video_count, younger_videos }
 
 const unseen = Video {
   id: 0,
@@ -25,7 +23,7 @@ type WrongAnswer = score_jumped | slots_changed | trials_lost
 
 fn main() {
   var rng = random.new(1)
-  var videos = List.filled_by(count, _ => typical_video(edit rng))
+  var videos = younger_videos(edit rng)
   for number in 1..60 {
     videos.push(Video {
       ..unseen,
@@ -48,7 +46,7 @@ fn main() {
 
 fn outcome(name: Str, take videos: List<Video>) -> Outcome {
   catalog = Frozen.of(Catalog.new(videos))
-  score = catalog.scores()[count]
+  score = catalog.scores()[video_count]
   slots = catalog.fill(rules, Set()).count(pick => pick.video.category == unseen.category)
   waiting = Rotation.new(catalog, rules, trial_slots: 1).waiting_videos
   Console.print("{name}: score {score}, {slots} slots, {waiting} waiting in all")

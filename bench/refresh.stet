@@ -2,14 +2,13 @@
 // and fill 40 shelves. Any two versions of the package should print the same checksum.
 
 import random { Rng }
-import shelf { Catalog, CategoryId, CreatorId, Pick, Rules, Video, VideoId, Weights }
+import shelf { Catalog, Pick, Rules, Video, VideoId, Weights }
+import ./inputs { likely_videos }
 
-pub const video_count = 1_000_000
 const shelf_count = 40
 
 // The shelves add about 4,000 more.
 const blocked_at_first = 8_000
-const two_years_in_hours = 2 * 365 * 24
 
 data Times { new: Duration, scores: Duration, fills: Duration }
 
@@ -29,7 +28,7 @@ fn main() {
 }
 
 fn refresh(is_cold: Bool, edit rng: Rng, edit checksum: u64) -> Times {
-  videos = List.filled_by(video_count, _ => any_video(edit rng))
+  videos = likely_videos(edit rng)
   start = Clock.monotonic()
   catalog = Catalog.new(videos)
   built = Clock.monotonic()
@@ -61,39 +60,6 @@ fn refresh(is_cold: Bool, edit rng: Rng, edit checksum: u64) -> Times {
 
 fn any_blocked(videos: [Video], edit rng: Rng) -> Set<VideoId> {
   Set.of(List.filled_by(blocked_at_first, _ => videos[rng.below(videos.size)].id))
-}
-
-pub fn any_video(edit rng: Rng) -> Video {
-  is_newcomer = rng.chance(0.02)
-  category = uneven(40, edit rng)
-  age_hours = rng.between(0, if is_newcomer { 72 } else { two_years_in_hours })
-  showings = rng.below(if is_newcomer { 1000 } else { 64 << uneven(18, edit rng) })
-
-  // Categories differ in how often their videos are played and finished.
-  plays = share(showings, 0.2 + 0.04 * F64(category % 7), edit rng)
-  Video {
-    id: VideoId(rng.next()),
-    creator: CreatorId(uneven(100_000, edit rng)),
-    category: CategoryId(category),
-    age_hours: sometimes_missing(age_hours, edit rng),
-    showings: sometimes_missing(showings, edit rng),
-    plays: sometimes_missing(plays, edit rng),
-    finishes: sometimes_missing(share(plays, 0.6 + 0.1 * F64(category % 5), edit rng), edit rng),
-    dislikes: sometimes_missing(share(plays, 0.05, edit rng), edit rng),
-  }
-}
-
-// A number below `count`, which is usually a small one.
-fn uneven(count: Int, edit rng: Rng) -> Int {
-  (rng.float().powi(3) * F64(count)).to_int_clamped(0, count - 1)
-}
-
-fn share(count: Int, most: F64, edit rng: Rng) -> Int {
-  (F64(count) * most * rng.float() + rng.float()).to_int_clamped(0, count)
-}
-
-fn sometimes_missing(number: Int, edit rng: Rng) -> u32? {
-  if rng.chance(0.05) { none } else { u32(number) }
 }
 
 fn any_weights(edit rng: Rng) -> Weights {

@@ -3,8 +3,8 @@
 
 import random
 import shelf { Catalog, CreatorId, Pick, Rotation, Rules, Video, VideoId }
-import ./main { is_newcomer, rules, typical_video }
-import ./refresh { any_video, video_count }
+import ./inputs { likely_videos, rules, video_count, younger_videos }
+import ./plain { is_newcomer }
 
 const trial_slots = 5
 const timed_turns = 1000
@@ -16,9 +16,9 @@ type WrongAnswer = too_few_trial_picks | creator_missed | pin_missed | turns_are
 // a pin makes it take half as long again.
 fn main() {
   var rng = random.new(1)
-  videos = List.filled_by(video_count, _ => any_video(edit rng))
+  videos = likely_videos(edit rng)
   catalog = Frozen.of(Catalog.new(videos))
-  rotation = prepare("refresh.stet's videos", catalog, rules)
+  rotation = prepare("likely videos", catalog, rules)
   check_every_creator(rotation)
   compare(rotation, Set())
   check_pin(rotation)
@@ -47,8 +47,8 @@ fn main() {
   )
 
   rng = random.new(1)
-  younger = Frozen.of(Catalog.new(List.filled_by(video_count, _ => typical_video(edit rng))))
-  crowded = prepare("main.stet's videos", younger, rules)
+  younger = Frozen.of(Catalog.new(younger_videos(edit rng)))
+  crowded = prepare("younger videos", younger, rules)
   check_every_creator(crowded)
   compare(crowded, Set())
   check_pin(crowded)
