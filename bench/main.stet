@@ -4,6 +4,7 @@ import random
 import shelf { Catalog, CategoryId, CreatorId, Rules, Video, VideoId }
 import ./inputs { rules, video_count, younger_videos }
 import ./plain { fill_by_sorting }
+import ./timing { in_ms, median }
 
 type WrongAnswer = scores_differ | shelves_differ | duplicate_missed
 
@@ -86,10 +87,10 @@ fn timed<T: Owned>(name: Str, work: fn() -> List<T>, runs: Int = 9) -> List<T> {
     times.push(Clock.monotonic() - start)
   }
 
-  report(name, times.sorted()[runs / 2])
+  report(name, median(times))
   answer
 }
 
 fn report(name: Str, time: Duration) {
-  Console.print("  {name.pad_end(18)}{(F64(time.micros()) / 1000.0).to_fixed(1).pad_start(7)} ms")
+  Console.print("  {name.pad_end(18)}{in_ms(time).to_fixed(1).pad_start(7)} ms")
 }

@@ -4,6 +4,7 @@
 import random { Rng }
 import shelf { Catalog, Pick, Rules, Video, VideoId, Weights }
 import ./inputs { likely_videos }
+import ./timing { in_ms, median }
 
 const shelf_count = 40
 
@@ -91,10 +92,8 @@ fn mix_pick(edit checksum: u64, pick: Pick) {
 fn mix(edit checksum: u64, number: u64) { checksum = checksum *% 1_000_003 +% number }
 
 fn report(name: Str, times: [Duration]) {
-  sorted = times.sorted()
-  Console.print("{name.pad_end(8)} median {in_ms(sorted[times.size / 2])}, best {in_ms(sorted[0])}")
+  best = times.min() else panic("there's at least one refresh")
+  Console.print("{name.pad_end(8)} median {padded(median(times))}, best {padded(best)}")
 }
 
-fn in_ms(time: Duration) -> Text {
-  "{(F64(time.micros()) / 1000.0).to_fixed(2).pad_start(6)} ms"
-}
+fn padded(time: Duration) -> Text { "{in_ms(time).to_fixed(2).pad_start(6)} ms" }

@@ -5,6 +5,7 @@ import random
 import shelf { Catalog, CreatorId, Pick, Rotation, Rules, Video, VideoId }
 import ./inputs { likely_videos, rules, video_count, younger_videos }
 import ./plain { is_newcomer }
+import ./timing { median, time_both }
 
 const trial_slots = 5
 const timed_turns = 1000
@@ -81,23 +82,17 @@ fn check_every_creator(rotation: Rotation) {
   if tried != waiting { fail WrongAnswer.creator_missed }
 }
 
-// The two kinds of call alternate, so the machine's speed and load affect their medians alike.
 fn compare(rotation: Rotation, blocked: Set<VideoId>) {
-  var turns = List<Duration>(), shelves = List<Duration>()
-  for turn in 0..timed_turns {
-    start = Clock.monotonic()
-    _ = rotation.fill(u64(turn), blocked)
-    middle = Clock.monotonic()
-    _ = rotation.catalog.fill(rotation.rules, blocked)
-    shelves.push(Clock.monotonic() - middle)
-    turns.push(middle - start)
-  }
-
-  (turn, plain) = (median(turns), median(shelves))
-  Console.print(
-    "  with {blocked.size} blocked, a turn takes {turn.micros()} µs and a shelf {plain.micros()} µs"
+  (turn, shelf) = time_both(
+    timed_turns,
+    run => rotation.fill(u64(run), blocked),
+    _ => rotation.catalog.fill(rotation.rules, blocked),
   )
-  if is_strict() and turn > plain * 2 { fail WrongAnswer.turns_are_slow }
+
+  Console.print(
+    "  with {blocked.size} blocked, a turn takes {turn.micros()} µs and a shelf {shelf.micros()} µs"
+  )
+  if is_strict() and turn > shelf * 2 { fail WrongAnswer.turns_are_slow }
 }
 
 // Pins a video with the lowest score, and times the turns against those of the same rotation
@@ -107,19 +102,14 @@ fn check_pin(unpinned: Rotation) {
   worst = catalog.scores().find_min_by(score => score) else panic("the catalog isn't empty")
   pin = catalog.videos[worst].id
   pinned = prepare("the same with a pin", catalog, Rules { ..rules, pin })
+  for turn in 0..timed_turns { check_marked(pinned.fill(u64(turn), Set()), pin) }
 
-  var with_pin = List<Duration>(), without = List<Duration>()
-  for turn in 0..timed_turns {
-    start = Clock.monotonic()
-    picks = pinned.fill(u64(turn), Set())
-    middle = Clock.monotonic()
-    _ = unpinned.fill(u64(turn), Set())
-    without.push(Clock.monotonic() - middle)
-    with_pin.push(middle - start)
-    check_marked(picks, pin)
-  }
+  (turn, usual) = time_both(
+    timed_turns,
+    run => pinned.fill(u64(run), Set()),
+    run => unpinned.fill(u64(run), Set()),
+  )
 
-  (turn, usual) = (median(with_pin), median(without))
   Console.print("  a turn takes {turn.micros()} µs, and {usual.micros()} µs with no pin")
   if is_strict() and turn * 2 > usual * 3 { fail WrongAnswer.turns_are_slow }
 
@@ -139,5 +129,4 @@ fn check_marked(picks: [Pick], pin: VideoId) {
   if picks.size != rules.size or marked != [pin] { fail WrongAnswer.pin_missed }
 }
 
-fn median(times: [Duration]) -> Duration { times.sorted()[times.size / 2] }
 fn is_strict() -> Bool { Env.args().any(arg => arg == "strict") }
