@@ -1,4 +1,4 @@
-// The million videos that the benchmarks and test/'s programs draw, and the shelf that they fill.
+// The million videos that the benchmarks and tests/programs/ draw, and the shelf that they fill.
 // The checksum in test/million.sh depends on each draw of `likely_videos`, and on their order.
 
 import random { Rng }

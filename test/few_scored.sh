@@ -5,13 +5,13 @@
 set -e
 
 # The profiler also leaves this file, which would change later builds.
-trap 'rm -f bench/one_shelf.counts' EXIT
+trap 'rm -f tests/programs/one_shelf.counts' EXIT
 
 # No newcomer reaches the second minimum, so the search for them has to know when to stop.
 for minimum in 0 30000; do
   # The counters lose calls if several cores share them.
   rm -f tmp/one_shelf.calls
-  stet build bench/one_shelf.stet -o tmp/one_shelf --profile -- \
+  stet build tests/programs/one_shelf.stet -o tmp/one_shelf --profile -- \
     env STET_CORES=1 tmp/one_shelf $minimum
 
   # Every score comes from one of these two functions. A batch counts as 64 videos, even if it isn't

@@ -3,7 +3,7 @@
 
 import random
 import shelf { Catalog, Rules }
-import ./inputs { likely_videos, rules }
+import ../../bench/inputs { likely_videos, rules }
 
 data ShelfNotFull { picks: Size }
 

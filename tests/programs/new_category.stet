@@ -1,9 +1,9 @@
-// Adds a new category of 60 uploads to a million videos, and checks that its first
-// viewer neither lifts them onto the shelf nor costs them their trials.
+// Adds a new category of 60 uploads to a million videos, and checks that its first viewer neither
+// lifts them onto the shelf nor costs them their trials.
 
 import random
 import shelf { Catalog, CreatorId, Rotation, Video, VideoId }
-import ./inputs { rules, video_count, younger_videos }
+import ../../bench/inputs { rules, video_count, younger_videos }
 
 const unseen = Video {
   id: 0,
