@@ -213,7 +213,7 @@ Finding a pinned video takes up to about 4 ms, in each `catalog.fill` or once in
 
 ## What's proved and what's tested
 
-These are proved of the calls themselves, with their SIMD loops, sketches and parallel passes, for any videos, weights and rules. The claims are in [catalog.stet](catalog.stet), [rotation.stet](rotation.stet) and [proved.stet](proved.stet).
+These are proved of the calls themselves, with their SIMD loops, sketches and parallel passes, for any videos, weights and rules. The claims are in [catalog.stet](catalog.stet), [rotation.stet](rotation.stet) and the files of laws that [proved.stet](proved.stet) lists.
 
 **The catalog**
 - `Catalog.new` fails exactly when two videos share an id, and names such an id. Otherwise it keeps the videos as they were given.
