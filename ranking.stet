@@ -25,12 +25,12 @@ spec fn is_chosen(chosen: Selection, limits: Limits, score_limit: Int) -> Bool {
 }
 
 // No entry is made up or held twice, and none has been dropped unfairly.
-spec fn account_for(added: [Entry], chosen: [Entry], waiting: [Entry], limits: Limits) -> Bool {
+spec fn account_for(added: [Entry], chosen: [Entry], unsettled: [Entry], limits: Limits) -> Bool {
   (every entry: Entry {
-    chosen.count_of(entry) + waiting.count_of(entry) <= Int(added.has(entry))
+    chosen.count_of(entry) + unsettled.count_of(entry) <= Int(added.has(entry))
   })
     and every entry in added {
-      waiting.count_of(entry) > 0 or is_fair_to(entry, chosen, limits)
+      unsettled.count_of(entry) > 0 or is_fair_to(entry, chosen, limits)
     }
 }
 

@@ -5,10 +5,10 @@ part proofs/levels
 import ./average_table { AverageTable }
 import ./ceiling { CeilingRow, Ceilings }
 import ./index { Index, bytes_at, offset_at }
+import ./pending { PendingCeilings, ceiling_at }
 import ./score { score_with }
 import ./sketch { width }
 import ./video { Video }
-import ./waiting { Waiting, ceiling_at }
 
 // Smaller steps find fewer videos that turn out not to be needed, but each has a cost of its own.
 const steps_to_zero = 80
@@ -27,10 +27,10 @@ pub type Sweep {
   // Every video whose ceiling is above this has been found.
   pub readonly level: u16,
   step: u16 where it > 0,
-  summaries: Waiting,
+  summaries: PendingCeilings,
   summary_sources: List<Source>,
   // The blocks whose summaries are above the level.
-  opened: Waiting = Waiting.new(),
+  opened: PendingCeilings = PendingCeilings.new(),
   opened_sources: List<Source> = [],
   // Scratch space, for the lanes that a step passes.
   spots: List<Int> = [],
@@ -49,9 +49,9 @@ pub spec fn height(ceilings: Ceilings, shards: [Index], position: Int) -> Int {
 pub spec fn Sweep.is_of(self, shards: [Index]) -> Bool {
   opaque
 
-  summaries_wait(@summaries.rows, @summary_sources, @ceilings, shards, @level)
+  are_pending_summaries(@summaries.rows, @summary_sources, @ceilings, shards, @level)
     and are_opened(@opened_sources, @ceilings, shards, @level)
-    and blocks_wait(@opened.rows, @opened_sources, @ceilings, shards, @level)
+    and are_pending_blocks(@opened.rows, @opened_sources, @ceilings, shards, @level)
 }
 
 pub simd fn Sweep.new(shards: [Index], ceilings: Ceilings) -> Sweep {
@@ -60,7 +60,7 @@ pub simd fn Sweep.new(shards: [Index], ceilings: Ceilings) -> Sweep {
 
   for_summaries = ceilings.for_summaries()
   sources = every_summary(shards)
-  var summaries = Waiting.new(), level: u16 = 0
+  var summaries = PendingCeilings.new(), level: u16 = 0
   for at, source in sources {
     invariant summaries.rows.size == at
     invariant every spot in 0..at * width {
@@ -71,7 +71,7 @@ pub simd fn Sweep.new(shards: [Index], ceilings: Ceilings) -> Sweep {
 
     shard = shards[source.shard]
     row = for_summaries.of(shard.summaries[source.number], shard.best)
-    level = max(level, waiting.highest(row))
+    level = max(level, pending.highest(row))
     summaries.push(row)
   }
 
@@ -142,10 +142,12 @@ pub simd fn Sweep.descend(
 
 // Adds the blocks whose summaries the level passes to `opened_sources`.
 inline fn Sweep.pass_summaries(edit self, shards: [Index], drop: Drop) {
-  proved require summaries_wait(@summaries.rows, @summary_sources, @ceilings, shards, drop.from)
+  proved require are_pending_summaries(
+    @summaries.rows, @summary_sources, @ceilings, shards, drop.from,
+  )
   proved require are_opened(@opened_sources, @ceilings, shards, drop.from)
 
-  claim summaries_wait(@summaries.rows, @summary_sources, @ceilings, shards, drop.to)
+  claim are_pending_summaries(@summaries.rows, @summary_sources, @ceilings, shards, drop.to)
   claim are_opened(@opened_sources, @ceilings, shards, drop.to)
   claim (old @opened_sources).is_prefix_of(@opened_sources)
   claim are_below(@opened_sources[old @opened_sources.size..], @ceilings, shards, drop.from)
@@ -184,7 +186,7 @@ inline fn Sweep.open_blocks(edit self, shards: [Index], _drop: Drop) {
   proved require @opened.rows.size <= @opened_sources.size
   proved require every block in @opened_sources { is_block(block, shards) }
   proved require are_below(@opened_sources[@opened.rows.size..], @ceilings, shards, _drop.from)
-  proved require blocks_wait(
+  proved require are_pending_blocks(
     @opened.rows,
     @opened_sources[..@opened.rows.size],
     @ceilings,
@@ -192,12 +194,12 @@ inline fn Sweep.open_blocks(edit self, shards: [Index], _drop: Drop) {
     _drop.from,
   )
 
-  claim blocks_wait(@opened.rows, @opened_sources, @ceilings, shards, _drop.from)
+  claim are_pending_blocks(@opened.rows, @opened_sources, @ceilings, shards, _drop.from)
 
   first = @opened.rows.size
   for block in @opened_sources[first..].first_items(blocks_ahead) { prefetch(block, shards) }
   for at in first..@opened_sources.size {
-    invariant blocks_wait(@opened.rows, @opened_sources[..at], @ceilings, shards, _drop.from)
+    invariant are_pending_blocks(@opened.rows, @opened_sources[..at], @ceilings, shards, _drop.from)
 
     if @opened_sources.get(at + blocks_ahead) is some(later) { prefetch(later, shards) }
     block = @opened_sources[at]
@@ -217,14 +219,14 @@ inline fn prefetch(block: Source, shards: [Index]) {
 inline fn Sweep.pass_videos(edit self, shards: [Index], drop: Drop, edit positions: List<Int>) {
   proved require index.are_consecutive(shards),
     are_opened(@opened_sources, @ceilings, shards, drop.to)
-  proved require blocks_wait(@opened.rows, @opened_sources, @ceilings, shards, drop.from)
+  proved require are_pending_blocks(@opened.rows, @opened_sources, @ceilings, shards, drop.from)
 
-  claim blocks_wait(@opened.rows, @opened_sources, @ceilings, shards, drop.to)
+  claim are_pending_blocks(@opened.rows, @opened_sources, @ceilings, shards, drop.to)
   claim positions.all_distinct(position => position)
   claim every position: Int {
     positions.has(position) == (drop.to < height(@ceilings, shards, position) <= drop.from)
   } by {
-    position_waits(old @opened.rows, @opened_sources, @ceilings, shards, drop, position)
+    position_is_pending(old @opened.rows, @opened_sources, @ceilings, shards, drop, position)
   }
 
   @opened.take_above(drop.to, edit @spots)

@@ -92,7 +92,7 @@ spec fn are_opened(blocks: [Source], ceilings: Ceilings, shards: [Index], level:
     }
 }
 
-spec fn summaries_wait(
+spec fn are_pending_summaries(
   rows: [CeilingRow],
   sources: [Source],
   ceilings: Ceilings,
@@ -107,7 +107,7 @@ spec fn summaries_wait(
     }
 }
 
-spec fn blocks_wait(
+spec fn are_pending_blocks(
   rows: [CeilingRow],
   sources: [Source],
   ceilings: Ceilings,
@@ -208,7 +208,7 @@ proof fn spot_has_one_position(sources: [Source], shards: [Index], spot: Int) {
   }
 }
 
-proof fn position_waits(
+proof fn position_is_pending(
   rows: [CeilingRow],
   sources: [Source],
   ceilings: Ceilings,
@@ -217,7 +217,7 @@ proof fn position_waits(
   position: Int,
 ) {
   require are_opened(sources, ceilings, shards, drop.to), shards.size <= 1 << 48
-  require blocks_wait(rows, sources, ceilings, shards, drop.from)
+  require are_pending_blocks(rows, sources, ceilings, shards, drop.from)
 
   claim (ceiling_at(rows, spot_of_position(sources, shards, position)) > drop.to)
     == (drop.to < height(ceilings, shards, position) <= drop.from)

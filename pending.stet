@@ -6,7 +6,7 @@ import ./sketch { width }
 
 // Lane k of `peaks[n]` has the highest ceiling that's left in row `n * width + k`, so that most
 // rows needn't be read.
-pub type Waiting { pub readonly rows: List<CeilingRow> = [], peaks: List<CeilingRow> = [] }
+pub type PendingCeilings { pub readonly rows: List<CeilingRow> = [], peaks: List<CeilingRow> = [] }
   claim are_peaks(@peaks, @rows)
 
 spec fn are_peaks(peaks: [CeilingRow], rows: [CeilingRow]) -> Bool {
@@ -26,13 +26,13 @@ pub spec fn ceiling_at(rows: [CeilingRow], spot: Int) -> Int {
   if 0 <= spot < rows.size * width { rows[spot / width][spot % width] } else { 0 }
 }
 
-pub fn Waiting.new() -> Waiting {
+pub fn PendingCeilings.new() -> PendingCeilings {
   claim result.rows.is_empty()
 
-  Waiting {}
+  PendingCeilings {}
 }
 
-pub inline fn Waiting.push(edit self, ceilings: CeilingRow) {
+pub inline fn PendingCeilings.push(edit self, ceilings: CeilingRow) {
   claim @rows == old @rows + [ceilings]
   claim every spot: Int {
     ceiling_at(@rows, spot)
@@ -72,7 +72,7 @@ pub spec fn are_listed(spots: [Int], rows: [CeilingRow], level: Int, end: Int) -
 }
 
 // Replaces `spots` with those whose ceilings are above the level, and clears those ceilings.
-pub inline fn Waiting.take_above(edit self, level: u16, edit spots: List<Int>) {
+pub inline fn PendingCeilings.take_above(edit self, level: u16, edit spots: List<Int>) {
   claim are_taken(spots, old @rows, @rows, level, @rows.size * width)
 
   spots.clear()
