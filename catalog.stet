@@ -7,7 +7,6 @@ import ./average_table { AverageTable }
 import ./ceiling { Ceilings }
 import ./definition { breakdown_of, score_of }
 import ./duplicates { Fingerprints, count_with_id }
-import ./index { Index, max_shard_size }
 import ./picking { Request }
 import ./promises { is_allowed, is_fair, is_genuine, is_left_off, is_ranked }
 import ./ranking { Ranking }
@@ -15,6 +14,9 @@ import ./round { Round }
 import ./rules { Pick, Rules, is_newcomer }
 import ./score { Breakdown, Weights }
 import ./selection { Entry, Limits, are_in_order, fit, is_entry, is_fair_to }
+import ./shard {
+  Shard, are_consecutive, consecutive_shards_leave_no_gap, has_position, max_shard_size, span,
+}
 import ./shortlist { Shortlist }
 import ./sketch { width }
 import ./survey { Survey }
@@ -39,14 +41,14 @@ DuplicateId is Shown {
 }
 
 // A snapshot of the videos. Build a new one when their numbers change.
-pub type Catalog { pub readonly videos: List<Video>, averages: AverageTable, shards: List<Index> }
+pub type Catalog { pub readonly videos: List<Video>, averages: AverageTable, shards: List<Shard> }
   claim @videos.size <= max_videos
   // No two videos share an id.
   claim every id: VideoId { count_with_id(@videos, id) <= 1 }
   // Each category has the averages of its own videos.
   claim @averages.is_for(@videos)
   // Each video is in one shard, which has a true sketch of it.
-  claim index.span(@shards, 0, @videos.size)
+  claim span(@shards, 0, @videos.size)
   claim every shard in @shards { shard.is_of(@videos, @averages) }
 
 pub fn Catalog.new(take videos: List<Video>) -> Catalog fails DuplicateId {
@@ -67,13 +69,13 @@ fn Catalog.in_shards(take videos: List<Video>, shard_size: Size) -> Catalog {
   claim if succeeds { result.videos == videos }
   claim if fails DuplicateId { id } { count_with_id(videos, id) > 1 }
 
-  groups = survey.shards_of(videos, shard_size)
-  var prints = Fingerprints.new(groups)
-  surveys = survey.of_each(groups, shard_size, edit prints, proof_only(videos))
-  if duplicates.repeated_id(groups, prints) is some(id) { fail DuplicateId { id } }
+  shard_videos = survey.split(videos, shard_size)
+  var prints = Fingerprints.new(shard_videos)
+  surveys = survey.of_each(shard_videos, shard_size, edit prints, proof_only(videos))
+  if duplicates.repeated_id(shard_videos, prints) is some(id) { fail DuplicateId { id } }
 
   averages = survey.category_averages(surveys, proof_only(videos))
-  shards = survey.into_indexes(surveys, averages, proof_only(videos))
+  shards = survey.into_shards(surveys, averages, proof_only(videos))
   Catalog { videos, averages, shards }
 }
 

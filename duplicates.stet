@@ -3,12 +3,14 @@
 // Each id is hashed to a bucket and a fingerprint. Equal ids agree in both, so only a bucket in
 // which a fingerprint repeats can hide a duplicate, and only its ids are sorted. Ids that were
 // chosen to collide can do no worse than make every bucket suspect.
+//
+// This runs before the catalog's `Shard`s are complete, so each shard is given as its videos.
 
 part proofs/fingerprints
 
 import parallel
 import sorted/numbers
-import ./index { max_shard_size }
+import ./shard { max_shard_size }
 import ./totals { max_videos }
 import ./video { Video, VideoId }
 
@@ -20,12 +22,12 @@ const max_searches = 64
 // Fewer videos than this are quicker to sort.
 const min_videos_to_filter = 1 << 13
 
-// How many of a group's ids are in each bucket. Each bucket has an equal share of the group's
+// How many of a shard's ids are in each bucket. Each bucket has an equal share of the shard's
 // space, and one that overflows it is suspect.
 pub type BucketSizes = [u32; bucket_count]
 
-// The fingerprints of all the groups are in one list, since a large list gets huge pages.
-pub data Fingerprints { sizes: List<BucketSizes>, space: List<u32>, space_per_group: Size }
+// The fingerprints of all the shards are in one list, since a large list gets huge pages.
+pub data Fingerprints { sizes: List<BucketSizes>, space: List<u32>, space_per_shard: Size }
 
 // No sum of their sizes can overflow.
 pub spec fn are_small<T: Exact>(lists: [[T]]) -> Bool {
@@ -34,31 +36,31 @@ pub spec fn are_small<T: Exact>(lists: [[T]]) -> Bool {
   lists.size <= max_videos and every list in lists { list.size <= max_shard_size }
 }
 
-pub fn Fingerprints.new(groups: [[Video]]) -> Fingerprints {
-  proved require are_small(groups)
+pub fn Fingerprints.new(shards: [[Video]]) -> Fingerprints {
+  proved require are_small(shards)
 
-  claim result.have_room_for(groups.size)
+  claim result.have_room_for(shards.size)
 
   // Five standard deviations leave a few catalogs in a thousand with a bucket that overflows.
-  expected = (groups.first()?.size else 0).ceil_div(bucket_count)
-  space_per_group = bucket_count * (expected + 5 * expected.isqrt() + 4)
+  expected = (shards.first()?.size else 0).ceil_div(bucket_count)
+  space_per_shard = bucket_count * (expected + 5 * expected.isqrt() + 4)
   Fingerprints {
-    sizes: List.filled(groups.size, [0; bucket_count]),
-    space: List.filled(groups.size * space_per_group, 0),
-    space_per_group,
+    sizes: List.filled(shards.size, [0; bucket_count]),
+    space: List.filled(shards.size * space_per_shard, 0),
+    space_per_shard,
   }
 }
 
-pub spec fn Fingerprints.have_room_for(self, group_count: Int) -> Bool {
-  @sizes.size == group_count
-    and @space_per_group % bucket_count == 0
-    and @space.size == group_count * @space_per_group
+pub spec fn Fingerprints.have_room_for(self, shard_count: Int) -> Bool {
+  @sizes.size == shard_count
+    and @space_per_shard % bucket_count == 0
+    and @space.size == shard_count * @space_per_shard
 }
 
-// The fingerprints are those of these groups' videos.
-pub spec fn Fingerprints.are_of(self, groups: [[Video]]) -> Bool {
-  are_small(groups) and @have_room_for(groups.size) and every group, videos in groups {
-    are_printed(@sizes[group], piece(@space, group, @space_per_group), videos)
+// The fingerprints are those of these shards' videos.
+pub spec fn Fingerprints.are_of(self, shards: [[Video]]) -> Bool {
+  are_small(shards) and @have_room_for(shards.size) and every shard, videos in shards {
+    are_printed(@sizes[shard], piece(@space, shard, @space_per_shard), videos)
   }
 }
 
@@ -98,11 +100,11 @@ pub proof fn an_id_names_one_video(videos: [Video], video: Video, position: Int)
   claim if videos[position].id == video.id { videos[position] == video }
 }
 
-pub spec fn count_in_groups(groups: [[Video]], id: VideoId) -> Int {
-  groups.sum(videos => count_with_id(videos, id))
+pub spec fn count_in_shards(shards: [[Video]], id: VideoId) -> Int {
+  shards.sum(videos => count_with_id(videos, id))
 }
 
-// Adds the videos' ids to their group's part of a Fingerprints.
+// Adds the videos' ids to their shard's part of a Fingerprints.
 pub inline fn add_ids(
   edit sizes: BucketSizes,
   edit space: [u32],
@@ -148,50 +150,50 @@ inline fn add_id(
 }
 
 // Returns the lowest id that repeats.
-pub fn repeated_id(groups: [[Video]], prints: Fingerprints) -> VideoId? {
-  proved require prints.are_of(groups)
+pub fn repeated_id(shards: [[Video]], prints: Fingerprints) -> VideoId? {
+  proved require prints.are_of(shards)
 
   claim if result is some(id) {
-    count_in_groups(groups, id) > 1
+    count_in_shards(shards, id) > 1
   } else {
-    every id: VideoId { count_in_groups(groups, id) <= 1 }
+    every id: VideoId { count_in_shards(shards, id) <= 1 }
   }
 
-  if groups.sum(group => group.size) < min_videos_to_filter {
-    lowest_repeat(join(groups.map(videos => all_ids(videos)), proof_only(groups)))
+  if shards.sum(shard => shard.size) < min_videos_to_filter {
+    lowest_repeat(join(shards.map(videos => all_ids(videos)), proof_only(shards)))
   } else {
-    lowest_repeat(suspect_ids(groups, prints))
+    lowest_repeat(suspect_ids(shards, prints))
   }
 }
 
-fn suspect_ids(groups: [[Video]], prints: Fingerprints) -> List<u64> {
-  proved require prints.are_of(groups)
+fn suspect_ids(shards: [[Video]], prints: Fingerprints) -> List<u64> {
+  proved require prints.are_of(shards)
 
-  claim has_the_repeats(result, groups)
+  claim has_the_repeats(result, shards)
 
-  all: ProofOnly<List<List<Video>>> = proof_only(groups)
-  suspects = parallel.filled_by(bucket_count, bucket => suspect_groups(prints, bucket, all))
-  lists = parallel.filled_by(groups.size, group => {
-    ids_in_buckets(groups[group], suspects.map(numbers => numbers.has(group)))
+  all: ProofOnly<List<List<Video>>> = proof_only(shards)
+  suspects = parallel.filled_by(bucket_count, bucket => suspect_shards(prints, bucket, all))
+  lists = parallel.filled_by(shards.size, shard => {
+    ids_in_buckets(shards[shard], suspects.map(numbers => numbers.has(shard)))
   })
 
   join(lists, all)
 }
 
-fn join(lists: [List<u64>], groups: ProofOnly<List<List<Video>>>) -> List<u64> {
-  proved require lists.size == groups.size
-  proved require every group, ids in lists {
+fn join(lists: [List<u64>], shards: ProofOnly<List<List<Video>>>) -> List<u64> {
+  proved require lists.size == shards.size
+  proved require every shard, ids in lists {
     every id: VideoId {
-      keeps(ids.count_of(u64(id)), count_with_id(groups[group], id), groups, id)
+      keeps(ids.count_of(u64(id)), count_with_id(shards[shard], id), shards, id)
     }
   }
 
-  claim has_the_repeats(result, groups)
+  claim has_the_repeats(result, shards)
 
   var joined = List<u64>()
   for done, ids in lists {
     invariant every id: VideoId {
-      keeps(joined.count_of(u64(id)), count_in_groups(groups[..done], id), groups, id)
+      keeps(joined.count_of(u64(id)), count_in_shards(shards[..done], id), shards, id)
     }
 
     joined.extend(ids)
@@ -200,42 +202,42 @@ fn join(lists: [List<u64>], groups: ProofOnly<List<List<Video>>>) -> List<u64> {
   joined
 }
 
-// Returns the numbers of the groups that may have a repeated id in this bucket.
-simd fn suspect_groups(
+// Returns the numbers of the shards that may have a repeated id in this bucket.
+simd fn suspect_shards(
   prints: Fingerprints,
   bucket: Int,
-  groups: ProofOnly<List<List<Video>>>,
+  shards: ProofOnly<List<List<Video>>>,
 ) -> List<Int> {
   require 0 <= bucket < bucket_count
-  proved require prints.are_of(groups)
+  proved require prints.are_of(shards)
 
-  claim every group, videos in groups {
+  claim every shard, videos in shards {
     every id: VideoId {
       if bucket_of(id) == bucket
           and count_with_id(videos, id) > 0
-          and count_in_groups(groups, id) > 1 {
-        result.has(group)
+          and count_in_shards(shards, id) > 1 {
+        result.has(shard)
       }
     }
   }
 
-  capacity = prints.space_per_group / bucket_count
-  if prints.sizes.any(sizes => sizes[bucket] > capacity) { return every_group(prints.sizes.size) }
+  capacity = prints.space_per_shard / bucket_count
+  if prints.sizes.any(sizes => sizes[bucket] > capacity) { return every_shard(prints.sizes.size) }
 
-  lists = List.filled_by(prints.sizes.size, group => prints.in_bucket(group, bucket, groups))
+  lists = List.filled_by(prints.sizes.size, shard => prints.in_bucket(shard, bucket, shards))
   for list in lists {
     for at in 0..list.size by 16 { list.prefetch(at) }
   }
 
   prove every id: VideoId {
-    count_in_groups(groups, id) <= count_in_lists(lists, fingerprint(id)) or bucket_of(id) != bucket
+    count_in_shards(shards, id) <= count_in_lists(lists, fingerprint(id)) or bucket_of(id) != bucket
   } by {
-    repeated_ids_repeat_their_prints(groups, lists, bucket, id)
+    repeated_ids_repeat_their_prints(shards, lists, bucket, id)
   }
 
-  prove every group, videos in groups {
+  prove every shard, videos in shards {
     every id: VideoId {
-      count_with_id(videos, id) <= lists[group].count_of(fingerprint(id)) or bucket_of(id) != bucket
+      count_with_id(videos, id) <= lists[shard].count_of(fingerprint(id)) or bucket_of(id) != bucket
     }
   }
 
@@ -244,17 +246,17 @@ simd fn suspect_groups(
 
 inline fn Fingerprints.in_bucket(
   self,
-  group: Int,
+  shard: Int,
   bucket: Int,
-  groups: ProofOnly<List<List<Video>>>,
+  shards: ProofOnly<List<List<Video>>>,
 ) -> [u32] {
-  proved require @are_of(groups), 0 <= group < groups.size, 0 <= bucket < bucket_count
-  proved require @sizes[group][bucket] <= @space_per_group / bucket_count
+  proved require @are_of(shards), 0 <= shard < shards.size, 0 <= bucket < bucket_count
+  proved require @sizes[shard][bucket] <= @space_per_shard / bucket_count
 
-  claim result == prints_in(groups[group], bucket)
+  claim result == prints_in(shards[shard], bucket)
 
-  space = @space.chunk(group, @space_per_group)
-  space.chunk(bucket, space.size / bucket_count)[..@sizes[group][bucket]]
+  space = @space.chunk(shard, @space_per_shard)
+  space.chunk(bucket, space.size / bucket_count)[..@sizes[shard][bucket]]
 }
 
 // Returns the number of every list that has a repeated fingerprint, and perhaps others.
@@ -264,32 +266,32 @@ inline fn lists_with_repeats(lists: [[u32]]) -> List<Int> {
   claim every print: u32 { is_traced(print, lists, result) }
 
   hits = possible_repeats(lists)
-  if hits.size > max_searches { return every_group(lists.size) }
+  if hits.size > max_searches { return every_shard(lists.size) }
 
   var suspects = List<Int>()
   for done, hit in hits {
     invariant every print in hits[..done] { is_traced(print, lists, suspects) }
 
     counts = lists.map(list => list.count(print => print == hit))
-    prove every group, count in counts { count == lists[group].count_of(hit) }
+    prove every shard, count in counts { count == lists[shard].count_of(hit) }
     if counts.sum() == 1 { continue }
 
     spec earlier = suspects
-    for group, count in counts {
+    for shard, count in counts {
       invariant every number in earlier { suspects.has(number) }
-      invariant every number in 0..group { counts[number] == 0 or suspects.has(number) }
+      invariant every number in 0..shard { counts[number] == 0 or suspects.has(number) }
 
-      if count > 0 { suspects.push_unique(group) }
+      if count > 0 { suspects.push_unique(shard) }
     }
   }
 
   suspects
 }
 
-fn every_group(count: Size) -> List<Int> {
-  claim every group in 0..count { result.has(group) }
+fn every_shard(count: Size) -> List<Int> {
+  claim every shard in 0..count { result.has(shard) }
 
-  List.filled_by(count, group => group)
+  List.filled_by(count, shard => shard)
 }
 
 // Returns every fingerprint that repeats an earlier one, and about 1 in 2,000 of the others. It's a

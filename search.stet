@@ -49,7 +49,7 @@ fn Catalog.search_part(self, number: Int, search: Search, blocked: Set<VideoId>)
 }
 
 // Returns what a Shortlist would keep of these shards' videos, which have to be consecutive.
-fn Catalog.search(self, shards: [Index], search: Search, blocked: Set<VideoId>) -> List<Entry> {
+fn Catalog.search(self, shards: [Shard], search: Search, blocked: Set<VideoId>) -> List<Entry> {
   require not shards.is_empty()
   proved require @has_shards(shards)
 
@@ -71,7 +71,7 @@ fn Catalog.search(self, shards: [Index], search: Search, blocked: Set<VideoId>) 
 // can't reach the round's minimum. Returns none if that takes more videos than the budget.
 fn Catalog.sweep(
   self,
-  shards: [Index],
+  shards: [Shard],
   search: Search,
   blocked: Set<VideoId>,
   budget: Int,
@@ -86,17 +86,17 @@ fn Catalog.sweep(
   var ceilings = Ceilings.new(search.weights, @averages.lowest_age_hours)
   if search.round is :reserved { ceilings = ceilings.for_newcomers(search.rules) }
 
-  proof index.consecutive_shards_leave_no_gap(shards)
+  proof consecutive_shards_leave_no_gap(shards)
   prove every position: Int {
     height(ceilings, shards, position) == 0
-      or (0 <= position < @videos.size and index.has_position(shards, position))
+      or (0 <= position < @videos.size and has_position(shards, position))
   } by {
     // A sweep only finds the positions of these shards.
     a_video_is_under_its_height(ceilings, shards, @videos, @averages, position)
   }
 
   prove every entry: Entry {
-    if index.has_position(shards, entry.position) and search.is_candidate(entry, @videos, blocked) {
+    if has_position(shards, entry.position) and search.is_candidate(entry, @videos, blocked) {
       ceilings.allow(height(ceilings, shards, entry.position), entry.score)
     }
   } by {

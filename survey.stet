@@ -4,10 +4,10 @@ import parallel
 import ./average_table { AverageTable }
 import ./categories { Categories }
 import ./duplicates {
-  BucketSizes, Fingerprints, are_printed, count_in_groups, count_with_id, piece,
+  BucketSizes, Fingerprints, are_printed, count_in_shards, count_with_id, piece,
 }
-import ./index { Block, Index, bytes_at, max_shard_size, offset_at }
 import ./rows { Row, Rows, lanes }
+import ./shard { Block, Shard, bytes_at, max_shard_size, offset_at, span }
 import ./sketch { BestAverages, Bytes, Sketch, SortKey, any_category, bytes_of, width }
 import ./totals { Totals, max_videos, total_in }
 import ./video { CategoryId, Video, VideoId }
@@ -19,24 +19,24 @@ pub data Survey {
   // These two go by the shard's own numbers for its categories.
   categories: List<CategoryId> = [],
   totals: List<Totals> = [],
-  index: Index = Index.empty(),
+  shard: Shard = Shard.empty(),
 }
 
 // The survey has the totals and the sketches of its own part of the videos.
 spec fn Survey.is_of(self, videos: [Video]) -> Bool {
-  @index.end() <= videos.size and @describes(videos[@index.start..@index.end()])
+  @shard.end() <= videos.size and @describes(videos[@shard.start..@shard.end()])
 }
 
-spec fn Survey.describes(self, shard: [Video]) -> Bool {
-  totals.add_up(@totals, @categories, shard) and are_sketched(@index.blocks, shard, @categories)
+spec fn Survey.describes(self, videos: [Video]) -> Bool {
+  totals.add_up(@totals, @categories, videos) and are_sketched(@shard.blocks, videos, @categories)
 }
 
-spec fn are_sketched(blocks: [Block], shard: [Video], ids: [CategoryId]) -> Bool {
+spec fn are_sketched(blocks: [Block], videos: [Video], ids: [CategoryId]) -> Bool {
   opaque
 
   every place in 0..blocks.size * width {
-    offset_at(blocks, place) < shard.size
-      and is_sketched(bytes_at(blocks, place), shard[offset_at(blocks, place)], ids)
+    offset_at(blocks, place) < videos.size
+      and is_sketched(bytes_at(blocks, place), videos[offset_at(blocks, place)], ids)
   }
 }
 
@@ -50,14 +50,14 @@ spec fn is_sketched(bytes: Bytes, video: Video, ids: [CategoryId]) -> Bool {
 // The surveys are of consecutive shards, and leave out no video.
 pub spec fn cover(surveys: [Survey], videos: [Video]) -> Bool {
   videos_before(surveys, surveys.size) == videos.size and every at, survey in surveys {
-    survey.index.start == videos_before(surveys, at) and survey.is_of(videos)
+    survey.shard.start == videos_before(surveys, at) and survey.is_of(videos)
   }
 }
 
 spec fn videos_before(surveys: [Survey], at: Int) -> Int {
   require 0 <= at <= surveys.size
 
-  if at == 0 { 0 } else { surveys[at - 1].index.end() }
+  if at == 0 { 0 } else { surveys[at - 1].shard.end() }
 }
 
 // Each shard has `shard_size` of the videos, except that the last may have fewer.
@@ -70,11 +70,11 @@ pub spec fn are_shards(shards: [[Video]], videos: [Video], shard_size: Int) -> B
     }
 }
 
-pub fn shards_of(videos: [Video], shard_size: Size) -> List<[Video]> {
+pub fn split(videos: [Video], shard_size: Size) -> List<[Video]> {
   require 0 < shard_size <= max_shard_size
 
   claim are_shards(result, videos, shard_size)
-  claim every id: VideoId { count_in_groups(result, id) == count_with_id(videos, id) }
+  claim every id: VideoId { count_in_shards(result, id) == count_with_id(videos, id) }
 
   var shards = List<[Video]>()
   for at in 0..videos.size.ceil_div(shard_size) {
@@ -98,7 +98,7 @@ pub fn of_each(
   claim cover(result, videos) and prints.are_of(shards)
 
   var surveys = List.filled(shards.size, Survey {})
-  space_each = prints.space_per_group
+  space_each = prints.space_per_shard
   edit sizes = prints.sizes[..]
   edit space = prints.space[..]
   parallel.each_index(surveys.size, at => {
@@ -117,7 +117,7 @@ fn Survey.of(
 ) -> Survey {
   require videos.size <= max_shard_size
 
-  claim result.index.start == start and result.index.size == videos.size
+  claim result.shard.start == start and result.shard.size == videos.size
   claim result.describes(videos) and are_printed(bucket_sizes, prints, videos)
 
   bucket_sizes.fill(0)
@@ -155,7 +155,7 @@ fn Survey.of(
   Survey {
     categories: categories.ids,
     totals: sums,
-    index: Index.of(start, sketches[..videos.size], keys[..videos.size]),
+    shard: Shard.of(start, sketches[..videos.size], keys[..videos.size]),
   }
 }
 
@@ -176,46 +176,46 @@ inline fn start_new_totals(
   proof totals.absent_categories_total_zero(videos, known)
 }
 
-// Completes the shards' indexes, which need the averages from all of the surveys.
-pub fn into_indexes(
+// Completes the shards, which need the averages from all of the surveys.
+pub fn into_shards(
   take surveys: List<Survey>,
   averages: AverageTable,
   videos: ProofOnly<List<Video>>,
-) -> List<Index> {
+) -> List<Shard> {
   proved require cover(surveys, videos)
   proved require every survey in surveys {
     every id in survey.categories { averages.has(id) }
   }
 
-  claim index.span(result, 0, videos.size)
+  claim span(result, 0, videos.size)
   claim every shard in result { shard.is_of(videos, averages) }
 
   bests = parallel.filled_by(surveys.size, at => best_averages(surveys[at].categories, averages))
   spec all = surveys
-  var indexes = List<Index>()
+  var shards = List<Shard>()
   for at, survey in take surveys {
-    invariant index.span(indexes, 0, videos_before(all, at))
+    invariant span(shards, 0, videos_before(all, at))
 
-    indexes.push(survey.into_index(bests[at], proof_only(averages), videos))
+    shards.push(survey.into_shard(bests[at], proof_only(averages), videos))
   }
 
-  indexes
+  shards
 }
 
-fn Survey.into_index(
+fn Survey.into_shard(
   take self,
   best: BestAverages,
   averages: ProofOnly<AverageTable>,
   videos: ProofOnly<List<Video>>,
-) -> Index {
+) -> Shard {
   proved require @is_of(videos), are_covered(best, @categories, averages)
 
-  claim result.start == @index.start and result.size == @index.size
+  claim result.start == @shard.start and result.size == @shard.size
   claim result.is_of(videos, averages)
 
-  var index = take @index
-  index.best = best
-  index
+  var shard = take @shard
+  shard.best = best
+  shard
 }
 
 fn best_averages(ids: [CategoryId], averages: AverageTable) -> BestAverages {
@@ -251,8 +251,8 @@ pub fn category_averages(surveys: [Survey], videos: ProofOnly<List<Video>>) -> A
       every id in surveys[done].categories { categories.ids.has(id) }
     }
 
-    spec earlier = videos[..survey.index.start]
-    spec own = videos[survey.index.start..survey.index.end()]
+    spec earlier = videos[..survey.shard.start]
+    spec own = videos[survey.shard.start..survey.shard.end()]
     add_survey(edit sums, edit categories, survey, proof_only(earlier), proof_only(own))
   }
 

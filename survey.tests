@@ -7,7 +7,7 @@ test "the shards' totals give the averages that tallying each video does" (seed:
   var rng = random.new(seed)
   videos = any_videos(edit rng, rng.below(100))
   shard_size = rng.between(10, 100)
-  shards = shards_of(videos, shard_size)
+  shards = split(videos, shard_size)
   var prints = Fingerprints.new(shards)
   surveys = of_each(shards, shard_size, edit prints, proof_only(videos))
 

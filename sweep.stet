@@ -4,9 +4,9 @@ part proofs/levels
 
 import ./average_table { AverageTable }
 import ./ceiling { CeilingRow, Ceilings }
-import ./index { Index, bytes_at, offset_at }
 import ./pending { PendingCeilings, ceiling_at }
 import ./score { score_with }
+import ./shard { Shard, are_consecutive, bytes_at, has_position, offset_at }
 import ./sketch { width }
 import ./video { Video }
 
@@ -38,7 +38,7 @@ pub type Sweep {
 
 // The lower of a video's own ceiling and its block's, or 0 if none of the shards has the position.
 // A sweep finds the video when its level drops below this.
-pub spec fn height(ceilings: Ceilings, shards: [Index], position: Int) -> Int {
+pub spec fn height(ceilings: Ceilings, shards: [Shard], position: Int) -> Int {
   opaque
 
   at = shard_of(shards, position) else return 0
@@ -46,7 +46,7 @@ pub spec fn height(ceilings: Ceilings, shards: [Index], position: Int) -> Int {
 }
 
 // The sweep has found the videos of these shards that are above its level, and no others.
-pub spec fn Sweep.is_of(self, shards: [Index]) -> Bool {
+pub spec fn Sweep.is_of(self, shards: [Shard]) -> Bool {
   opaque
 
   are_pending_summaries(@summaries.rows, @summary_sources, @ceilings, shards, @level)
@@ -54,7 +54,7 @@ pub spec fn Sweep.is_of(self, shards: [Index]) -> Bool {
     and are_pending_blocks(@opened.rows, @opened_sources, @ceilings, shards, @level)
 }
 
-pub simd fn Sweep.new(shards: [Index], ceilings: Ceilings) -> Sweep {
+pub simd fn Sweep.new(shards: [Shard], ceilings: Ceilings) -> Sweep {
   claim result.is_of(shards) and identical(result.ceilings, ceilings)
   claim every position: Int { height(ceilings, shards, position) <= result.level }
 
@@ -84,7 +84,7 @@ pub simd fn Sweep.new(shards: [Index], ceilings: Ceilings) -> Sweep {
   Sweep { ceilings, level, step: level / steps_to_zero + 1, summaries, summary_sources: sources }
 }
 
-fn every_summary(shards: [Index]) -> List<Source> {
+fn every_summary(shards: [Shard]) -> List<Source> {
   claim are_all_summaries(result, shards)
 
   var sources = List<Source>()
@@ -116,11 +116,11 @@ pub fn Sweep.score_limit(self) -> Int {
 // of a search it takes smaller steps, so as not to go much further than it has to.
 pub simd fn Sweep.descend(
   edit self,
-  shards: [Index],
+  shards: [Shard],
   is_near_end: Bool,
   edit positions: List<Int>,
 ) {
-  proved require @is_of(shards), index.are_consecutive(shards)
+  proved require @is_of(shards), are_consecutive(shards)
 
   claim @is_of(shards) and identical(@ceilings, old @ceilings)
   claim @level < old @level or @level == 0
@@ -141,7 +141,7 @@ pub simd fn Sweep.descend(
 }
 
 // Adds the blocks whose summaries the level passes to `opened_sources`.
-inline fn Sweep.pass_summaries(edit self, shards: [Index], drop: Drop) {
+inline fn Sweep.pass_summaries(edit self, shards: [Shard], drop: Drop) {
   proved require are_pending_summaries(
     @summaries.rows, @summary_sources, @ceilings, shards, drop.from,
   )
@@ -164,7 +164,7 @@ inline fn Sweep.pass_summaries(edit self, shards: [Index], drop: Drop) {
 }
 
 // The blocks that some of the summaries' lanes stand for. Spare lanes stand for none.
-inline fn blocks_at(spots: [Int], sources: [Source], shards: [Index]) -> List<Source> {
+inline fn blocks_at(spots: [Int], sources: [Source], shards: [Shard]) -> List<Source> {
   proved require are_all_summaries(sources, shards), are_spots(spots, sources)
 
   claim are_blocks_at(result, spots, sources, shards)
@@ -182,7 +182,7 @@ inline fn blocks_at(spots: [Int], sources: [Source], shards: [Index]) -> List<So
 }
 
 // Works out the ceilings of the blocks that have just been added to `opened_sources`.
-inline fn Sweep.open_blocks(edit self, shards: [Index], _drop: Drop) {
+inline fn Sweep.open_blocks(edit self, shards: [Shard], _drop: Drop) {
   proved require @opened.rows.size <= @opened_sources.size
   proved require every block in @opened_sources { is_block(block, shards) }
   proved require are_below(@opened_sources[@opened.rows.size..], @ceilings, shards, _drop.from)
@@ -210,15 +210,14 @@ inline fn Sweep.open_blocks(edit self, shards: [Index], _drop: Drop) {
   }
 }
 
-inline fn prefetch(block: Source, shards: [Index]) {
+inline fn prefetch(block: Source, shards: [Shard]) {
   proved require is_block(block, shards)
 
   shards[block.shard].blocks.prefetch(block.number)
 }
 
-inline fn Sweep.pass_videos(edit self, shards: [Index], drop: Drop, edit positions: List<Int>) {
-  proved require index.are_consecutive(shards),
-    are_opened(@opened_sources, @ceilings, shards, drop.to)
+inline fn Sweep.pass_videos(edit self, shards: [Shard], drop: Drop, edit positions: List<Int>) {
+  proved require are_consecutive(shards), are_opened(@opened_sources, @ceilings, shards, drop.to)
   proved require are_pending_blocks(@opened.rows, @opened_sources, @ceilings, shards, drop.from)
 
   claim are_pending_blocks(@opened.rows, @opened_sources, @ceilings, shards, drop.to)
@@ -238,11 +237,9 @@ inline fn list_positions(
   edit positions: List<Int>,
   spots: [Int],
   sources: [Source],
-  shards: [Index],
+  shards: [Shard],
 ) {
-  proved require index.are_consecutive(shards),
-    are_blocks(sources, shards),
-    are_spots(spots, sources)
+  proved require are_consecutive(shards), are_blocks(sources, shards), are_spots(spots, sources)
 
   claim are_positions_at(positions, spots, sources, shards)
 

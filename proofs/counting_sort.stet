@@ -1,6 +1,6 @@
 // Why the counting sort gives each video a place of its own, and leaves no place empty.
 
-part of index
+part of shard
 
 spec fn item_at(rows: [[u16; width]], place: Int) -> Int {
   opaque

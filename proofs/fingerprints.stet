@@ -7,13 +7,13 @@ spec fn prints_in(videos: [Video], bucket: Int) -> [u32] {
 }
 
 // Keeping `kept` of an id's `count` uses makes none up, and loses none if the id repeats.
-spec fn keeps(kept: Int, count: Int, groups: [[Video]], id: VideoId) -> Bool {
-  kept <= count and (kept == count or count_in_groups(groups, id) <= 1)
+spec fn keeps(kept: Int, count: Int, shards: [[Video]], id: VideoId) -> Bool {
+  kept <= count and (kept == count or count_in_shards(shards, id) <= 1)
 }
 
-spec fn has_the_repeats(ids: [u64], groups: [[Video]]) -> Bool {
+spec fn has_the_repeats(ids: [u64], shards: [[Video]]) -> Bool {
   every id: VideoId {
-    keeps(ids.count_of(u64(id)), count_in_groups(groups, id), groups, id)
+    keeps(ids.count_of(u64(id)), count_in_shards(shards, id), shards, id)
   }
 }
 
@@ -62,19 +62,19 @@ proof fn an_id_leaves_its_print(videos: [Video], id: VideoId) {
 }
 
 proof fn repeated_ids_repeat_their_prints(
-  groups: [[Video]],
+  shards: [[Video]],
   lists: [[u32]],
   bucket: Int,
   id: VideoId,
 ) {
-  require lists.size == groups.size
-  require every group, list in lists { list == prints_in(groups[group], bucket) }
+  require lists.size == shards.size
+  require every shard, list in lists { list == prints_in(shards[shard], bucket) }
 
-  claim count_in_groups(groups, id) <= count_in_lists(lists, fingerprint(id))
+  claim count_in_shards(shards, id) <= count_in_lists(lists, fingerprint(id))
     or bucket_of(id) != bucket
 
-  if groups.is_empty() { return }
-  last = groups.size - 1
-  repeated_ids_repeat_their_prints(groups[..last], lists[..last], bucket, id)
-  an_id_leaves_its_print(groups[last], id)
+  if shards.is_empty() { return }
+  last = shards.size - 1
+  repeated_ids_repeat_their_prints(shards[..last], lists[..last], bucket, id)
+  an_id_leaves_its_print(shards[last], id)
 }

@@ -2,30 +2,30 @@
 
 part of sweep
 
-spec fn block_ceiling(ceilings: Ceilings, shard: Index, block: Int) -> Int {
+spec fn block_ceiling(ceilings: Ceilings, shard: Shard, block: Int) -> Int {
   opaque
 
   if not (0 <= block < shard.summaries.size * width) { return 0 }
   ceilings.for_summaries().of_lane(shard.summaries[block / width].lane(block % width), shard.best)
 }
 
-spec fn lane_ceiling(ceilings: Ceilings, shard: Index, place: Int) -> Int {
+spec fn lane_ceiling(ceilings: Ceilings, shard: Shard, place: Int) -> Int {
   opaque
 
   if not (0 <= place < shard.blocks.size * width) { return 0 }
   ceilings.of_lane(bytes_at(shard.blocks, place), shard.best)
 }
 
-spec fn height_at(ceilings: Ceilings, shard: Index, place: Int) -> Int {
+spec fn height_at(ceilings: Ceilings, shard: Shard, place: Int) -> Int {
   min(block_ceiling(ceilings, shard, place / width), lane_ceiling(ceilings, shard, place))
 }
 
 // A lane is cleared once its video has been found.
-spec fn left_of_lane(ceilings: Ceilings, shard: Index, place: Int, level: Int) -> Int {
+spec fn left_of_lane(ceilings: Ceilings, shard: Shard, place: Int, level: Int) -> Int {
   if height_at(ceilings, shard, place) > level { 0 } else { lane_ceiling(ceilings, shard, place) }
 }
 
-spec fn shard_of(shards: [Index], position: Int) -> Int? {
+spec fn shard_of(shards: [Shard], position: Int) -> Int? {
   shards.find_where(shard => shard.start <= position < shard.end())
 }
 
@@ -45,7 +45,7 @@ spec fn spot_of(sources: [Source], shard: Int, item: Int) -> Int {
   row * width + item % width
 }
 
-spec fn spot_of_position(sources: [Source], shards: [Index], position: Int) -> Int {
+spec fn spot_of_position(sources: [Source], shards: [Shard], position: Int) -> Int {
   opaque
 
   at = shard_of(shards, position) else return -1
@@ -56,15 +56,15 @@ spec fn are_spots(spots: [Int], sources: [Source]) -> Bool {
   spots.all_distinct(spot => spot) and every spot in spots { 0 <= spot < sources.size * width }
 }
 
-spec fn is_summary(source: Source, shards: [Index]) -> Bool {
+spec fn is_summary(source: Source, shards: [Shard]) -> Bool {
   source.shard < shards.size and source.number < shards[source.shard].summaries.size
 }
 
-spec fn is_block(source: Source, shards: [Index]) -> Bool {
+spec fn is_block(source: Source, shards: [Shard]) -> Bool {
   source.shard < shards.size and source.number < shards[source.shard].blocks.size
 }
 
-spec fn are_all_summaries(sources: [Source], shards: [Index]) -> Bool {
+spec fn are_all_summaries(sources: [Source], shards: [Shard]) -> Bool {
   sources.all_distinct(source => source)
     and (every source in sources { is_summary(source, shards) })
     and every source: Source {
@@ -72,19 +72,19 @@ spec fn are_all_summaries(sources: [Source], shards: [Index]) -> Bool {
     }
 }
 
-spec fn are_blocks(sources: [Source], shards: [Index]) -> Bool {
+spec fn are_blocks(sources: [Source], shards: [Shard]) -> Bool {
   sources.all_distinct(source => source) and every source in sources { is_block(source, shards) }
 }
 
-spec fn is_open(block: Source, ceilings: Ceilings, shards: [Index], level: Int) -> Bool {
+spec fn is_open(block: Source, ceilings: Ceilings, shards: [Shard], level: Int) -> Bool {
   is_block(block, shards) and block_ceiling(ceilings, shards[block.shard], block.number) > level
 }
 
-spec fn are_below(blocks: [Source], ceilings: Ceilings, shards: [Index], level: Int) -> Bool {
+spec fn are_below(blocks: [Source], ceilings: Ceilings, shards: [Shard], level: Int) -> Bool {
   every block in blocks { not is_open(block, ceilings, shards, level) }
 }
 
-spec fn are_opened(blocks: [Source], ceilings: Ceilings, shards: [Index], level: Int) -> Bool {
+spec fn are_opened(blocks: [Source], ceilings: Ceilings, shards: [Shard], level: Int) -> Bool {
   blocks.all_distinct(block => block)
     and (every block in blocks { is_open(block, ceilings, shards, level) })
     and every block: Source {
@@ -96,7 +96,7 @@ spec fn are_pending_summaries(
   rows: [CeilingRow],
   sources: [Source],
   ceilings: Ceilings,
-  shards: [Index],
+  shards: [Shard],
   level: Int,
 ) -> Bool {
   rows.size == sources.size
@@ -111,7 +111,7 @@ spec fn are_pending_blocks(
   rows: [CeilingRow],
   sources: [Source],
   ceilings: Ceilings,
-  shards: [Index],
+  shards: [Shard],
   level: Int,
 ) -> Bool {
   rows.size == sources.size
@@ -126,7 +126,7 @@ spec fn are_pending_blocks(
     }
 }
 
-spec fn are_blocks_at(blocks: [Source], spots: [Int], sources: [Source], shards: [Index]) -> Bool {
+spec fn are_blocks_at(blocks: [Source], spots: [Int], sources: [Source], shards: [Shard]) -> Bool {
   are_blocks(blocks, shards) and every block: Source {
     blocks.has(block)
       == (is_block(block, shards) and spots.has(spot_of(sources, block.shard, block.number)))
@@ -137,7 +137,7 @@ spec fn are_positions_at(
   positions: [Int],
   spots: [Int],
   sources: [Source],
-  shards: [Index],
+  shards: [Shard],
 ) -> Bool {
   positions.all_distinct(position => position) and every position: Int {
     positions.has(position) == spots.has(spot_of_position(sources, shards, position))
@@ -168,16 +168,16 @@ proof fn spot_has_one_item(sources: [Source], spot: Int) {
   }
 }
 
-proof fn shards_are_apart(shards: [Index], first: Int, later: Int) {
-  require index.are_consecutive(shards), 0 <= first < later < shards.size
+proof fn shards_are_apart(shards: [Shard], first: Int, later: Int) {
+  require are_consecutive(shards), 0 <= first < later < shards.size
 
   claim shards[first].end() <= shards[later].start
 
   if later > first + 1 { shards_are_apart(shards, first, later - 1) }
 }
 
-proof fn position_has_one_shard(shards: [Index], at: Int, position: Int) {
-  require index.are_consecutive(shards), 0 <= at < shards.size
+proof fn position_has_one_shard(shards: [Shard], at: Int, position: Int) {
+  require are_consecutive(shards), 0 <= at < shards.size
   require shards[at].start <= position < shards[at].end()
 
   claim shard_of(shards, position) == at
@@ -187,10 +187,8 @@ proof fn position_has_one_shard(shards: [Index], at: Int, position: Int) {
   }
 }
 
-proof fn spot_has_one_position(sources: [Source], shards: [Index], spot: Int) {
-  require index.are_consecutive(shards),
-    are_blocks(sources, shards),
-    0 <= spot < sources.size * width
+proof fn spot_has_one_position(sources: [Source], shards: [Shard], spot: Int) {
+  require are_consecutive(shards), are_blocks(sources, shards), 0 <= spot < sources.size * width
 
   spec shard = shards[sources[spot / width].shard]
   spec place = item_at(sources, spot)
@@ -212,7 +210,7 @@ proof fn position_is_pending(
   rows: [CeilingRow],
   sources: [Source],
   ceilings: Ceilings,
-  shards: [Index],
+  shards: [Shard],
   drop: Drop,
   position: Int,
 ) {
@@ -230,7 +228,7 @@ proof fn position_is_pending(
 
 pub proof fn a_video_is_under_its_height(
   ceilings: Ceilings,
-  shards: [Index],
+  shards: [Shard],
   videos: [Video],
   averages: AverageTable,
   position: Int,
@@ -238,7 +236,7 @@ pub proof fn a_video_is_under_its_height(
   require every shard in shards { shard.is_of(videos, averages) }
   require ceilings.lowest_average_age == averages.lowest_age_hours
 
-  claim if index.has_position(shards, position) {
+  claim if has_position(shards, position) {
     0 <= position < videos.size
       and if ceilings.want(videos[position]) {
         score =

@@ -2,8 +2,8 @@
 
 part of catalog
 
-spec fn Catalog.has_shards(self, shards: [Index]) -> Bool {
-  index.are_consecutive(shards) and every shard in shards { shard.is_of(@videos, @averages) }
+spec fn Catalog.has_shards(self, shards: [Shard]) -> Bool {
+  are_consecutive(shards) and every shard in shards { shard.is_of(@videos, @averages) }
 }
 
 // The position where one search starts, and the one before it ends.

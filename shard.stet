@@ -1,4 +1,5 @@
-// A shard's sketches, sorted into blocks of similar videos so that a search can skip whole blocks.
+// A shard is a run of the catalog's videos. It keeps their sketches, sorted into blocks of similar
+// videos so that a search can skip whole blocks.
 
 part proofs/counting_sort
 
@@ -13,7 +14,7 @@ pub const max_shard_size = 1 << 16
 pub data Block { sketches: Sketches = Sketches {}, offsets: [u16; width] = [0; width] }
 
 // A video's *place* counts the lanes of all the blocks, from the first.
-pub type Index {
+pub type Shard {
   // The position of the shard's first video in the catalog.
   pub readonly start: Size = 0,
   pub readonly size: Size where it <= max_shard_size = 0,
@@ -50,10 +51,10 @@ pub spec fn bytes_at(blocks: [Block], place: Int) -> Bytes {
   blocks[place / width].sketches.lane(place % width)
 }
 
-pub spec fn Index.end(self) -> Int { @start + @size }
+pub spec fn Shard.end(self) -> Int { @start + @size }
 
 // Each lane describes its video, and `best` is high enough for that video's averages.
-pub spec fn Index.is_of(self, videos: [Video], averages: AverageTable) -> Bool {
+pub spec fn Shard.is_of(self, videos: [Video], averages: AverageTable) -> Bool {
   opaque
 
   claim if result { @end() <= videos.size }
@@ -68,20 +69,20 @@ pub spec fn Index.is_of(self, videos: [Video], averages: AverageTable) -> Bool {
 }
 
 // The shards have the positions from `start` to `end` between them, in order.
-pub spec fn span(shards: [Index], start: Int, end: Int) -> Bool {
+pub spec fn span(shards: [Shard], start: Int, end: Int) -> Bool {
   if shards.is_empty() { return start == end }
   shards[0].start == start and shards[shards.size - 1].end() == end and are_consecutive(shards)
 }
 
-pub spec fn has_position(shards: [Index], position: Int) -> Bool {
+pub spec fn has_position(shards: [Shard], position: Int) -> Bool {
   any shard in shards { shard.start <= position < shard.end() }
 }
 
-pub spec fn are_consecutive(shards: [Index]) -> Bool {
+pub spec fn are_consecutive(shards: [Shard]) -> Bool {
   every at in 1..shards.size { shards[at].start == shards[at - 1].end() }
 }
 
-pub proof fn consecutive_shards_leave_no_gap(shards: [Index]) {
+pub proof fn consecutive_shards_leave_no_gap(shards: [Shard]) {
   require not shards.is_empty(), are_consecutive(shards)
 
   spec (start, end) = (shards[0].start, shards[shards.size - 1].end())
@@ -92,10 +93,10 @@ pub proof fn consecutive_shards_leave_no_gap(shards: [Index]) {
   if shards.size > 1 { consecutive_shards_leave_no_gap(shards[..shards.size - 1]) }
 }
 
-pub fn Index.empty() -> Index { Index {} }
+pub fn Shard.empty() -> Shard { Shard {} }
 
 // The sketches and their keys are in the order of the shard's videos.
-pub fn Index.of(start: Size, sketches: [Sketch], keys: [SortKey]) -> Index {
+pub fn Shard.of(start: Size, sketches: [Sketch], keys: [SortKey]) -> Shard {
   require sketches.size == keys.size, keys.size <= max_shard_size
 
   claim result.start == start and result.size == keys.size
@@ -113,7 +114,7 @@ pub fn Index.of(start: Size, sketches: [Sketch], keys: [SortKey]) -> Index {
 
   proof places_are_a_permutation(keys)
   summaries = summaries_of(blocks)
-  Index { start, size: keys.size, blocks, summaries, places: proof_only(sorted_places(keys)) }
+  Shard { start, size: keys.size, blocks, summaries, places: proof_only(sorted_places(keys)) }
 }
 
 inline fn Block.of(offsets: [u16; width], sketches: [Sketch]) -> Block {
