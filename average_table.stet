@@ -4,7 +4,7 @@ import ./averages { Averages, Rate, full_rate }
 import ./categories { Categories }
 import ./definition
 import ./rows { Lane, Row, lanes }
-import ./totals { Totals }
+import ./totals { Totals, no_totals, sum_count }
 import ./video { CategoryId, Video }
 
 const categories_per_job = 4096
@@ -55,9 +55,9 @@ pub fn AverageTable.new(
   claim every id in categories.ids { result.has(id) }
 
   proof totals.categories_add_to_the_whole(sums, categories.ids, videos)
-  var overall: Totals = [0; 8]
+  var overall = no_totals
   for number, sum in sums {
-    invariant every at in 0..8 { overall[at] == sums[..number].sum(each => Int(each[at])) }
+    invariant every at in 0..sum_count { overall[at] == sums[..number].sum(each => Int(each[at])) }
 
     totals.add(edit overall, sum)
   }

@@ -9,7 +9,7 @@ import ./duplicates {
 import ./rows { Row, Rows, lanes }
 import ./shard { Block, Shard, bytes_at, max_shard_size, offset_at, span }
 import ./sketch { BestAverages, Bytes, Sketch, SortKey, any_category, bytes_of, width }
-import ./totals { Totals, max_videos, total_in }
+import ./totals { Totals, max_videos, no_totals, sum_count, total_in }
 import ./video { CategoryId, Video, VideoId }
 
 // How far ahead of the work its videos are fetched from memory.
@@ -122,7 +122,7 @@ fn Survey.of(
 
   bucket_sizes.fill(0)
   var categories = Categories.new()
-  var sums: List<Totals> = [[0; 8]], counts = Rows.new(), numbers: Row = [0; lanes]
+  var sums: List<Totals> = [no_totals], counts = Rows.new(), numbers: Row = [0; lanes]
   row_count = videos.size.ceil_div(lanes)
   var sketches = List.filled(row_count * lanes, Sketch(0))
   var keys = List<SortKey>.filled(sketches.size, 0)
@@ -170,7 +170,7 @@ inline fn start_new_totals(
 
   claim totals.add_up(sums, categories.ids, videos)
 
-  if sums.size < categories.ids.size { sums.grow_to(categories.ids.size, [0; 8]) }
+  if sums.size < categories.ids.size { sums.grow_to(categories.ids.size, no_totals) }
 
   // None of the videos so far is in a new category.
   proof totals.absent_categories_total_zero(videos, known)
@@ -244,7 +244,7 @@ pub fn category_averages(surveys: [Survey], videos: ProofOnly<List<Video>>) -> A
     every id in survey.categories { result.has(id) }
   }
 
-  var categories = Categories.new(), sums: List<Totals> = [[0; 8]]
+  var categories = Categories.new(), sums: List<Totals> = [no_totals]
   for at, survey in surveys {
     invariant totals.add_up(sums, categories.ids, videos[..videos_before(surveys, at)])
     invariant every done in 0..at {
@@ -281,14 +281,14 @@ fn add_survey(
     invariant (old categories.ids).is_prefix_of(categories.ids)
     invariant every each in added { categories.ids.has(each) }
     invariant every number, each in categories.ids {
-      every at in 0..8 {
+      every at in 0..sum_count {
         sums[number][at]
           == total_in(earlier, each, at) + if added.has(each) { total_in(own, each, at) } else { 0 }
       }
     }
 
     number = categories.add(id)
-    if number == sums.size { sums.push([0; 8]) }
+    if number == sums.size { sums.push(no_totals) }
     totals.add(edit sums[number], survey.totals[done])
   }
 
