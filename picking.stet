@@ -10,6 +10,7 @@ import ./promises {
   crowd_out, has_reserved_slot, is_allowed, is_eligible, is_fair, is_genuine, is_left_off,
   is_placed, is_ranked, is_rightly_left_off, placed_or_better_newcomers,
 }
+import ./proofs/sizes { max_list_size }
 import ./round { Round }
 import ./rules { Pick, Rules, is_newcomer }
 import ./score { Weights }

@@ -5,6 +5,7 @@ part proofs/levels
 import ./average_table { AverageTable }
 import ./ceiling { CeilingRow, Ceilings }
 import ./pending { PendingCeilings, ceiling_at }
+import ./proofs/sizes { max_list_size }
 import ./score { score_with }
 import ./shard { Shard, are_consecutive, bytes_at, has_position, offset_at }
 import ./sketch { width }

@@ -214,7 +214,7 @@ proof fn position_is_pending(
   drop: Drop,
   position: Int,
 ) {
-  require are_opened(sources, ceilings, shards, drop.to), shards.size <= 1 << 48
+  require are_opened(sources, ceilings, shards, drop.to), shards.size <= max_list_size
   require are_pending_blocks(rows, sources, ceilings, shards, drop.from)
 
   claim (ceiling_at(rows, spot_of_position(sources, shards, position)) > drop.to)

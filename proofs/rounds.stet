@@ -72,7 +72,7 @@ proof fn the_marks_show_what_was_placed(choice: Choice, request: Request) {
 }
 
 pub proof fn the_pin_only_gives_way_to_trials(picks: [Pick], choice: Choice, request: Request) {
-  require are_picks_of(picks, choice, request), request.videos.size <= 1 << 48
+  require are_picks_of(picks, choice, request), request.videos.size <= max_list_size
 
   spec trials = picks.filter(pick => pick.is_trial)
 
@@ -144,7 +144,7 @@ proof fn picks_are_distinct(picks: [Pick], choice: Choice, request: Request) {
 }
 
 pub proof fn the_shelf_is_fair(picks: [Pick], choice: Choice, request: Request) {
-  require are_picks_of(picks, choice, request), request.videos.size <= 1 << 48
+  require are_picks_of(picks, choice, request), request.videos.size <= max_list_size
 
   spec rules = request.rules
 
