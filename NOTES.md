@@ -17,12 +17,12 @@ These hold for every shelf, with or without trial slots or a pin, and at every t
 10. Creators take turns at the trial slots, so more uploads win no more of them, and blocking moves no other creator's turn.
 11. The pinned video is on the shelf, and is the only pick that's marked as pinned, unless it's blocked or isn't in the catalog, or the limits and the trial picks leave it no room, which they may do at every turn. The shelf is then as it would be with no pin.
 12. The same inputs give the same shelf, whatever the order of the videos or of the calls.
-13. Under 1,000 trials, a category's average rate differs from the whole catalog's by at most 0.1 percentage points for each trial that it has, apart from rounding. From 1,000 on, it's the category's own rate alone.
+13. Under 1,000 chances (as README.md defines them), a category's average rate differs from the whole catalog's by at most 0.1 percentage points for each chance that it has, apart from rounding. From 1,000 on, it's the category's own rate alone.
 
 ## Other rules
 - A rate needs both of its counts. So if the plays are missing or 0, the finishes don't change the video's completion rate, and neither they nor the dislikes count toward an average.
-- More hits than trials, such as more plays than showings, is accepted as a rate of 100%. But 0 trials are no evidence, so a video with 0 showings gets the average play rate, whatever its plays.
-- An average rate's points are rounded down before they're pooled with a video's own hits.
+- A count above its chances, such as more plays than showings, is accepted as a rate of 100%. But 0 chances are no evidence, so a video with 0 showings gets the average play rate, whatever its plays.
+- An average rate's points are rounded down before they're pooled with a video's own counts.
 - Blocked videos still count toward the averages, so blocking one changes no score. To keep a video's fake plays out of them, leave it out of the catalog.
 - A video with no age is never a newcomer, and fades as one of its category's average age does. A category with no known age takes the whole catalog's average, or 0 if there's none there either.
 - A newcomer in a reserved slot can keep its creator's own better video off the shelf.

@@ -1,7 +1,7 @@
 #!/bin/sh
 # Uses the package as a new importer would. `stet add` leaves out proofs/found, so a proof that
 # needs a long search can pass the gate and still fail here. Run this from the project's top after
-# changing a proof. It takes about four minutes with nothing cached.
+# changing a proof or an example in README.md. It takes about four minutes with nothing cached.
 set -e
 
 package=$PWD
@@ -17,8 +17,9 @@ stet new "$scratch/importer" tool empty
 cd "$scratch/importer"
 stet add "$package" video/shelf
 
-# The README's examples print what the README says.
-for block in 1 3 5; do
+# The README's examples print what the README says. Each is followed by a block with its output.
+fences=$(grep -c '^```' "$package/README.md")
+for block in $(seq 1 2 $((fences / 2))); do
   readme_block $block > src/main.stet
   stet build
   tmp/main > "$scratch/printed"
