@@ -269,6 +269,7 @@ proof fn a_newcomer_is_only_left_off_for_better(
       if is_pick_of(pick, rival, request) { ahead.has(pick) }
     }
   } by {
+    // These are the two kinds of pick that `ahead` has.
     prove is_placed(pick) or (pick.is_newcomer and beats(pick, video, entry.score))
   }
 
